@@ -1,0 +1,41 @@
+// What everyone knows about a crater. The true heights of the rim's gaps aren't here.
+import ./drainage { Saddle }
+import ./lattice { Position }
+
+pub data Hollow { name: Text, center: Position, floor: Int }
+
+pub type Feature = ordinary | hot_spring | sunny_slope
+
+// The ground at a plot's stake.
+pub data Ground { height: Int, hollow: Size, feature: Feature = :ordinary }
+
+// The gaps are under cloud, so the surveyors can only give a range for the height of each.
+pub data Gap { name: Text, center: Position, lowest: Int, highest: Int }
+
+pub data Chart {
+  hollows: List<Hollow>,
+  saddles: List<Saddle>,
+  gaps: List<Gap>,
+  // There's one of these for each plot.
+  grounds: List<Ground>,
+  // The level of each hollow after every centimeter of rain, for as long as the rim might hold.
+  stages: List<List<Int>>,
+}
+
+pub fn Chart.levels_after(self, rainfall: Int) -> List<Int> {
+  @stages[min(rainfall, @stages.size - 1)]
+}
+
+// How much rain it takes, from the start, to bring every hollow up to a level.
+pub fn Chart.rainfall_to_reach(self, level: Int) -> Int {
+  @stages.partition_point(levels => levels.any(it => it < level))
+}
+
+// The level that the lake can't pass, since one of the gaps is sure to be no higher.
+pub fn highest_possible(gaps: [Gap]) -> Int {
+  gaps.map(gap => gap.highest).min() else panic("a crater has gaps")
+}
+
+pub fn lowest_possible(gaps: [Gap]) -> Int {
+  gaps.map(gap => gap.lowest).min() else panic("a crater has gaps")
+}

@@ -1,0 +1,52 @@
+// The points that can be walked to without climbing above a level. This knows nothing of hollows or
+// passes, so it checks them.
+fn reachable(heights: [Int], start: Size, level: Int) -> Set<Size> {
+  var seen = Set.of([start]), waiting: List<Size> = [start]
+  while waiting.pop() is some(point) {
+    for direction in 0..6 {
+      next = lattice.neighbor(point, direction) else continue
+      if heights[next] > level or seen.has(next) { continue }
+      seen.add(next)
+      waiting.push(next)
+    }
+  }
+
+  seen
+}
+
+fn bottom_of(hollow: Hollow) -> Size {
+  for point in 0..lattice.point_count {
+    if lattice.position(point) == hollow.center { return point }
+  }
+
+  panic("a hollow isn't at a point")
+}
+
+test "the water leaves at the lowest level from which it can reach the edge of the map" {
+  crater = Crater(each(1..=12))
+  (heights, outlet) = (crater.drainage.heights, crater.outlet)
+  start = bottom_of(crater.chart.hollows[0])
+  expect not reachable(heights, start, outlet.height - 1).any(it => lattice.is_on_edge(it))
+  expect reachable(heights, start, outlet.height).any(it => lattice.is_on_edge(it))
+  expect crater.chart.levels_after(outlet.rainfall).all(level => level == outlet.height)
+  expect crater.chart.levels_after(outlet.rainfall - 1).all(level => level < outlet.height)
+
+  gap = crater.chart.gaps[outlet.gap]
+  expect gap.lowest <= outlet.height <= highest_possible(crater.chart.gaps)
+}
+
+test "no lake ever stands above ground that it could run to" {
+  crater = Crater(each(1..=4))
+  for rainfall in 20..crater.outlet.rainfall by 90 {
+    levels = crater.chart.levels_after(rainfall)
+    for number, hollow in crater.chart.hollows {
+      bed = reachable(crater.drainage.heights, bottom_of(hollow), levels[number] - 1)
+      expect bed.all(point => levels[crater.drainage.hollow_of[point]] == levels[number])
+    }
+  }
+}
+
+test "a number always gives the same crater" {
+  expect Crater(7) == Crater(7)
+  expect Crater(7).drainage != Crater(8).drainage
+}
