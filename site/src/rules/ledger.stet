@@ -1,0 +1,98 @@
+// Who owns what, and how much money each developer has.
+import ./buildings { Building }
+import ./sites { Site }
+
+pub table Developer | label: Str {
+  you               | "You"
+  ark               | "Noa Ark"
+  dunes             | "Sunny Dunes"
+  lately            | "Max Lately"
+}
+
+pub data Deed { owner: Developer, building: Building? = none }
+
+// A plot has at most one deed, and a deed has one owner. A plot with no deed is the land office's.
+pub type Ledger { pub readonly deeds: Map<Size, Deed>, balances: List<Int> }
+  claim @balances.size == Developer.all.size
+  // Nobody is ever in debt.
+  claim every balance in @balances { balance >= 0 }
+
+pub fn Ledger.new(cash_each: Size) -> Ledger {
+  Ledger { deeds: Map(), balances: List.filled(Developer.all.size, Int(cash_each)) }
+}
+
+pub fn Ledger.cash(self, developer: Developer) -> Int { @balances[Int(developer)] }
+
+pub fn Ledger.owner(self, plot: Size) -> Developer? { @deeds.get(plot)?.owner }
+
+pub fn Ledger.building(self, plot: Size) -> Building? { (try @deeds.get(plot)).building }
+
+pub fn Ledger.plots_of(self, developer: Developer) -> List<Size> {
+  claim every plot: Size { result.has(plot) == (@owner(plot) == developer) }
+
+  @deeds.keys().filter(plot => @owner(plot) == developer)
+}
+
+pub proof fn no_plot_has_two_owners(ledger: Ledger, plot: Size, one: Developer, other: Developer) {
+  claim if ledger.plots_of(one).has(plot) and ledger.plots_of(other).has(plot) { one == other }
+}
+
+// Gives a plot and whatever stands on it to the buyer, who pays its last owner.
+pub fn Ledger.sell(edit self, plot: Size, buyer: Developer, price: Int) {
+  require 0 <= price <= @cash(buyer) and @owner(plot) != buyer
+  claim @owner(plot) == buyer and @building(plot) == old @building(plot)
+  claim every other: Size {
+    other == plot or @deeds.get(other) == (old @deeds).get(other)
+  }
+
+  claim @cash(buyer) == old @cash(buyer) - price
+  claim every other: Developer {
+    proceeds = if old @owner(plot) == other { price } else { 0 }
+    other == buyer or @cash(other) == (old self).cash(other) + proceeds
+  }
+
+  if @owner(plot) is some(seller) { @balances[Int(seller)] += price }
+  @balances[Int(buyer)] -= price
+  @deeds[plot] = Deed { owner: buyer, building: @building(plot) }
+}
+
+// A negative price is a refund.
+pub fn Ledger.charge(edit self, developer: Developer, price: Int) {
+  require price <= @cash(developer)
+
+  @balances[Int(developer)] -= price
+}
+
+pub fn Ledger.set_building(edit self, plot: Size, building: Building?) {
+  claim every other: Size { @owner(other) == (old self).owner(other) }
+
+  owner = @owner(plot) else panic("only an owned plot is built on")
+  @deeds[plot] = Deed { owner, building }
+}
+
+// A year's rent from all of a developer's plots.
+pub fn Ledger.income(self, developer: Developer, sites: [Site]) -> Int {
+  claim result >= 0
+
+  @plots_of(developer).sum(plot => @rent(plot, sites))
+}
+
+pub fn Ledger.rent(self, plot: Size, sites: [Site]) -> Int {
+  claim if sites[plot].zone == :flooded or @building(plot) is none {
+    result == 0
+  } else {
+    result > 0
+  }
+
+  site = sites[plot]
+  if @building(plot) is some(building) { building.rent(site) } else { 0 }
+}
+
+pub fn Ledger.collect_rents(edit self, sites: [Site]) {
+  claim identical(@deeds, old @deeds)
+  claim every developer: Developer {
+    @cash(developer) == (old self).cash(developer) + (old self).income(developer, sites)
+  }
+
+  @balances = Developer.all.map(developer => @cash(developer) + @income(developer, sites))
+}
