@@ -61,6 +61,11 @@ pub fn at(position: Position) -> Size? {
     .min_by(plot => (all[plot].center - position).length())
 }
 
+// How many plots apart two are, as the crow flies.
+pub fn distance(from: Size, to: Size) -> Size {
+  ((all[from].center - all[to].center).length() / width).round().to_int_clamped(0, all.size)
+}
+
 pub fn named(name: Str) -> Size? { all.find_where(plot => plot.name == name) }
 
 test "each plot is found by its name, and by any spot inside it" {

@@ -1,4 +1,5 @@
 // What each building costs and earns. All money is in thousands of dollars.
+import json { Json }
 import ./sites { Site, Zone }
 
 pub table Building | label: Str  | cost: Size | haul_fee: Size {
@@ -6,6 +7,8 @@ pub table Building | label: Str  | cost: Size | haul_fee: Size {
   bathhouse        | "Bathhouse" | 60         | 8
   hotel            | "Hotel"     | 160        | 30
 }
+
+pub Building is Json
 
 // When the game ends, a building that's dry counts for this many years of its rent.
 pub const closing_years = 3

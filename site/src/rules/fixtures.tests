@@ -4,6 +4,7 @@ import ../land/drainage { Saddle }
 import ../land/lakes { Pass }
 import ../land/lattice { Position }
 import ../land/plots
+import ./board { Board }
 
 pub fn plot(name: Str) -> Size { plots.named(name) else panic("there's no such plot") }
 
@@ -21,4 +22,13 @@ pub fn ramp() -> Chart {
     }),
     stages: List.filled_by(751, rainfall => [rainfall, rainfall]),
   }
+}
+
+// Rows A and B are flooded, so C is the waterfront. You own C4, C5 and E6, and Noa Ark owns D5.
+// Everyone has $300k.
+pub fn ramp_board() -> Board {
+  var board = Board(Frozen.of(ramp()), [100, 20, 80, 30, 10, 60], 150, 300)
+  for name in ["C4", "C5", "E6"] { board.ledger.sell(plot(name), :you, 0) }
+  board.ledger.sell(plot("D5"), :ark, 0)
+  board
 }

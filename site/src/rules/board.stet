@@ -1,0 +1,97 @@
+// All that a developer can see. It holds no future rain, no true gap height and no sealed bid.
+import ../land/chart { Chart }
+import ./auction { Lot }
+import ./buildings { closing_price, closing_years, list_price }
+import ./ledger { Developer, Ledger }
+import ./sites { Site, sites_after }
+
+pub type Board {
+  pub readonly chart: Frozen<Chart>,
+  // The rain of each year on record, oldest first.
+  pub readonly history: List<Int>,
+  // All the rain that the crater has kept since it stopped draining.
+  pub readonly rainfall: Int,
+  pub readonly sites: List<Site>,
+  pub ledger: Ledger,
+  pub lots: List<Lot> = [],
+}
+  claim @sites.size == @chart.grounds.size
+  claim every plot, site in @sites {
+    (site.zone == :flooded) == is_under_water(@chart.value, @rainfall, plot)
+  }
+
+spec fn is_under_water(chart: Chart, rainfall: Int, plot: Int) -> Bool {
+  ground = chart.grounds[plot]
+  levels = chart.stages.get(min(rainfall, chart.stages.size - 1)) else return false
+  levels.get(ground.hollow) is some(level) and level > ground.height
+}
+
+pub fn Board.new(
+  take chart: Frozen<Chart>,
+  take history: List<Int>,
+  rainfall: Int,
+  cash_each: Size,
+) -> Board {
+  sites = sites_after(chart.value, rainfall)
+  Board { chart, history, rainfall, sites, ledger: Ledger(cash_each) }
+}
+
+pub fn Board.levels(self) -> List<Int> { @chart.levels_after(@rainfall) }
+
+pub fn Board.is_flooded(self, plot: Size) -> Bool { @sites[plot].zone == :flooded }
+
+pub fn Board.height(self, plot: Size) -> Int { @chart.grounds[plot].height }
+
+pub fn Board.lot(self, plot: Size) -> Lot? { @lots.first_where(lot => lot.plot == plot) }
+
+pub fn Board.rent(self, plot: Size) -> Int { @ledger.rent(plot, @sites) }
+
+pub fn Board.dry_plots_of(self, developer: Developer) -> List<Size> {
+  @ledger.plots_of(developer).filter(plot => not @is_flooded(plot))
+}
+
+// The least that a bid for this plot can be.
+pub fn Board.reserve(self, plot: Size) -> Int {
+  @lot(plot)?.reserve else list_price(@sites[plot].zone)
+}
+
+// A year's rain falls, and then the rents are paid. The crater keeps no more rain than `brim`.
+pub fn Board.pass_year(edit self, rain: Int, brim: Int) {
+  claim @history == old @history + [rain] and @rainfall == min(old @rainfall + rain, brim)
+  claim identical(@ledger.deeds, old @ledger.deeds)
+  claim every developer: Developer {
+    @ledger.cash(developer)
+      == (old @ledger).cash(developer) + (old @ledger).income(developer, @sites)
+  }
+
+  @history.push(rain)
+  @rainfall = min(@rainfall + rain, brim)
+  @sites = sites_after(@chart.value, @rainfall)
+  @ledger.collect_rents(@sites)
+}
+
+pub proof fn only_dry_buildings_earn(board: Board, plot: Size) {
+  require plot < board.sites.size and board.ledger.building(plot) is not none
+  claim if is_under_water(board.chart.value, board.rainfall, plot) {
+    board.rent(plot) == 0
+  } else {
+    board.rent(plot) > 0
+  }
+}
+
+pub data Fortune { cash: Int, land: Int, buildings: Int }
+
+pub fn Fortune.total(self) -> Int { @cash + @land + @buildings }
+
+// What a developer would finish with if the water stayed where it is.
+pub fn Board.fortune(self, developer: Developer) -> Fortune {
+  Fortune {
+    cash: @ledger.cash(developer),
+    land: @ledger.plots_of(developer).sum(plot => closing_price(@sites[plot].zone)),
+    buildings: closing_years * @ledger.income(developer, @sites),
+  }
+}
+
+pub fn Board.shore_of(self, developer: Developer) -> List<Size> {
+  @ledger.plots_of(developer).filter(plot => @sites[plot].zone == :waterfront)
+}

@@ -1,0 +1,19 @@
+// Why a move isn't allowed.
+pub table Refusal     | message: Str {
+  game_over           | "The game is over."
+  bidding_closed      | "This year’s auction has closed."
+  bidding_open        | "Open the bids first."
+  not_for_sale        | "That plot isn’t for sale."
+  already_yours       | "That plot is already yours."
+  below_reserve       | "That’s less than the reserve."
+  too_many_bids       | "You’ve made all your bids for this year. Withdraw one first."
+  no_price            | "Ask for at least $1k."
+  nothing_to_withdraw | "You have no bid or offer on that plot."
+  too_dear            | "You don’t have that much to spend."
+  not_yours           | "That plot isn’t yours."
+  flooded             | "That plot is under water."
+  at_auction          | "That plot is up for auction."
+  occupied            | "That plot already has a building."
+  vacant              | "That plot has no building."
+  not_uphill          | "Buildings can only be hauled uphill."
+}
