@@ -1,0 +1,102 @@
+// How the three rivals play. Each is given only the board, which the player sees too, and they
+// differ only in how they read the rainfall record.
+import ../land/plots
+import ./appraisal { is_time_to_build, plot_value, profit_now, worth_owning, worth_standing }
+import ./auction { Bid, Lot, bids_a_year }
+import ./board { Board }
+import ./buildings { Building }
+import ./forecast { Forecast, Outlook }
+import ./ledger { Developer }
+import ./works { Work, hauls_from }
+
+pub table Rival | developer: Developer | outlook: Outlook {
+  ark           | :ark                 | :wet
+  dunes         | :dunes               | :dry
+  lately        | :lately              | :recent
+}
+
+// A rival bids this percentage of what a plot is worth to it, so as to leave a profit.
+const keenness = 70
+
+fn value_of(plot: Size, board: Board, forecast: Forecast) -> Int {
+  plot_value(board.ledger.building(plot), forecast.sites_of(plot))
+}
+
+// The unowned plot that this rival thinks is the best bargain.
+pub fn Rival.nomination(self, board: Board) -> Lot? {
+  forecast = Forecast(board, @outlook)
+  for_sale = plots.matching(plot => {
+    board.ledger.owner(plot) is none and not board.is_flooded(plot) and board.lot(plot) is none
+  })
+
+  best = try for_sale.max_by(plot => value_of(plot, board, forecast) - board.reserve(plot))
+  Lot { plot: best, reserve: board.reserve(best), caller: @developer }
+}
+
+// A building that this rival expects to flood next year, and hopes that an optimist will buy.
+pub fn Rival.offer(self, board: Board) -> Lot? {
+  forecast = Forecast(board, @outlook)
+  doomed = try board.dry_plots_of(@developer).first_where(plot => {
+    board.ledger.building(plot) is not none and forecast.years_until(plot, :flooded) == 2
+  })
+
+  Lot { plot: doomed, reserve: value_of(doomed, board, forecast) + 1, caller: @developer }
+}
+
+pub fn Rival.bids(self, board: Board) -> List<Bid> {
+  forecast = Forecast(board, @outlook)
+  lots = board.lots.filter(lot => board.ledger.owner(lot.plot) != @developer)
+  var bids = List<Bid>(), purse = board.ledger.cash(@developer)
+  for lot in lots.sorted_by(it => it.reserve - value_of(it.plot, board, forecast)) {
+    // A building's salvage is certain, so it needs no margin. Half the purse is kept for building.
+    salvage = board.ledger.building(lot.plot)?.salvage() else 0
+    limit = salvage + (value_of(lot.plot, board, forecast) - salvage) * keenness / 100
+    amount = min(limit, purse / 2)
+    if amount < lot.reserve or bids.size == bids_a_year { continue }
+    bids.push(Bid { bidder: @developer, plot: lot.plot, amount })
+    purse -= amount
+  }
+
+  bids
+}
+
+// The next thing that this rival wants done before the rain. It hauls what it can, scraps what it
+// can't, and then builds.
+pub fn Rival.next_work(self, board: Board) -> Work? {
+  forecast = Forecast(board, @outlook)
+  plans = board.dry_plots_of(@developer).flat_map(plot => @plans_for(plot, board, forecast))
+  cash = board.ledger.cash(@developer)
+  worthwhile = plans.filter(plan => plan.gain > 0.0 and plan.price <= cash)
+  worthwhile.max_by(plan => (urgency(plan.work), plan.gain.to_int_clamped()))?.work
+}
+
+data Plan { work: Work, price: Int, gain: F64 }
+
+fn urgency(work: Work) -> Int {
+  match work {
+    :haul(_, _) => 2
+    :scrap(_) => 1
+    :build(_, _) => 0
+  }
+}
+
+fn Rival.plans_for(self, plot: Size, board: Board, forecast: Forecast) -> List<Plan> {
+  future = forecast.sites_of(plot)
+  building = board.ledger.building(plot)
+    else return Building.all
+      .filter(it => is_time_to_build(it, future))
+      .map(it => Plan { work: :build(plot, it), price: it.cost, gain: profit_now(it, future) })
+
+  var plans = hauls_from(board, @developer, plot).map(haul => {
+    moved = worth_standing(building, forecast.sites_of(haul.to)) - F64(haul.price)
+    Plan {
+      work: :haul(plot, haul.to),
+      price: haul.price,
+      gain: moved - worth_owning(building, future),
+    }
+  })
+
+  gain = F64(building.salvage()) - worth_standing(building, future)
+  plans.push(Plan { work: :scrap(plot), price: -building.salvage(), gain })
+  plans
+}
