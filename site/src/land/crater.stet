@@ -21,7 +21,7 @@ const survey_spread = 70
 // Where the water will leave: the gap's number, its lowest point, and the rain that it takes.
 pub data Outlet { gap: Size, point: Size, height: Int, rainfall: Int }
 
-pub data Crater { chart: Frozen<Chart>, drainage: Drainage, outlet: Outlet }
+pub data Crater { number: Int, chart: Frozen<Chart>, drainage: Drainage, outlet: Outlet }
 
 pub fn Crater.new(number: Int) -> Crater {
   var rng = random.stream(number, 0)
@@ -29,7 +29,7 @@ pub fn Crater.new(number: Int) -> Crater {
     relief = Relief(edit rng)
     if Set.of(relief.bottoms).size < relief.bottoms.size { continue }
     drainage = Drainage(relief.heights, relief.bottoms)
-    if is_playable(drainage, relief) { return survey(drainage, relief, edit rng) }
+    if is_playable(drainage, relief) { return survey(number, drainage, relief, edit rng) }
   }
 }
 
@@ -59,7 +59,7 @@ fn is_playable(drainage: Drainage, relief: Relief) -> Bool {
     and gap_at(exit.point, relief.gaps) is not none
 }
 
-fn survey(take drainage: Drainage, relief: Relief, edit rng: Rng) -> Crater {
+fn survey(number: Int, take drainage: Drainage, relief: Relief, edit rng: Rng) -> Crater {
   exit = way_out(drainage)
   gap = gap_at(exit.point, relief.gaps) else panic("the water leaves by a gap")
   gaps = survey_gaps(relief.gaps, gap, exit.pass.height, edit rng)
@@ -74,7 +74,7 @@ fn survey(take drainage: Drainage, relief: Relief, edit rng: Rng) -> Crater {
 
   height = exit.pass.height
   outlet = Outlet { gap, point: exit.point, height, rainfall: chart.rainfall_to_reach(height) }
-  Crater { chart: Frozen.of(chart), drainage, outlet }
+  Crater { number, chart: Frozen.of(chart), drainage, outlet }
 }
 
 fn name_hollows(relief: Relief, edit rng: Rng) -> List<Hollow> {

@@ -10,6 +10,7 @@ pub table Refusal     | message: Str {
   no_price            | "Ask for at least $1k."
   nothing_to_withdraw | "You have no bid or offer on that plot."
   too_dear            | "You don’t have that much to spend."
+  no_such_plot        | "There’s no such plot."
   not_yours           | "That plot isn’t yours."
   flooded             | "That plot is under water."
   at_auction          | "That plot is up for auction."

@@ -1,0 +1,80 @@
+// A year's auction, from the player's first bid to the last sale.
+import ./auction { Bid, Lot, Sale, bids_a_year, decide }
+import ./board { Board }
+import ./ledger { Developer }
+import ./refusal { Refusal }
+import ./rivals { Rival }
+import ./works { check_usable }
+
+// The player's sealed bids. They're kept off the board, so that no rival can read them.
+pub type Envelope { amounts: Map<Size, Int> = Map() }
+
+pub fn Envelope.new() -> Envelope { Envelope {} }
+
+pub fn Envelope.amount(self, plot: Size) -> Int? { @amounts.get(plot) }
+
+pub fn Envelope.count(self) -> Int { @amounts.size }
+
+pub fn Envelope.total(self) -> Int { @amounts.values().sum() }
+
+// Makes a bid, or changes one. A bid for unowned land also puts it up for auction.
+pub fn Envelope.bid(edit self, edit board: Board, plot: Size, amount: Int) {
+  @check_bid(board, plot, amount)
+  if board.lot(plot) is none {
+    board.lots.push(Lot { plot, reserve: board.reserve(plot), caller: :you })
+  }
+
+  @amounts[plot] = amount
+}
+
+pub fn Envelope.check_bid(self, board: Board, plot: Size, amount: Int) {
+  owner = board.ledger.owner(plot)
+  if board.is_flooded(plot) { fail Refusal.flooded }
+  if owner == :you { fail Refusal.already_yours }
+  if owner is not none and board.lot(plot) is none { fail Refusal.not_for_sale }
+  if not @amounts.has(plot) and @count() >= bids_a_year { fail Refusal.too_many_bids }
+  if amount < board.reserve(plot) { fail Refusal.below_reserve }
+  if amount > @most_for(board, plot) { fail Refusal.too_dear }
+}
+
+// The player has to be able to pay for all of their bids at once.
+pub fn Envelope.most_for(self, board: Board, plot: Size) -> Int {
+  board.ledger.cash(:you) - @total() + (@amount(plot) else 0)
+}
+
+// Takes back the player's bid for a plot, or their offer of it.
+pub fn Envelope.withdraw(edit self, edit board: Board, plot: Size) {
+  if not @amounts.has(plot) and board.lot(plot)?.caller != :you { fail Refusal.nothing_to_withdraw }
+  @amounts.retain((other, _) => other != plot)
+  board.lots.retain(lot => lot.plot != plot or lot.caller != :you)
+}
+
+pub fn offer(edit board: Board, plot: Size, reserve: Int) {
+  check_usable(board, :you, plot)
+  if reserve < 1 { fail Refusal.no_price }
+  board.lots.push(Lot { plot, reserve, caller: :you })
+}
+
+pub fn call_rivals_lots(edit board: Board) {
+  for rival in Rival.all {
+    if rival.nomination(board) is some(lot) { board.lots.push(lot) }
+    if rival.offer(board) is some(lot) { board.lots.push(lot) }
+  }
+}
+
+pub data Outcome { lot: Lot, seller: Developer?, bids: List<Bid>, sale: Sale? }
+
+// The player's bid is opened first, so it wins a tie.
+pub fn open_bids(edit board: Board, envelope: Envelope) -> List<Outcome> {
+  all_bids = envelope.amounts.map((plot, amount) => Bid { bidder: :you, plot, amount })
+    + Rival.all.flat_map(rival => rival.bids(board))
+  var outcomes = List<Outcome>()
+  for lot in replace(edit board.lots, []) {
+    bids = all_bids.filter(bid => bid.plot == lot.plot)
+    sale = decide(lot.reserve, bids)
+    outcomes.push(Outcome { lot, seller: board.ledger.owner(lot.plot), bids, sale })
+    if sale is some(sold) { board.ledger.sell(lot.plot, sold.buyer, sold.price) }
+  }
+
+  outcomes
+}

@@ -1,0 +1,137 @@
+// A whole game. Each year has an auction, time to build, and then the rain.
+import json { Json }
+import ../land/crater { Crater, Outlet }
+import ../land/plots
+import ./bidding { Envelope, Outcome }
+import ./board { Board }
+import ./forecast { Forecast }
+import ./ledger { Developer }
+import ./refusal { Refusal }
+import ./rivals { Rival }
+import ./weather
+import ./works { Work }
+
+const starting_cash = 250
+
+pub type Phase = bidding | building | over
+
+pub type Move =
+  | bid(plot: Size, amount: Int)
+  | offer(plot: Size, reserve: Int)
+  | withdraw(plot: Size)
+  | work(Work)
+  | open_bids
+  | rain
+
+pub Move is Json
+
+pub type Game {
+  pub readonly crater_number: Int,
+  pub readonly board: Board,
+  pub readonly phase: Phase = :bidding,
+  pub readonly envelope: Envelope = Envelope(),
+  // What happened at the latest auction.
+  pub readonly outcomes: List<Outcome> = [],
+  // The same moves in the same crater always give the same game, so they're all that's saved.
+  pub readonly moves: List<Move> = [],
+  outlet: Outlet,
+}
+  // The game ends exactly when the water reaches the lowest gap.
+  claim @board.rainfall <= @outlet.rainfall
+  claim (@phase == :over) == (@board.rainfall == @outlet.rainfall)
+
+// The crater stopped draining a year ago, so it has kept the last rain on record.
+pub fn Game.new(crater: Crater) -> Game {
+  history = List.filled_by(weather.years_on_record, year => weather.rain_in(crater.number, year))
+  var board = Board(crater.chart, history, history[history.size - 1], starting_cash)
+  grant_first_plots(edit board)
+  Game.starting_from(board, crater.outlet, crater.number)
+}
+
+fn Game.starting_from(take board: Board, outlet: Outlet, crater_number: Int) -> Game {
+  require board.rainfall < outlet.rainfall
+
+  bidding.call_rivals_lots(edit board)
+  Game { crater_number, board, outlet }
+}
+
+// Each developer gets a bathhouse in a different hollow, with as near three years left as can be.
+fn grant_first_plots(edit board: Board) {
+  forecast = Forecast(board, :average)
+  for hollow, developer in Developer.all {
+    shore =
+      plots.matching(it => board.sites[it].zone == :waterfront and board.ledger.owner(it) is none)
+    plot = shore.min_by(it => {
+      ground = board.chart.grounds[it]
+      years_left = forecast.sites_of(it).count(site => site.zone != :flooded)
+      (ground.hollow != hollow, ground.feature == :hot_spring, (years_left - 3).abs())
+    }) else panic("the first rain makes a shore")
+
+    board.ledger.sell(plot, developer, 0)
+    board.ledger.set_building(plot, :bathhouse)
+  }
+}
+
+// The year that's being played, or the last one if the game is over.
+pub fn Game.year(self) -> Int {
+  @moves.count(move => move is :rain) + (if @phase == :over { 0 } else { 1 })
+}
+
+pub fn Game.free_cash(self) -> Int { @board.ledger.cash(:you) - @envelope.total() }
+
+// Nobody learns where the water leaves until it does.
+pub fn Game.revealed_outlet(self) -> Outlet? {
+  if @phase == :over { @outlet } else { none }
+}
+
+pub fn Game.play(edit self, move: Move) {
+  claim if fails { identical(self, old self) } else { @moves == old @moves + [move] }
+  claim if old @phase == :over { fails }
+
+  @check_turn(move)
+  match move {
+    :bid(plot, amount) => @envelope.bid(edit @board, plot, amount)
+    :offer(plot, reserve) => bidding.offer(edit @board, plot, reserve)
+    :withdraw(plot) => @envelope.withdraw(edit @board, plot)
+    :work(work) => work.carry_out(edit @board, :you, held_back: @envelope.total())
+    :open_bids => @open_bids()
+    :rain => @rain()
+  }
+
+  @moves.push(move)
+}
+
+fn Game.check_turn(self, move: Move) {
+  if @phase == :over { fail Refusal.game_over }
+  if move is :rain and @phase == :bidding { fail Refusal.bidding_open }
+  if move is not :rain | :work(_) and @phase == :building { fail Refusal.bidding_closed }
+  if move.plots().any(plot => plot >= @board.sites.size) { fail Refusal.no_such_plot }
+}
+
+fn Move.plots(self) -> List<Size> {
+  match self {
+    :bid(plot, _) | :offer(plot, _) | :withdraw(plot) => [plot]
+    :work(:build(plot, _)) | :work(:scrap(plot)) => [plot]
+    :work(:haul(from, to)) => [from, to]
+    :open_bids | :rain => []
+  }
+}
+
+fn Game.open_bids(edit self) {
+  proved require @phase == :bidding
+
+  @outcomes = bidding.open_bids(edit @board, replace(edit @envelope, Envelope()))
+  for rival in Rival.all {
+    while rival.next_work(@board) is some(work) {
+      work.carry_out(edit @board, rival.developer) catch _ { panic("a rival broke a rule") }
+    }
+  }
+
+  @phase = :building
+}
+
+fn Game.rain(edit self) {
+  @board.pass_year(weather.rain_in(@crater_number, @board.history.size), @outlet.rainfall)
+  @phase = if @board.rainfall == @outlet.rainfall { :over } else { :bidding }
+  if @phase == :bidding { bidding.call_rivals_lots(edit @board) }
+}

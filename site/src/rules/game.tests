@@ -1,0 +1,116 @@
+import random
+import ./buildings { Building }
+import ./fixtures { plot, ramp_board }
+
+fn ramp_game(brim: Int = 700, crater_number: Int = 1) -> Game {
+  outlet = Outlet { gap: 0, point: 0, height: brim, rainfall: brim }
+  Game.starting_from(ramp_board(), outlet, crater_number)
+}
+
+test "bids hold back cash until they're withdrawn or opened" {
+  var game = ramp_game()
+  game.play(:bid(plot("S1"), 200))
+  expect game.play(:bid(plot("S2"), 101)) fails Refusal.too_dear
+  expect game.play(:work(:build(plot("C4"), :hotel))) fails Refusal.too_dear
+
+  game.play(:bid(plot("S1"), 290))
+  game.play(:bid(plot("S2"), 10))
+  game.play(:withdraw(plot("S2")))
+  expect game.free_cash() == 10 and game.board.lot(plot("S2")) is none
+
+  // No rival wants land so far from the water, so it goes for its reserve.
+  game.play(:open_bids)
+  expect game.free_cash() == 295 and game.board.ledger.owner(plot("S1")) == :you
+}
+
+test "a move that breaks a rule is refused" {
+  var game = ramp_game()
+  expect game.play(:rain) fails Refusal.bidding_open
+  expect game.play(:bid(plot("A1"), 50)) fails Refusal.flooded
+  expect game.play(:bid(plot("C4"), 50)) fails Refusal.already_yours
+  expect game.play(:bid(plot("D5"), 50)) fails Refusal.not_for_sale
+  expect game.play(:bid(plot("C1"), 19)) fails Refusal.below_reserve
+  expect game.play(:bid(9999, 50)) fails Refusal.no_such_plot
+  expect game.play(:offer(plot("D5"), 50)) fails Refusal.not_yours
+  expect game.play(:offer(plot("C4"), 0)) fails Refusal.no_price
+  expect game.play(:withdraw(game.board.lots[0].plot)) fails Refusal.nothing_to_withdraw
+  for name in ["S1", "S2", "S3"] { game.play(:bid(plot(name), 5)) }
+  expect game.play(:bid(plot("R1"), 5)) fails Refusal.too_many_bids
+
+  game.play(:open_bids)
+  expect game.play(each(Move.open_bids, Move.bid(plot("R1"), 5))) fails Refusal.bidding_closed
+}
+
+test "an offered plot is sold with its building, but only if a bid meets the reserve" {
+  var game = ramp_game()
+  game.play(:work(:build(plot("E6"), :bathhouse)))
+  game.play(:offer(plot("E6"), 25))
+  game.play(:offer(plot("C4"), 900))
+  game.play(:open_bids)
+
+  sale = game.outcomes[3].sale else panic("E6 wasn't sold")
+  expect sale.price >= 25 and game.free_cash() == 300 - 60 + sale.price
+  expect game.board.ledger.owner(plot("E6")) == sale.buyer
+  expect game.board.ledger.owner(plot("C4")) == :you
+}
+
+test "the rivals do the same, whatever the coming weather and the true height of the gap" {
+  var one = ramp_game(brim: 650, crater_number: 1), other = ramp_game(brim: 750, crater_number: 2)
+  one.play(:open_bids)
+  other.play(:open_bids)
+  expect one.outcomes == other.outcomes and one.board == other.board
+}
+
+test "the rivals' bids don't depend on the size of yours" {
+  rival_bids = [10, 300].map(amount => {
+    var game = ramp_game()
+    game.play(:bid(plot("D4"), amount))
+    game.play(:open_bids)
+    game.outcomes.flat_map(it => it.bids.filter(bid => bid.bidder != :you))
+  })
+
+  expect rival_bids[0] == rival_bids[1] and not rival_bids[0].is_empty()
+}
+
+fn random_move(game: Game, edit rng: random.Rng) -> Move {
+  mine = game.board.ledger.plots_of(:you)
+  (own, other) = (rng.choice(mine) else 0, rng.choice(mine) else 0)
+  match rng.below(10) {
+    0 => :bid(rng.below(plots.all.size), rng.below(120))
+    1 => :bid(rng.choice(game.board.lots)?.plot else 0, rng.below(200))
+    2 => :offer(own, rng.below(60))
+    3 => :withdraw(rng.choice(game.board.lots)?.plot else 0)
+    4 | 5 => :work(:build(own, Building.all[rng.below(3)]))
+    6 => :work(:haul(own, other))
+    7 => :work(:scrap(own))
+    8 => :open_bids
+    else => :rain
+  }
+}
+
+test "in a whole game, land changes hands only at auction, and only dry buildings pay" {
+  number = each(1..=10)
+  crater = Crater(number)
+  var game = Game(crater), rng = random.new(number)
+  while game.phase != :over {
+    expect game.revealed_outlet() is none
+    before = copy game.board
+    move = random_move(game, edit rng)
+    game.play(move) catch _ { continue }
+    expect game.free_cash() >= 0
+    for owned, deed in before.ledger.deeds {
+      was_auctioned = move is :open_bids and before.lot(owned)?.caller == deed.owner
+      expect was_auctioned or game.board.ledger.owner(owned) == deed.owner
+
+      stake = plots.all[owned].stake
+      level = game.board.levels()[crater.drainage.hollow_of[stake]]
+      is_dry = level <= crater.drainage.heights[stake]
+      expect (game.board.rent(owned) > 0)
+        == (is_dry and game.board.ledger.building(owned) is not none)
+    }
+  }
+
+  expect game.revealed_outlet() == crater.outlet
+  expect game.board.levels().all(level => level == crater.outlet.height)
+  expect game.play(:rain) fails Refusal.game_over
+}
