@@ -52,9 +52,9 @@ pub fn plot_value(building: Building?, future: [Site]) -> Int {
 
 const shore = Site { zone: :waterfront, lake_size: 1 }
 
-// One year's rent of 18 and the salvage of 24, both a year away.
-expect plot_value(:bathhouse, [shore, Site { zone: :flooded }]) == 36
+// One year's rent of 26 and the salvage of 24, both a year away.
+expect plot_value(:bathhouse, [shore, Site { zone: :flooded }]) == 43
 expect plot_value(none, [shore, Site { zone: :flooded }]) == 0
 
-// A vineyard is best, at 0.87 × (10 + 30) - 30, and the land adds 0.87 × 100.
-expect plot_value(none, [shore]) == 91
+// A bathhouse is best, at 0.87 × (26 + 78) - 60, and the land adds 0.87 × 100.
+expect plot_value(none, [shore]) == 117

@@ -25,11 +25,11 @@ table base_rent(building: Building, zone: Zone) -> Int {
   :vineyard  | :waterfront => 10
   :vineyard  | :lake_view  => 6
   :vineyard  | :inland     => 4
-  :bathhouse | :waterfront => 18
-  :bathhouse | :lake_view  => 4
+  :bathhouse | :waterfront => 26
+  :bathhouse | :lake_view  => 6
   :bathhouse | :inland     => 2
-  :hotel     | :waterfront => 20
-  :hotel     | :lake_view  => 8
+  :hotel     | :waterfront => 32
+  :hotel     | :lake_view  => 12
   :hotel     | :inland     => 4
 }
 
@@ -68,11 +68,11 @@ pub table closing_price(zone: Zone) -> Size {
   :inland     => 5
 }
 
-expect Building.all.map(it => it.rent(Site { zone: :waterfront, lake_size: 1 })) == [10, 18, 25]
-expect Building.hotel.rent(Site { zone: :waterfront, lake_size: 5 }) == 45
-expect Building.hotel.rent(Site { zone: :lake_view, lake_size: 3, feature: :hot_spring }) == 14
+expect Building.all.map(it => it.rent(Site { zone: :waterfront, lake_size: 1 })) == [10, 26, 40]
+expect Building.hotel.rent(Site { zone: :waterfront, lake_size: 5 }) == 72
+expect Building.hotel.rent(Site { zone: :lake_view, lake_size: 3, feature: :hot_spring }) == 21
 expect Building.vineyard.rent(Site { zone: :inland, feature: :sunny_slope }) == 6
-expect Building.bathhouse.rent(Site { zone: :waterfront, feature: :hot_spring }) == 27
-expect Building.bathhouse.rent(Site { zone: :waterfront, feature: :sunny_slope }) == 18
+expect Building.bathhouse.rent(Site { zone: :waterfront, feature: :hot_spring }) == 39
+expect Building.bathhouse.rent(Site { zone: :waterfront, feature: :sunny_slope }) == 26
 expect Building.hotel.haul_price(3, 105) == 41
 expect Building.all.map(it => it.salvage()) == [12, 24, 64]

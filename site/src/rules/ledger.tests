@@ -17,5 +17,5 @@ test "each owner collects on dry buildings, and nothing on flooded ones" {
   }
 
   ledger.collect_rents(sites)
-  expect Developer.all.map(it => ledger.cash(it)) == [18, 0, 0, 4]
+  expect Developer.all.map(it => ledger.cash(it)) == [26, 0, 0, 6]
 }

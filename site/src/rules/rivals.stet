@@ -87,7 +87,10 @@ fn Rival.plans_for(self, plot: Size, board: Board, forecast: Forecast) -> List<P
       .filter(it => is_time_to_build(it, future))
       .map(it => Plan { work: :build(plot, it), price: it.cost, gain: profit_now(it, future) })
 
-  var plans = hauls_from(board, @developer, plot).map(haul => {
+  // A haul can wait for as long as the building earns as much where it is.
+  hauls = hauls_from(board, @developer, plot)
+    .filter(haul => building.rent(forecast.years[0][haul.to]) > building.rent(future[0]))
+  var plans = hauls.map(haul => {
     moved = worth_standing(building, forecast.sites_of(haul.to)) - F64(haul.price)
     Plan {
       work: :haul(plot, haul.to),

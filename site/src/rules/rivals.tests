@@ -9,6 +9,7 @@ test "a low plot tempts the rival who expects drought, and not the one who expec
 
 test "a rival hauls a building out of the water's way, or scraps it if there's nowhere to go" {
   var board = ramp_board()
+  board.ledger.sell(plot("D5"), :lately, 0)
   board.ledger.sell(plot("C4"), :ark, 0)
   board.ledger.set_building(plot("C4"), :bathhouse)
   expect Rival.ark.next_work(board) == :scrap(plot("C4"))
