@@ -1,5 +1,6 @@
 // What everyone knows about a crater. The true heights of the rim's gaps aren't here.
 import ./drainage { Saddle }
+import ./lakes { lake_around }
 import ./lattice { Position }
 
 pub data Hollow { name: Text, center: Position, floor: Int }
@@ -24,6 +25,16 @@ pub data Chart {
 
 pub fn Chart.levels_after(self, rainfall: Int) -> List<Int> {
   @stages[min(rainfall, @stages.size - 1)]
+}
+
+// The passes that will join two lakes. By the time that the water reaches any other, it has already
+// found a lower way round.
+pub fn Chart.joining_saddles(self) -> List<Saddle> {
+  passes = @saddles.map(it => it.pass)
+  @saddles.filter(saddle => {
+    just_below = List.filled(@hollows.size, Int(saddle.pass.height) - 1)
+    lake_around(saddle.pass.first, passes, just_below).ends_at(saddle.pass)
+  })
 }
 
 // How much rain it takes, from the start, to bring every hollow up to a level.

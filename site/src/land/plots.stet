@@ -66,6 +66,15 @@ pub fn distance(from: Size, to: Size) -> Size {
   ((all[from].center - all[to].center).length() / width).round().to_int_clamped(0, all.size)
 }
 
+// The neighbor that lies in a direction, or the same plot at the crater's edge. No plot is due
+// north or south of its neighbor, so a tie goes left and right by turns.
+pub fn next_toward(plot: Size, direction: Position) -> Size {
+  center = all[plot].center
+  ahead = all[plot].neighbors.filter(it => (all[it].center - center).dot(direction) > 0.8 * width)
+  is_staggered = (center.x / width).floor_mod(1.0).is_near(0.5, 0.1)
+  (if is_staggered { ahead.last() } else { ahead.first() }) else plot
+}
+
 pub fn named(name: Str) -> Size? { all.find_where(plot => plot.name == name) }
 
 test "each plot is found by its name, and by any spot inside it" {

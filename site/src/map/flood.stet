@@ -1,0 +1,28 @@
+// Draws the water.
+import browser
+import ../land/crater { Crater }
+import ./contours { Ring, rings_above }
+import ./ink { Pen }
+
+// The color of water that's more than so many decimeters deep.
+const depth_colors = [
+  (0, "#86cfd6"), (25, "#62bacd"), (70, "#47a2c0"), (150, "#3388b0"), (260, "#286f9c"),
+  (400, "#205a86"),
+]
+
+// How far each point is below the level of its hollow.
+fn depths(crater: Crater, rainfall: Int) -> List<Int> {
+  // The land outside the rim comes last, and holds no water.
+  levels = crater.chart.levels_after(rainfall) + [0]
+  (heights, hollow_of) = (crater.drainage.heights[..], crater.drainage.hollow_of[..])
+  List.filled_by(heights.size, point => levels[hollow_of[point]] - heights[point])
+}
+
+pub fn draw(pen: Pen, crater: Crater, rainfall: Int) {
+  field = depths(crater, rainfall)
+  for (depth, color) in depth_colors {
+    band = ink.outline(rings_above(field, depth))
+    if depth == 0 { ink.stroke(pen, band, "#f4fbf3", 5.0) }
+    ink.fill(pen, band, color)
+  }
+}

@@ -1,0 +1,87 @@
+// The map is a stack of canvases, so that each is painted only when what it shows has changed.
+import browser
+import vectors { vec2 }
+import extra/zoomable { Zoomable }
+import ../land/lattice { map_size }
+import ../land/plots
+import ../map/flood
+import ../map/ink
+import ../map/labels
+import ../map/property
+import ../map/terrain
+import ../session
+
+const canvas_pixels = 1600
+
+var hovered: Size? = none
+
+task paint_ground {
+  restart on session.crater.number
+
+  await next_draw()
+  pen = ink.fresh_pen(document.element("canvas#ground")) else return
+  terrain.draw(pen, session.crater.drainage.heights)
+}
+
+task paint_water {
+  restart on session.crater.number, session.game.board.rainfall
+
+  await next_draw()
+  pen = ink.fresh_pen(document.element("canvas#water")) else return
+  flood.draw(pen, session.crater.value, session.game.board.rainfall)
+}
+
+task paint_property {
+  restart on session.game
+
+  await next_draw()
+  pen = ink.fresh_pen(document.element("canvas#property")) else return
+  board = session.game.board
+  for gap in board.chart.gaps { labels.draw_cloud(pen, gap) }
+  property.draw(pen, board, board.sites)
+  labels.draw_hollows(pen, board.chart.value, board.levels())
+}
+
+task paint_pointer {
+  restart on session.game, session.selected, @hovered
+
+  await next_draw()
+  pen = ink.fresh_pen(document.element("canvas#pointer")) else return
+  if session.selected is some(plot) { property.draw_selection(pen, plot) }
+  if @hovered is some(plot) { property.draw_hover(pen, session.game.board, plot) }
+}
+
+fn plot_under(event: PointerEvent) -> Size? {
+  plots.at(vec2(event.x / event.width - 0.5, event.y / event.height - 0.5) * map_size)
+}
+
+pub view CraterMap() {
+  <Zoomable label="Map of the crater" most={4.0} class="map">
+    <div
+      class="layers"
+      class.over-plot={@hovered is not none}
+      tabindex="0"
+      role="application"
+      aria-label="Plots. Choose one with the arrow keys."
+      on.click={session.select(plot_under(event))}
+      on.pointermove={@hovered = if event.touch { none } else { plot_under(event) }}
+      on.pointerleave={@hovered = none}
+      on.keydown={
+        match event.key {
+          "ArrowLeft" => session.move_selection(vec2(-1.0, 0.0))
+          "ArrowRight" => session.move_selection(vec2(1.0, 0.0))
+          "ArrowUp" => session.move_selection(vec2(0.0, -1.0))
+          "ArrowDown" => session.move_selection(vec2(0.0, 1.0))
+          else => return
+        }
+        event.prevent_default()
+        event.stop_propagation()
+      }
+    >
+      <canvas id="ground" width={canvas_pixels} height={canvas_pixels}></canvas>
+      <canvas id="water" width={canvas_pixels} height={canvas_pixels}></canvas>
+      <canvas id="property" width={canvas_pixels} height={canvas_pixels}></canvas>
+      <canvas id="pointer" width={canvas_pixels} height={canvas_pixels}></canvas>
+    </div>
+  </Zoomable>
+}

@@ -1,0 +1,32 @@
+// Steps that the page tests share.
+import test_tabs { BrowserTab, TestColor, css }
+import vectors { vec2 }
+import ../land/lattice { Position }
+import ../land/plots
+import ../rules/fixtures { plot }
+
+pub fn center_of(name: Str) -> Position { plots.all[plot(name)].center }
+
+fn on_screen(tab: BrowserTab, position: Position) -> Position {
+  (position / 1000.0 + vec2(0.5, 0.5)) * tab.bounding_box(css(".layers")).width
+}
+
+pub fn click_map(tab: BrowserTab, position: Position) {
+  spot = on_screen(tab, position)
+  tab.point_at(css(".layers"), spot.x, spot.y)
+  tab.pointer_down()
+  tab.pointer_up()
+}
+
+pub fn pick(tab: BrowserTab, name: Str) { click_map(tab, center_of(name)) }
+
+pub fn color_at(tab: BrowserTab, layer: Str, position: Position) -> TestColor {
+  spot = on_screen(tab, position)
+  tab.color_at(css("#{layer}"), spot.x, spot.y)
+}
+
+// The color of a plot's western border, which is its owner's.
+pub fn border_of(tab: BrowserTab, name: Str) -> Text {
+  color = color_at(tab, "property", center_of(name) - vec2(24.0, 0.0))
+  "#{color.r.hex(2)}{color.g.hex(2)}{color.b.hex(2)}"
+}

@@ -1,0 +1,19 @@
+// How figures and lists are written.
+
+pub fn money(thousands: Int) -> Text { "${thousands.with_commas()}k" }
+
+pub fn meters(decimeters: Int) -> Text { "{tenths(decimeters)} m" }
+
+pub fn meters_between(lowest: Int, highest: Int) -> Text { "{tenths(lowest)}–{meters(highest)}" }
+
+fn tenths(number: Int) -> Text { "{number / 10}.{number % 10}" }
+
+pub fn listed(names: [Text]) -> Text {
+  if names.size < 2 { return names.join("") }
+  "{names[..names.size - 1].join(", ")} and {names[names.size - 1]}"
+}
+
+expect money(1250) == "$1,250k"
+expect meters_between(650, 723) == "65.0–72.3 m"
+expect listed(["Kettle"]) == "Kettle"
+expect listed(["Kettle", "Ember", "Ladle"]) == "Kettle, Ember and Ladle"
