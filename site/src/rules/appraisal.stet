@@ -3,7 +3,7 @@ import ./buildings { Building, closing_price, closing_years }
 import ./sites { Site }
 
 // Money that's a year away is worth this much of money in hand, which could be put to work.
-const patience = 0.87
+const patience = 0.8
 
 // What a building will bring in if it stands through the coming rain. After that it's scrapped as
 // soon as that pays better.
@@ -53,8 +53,8 @@ pub fn plot_value(building: Building?, future: [Site]) -> Int {
 const shore = Site { zone: :waterfront, lake_size: 1 }
 
 // One year's rent of 26 and the salvage of 24, both a year away.
-expect plot_value(:bathhouse, [shore, Site { zone: :flooded }]) == 43
+expect plot_value(:bathhouse, [shore, Site { zone: :flooded }]) == 40
 expect plot_value(none, [shore, Site { zone: :flooded }]) == 0
 
-// A bathhouse is best, at 0.87 × (26 + 78) - 60, and the land adds 0.87 × 100.
-expect plot_value(none, [shore]) == 117
+// A bathhouse is best, at 0.8 × (26 + 78) - 60, and the land adds 0.8 × 100.
+expect plot_value(none, [shore]) == 103

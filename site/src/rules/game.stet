@@ -13,7 +13,11 @@ import ./works { Work }
 
 const starting_cash = 250
 
-pub type Phase = bidding | building | over
+pub table Phase | label: Str {
+  bidding       | "Bid for land"
+  building      | "Build before the rain"
+  over          | "The lake is full"
+}
 
 pub type Move =
   | bid(plot: Size, amount: Int)
@@ -55,7 +59,8 @@ fn Game.starting_from(take board: Board, outlet: Outlet, crater_number: Int) -> 
   Game { crater_number, board, outlet }
 }
 
-// Each developer gets a bathhouse in a different hollow, with as near three years left as can be.
+// Each developer gets a bathhouse with as near three years left as can be, and in a hollow of their
+// own if there's a choice.
 fn grant_first_plots(edit board: Board) {
   forecast = Forecast(board, :average)
   for hollow, developer in Developer.all {
@@ -64,7 +69,7 @@ fn grant_first_plots(edit board: Board) {
     plot = shore.min_by(it => {
       ground = board.chart.grounds[it]
       years_left = forecast.sites_of(it).count(site => site.zone != :flooded)
-      (ground.hollow != hollow, ground.feature == :hot_spring, (years_left - 3).abs())
+      (ground.feature == :hot_spring, (years_left - 3).abs(), ground.hollow != hollow)
     }) else panic("the first rain makes a shore")
 
     board.ledger.sell(plot, developer, 0)

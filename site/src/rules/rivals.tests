@@ -2,7 +2,7 @@ import ./fixtures { plot, ramp_board }
 
 test "a low plot tempts the rival who expects drought, and not the one who expects floods" {
   var board = ramp_board()
-  board.lots = [Lot { plot: plot("D4"), reserve: 10, caller: :you }]
+  board.lots = [Lot { plot: plot("D4"), reserve: 5, caller: :you }]
   expect Rival.dunes.bids(board).map(it => it.plot) == [plot("D4")]
   expect Rival.ark.bids(board).is_empty()
 }

@@ -3,6 +3,9 @@ import ../land/chart { Chart, Feature, Ground }
 import ../land/lakes { lake_around }
 import ../land/plots
 
+// How far above the water a plot can be, in decimeters, and still be on the waterfront.
+pub const highest_bank = 120
+
 pub table Zone | label: Str {
   flooded      | "Under water"
   waterfront   | "Waterfront"
@@ -16,7 +19,7 @@ pub data Site { zone: Zone, lake_size: Size = 0, feature: Feature = :ordinary }
 pub fn is_flooded(ground: Ground, levels: [Int]) -> Bool { levels[ground.hollow] > ground.height }
 
 // The site of every plot, once this much rain has fallen. A waterfront plot is next to a flooded
-// one, and a plot with a lake view is next to a waterfront one.
+// one, and isn't on a cliff above it. Any other that's within two of a flooded one has a lake view.
 pub fn sites_after(chart: Chart, rainfall: Int) -> List<Site> {
   claim result.size == chart.grounds.size
   claim every plot, ground in chart.grounds {
@@ -25,10 +28,12 @@ pub fn sites_after(chart: Chart, rainfall: Int) -> List<Site> {
 
   levels = chart.levels_after(rainfall)
   sizes = lake_sizes(chart, levels)
-  over =
-    chart.grounds.map(ground => if is_flooded(ground, levels) { sizes[ground.hollow] } else { 0 })
-  beside = largest_nearby(over)
-  in_view = largest_nearby(beside)
+  over = chart.grounds.map(it => if is_flooded(it, levels) { sizes[it.hollow] } else { 0 })
+  beside = largest_next_door(over, (plot, neighbor) => {
+    chart.grounds[plot].height <= levels[chart.grounds[neighbor].hollow] + highest_bank
+  })
+
+  in_view = largest_next_door(largest_next_door(over, (_, _) => true), (_, _) => true)
   List.filled_by(chart.grounds.size, plot => Site {
     zone: zone_for(is_flooded(chart.grounds[plot], levels), beside[plot] > 0, in_view[plot] > 0),
     lake_size: if beside[plot] > 0 { beside[plot] } else { in_view[plot] },
@@ -48,10 +53,14 @@ fn lake_sizes(chart: Chart, levels: [Int]) -> List<Int> {
   List.filled_by(levels.size, hollow => lake_around(hollow, passes, levels).hollow_count())
 }
 
-fn largest_nearby(sizes: [Int]) -> List<Int> {
-  plots.all.map(plot => {
+// For each plot, the largest size among those of its neighbors that count.
+fn largest_next_door(sizes: [Int], counts: fn(Int, Int) -> Bool) -> List<Int> {
+  List.filled_by(sizes.size, plot => {
     var largest = 0
-    for neighbor in plot.neighbors { largest = max(largest, sizes[neighbor]) }
+    for neighbor in plots.all[plot].neighbors {
+      if sizes[neighbor] > largest and counts(plot, neighbor) { largest = sizes[neighbor] }
+    }
+
     largest
   })
 }

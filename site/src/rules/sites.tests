@@ -14,3 +14,10 @@ test "a lake grows when its hollows merge" {
   expect sites_after(ramp(), 249)[plot(name)].lake_size == 1
   expect sites_after(ramp(), 250)[plot(name)].lake_size == 2
 }
+
+test "a plot that's more than 12 m above the water next to it only has a view" {
+  var chart = ramp()
+  chart.grounds[plot("C4")].height = 290
+  expect sites_after(chart, 169)[plot("C4")].zone == :lake_view
+  expect sites_after(chart, 170)[plot("C4")].zone == :waterfront
+}
