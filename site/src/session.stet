@@ -1,8 +1,9 @@
 // The game that's being played.
+import widgets/toasts
 import ./land/crater { Crater }
 import ./land/lattice { Position }
 import ./land/plots
-import ./rules/game { Game }
+import ./rules/game { Game, Move }
 
 const first_crater = 1
 
@@ -19,4 +20,13 @@ pub fn move_selection(direction: Position) {
   } else {
     plots.all.size / 2
   }
+}
+
+pub fn play(move: Move) {
+  @game.play(move) catch refusal {
+    toasts.show(refusal.message, kind: :warning)
+    return
+  }
+
+  if move is :open_bids | :rain { @selected = none }
 }

@@ -48,6 +48,7 @@ task paint_pointer {
   await next_draw()
   pen = ink.fresh_pen(document.element("canvas#pointer")) else return
   if session.selected is some(plot) { property.draw_selection(pen, plot) }
+  property.draw_lots(pen, session.game.board, session.game.envelope)
   if @hovered is some(plot) { property.draw_hover(pen, session.game.board, plot) }
 }
 
@@ -61,7 +62,7 @@ pub view CraterMap() {
       class="layers"
       class.over-plot={@hovered is not none}
       tabindex="0"
-      role="application"
+      role="button"
       aria-label="Plots. Choose one with the arrow keys."
       on.click={session.select(plot_under(event))}
       on.pointermove={@hovered = if event.touch { none } else { plot_under(event) }}

@@ -1,4 +1,7 @@
 // Steps that the page tests share.
+//
+// The tests play crater 1. You start with a bathhouse on P6, at 44.8 m beside Ladle. The record
+// reads 56, 78, 150, 54, 61, 69, 39, 67 and 53 cm, and the next rains are 44, 128, 81 and 101 cm.
 import test_tabs { BrowserTab, TestColor, css }
 import vectors { vec2 }
 import ../land/lattice { Position }
@@ -29,4 +32,21 @@ pub fn color_at(tab: BrowserTab, layer: Str, position: Position) -> TestColor {
 pub fn border_of(tab: BrowserTab, name: Str) -> Text {
   color = color_at(tab, "property", center_of(name) - vec2(24.0, 0.0))
   "#{color.r.hex(2)}{color.g.hex(2)}{color.b.hex(2)}"
+}
+
+pub fn bid(tab: BrowserTab, name: Str, amount: Int) {
+  pick(tab, name)
+  tab.type("Your limit", "{amount}")
+  tab.click("Bid")
+}
+
+pub fn cash(tab: BrowserTab) -> Text { tab.texts(css(".cash strong")).join("") }
+
+pub fn rain(tab: BrowserTab) { tab.click("Let it rain") }
+
+pub fn pass_years(tab: BrowserTab, count: Int) {
+  for _ in 0..count {
+    tab.click("Open the bids")
+    rain(tab)
+  }
 }

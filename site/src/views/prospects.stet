@@ -1,0 +1,34 @@
+// A plot's years to come, by each reading of the rainfall record.
+import ../outlook
+import ../rules/forecast { Fate, Outlook, fate }
+import ../session
+
+table describe(verdict: Fate) -> Str {
+  :doomed    => "It’s below every gap, so it will flood."
+  :uncertain => "It may stay dry. That depends on the lowest gap."
+  :safe      => "It’s above the lowest gap, so it never floods."
+}
+
+fn flooding(plot: Size, reading: Outlook) -> Text {
+  years = outlook.forecast_for(reading).years_until(plot, :flooded) else return "stays dry"
+  if years == 1 { "floods this year" } else { "floods in year {session.game.year() + years - 1}" }
+}
+
+pub view Prospects(plot: Size) {
+  live longest = Outlook.all.map(it => outlook.forecast_for(it).years.size).max() else 1
+
+  <ul class="prospects" aria-label="The years ahead">
+    for reading in Outlook.all {
+      <li>
+        <span>{reading.label}</span>
+        <span class="years" aria-hidden="true">
+          for year, site in outlook.forecast_for(reading).sites_of(plot) key year {
+            <i class="zone-{site.zone.name}" style.width="{100.0 / F64(@longest)}%"></i>
+          }
+        </span>
+        <span class="flooding">{flooding(plot, reading)}</span>
+      </li>
+    }
+  </ul>
+  <p class="fate muted">{describe(fate(session.game.board, plot))}</p>
+}

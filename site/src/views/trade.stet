@@ -1,0 +1,77 @@
+// The forms for bidding on a plot and for selling one.
+import ../rules/auction { bids_a_year }
+import ../session
+import ../words { money }
+
+pub view Trade(plot: Size) {
+  live owner = session.game.board.ledger.owner(plot)
+
+  if session.game.phase != :bidding {
+    if @owner is none {
+      <p class="muted">"You can bid for it next year, if it’s still dry."</p>
+    }
+  } else if @owner == :you {
+    <OfferForm plot={plot}/>
+  } else if @owner is none or session.game.board.lot(plot) is not none {
+    <BidForm plot={plot}/>
+  } else {
+    <p class="muted">"It isn’t for sale."</p>
+  }
+}
+
+fn problem_with_bid(plot: Size, amount: Int?) -> Text? {
+  whole = amount else return "Enter a whole number of thousands."
+  session.game.envelope.check_bid(session.game.board, plot, whole) catch refusal {
+    return refusal.message
+  }
+
+  none
+}
+
+view BidForm(plot: Size) {
+  live placed = session.game.envelope.amount(plot)
+  live reserve = session.game.board.reserve(plot)
+  var amount: Int? = @placed else @reserve
+  live problem = problem_with_bid(plot, @amount)
+
+  <form class="trade" on.submit={session.play(:bid(plot, @amount else return))}>
+    <MoneyField label="Your limit" amount={edit @amount}/>
+    <button disabled={@problem is not none or @amount == @placed}>
+      if @placed is none { "Bid" } else { "Change" }
+    </button>
+    if @placed is not none { <Withdraw plot={plot}/> }
+    <small role="status" class.danger={@problem is not none}>
+      {@problem else "If you win, you pay the next highest bid, and at least {money(@reserve)}."}
+    </small>
+  </form>
+}
+
+view OfferForm(plot: Size) {
+  var amount: Int? =
+    session.game.board.reserve(plot) + (session.game.board.ledger.building(plot)?.cost else 0)
+
+  if session.game.board.lot(plot) is some(lot) {
+    <div class="trade">
+      <span>"You’re selling it for {money(lot.reserve)} or more."</span>
+      <Withdraw plot={plot}/>
+    </div>
+  } else {
+    <form class="trade" on.submit={session.play(:offer(plot, @amount else return))}>
+      <MoneyField label="Ask at least" amount={edit @amount}/>
+      <button disabled={(@amount else 0) < 1}>"Sell at auction"</button>
+    </form>
+  }
+}
+
+view MoneyField(label: Str, edit amount: Int?) {
+  <label>
+    {label}
+    <span class="input">
+      "$" <input aria-label={label} inputmode="numeric" value={edit @amount}/> "k"
+    </span>
+  </label>
+}
+
+view Withdraw(plot: Size) {
+  <button type="button" class="link" on.click={session.play(:withdraw(plot))}>"Withdraw"</button>
+}

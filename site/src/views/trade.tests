@@ -1,0 +1,79 @@
+import test_tabs { css, open_tab }
+import ../colors { color_of }
+import ./player { bid, border_of, cash, pass_years, pick }
+
+with test_tabs
+
+test "the winner of a contested plot pays the runner-up's bid, and a loser pays nothing" {
+  tab = open_tab("/")
+  bid(tab, "J11", 100)
+  bid(tab, "M10", 18)
+  expect cash(tab) == "$132k" and tab.is_visible("to spend, and $118k in bids")
+  expect tab.texts(css(".lots .figure"))
+    == ["from $5k", "You bid $100k", "You bid $18k", "from $41k"]
+
+  tab.click("Open the bids")
+  expect tab.texts(css(".results b"))[1..3] == ["You bought J11", "Max Lately bought M10"]
+  expect tab.texts(css(".results small"))[1] == "You $100k · Sunny Dunes $23k · Max Lately $21k"
+  expect tab.texts(css(".results .figure"))[1..3] == ["$23k", "$18k"]
+  expect cash(tab) == "$227k"
+  expect border_of(tab, "J11") == color_of(:you) and border_of(tab, "M10") == color_of(:lately)
+}
+
+test "a bid can be changed or withdrawn, and a half-typed one isn't carried to another plot" {
+  tab = open_tab("/")
+  bid(tab, "M3", 40)
+  tab.type("Your limit", "250")
+  tab.click("Change")
+  expect cash(tab) == "$0k" and tab.is_visible("Wanted by you")
+
+  tab.click("Withdraw")
+  expect cash(tab) == "$250k" and not tab.is_visible("Wanted by you")
+  pick(tab, "J4")
+  expect tab.value("Your limit") == "20"
+}
+
+test "a bid that can't be made says why" {
+  tab = open_tab("/")
+  pick(tab, "M3")
+  for (typed, reason) in [
+    ("9", "That’s less than the reserve."),
+    ("251", "You don’t have that much to spend."),
+    ("12.5", "Enter a whole number of thousands."),
+    ("", "Enter a whole number of thousands."),
+  ] {
+    tab.type("Your limit", typed)
+    expect tab.is_disabled("Bid") and tab.is_visible(reason)
+  }
+
+  pick(tab, "F7")
+  expect tab.is_visible("It isn’t for sale.") and tab.count(css(".trade")) == 0
+  pick(tab, "L4")
+  expect tab.is_visible("Under water") and tab.count(css(".trade")) == 0
+}
+
+test "selling a plot pays you, and hands it over" {
+  tab = open_tab("/")
+  pick(tab, "P6")
+  tab.type("Ask at least", "30")
+  tab.click("Sell at auction")
+  expect tab.is_visible("You’re selling it for $30k or more.")
+
+  tab.click("Open the bids")
+  expect tab.is_visible("Sunny Dunes bought P6 from you")
+  expect tab.texts(css(".results .figure")).last() == "$43k" and cash(tab) == "$293k"
+  expect border_of(tab, "P6") == color_of(:dunes)
+}
+
+// M3 floods after 298 cm more. The outlooks expect 48, 69, 53 and 99 cm a year, and after the
+// first year's 44 cm they expect 45, 67, 54 and 99.
+test "a plot's card says when each outlook would flood it" {
+  tab = open_tab("/")
+  pick(tab, "M3")
+  expect tab.texts(css(".facts")) == ["Unowned · 49.0 m"]
+  expect tab.texts(css(".flooding")) == [7, 5, 6, 4].map(year => "floods in year {year}")
+
+  pass_years(tab, 1)
+  pick(tab, "M3")
+  expect tab.texts(css(".flooding")) == [7, 5, 6, 4].map(year => "floods in year {year}")
+}
