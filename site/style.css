@@ -89,6 +89,12 @@ h1, h2, h3, p, ul, ol { margin: 0 }
 .figure { margin-left: auto; white-space: nowrap; font-variant-numeric: tabular-nums }
 .yours { color: var(--yours) }
 
+.sprite { flex: none; width: 32px; height: 32px; stroke-width: 1.2; stroke-linejoin: round; stroke-linecap: round }
+.works li > div { padding: 2px 0 }
+h4 { margin: 0; color: var(--muted-foreground); font: 600 11px var(--font-sans); letter-spacing: 0.05em; text-transform: uppercase }
+.holdings { max-height: 420px; font-size: 13px }
+.flood-warning { padding: 7px 14px; background: #fde5c0; color: #6b3d00; font-size: 13px }
+
 .initial {
   flex: none;
   display: inline-grid;

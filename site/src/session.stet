@@ -1,4 +1,5 @@
 // The game that's being played.
+import extra/undo
 import widgets/toasts
 import ./land/crater { Crater }
 import ./land/lattice { Position }
@@ -10,6 +11,9 @@ const first_crater = 1
 pub var crater = Frozen.of(Crater(first_crater))
 pub var game = Game(@crater.value)
 pub var selected: Size? = none
+var history = undo.History<Game>.new()
+
+pub live can_undo = @history.can_undo()
 
 pub fn select(plot: Size?) { @selected = plot }
 
@@ -23,10 +27,21 @@ pub fn move_selection(direction: Position) {
 }
 
 pub fn play(move: Move) {
+  before = copy @game
   @game.play(move) catch refusal {
     toasts.show(refusal.message, kind: :warning)
     return
   }
 
-  if move is :open_bids | :rain { @selected = none }
+  if move is :work(:haul(_, to)) { @selected = to }
+
+  // Opening the bids and the rain both reveal something, so there's no going back past them.
+  if move is :open_bids | :rain {
+    @history.clear()
+    @selected = none
+  } else {
+    @history.record(before)
+  }
 }
+
+pub fn take_back() { @history.undo(edit @game) }

@@ -5,6 +5,7 @@ import ../land/plots
 import ../rules/board { Board }
 import ../session
 import ../words { meters }
+import ./construction { Construction }
 import ./prospects { Prospects }
 import ./trade { Trade }
 
@@ -39,6 +40,7 @@ pub view PlotCard(plot: Size) {
       <p class="muted">"The lake has this plot for good, and it earns nothing."</p>
     } else if session.game.phase != :over {
       <Prospects plot={plot}/>
+      <Construction plot={plot}/>
       <Trade plot={plot}/>
     }
   </section>

@@ -1,0 +1,94 @@
+import test_tabs { BrowserTab, css, open_tab }
+import ./player { bid, cash, pass_years, pick, rain }
+
+with test_tabs
+
+// M3 is at 49.0 m, and costs $10k. It has a view of Thimble for one year, is on its shore for the
+// next, on the shore of Thimble and Saucer for a third, and floods in the fourth.
+fn after_buying_uphill() -> BrowserTab {
+  tab = open_tab("/")
+  bid(tab, "M3", 10)
+  tab.click("Open the bids")
+  tab
+}
+
+test "a hotel's rent follows the water, and stops when it floods" {
+  tab = after_buying_uphill()
+  pick(tab, "P6")
+  tab.click("Scrap Bathhouse for $24k")
+  pick(tab, "M3")
+  tab.click("Build Hotel for $160k")
+  expect cash(tab) == "$104k"
+
+  rain(tab)
+  expect cash(tab) == "${104 + 15}k"
+  for total in [15 + 40, 15 + 40 + 48, 15 + 40 + 48] {
+    pass_years(tab, 1)
+    expect cash(tab) == "${104 + total}k"
+  }
+
+  pick(tab, "M3")
+  expect tab.is_visible("Under water") and tab.count(css(".works")) == 0
+}
+
+test "a vacant plot's card adds up what each building would earn" {
+  tab = after_buying_uphill()
+  pick(tab, "M3")
+
+  // On average rain, it has a view for a year and the shore for three, and the last is after a
+  // merge.
+  expect tab.texts(css(".works small")) == [
+    "$6k this year, ${6 + 3 * 10}k in all",
+    "$6k this year, ${6 + 3 * 26}k in all",
+    "$15k this year, ${15 + 2 * 40 + 48}k in all",
+  ]
+}
+
+test "a hauled building earns at its new plot, and the list of your land follows it" {
+  tab = after_buying_uphill()
+  pick(tab, "P6")
+  tab.click("Haul To M3 for ${8 + 2 * 4 + 2}k")
+  expect tab.texts(css(".facts")) == ["Your bathhouse · 49.0 m"] and cash(tab) == "$222k"
+
+  tab.click("Your land")
+  expect tab.texts(css(".holdings td"))
+    == ["P6", "Vacant", "$0k", "year 3", "M3", "Bathhouse", "$6k", "year 5"]
+  rain(tab)
+  expect cash(tab) == "$228k"
+}
+
+test "work can be undone, but an auction and the rain can't" {
+  tab = after_buying_uphill()
+  expect tab.is_disabled("Undo")
+  pick(tab, "M3")
+  tab.click("Build Hotel for $160k")
+  tab.click("Undo")
+  expect cash(tab) == "$240k"
+
+  tab.click("Build Vineyard for $30k")
+  rain(tab)
+  expect tab.is_disabled("Undo")
+}
+
+test "a double click builds once, and doesn't scrap what it built" {
+  tab = after_buying_uphill()
+  pick(tab, "M3")
+  tab.double_click("Build Vineyard for $30k")
+  expect cash(tab) == "$210k"
+}
+
+test "a double click opens the bids, and doesn't go on to the rain" {
+  tab = open_tab("/")
+  tab.double_click("Open the bids")
+  expect tab.is_visible("Build before the rain")
+}
+
+test "you're warned before a wet year floods a building" {
+  tab = open_tab("/")
+  expect tab.count(css(".flood-warning")) == 0
+  bid(tab, "K5", 20)
+  tab.click("Open the bids")
+  pick(tab, "K5")
+  tab.click("Build Vineyard for $30k")
+  expect tab.texts(css(".flood-warning")) == ["A wet year would flood your building on K5"]
+}
