@@ -26,3 +26,11 @@ pub fn draw(pen: Pen, crater: Crater, rainfall: Int) {
     ink.fill(pen, band, color)
   }
 }
+
+// A forecast's water is see-through, with a dashed shore, so that it isn't taken for the real
+// thing.
+pub fn draw_forecast(pen: Pen, crater: Crater, rainfall: Int) {
+  shore = ink.outline(rings_above(depths(crater, rainfall), 0))
+  ink.fill(pen, shore, "rgb(95 180 225 / 0.62)")
+  ink.stroke(pen, shore, "#0b5a9c", 2.2, [7.0, 6.0])
+}

@@ -95,3 +95,8 @@ pub fn Board.fortune(self, developer: Developer) -> Fortune {
 pub fn Board.shore_of(self, developer: Developer) -> List<Size> {
   @ledger.plots_of(developer).filter(plot => @sites[plot].zone == :waterfront)
 }
+
+// The developers, richest first.
+pub fn Board.standings(self) -> List<Developer> {
+  Developer.all.sorted_by(developer => -@fortune(developer).total())
+}

@@ -2,8 +2,8 @@
 import random
 
 const usual_rain = 68.0
-pub const least_rain = 25
-const most_rain = 150
+const least_rain = 25
+pub const most_rain = 150
 
 // How many years are already on record when a game begins.
 pub const years_on_record = 9

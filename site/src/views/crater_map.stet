@@ -9,6 +9,8 @@ import ../map/ink
 import ../map/labels
 import ../map/property
 import ../map/terrain
+import ../outlook
+import ../rules/sites { sites_after }
 import ../session
 
 const canvas_pixels = 1600
@@ -24,22 +26,26 @@ task paint_ground {
 }
 
 task paint_water {
-  restart on session.crater.number, session.game.board.rainfall
+  restart on session.crater.number, session.game.board.rainfall, outlook.rainfall
 
   await next_draw()
   pen = ink.fresh_pen(document.element("canvas#water")) else return
+  if outlook.years_ahead > 0 {
+    flood.draw_forecast(pen, session.crater.value, outlook.rainfall)
+  }
+
   flood.draw(pen, session.crater.value, session.game.board.rainfall)
 }
 
 task paint_property {
-  restart on session.game
+  restart on session.game, outlook.rainfall
 
   await next_draw()
   pen = ink.fresh_pen(document.element("canvas#property")) else return
   board = session.game.board
   for gap in board.chart.gaps { labels.draw_cloud(pen, gap) }
-  property.draw(pen, board, board.sites)
-  labels.draw_hollows(pen, board.chart.value, board.levels())
+  property.draw(pen, board, sites_after(board.chart.value, outlook.rainfall))
+  labels.draw_hollows(pen, board.chart.value, board.chart.levels_after(outlook.rainfall))
 }
 
 task paint_pointer {

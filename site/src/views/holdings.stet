@@ -25,10 +25,10 @@ fn holding(plot: Size) -> Holding {
 pub view Holdings() {
   live rows = session.game.board.dry_plots_of(:you).map(plot => holding(plot))
   live columns = [
-    column("name", "Plot"),
-    column("building", "Use"),
-    column("rent", "Rent", numeric: true),
-    column("years_left", "Floods", numeric: true),
+    column("name", "Plot", width: 60),
+    column("building", "Use", width: 90),
+    column("rent", "Rent", width: 70, numeric: true),
+    column("years_left", "Floods", width: 90, numeric: true),
   ]
   live table =
     data_table.table(@rows, it => it.name, @columns, default_sort: "years_left", is_paged: false)

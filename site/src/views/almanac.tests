@@ -1,0 +1,58 @@
+import test_tabs { css, open_tab }
+import ./player { center_of, color_at, pass_years }
+
+with test_tabs
+
+test "the rainfall record gains each year's rain, and the outlooks follow it" {
+  tab = open_tab("/")
+  expect tab.texts(css(".segmented small")) == ["48 cm", "69 cm", "53 cm", "99 cm"]
+
+  pass_years(tab, 2)
+  expect tab.texts(css(".segmented small")) == ["45 cm", "72 cm", "75 cm", "118 cm"]
+  expect tab.attribute(css(".rain-chart i:last-of-type"), "aria-label") == "Year 2: 128 cm"
+  heights = [10, 11].map(n => tab.bounding_box(css(".rain-chart i:nth-of-type({n})")).height)
+  expect (heights[1] / heights[0]).is_near(128.0 / 44.0, 0.02)
+
+  tab.click("Wet outlook")
+  expect tab.is_visible("The line is 118 cm, the average of the wettest third of the years.")
+}
+
+test "the passes go from dry to spilling to merged" {
+  tab = open_tab("/")
+  expect tab.texts(css(".passes .figure")) == ["44.0 m", "50.5 m", "54.7 m", "55.0 m"]
+  expect tab.texts(css(".passes small"))[..2]
+    == ["Thimble has 16.3 m to go", "Kettle has 12.7 m to go"]
+
+  pass_years(tab, 3)
+  expect tab.texts(css(".passes small"))
+    == ["Merged", "Kettle is spilling over", "Ember is spilling over", "Ladle has 3.1 m to go"]
+}
+
+test "your worth is your cash, your land and three years' rent, until the land floods" {
+  tab = open_tab("/")
+  expect tab.texts(css(".standings .figure"))[0] == "${250 + 100 + 3 * 26}k"
+
+  pass_years(tab, 3)
+  place =
+    tab.texts(css(".standings b")).find_where(it => it == "You") else panic("you aren't listed")
+  expect tab.texts(css(".standings .figure"))[place] == "${250 + 26}k"
+}
+
+// M3 needs 298 cm more, which is five average years or four wet ones.
+test "looking ahead floods the map by the chosen outlook, until the next step" {
+  tab = open_tab("/")
+  tab.type("Years ahead", "3")
+  expect color_at(tab, "water", center_of("M3")).a == 0
+  tab.type("Years ahead", "5")
+  expect color_at(tab, "water", center_of("M3")).a > 0
+    and tab.is_visible("A guess at the end of year 5")
+  tab.click("Dry outlook")
+  expect color_at(tab, "water", center_of("M3")).a == 0
+
+  tab.type("Years ahead", "20")
+  tab.click("Wet outlook")
+  expect tab.is_visible("Full in year 12, if the lowest gap is at 72.8 m")
+
+  tab.click("Open the bids")
+  expect tab.value("Years ahead") == "0" and color_at(tab, "water", center_of("M3")).a == 0
+}
