@@ -24,7 +24,7 @@ pub fn choose(outlook: Outlook) { @chosen = outlook }
 pub fn look_ahead(years: Int) { @asked_ahead = years }
 
 task return_to_today {
-  restart on session.game.phase, session.game.crater_number
+  restart on session.game.phase, session.game.crater_number, session.storm is none
 
   @asked_ahead = 0
 }

@@ -4,13 +4,20 @@ import widgets/toasts
 import ./land/crater { Crater }
 import ./land/lattice { Position }
 import ./land/plots
+import ./news { News }
 import ./rules/game { Game, Move }
 
 const first_crater = 1
+const storm_milliseconds = 1700.0
+
+// `progress` runs from 0 to 1, and `rainfall` is the crater's total at that moment.
+pub data Storm { rain: Int, progress: F64, rainfall: Int }
 
 pub var crater = Frozen.of(Crater(first_crater))
 pub var game = Game(@crater.value)
 pub var selected: Size? = none
+pub var storm: Storm? = none
+pub var news: News? = none
 var history = undo.History<Game>.new()
 
 pub live can_undo = @history.can_undo()
@@ -27,21 +34,47 @@ pub fn move_selection(direction: Position) {
 }
 
 pub fn play(move: Move) {
-  before = copy @game
-  @game.play(move) catch refusal {
+  if @storm is not none { return }
+  var next = copy @game
+  next.play(move) catch refusal {
     toasts.show(refusal.message, kind: :warning)
     return
   }
-
-  if move is :work(:haul(_, to)) { @selected = to }
 
   // Opening the bids and the rain both reveal something, so there's no going back past them.
   if move is :open_bids | :rain {
     @history.clear()
     @selected = none
+    @news = none
   } else {
-    @history.record(before)
+    @history.record(@game)
   }
+
+  if move is :work(:haul(_, to)) { @selected = to }
+  if move is :rain { show_storm(next) } else { @game = next }
+}
+
+// The page goes on showing the old year until the water has finished rising.
+action show_storm(next: Game) {
+  skip if running
+
+  rain = next.board.history[next.board.history.size - 1]
+  @storm = Storm { rain, progress: 0.0, rainfall: @game.board.rainfall }
+  start = await Window.next_frame()
+  loop {
+    progress = (await Window.next_frame() - start) / storm_milliseconds
+    if progress >= 1.0 { break }
+    fallen = (F64(rain) * progress).ceil().to_int_clamped()
+    @storm = Storm {
+      rain,
+      progress,
+      rainfall: min(@game.board.rainfall + fallen, next.board.rainfall),
+    }
+  }
+
+  @news = News(@game.board, next.board)
+  @game = next
+  @storm = none
 }
 
 pub fn take_back() { @history.undo(edit @game) }

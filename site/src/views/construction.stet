@@ -51,7 +51,7 @@ view WorkRow(building: Building, plot: Size, work: Work, verb: Str) {
         <button
           class="small figure"
           aria-label="{verb} {@title} for {money(price.abs())}"
-          disabled={price > session.game.free_cash()}
+          disabled={price > session.game.free_cash() or session.storm is not none}
           on.click={session.play(:work(work))}
         >
           "{verb} {if price < 0 { "+" } else { "" }}{money(price.abs())}"

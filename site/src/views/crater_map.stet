@@ -8,14 +8,21 @@ import ../map/flood
 import ../map/ink
 import ../map/labels
 import ../map/property
+import ../map/rain
 import ../map/terrain
 import ../outlook
 import ../rules/sites { sites_after }
 import ../session
+import ../words { money }
 
 const canvas_pixels = 1600
 
 var hovered: Size? = none
+
+live rainfall = session.storm?.rainfall else session.game.board.rainfall
+
+// The plots and the labels follow the forecast while one is showing.
+live labeled_rainfall = if outlook.years_ahead > 0 { outlook.rainfall } else { @rainfall }
 
 task paint_ground {
   restart on session.crater.number
@@ -26,7 +33,7 @@ task paint_ground {
 }
 
 task paint_water {
-  restart on session.crater.number, session.game.board.rainfall, outlook.rainfall
+  restart on session.crater.number, @rainfall, outlook.rainfall
 
   await next_draw()
   pen = ink.fresh_pen(document.element("canvas#water")) else return
@@ -34,27 +41,31 @@ task paint_water {
     flood.draw_forecast(pen, session.crater.value, outlook.rainfall)
   }
 
-  flood.draw(pen, session.crater.value, session.game.board.rainfall)
+  flood.draw(pen, session.crater.value, @rainfall)
 }
 
 task paint_property {
-  restart on session.game, outlook.rainfall
+  restart on session.game, @labeled_rainfall
 
   await next_draw()
   pen = ink.fresh_pen(document.element("canvas#property")) else return
   board = session.game.board
   for gap in board.chart.gaps { labels.draw_cloud(pen, gap) }
-  property.draw(pen, board, sites_after(board.chart.value, outlook.rainfall))
-  labels.draw_hollows(pen, board.chart.value, board.chart.levels_after(outlook.rainfall))
+  property.draw(pen, board, sites_after(board.chart.value, @labeled_rainfall))
+  labels.draw_hollows(pen, board.chart.value, board.chart.levels_after(@labeled_rainfall))
 }
 
 task paint_pointer {
-  restart on session.game, session.selected, @hovered
+  restart on session.game, session.selected, session.storm, @hovered
 
   await next_draw()
   pen = ink.fresh_pen(document.element("canvas#pointer")) else return
   if session.selected is some(plot) { property.draw_selection(pen, plot) }
   property.draw_lots(pen, session.game.board, session.game.envelope)
+  if session.storm is some(storm) and not window.match_media("(prefers-reduced-motion)").matches {
+    rain.draw(pen, storm.rain, storm.progress)
+  }
+
   if @hovered is some(plot) { property.draw_hover(pen, session.game.board, plot) }
 }
 
@@ -89,6 +100,22 @@ pub view CraterMap() {
       <canvas id="water" width={canvas_pixels} height={canvas_pixels}></canvas>
       <canvas id="property" width={canvas_pixels} height={canvas_pixels}></canvas>
       <canvas id="pointer" width={canvas_pixels} height={canvas_pixels}></canvas>
+      <Takings/>
     </div>
   </Zoomable>
+}
+
+// Counts the rain as it falls, and then floats each of the player's rents up from its plot.
+view Takings() {
+  if session.storm is not none {
+    <span class="gauge">"{@rainfall - session.game.board.rainfall} cm"</span>
+  } else if session.news is not none {
+    for plot in session.game.board.ledger.plots_of(:you) {
+      (rent, center) = (session.game.board.rent(plot), plots.all[plot].center * (100.0 / map_size))
+      if rent == 0 { continue }
+      <span class="payout" style.left="{50.0 + center.x}%" style.top="{48.0 + center.y}%">
+        "+{money(rent)}"
+      </span>
+    }
+  }
 }

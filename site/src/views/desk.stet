@@ -36,7 +36,7 @@ pub view Desk() {
       </p>
     </header>
     <div class="papers" key={(session.selected, session.game.phase)}>
-      if session.selected is some(plot) { <PlotCard plot={plot}/> }
+      if session.selected is some(plot) { <PlotCard plot={plot}/> } else { <Briefing/> }
       <Lists/>
     </div>
     <FloodWarning/>
@@ -47,6 +47,33 @@ pub view Desk() {
       <NextStep/>
     </footer>
   </section>
+}
+
+view Briefing() {
+  if session.news is some(news) {
+    <div class="news" role="status"><h3>{news.headline}</h3><p>{news.lines.join(" ")}</p></div>
+  } else if session.game.year() == 1 and session.game.phase == :bidding {
+    <div class="news">
+      <h3>"The crater has stopped draining"</h3>
+      <p>
+        "Waterfront plots earn the highest rents, and the waterfront climbs with every rain. "
+        "Buy tomorrow’s shoreline, and get your money out of today’s. "
+        "When the lake finds a gap in the rim, the richest developer wins. You’re in red."
+      </p>
+    </div>
+  }
+
+  if session.game.phase == :bidding {
+    <p>
+      <b>"Pick plots on the map, and bid for up to {bids_a_year}."</b>
+      " Your rivals may bid for them too."
+    </p>
+  } else if session.game.phase == :building {
+    <p>
+      <b>"Pick a plot of yours to build, haul or scrap."</b>
+      " Rent is paid after the rain, on whatever is still dry."
+    </p>
+  }
 }
 
 view Lists() {
@@ -81,7 +108,13 @@ view NextStep() {
       }
     >
       <Icon name={if @is_bidding { icons.gavel } else { icons.cloud_rain }}/>
-      if @is_bidding { "Open the bids" } else { "Let it rain" }
+      if @is_bidding {
+        "Open the bids"
+      } else if session.storm is none {
+        "Let it rain"
+      } else {
+        "Raining…"
+      }
     </button>
   }
 }

@@ -2,7 +2,7 @@
 //
 // The tests play crater 1. You start with a bathhouse on P6, at 44.8 m beside Ladle. The record
 // reads 56, 78, 150, 54, 61, 69, 39, 67 and 53 cm, and the next rains are 44, 128, 81 and 101 cm.
-import test_tabs { BrowserTab, TestColor, css }
+import test_tabs { BrowserTab, TestColor, css, wait }
 import vectors { vec2 }
 import ../land/lattice { Position }
 import ../land/plots
@@ -42,7 +42,11 @@ pub fn bid(tab: BrowserTab, name: Str, amount: Int) {
 
 pub fn cash(tab: BrowserTab) -> Text { tab.texts(css(".cash strong")).join("") }
 
-pub fn rain(tab: BrowserTab) { tab.click("Let it rain") }
+pub fn rain(tab: BrowserTab) {
+  tab.set_frame_rate(2)
+  tab.click("Let it rain")
+  wait(3s)
+}
 
 pub fn pass_years(tab: BrowserTab, count: Int) {
   for _ in 0..count {

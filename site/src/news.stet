@@ -1,0 +1,67 @@
+// Tells the player what a year's rain did.
+import ./land/lakes { Pass }
+import ./land/plots
+import ./rules/board { Board }
+import ./rules/forecast { Outlook }
+import ./rules/ledger { Developer }
+import ./words { listed, money }
+
+pub data News { headline: Text, lines: List<Text> }
+
+pub fn News.new(before: Board, after: Board) -> News {
+  rent = after.ledger.cash(:you) - before.ledger.cash(:you)
+  var lines: List<Text> = [
+    if rent > 0 { "You collected {money(rent)} in rent." } else { "You collected no rent." },
+  ]
+  lines += Developer.all.filter_map(developer => losses(developer, before, after))
+  lines += after.chart.joining_saddles().filter_map(it => change_at(it.pass, before, after))
+  if is_one_lake(after) and not is_one_lake(before) { lines.push("It’s all one lake now.") }
+
+  News { headline: headline(after.history[after.history.size - 1], before.history), lines }
+}
+
+fn headline(rain: Int, earlier: [Int]) -> Text {
+  usual = Outlook.average.yearly_rain(earlier)
+  kind = if earlier.all(it => it < rain) {
+    "The wettest year on record"
+  } else if earlier.all(it => it > rain) {
+    "The driest year on record"
+  } else if rain * 5 > usual * 6 {
+    "A wet year"
+  } else if rain * 5 < usual * 4 {
+    "A dry year"
+  } else {
+    "An ordinary year"
+  }
+
+  "{kind}: {rain} cm"
+}
+
+fn losses(developer: Developer, before: Board, after: Board) -> Text? {
+  drowned = before.dry_plots_of(developer).filter(plot => after.is_flooded(plot))
+  lost = drowned.filter_map(
+    plot => "the {(try after.ledger.building(plot)).name} on {plots.all[plot].name}"
+  )
+  if lost.is_empty() { none } else { "{developer.label} lost {listed(lost)}." }
+}
+
+fn is_one_lake(board: Board) -> Bool {
+  board.chart.joining_saddles().all(it => it.pass.joins(board.levels()))
+}
+
+fn change_at(pass: Pass, before: Board, after: Board) -> Text? {
+  hollows = after.chart.hollows
+  if pass.joins(after.levels()) and not pass.joins(before.levels()) {
+    return "{hollows[pass.first].name} and {hollows[pass.second].name} merged."
+  }
+
+  from = try pass.spilling_side(after.levels())
+  if pass.spilling_side(before.levels()) == from { return none }
+  "{hollows[from].name} began to spill into {hollows[pass.other_side(from)].name}."
+}
+
+expect headline(91, [30, 60, 90]) == "The wettest year on record: 91 cm"
+expect headline(90, [30, 60, 90]) == "A wet year: 90 cm"
+expect headline(72, [30, 60, 90]) == "An ordinary year: 72 cm"
+expect headline(30, [30, 60, 90]) == "A dry year: 30 cm"
+expect headline(29, [30, 60, 90]) == "The driest year on record: 29 cm"
