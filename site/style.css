@@ -11,6 +11,7 @@
   --rule: #dfd3ba;
   --water: #3388b0;
   --yours: #cf2448;
+  --hexagon: polygon(50% 0, 100% 25%, 100% 75%, 50% 100%, 0 75%, 0 25%);
   --toasts-inset: auto 1rem 5rem auto;
 }
 
@@ -95,7 +96,8 @@ h1, h2, h3, p, ul, ol { margin: 0 }
 .sprite { flex: none; width: 32px; height: 32px; stroke-width: 1.2; stroke-linejoin: round; stroke-linecap: round }
 .works li > div { padding: 2px 0 }
 h4 { margin: 0; color: var(--muted-foreground); font: 600 11px var(--font-sans); letter-spacing: 0.05em; text-transform: uppercase }
-.holdings { max-height: 420px; font-size: 13px }
+.holdings { max-height: 420px }
+.holdings table, .accounts table { font-size: 13px }
 .flood-warning { padding: 7px 14px; background: #fde5c0; color: #6b3d00; font-size: 13px }
 
 .initial {

@@ -100,3 +100,8 @@ pub fn Board.shore_of(self, developer: Developer) -> List<Size> {
 pub fn Board.standings(self) -> List<Developer> {
   Developer.all.sorted_by(developer => -@fortune(developer).total())
 }
+
+pub fn Board.winners(self) -> List<Developer> {
+  best = @fortune(@standings()[0]).total()
+  Developer.all.filter(developer => @fortune(developer).total() == best)
+}

@@ -4,6 +4,7 @@ import vectors { vec2 }
 import extra/zoomable { Zoomable }
 import ../land/lattice { map_size }
 import ../land/plots
+import ../map/ending
 import ../map/flood
 import ../map/ink
 import ../map/labels
@@ -19,6 +20,7 @@ const canvas_pixels = 1600
 
 var hovered: Size? = none
 
+live outlet = session.game.revealed_outlet()
 live rainfall = session.storm?.rainfall else session.game.board.rainfall
 
 // The plots and the labels follow the forecast while one is showing.
@@ -33,7 +35,7 @@ task paint_ground {
 }
 
 task paint_water {
-  restart on session.crater.number, @rainfall, outlook.rainfall
+  restart on session.crater.number, @rainfall, outlook.rainfall, @outlet
 
   await next_draw()
   pen = ink.fresh_pen(document.element("canvas#water")) else return
@@ -41,6 +43,7 @@ task paint_water {
     flood.draw_forecast(pen, session.crater.value, outlook.rainfall)
   }
 
+  if @outlet is some(outlet) { ending.draw_river(pen, session.crater.value, outlet) }
   flood.draw(pen, session.crater.value, @rainfall)
 }
 
@@ -50,9 +53,15 @@ task paint_property {
   await next_draw()
   pen = ink.fresh_pen(document.element("canvas#property")) else return
   board = session.game.board
-  for gap in board.chart.gaps { labels.draw_cloud(pen, gap) }
+  if @outlet is none {
+    for gap in board.chart.gaps { labels.draw_cloud(pen, gap) }
+  } else {
+    ending.gild_shore(pen, board)
+  }
+
   property.draw(pen, board, sites_after(board.chart.value, @labeled_rainfall))
   labels.draw_hollows(pen, board.chart.value, board.chart.levels_after(@labeled_rainfall))
+  if @outlet is some(outlet) { ending.name_outlet(pen, board, outlet) }
 }
 
 task paint_pointer {

@@ -7,6 +7,7 @@ import ../words { money }
 import ./holdings { FloodWarning, Holdings }
 import ./lots { Lots, Results }
 import ./plot_card { PlotCard }
+import ./verdict { Verdict }
 
 table Listing | label: Str {
   auction     | "Auction"
@@ -36,8 +37,13 @@ pub view Desk() {
       </p>
     </header>
     <div class="papers" key={(session.selected, session.game.phase)}>
-      if session.selected is some(plot) { <PlotCard plot={plot}/> } else { <Briefing/> }
-      <Lists/>
+      if session.selected is some(plot) { <PlotCard plot={plot}/> }
+      if session.game.revealed_outlet() is some(outlet) {
+        <Verdict board={session.game.board} outlet={outlet}/>
+      } else {
+        if session.selected is none { <Briefing/> }
+        <Lists/>
+      }
     </div>
     <FloodWarning/>
     <footer>

@@ -6,5 +6,5 @@ input { width: 100% }
 
 .legend { display: flex; flex-wrap: wrap; justify-content: center; gap: 2px 16px; padding: 0; color: var(--muted-foreground); font-size: 12px }
 .legend li { display: flex; align-items: center; gap: 5px }
-.legend i { width: 13px; height: 15px; clip-path: polygon(50% 0, 100% 25%, 100% 75%, 50% 100%, 0 75%, 0 25%) }
+.legend i { width: 13px; height: 15px; clip-path: var(--hexagon) }
 .legend :global(.sprite) { width: 17px; height: 17px }

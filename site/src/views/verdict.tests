@@ -1,0 +1,28 @@
+import test_tabs { css, open_tab }
+import ../land/crater { Crater }
+import ../land/lattice
+import ./player { bid, color_at, pass_years }
+
+with test_tabs
+
+// K7 is on the island, at 77.4 m, and goes for $19k. Crater 1 fills to 72.4 m, in its sixteenth
+// year.
+test "the game ends when the water finds the lowest gap, and shows who owns the shore" {
+  set_time_limit(120s)
+  tab = open_tab("/")
+  gap = lattice.position(Crater(1).outlet.point)
+  bid(tab, "K7", 100)
+  pass_years(tab, 15)
+  expect tab.count(css(".verdict")) == 0 and color_at(tab, "property", gap).a == 255
+
+  pass_years(tab, 1)
+  expect tab.is_visible("The water found Mule Gap at 72.4 m, and will rise no further.")
+  expect color_at(tab, "property", gap).a == 0 and color_at(tab, "water", gap).a == 255
+  expect not tab.is_visible("Open the bids") and not tab.is_visible("Let it rain")
+  place = tab.texts(css(".shore b")).find_where(it => it == "You") else panic("you aren't listed")
+  expect tab.texts(css(".shore .figure"))[place] == "1 plot"
+
+  cells = tab.texts(css(".accounts td"))
+  expect cells[12..] == ["You", "${250 - 19 + 26}k", "$100k", "${250 - 19 + 26 + 100}k"]
+  expect tab.is_visible("{cells[0]} wins") and tab.texts(css(".standings b"))[0] == cells[0]
+}
