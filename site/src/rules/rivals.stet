@@ -15,8 +15,9 @@ pub table Rival | developer: Developer | outlook: Outlook {
   lately        | :lately              | :recent
 }
 
-// A rival bids this percentage of what a plot is worth to it, so as to leave a profit.
-const keenness = 70
+// A rival bids this percentage of what a plot is worth to it, so as to leave a profit. The more
+// cash it has lying idle, the less profit it holds out for.
+fn keenness(cash: Int) -> Int { (55 + cash / 50).clamp(70, 95) }
 
 fn value_of(plot: Size, board: Board, forecast: Forecast) -> Int {
   plot_value(board.ledger.building(plot), forecast.sites_of(plot))
@@ -50,7 +51,7 @@ pub fn Rival.bids(self, board: Board) -> List<Bid> {
   for lot in lots.sorted_by(it => it.reserve - value_of(it.plot, board, forecast)) {
     // A building's salvage is certain, so it needs no margin. Half the purse is kept for building.
     salvage = board.ledger.building(lot.plot)?.salvage() else 0
-    limit = salvage + (value_of(lot.plot, board, forecast) - salvage) * keenness / 100
+    limit = salvage + (value_of(lot.plot, board, forecast) - salvage) * keenness(purse) / 100
     amount = min(limit, purse / 2)
     if amount < lot.reserve or bids.size == bids_a_year { continue }
     bids.push(Bid { bidder: @developer, plot: lot.plot, amount })
