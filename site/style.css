@@ -32,7 +32,8 @@ h1, h2, h3, p, ul, ol { margin: 0 }
   background: var(--table);
 }
 
-.masthead { grid-area: masthead }
+.masthead { grid-area: masthead; display: flex; flex-wrap: wrap; align-items: baseline; justify-content: space-between; gap: 4px 16px }
+.masthead nav { display: flex; align-items: baseline; gap: 12px; font-size: 13px; white-space: nowrap }
 .masthead h1 { font-size: 28px; line-height: 1.1 }
 .masthead em { color: var(--primary-text); font-weight: 400 }
 .stage { grid-area: stage; display: grid; align-content: start; gap: 10px; min-width: 0 }

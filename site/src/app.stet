@@ -5,11 +5,22 @@ import ./session
 import ./views/almanac { Almanac }
 import ./views/crater_map { CraterMap }
 import ./views/desk { Desk }
+import ./views/help { Help }
 import ./views/look_ahead { Legend, LookAhead }
+import ./views/new_game { NewGame }
 
 view Page() {
+  var shows_help = false
+
   <main class="game light" on.keydown.escape={session.select(none)}>
-    <header class="masthead"><h1>"Lakefront " <em>"for Now"</em></h1></header>
+    <header class="masthead">
+      <h1>"Lakefront " <em>"for Now"</em></h1>
+      <nav>
+        <span class="muted">"Crater {session.crater.number}"</span>
+        <button class="link" on.click={@shows_help = true}>"How to play"</button>
+        <button class="link" on.click={new_game.open()}>"New game"</button>
+      </nav>
+    </header>
     <div class="stage">
       <CraterMap/>
       if session.game.phase != :over { <LookAhead/> }
@@ -17,6 +28,8 @@ view Page() {
     </div>
     <Desk/>
     <Almanac/>
+    if @shows_help { <Help on.close={@shows_help = false}/> }
+    <NewGame/>
     <tooltips.Tooltips/>
     <toasts.ToastList/>
   </main>

@@ -1,4 +1,5 @@
-// The game that's being played.
+// The game that's being played, which is saved after every move.
+import storage
 import extra/undo
 import widgets/toasts
 import ./land/crater { Crater }
@@ -6,15 +7,17 @@ import ./land/lattice { Position }
 import ./land/plots
 import ./news { News }
 import ./rules/game { Game, Move }
+import ./rules/record { CraterNumber, Record, replay }
 
-const first_crater = 1
 const storm_milliseconds = 1700.0
 
 // `progress` runs from 0 to 1, and `rainfall` is the crater's total at that moment.
 pub data Storm { rain: Int, progress: F64, rainfall: Int }
 
-pub var crater = Frozen.of(Crater(first_crater))
-pub var game = Game(@crater.value)
+live saved = storage.slot("lakefront", Record {}, on.outside_change: follow_other_tab())
+
+pub var crater = Frozen.of(Crater(@saved.value.crater))
+pub var game = replay(@crater.value, @saved.value.moves)
 pub var selected: Size? = none
 pub var storm: Storm? = none
 pub var news: News? = none
@@ -40,6 +43,8 @@ pub fn play(move: Move) {
     toasts.show(refusal.message, kind: :warning)
     return
   }
+
+  save(next)
 
   // Opening the bids and the rain both reveal something, so there's no going back past them.
   if move is :open_bids | :rain {
@@ -77,4 +82,25 @@ action show_storm(next: Game) {
   @storm = none
 }
 
-pub fn take_back() { @history.undo(edit @game) }
+pub fn take_back() {
+  if @history.undo(edit @game) { save(@game) }
+}
+
+pub fn start(crater: CraterNumber) {
+  load(Record { crater })
+  save(@game)
+}
+
+fn save(latest: Game) {
+  @saved.set(Record { crater: latest.crater_number, moves: latest.moves })
+}
+
+fn follow_other_tab() { load(@saved.value) }
+
+fn load(record: Record) {
+  show_storm.stop()
+  if record.crater != @crater.number { @crater = Frozen.of(Crater(record.crater)) }
+  @game = replay(@crater.value, record.moves)
+  (@selected, @storm, @news) = (none, none, none)
+  @history.clear()
+}

@@ -1,5 +1,5 @@
 import test_tabs { css, open_tab, wait }
-import ./views/player { cash, center_of, color_at, pass_years, pick }
+import ./views/player { bid, cash, center_of, color_at, pass_years, pick }
 
 with test_tabs
 
@@ -35,4 +35,64 @@ test "once the rain has begun, it's too late to save a building from it" {
   wait(5s)
   expect color_at(tab, "water", center_of("P6")).a == 255
   expect cash(tab) == "$276k" and tab.has_text(css(".desk h2"), "Year 3")
+}
+
+test "a reload keeps the game, with its sealed bids and without what was undone" {
+  tab = open_tab("/")
+  pass_years(tab, 1)
+  bid(tab, "M3", 40)
+  bid(tab, "N4", 50)
+  tab.click("Undo")
+  lots = tab.texts(css(".lots li"))
+
+  tab.reload()
+  expect cash(tab) == "${276 - 40}k" and tab.texts(css(".lots li")) == lots
+}
+
+test "a reload doesn't take back the rain that has begun" {
+  tab = open_tab("/")
+  tab.click("Open the bids")
+  tab.click("Let it rain")
+  tab.reload()
+  expect cash(tab) == "$276k" and tab.has_text(css(".desk h2"), "Year 2")
+}
+
+test "two tabs play one game, and neither can undo the other's move" {
+  (one, other) = (open_tab("/"), open_tab("/"))
+  bid(one, "M3", 40)
+  bid(other, "N4", 50)
+  expect cash(one) == "$160k" and cash(other) == "$160k" and one.is_disabled("Undo")
+
+  // The second tab moves on while it's still raining in the first.
+  one.click("Open the bids")
+  one.click("Let it rain")
+  bid(other, "R1", 30)
+  wait(3s)
+  expect one.is_visible("You bid $30k") and cash(one) == cash(other)
+}
+
+test "a new game stops the old one's rain, and a canceled one changes nothing" {
+  tab = open_tab("/")
+  tab.click("Open the bids")
+  tab.click("New game")
+  tab.type("Crater number", "0")
+  expect tab.is_disabled("Start") and tab.is_visible("This ends your game in crater 1.")
+  tab.click("Cancel")
+
+  tab.click("Let it rain")
+  tab.click("New game")
+  tab.type("Crater number", "7")
+  tab.click("Start")
+  wait(3s)
+  expect tab.is_visible("Crater 7") and cash(tab) == "$250k" and tab.is_visible("Open the bids")
+
+  tab.reload()
+  expect tab.is_visible("Crater 7")
+}
+
+test "a save that can't be read gives a fresh game" {
+  tab = open_tab("/")
+  tab.store(:local, "lakefront", each("nonsense", `{"crater":-4,"moves":[]}`))
+  tab.reload()
+  expect tab.is_visible("Crater 1") and cash(tab) == "$250k"
 }

@@ -6,6 +6,7 @@ import ../session
 import ../words { money }
 import ./holdings { FloodWarning, Holdings }
 import ./lots { Lots, Results }
+import ./new_game
 import ./plot_card { PlotCard }
 import ./verdict { Verdict }
 
@@ -104,7 +105,9 @@ view Lists() {
 view NextStep() {
   live is_bidding = session.game.phase == :bidding
 
-  if session.game.phase != :over {
+  if session.game.phase == :over {
+    <button class="primary" on.click={new_game.open()}>"Try another crater"</button>
+  } else {
     <button
       class="primary"
       on.click={

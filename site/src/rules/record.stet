@@ -1,0 +1,26 @@
+// A game in the form that's saved.
+import json { Json }
+import ../land/crater { Crater }
+import ./game { Game, Move }
+
+pub const last_crater = 99_999
+
+pub type CraterNumber = Int where 1 <= it <= last_crater, "Choose a crater from 1 to 99999."
+
+pub data Record { crater: CraterNumber = 1, moves: List<Move> = [] }
+pub Record is Json
+
+// Plays the moves again. They may have been edited or damaged, so this stops at any that's refused.
+pub fn replay(crater: Crater, moves: [Move]) -> Game {
+  var game = Game(crater)
+  for move in moves {
+    game.play(move) catch _ { break }
+  }
+
+  game
+}
+
+test "a replay stops at the first move that breaks a rule" {
+  moves: List<Move> = [:open_bids, :rain, :work(:scrap(9999)), :open_bids]
+  expect replay(Crater(1), moves).moves == moves[..2]
+}

@@ -1,0 +1,74 @@
+// The rules, as the player reads them.
+import widgets/dialog
+import ../rules/auction { bids_a_year }
+import ../rules/buildings { Building, closing_price, closing_years }
+import ../rules/sites { Site, Zone, highest_bank }
+import ../sprites
+import ../words { money }
+import ./parts { Sprite }
+
+table bonus(building: Building) -> Str {
+  :vineyard  => "Half as much again on a sunny slope."
+  :bathhouse => "Half as much again on a hot spring."
+  :hotel     => "A fifth more for each other hollow that joins its lake."
+}
+
+fn plain_rent(building: Building, zone: Zone) -> Text {
+  money(building.rent(Site { zone, lake_size: if zone == :inland { 0 } else { 1 } }))
+}
+
+pub view Help(on.close) {
+  <dialog.Dialog aria-label="How to play" class="help" on.close={on.close()}>
+    <h2 tabindex="-1" autofocus>"How to play"</h2>
+    <ol>
+      <li>
+        <b>"Bid. "</b>
+        "Each year, make sealed bids for up to {bids_a_year} plots, and offer any of your own for sale. "
+        "The highest bidder pays the next highest bid, and you win ties."
+      </li>
+      <li>
+        <b>"Build. "</b>
+        "Haul a building uphill to a vacant plot of yours before the water comes, or scrap it for two fifths of its cost."
+      </li>
+      <li>
+        <b>"Let it rain. "</b>
+        "Each hollow fills until it reaches a pass, and then spills into its neighbor. "
+        "A plot is lost once the water covers its middle. Then the dry buildings pay rent."
+      </li>
+    </ol>
+    <p>
+      "A "<span class="zone zone-waterfront">"Waterfront"</span>
+      " plot is next to a flooded one, and at most {highest_bank / 10} m above the water. "
+      "Any other within two plots of a flooded one has a "
+      <span class="zone zone-lake_view">"Lake view"</span>
+      ", and the rest are "<span class="zone zone-inland">"Inland"</span>"."
+    </p>
+    <ul class="rows">
+      for building in Building.all { <Terms building={building}/> }
+    </ul>
+    <p>
+      <b>"Your rivals "</b>
+      "see only what you see. Noa Ark expects the wettest years to come again, Sunny Dunes the driest, and Max Lately the last three."
+    </p>
+    <p>
+      <b>"The game ends "</b>
+      "when the lake reaches the lowest of three gaps, whose true heights are hidden by cloud. "
+      "Each plot on that shore then counts for {money(closing_price(:waterfront))}, and each dry building for {closing_years} years of rent. The richest developer wins."
+    </p>
+    <footer><button class="primary" on.click={on.close()}>"Back to the crater"</button></footer>
+  </dialog.Dialog>
+}
+
+view Terms(building: Building) {
+  <li>
+    <div>
+      <Sprite shapes={sprites.of_building(building)}/>
+      <span>
+        <b>"{building.label}, {money(building.cost)}. "</b>
+        "Earns {plain_rent(building, :waterfront)} on the waterfront, "
+        "{plain_rent(building, :lake_view)} with a view, {plain_rent(building, :inland)} inland."
+        <small>{bonus(building)}</small>
+      </span>
+    </div>
+  </li>
+}

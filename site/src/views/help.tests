@@ -1,0 +1,12 @@
+import test_tabs { css, open_tab }
+
+test "the help gives each building's terms, and closes again" with test_tabs {
+  tab = open_tab("/")
+  tab.click("How to play")
+  expect tab.has_text(
+    css(".help"),
+    "Hotel, $160k. Earns $40k on the waterfront, $15k with a view, $4k inland.",
+  )
+  tab.click("Back to the crater")
+  expect tab.count(css(".help")) == 0
+}
