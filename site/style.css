@@ -101,6 +101,8 @@ h4 { margin: 0; color: var(--muted-foreground); font: 600 11px var(--font-sans);
 .holdings table, .accounts table { font-size: 13px }
 .flood-warning { padding: 7px 14px; background: #fde5c0; color: #6b3d00; font-size: 13px }
 
+.bid-count { padding: 4px 14px; color: var(--muted-foreground); font-size: 12px; text-align: right }
+
 .initial {
   flex: none;
   display: inline-grid;
@@ -122,10 +124,22 @@ h4 { margin: 0; color: var(--muted-foreground); font: 600 11px var(--font-sans);
   .desk { position: sticky; top: 14px; height: calc(100dvh - 76px) }
 }
 
-/* On a phone it's one column, and the button for the next step stays in reach. */
+/* On a phone it's one column, and the chosen plot and the next step stay in reach. */
 @media (max-width: 759px) {
   .game { grid-template: "masthead" "stage" "desk" "almanac" / 100%; padding: 8px 8px 76px }
   .masthead h1 { font-size: 22px }
   .desk { position: static; height: auto }
-  .desk > footer { position: fixed; inset: auto 0 0; z-index: 2; background: var(--paper) }
+  .desk > footer { position: fixed; inset: auto 0 0; z-index: 3; background: var(--paper) }
+
+  .plot-card {
+    position: fixed;
+    inset: auto 0 62px;
+    z-index: 2;
+    max-height: 62dvh;
+    overflow-y: auto;
+    padding: 10px 14px;
+    border-radius: 14px 14px 0 0;
+    background: var(--paper);
+    box-shadow: 0 -4px 18px rgb(70 50 20 / 0.35);
+  }
 }

@@ -49,7 +49,11 @@ pub fn draw_cloud(pen: Pen, gap: Gap) {
     }
 
     for (x, y, radius) in puffs { ink.fill(pen, ink.circle(radius, x, y), "#fbfdff") }
+  })
+
+  // The words keep to the outer side of the cloud, clear of the plots that it overlaps.
+  ink.at(pen, gap.center * 1.03, () => {
     ink.write(pen, gap.name, "italic 700 19px {ink.serif}", y: -10.0)
-    ink.write(pen, words.meters_between(gap.lowest, gap.highest), "600 15px {ink.sans}", y: 12.0)
+    ink.write(pen, words.meters_between(gap.lowest, gap.highest), "600 14px {ink.sans}", y: 12.0)
   })
 }

@@ -31,7 +31,7 @@ pub fn draw(pen: Pen, board: Board, sites: [Site]) {
 fn draw_land(pen: Pen, plot: Size, site: Site, is_vacant: Bool) {
   ink.stroke(pen, ink.hexagon(plot), "rgb(255 255 255 / 0.3)", 1.0)
   if site.zone == :waterfront {
-    ink.fill(pen, ink.hexagon(plot, inset: 2.0), "rgb(255 226 110 / 0.42)")
+    ink.fill(pen, ink.hexagon(plot, inset: 2.0), "rgb(255 218 90 / 0.52)")
     ink.stroke(pen, ink.hexagon(plot, inset: 2.0), "#fff6cf", 1.8)
   }
 

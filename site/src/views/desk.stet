@@ -24,6 +24,14 @@ task show_auction {
   @listing = :auction
 }
 
+// A plot's card is above the lists, so it could otherwise open out of sight.
+task show_card {
+  restart on session.selected, session.game.phase
+
+  await next_draw()
+  Window.scroll("papers", 0, 0)
+}
+
 pub view Desk() {
   live held_back = session.game.envelope.total()
 
@@ -37,8 +45,8 @@ pub view Desk() {
         </small>
       </p>
     </header>
-    <div class="papers" key={(session.selected, session.game.phase)}>
-      if session.selected is some(plot) { <PlotCard plot={plot}/> }
+    <div class="papers" id="papers">
+      if session.selected is some(plot) { <PlotCard key={plot} plot={plot}/> }
       if session.game.revealed_outlet() is some(outlet) {
         <Verdict board={session.game.board} outlet={outlet}/>
       } else {
@@ -47,6 +55,11 @@ pub view Desk() {
       }
     </div>
     <FloodWarning/>
+    if session.game.phase == :bidding {
+      <p class="bid-count">
+        "You’ve made {session.game.envelope.count()} of your {bids_a_year} bids."
+      </p>
+    }
     <footer>
       <button disabled={not session.can_undo} on.click={session.take_back()}>
         <Icon name={icons.undo_2}/>"Undo"

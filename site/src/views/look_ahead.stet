@@ -7,7 +7,7 @@ import ../words { meters }
 import ./parts { Sprite }
 
 fn caption() -> Text {
-  if outlook.years_ahead == 0 { return "Today. Slide to see tomorrow’s shoreline." }
+  if outlook.years_ahead == 0 { return "Slide to see tomorrow’s shoreline" }
   year = session.game.year() + outlook.years_ahead - 1
   if outlook.years_ahead < outlook.forecast.years.size {
     return "A guess at the end of year {year}"

@@ -36,7 +36,7 @@ view BidForm(plot: Size) {
 
   <form class="trade" on.submit={session.play(:bid(plot, @amount else return))}>
     <MoneyField label="Your limit" amount={edit @amount}/>
-    <button disabled={@problem is not none or @amount == @placed}>
+    <button class="primary" disabled={@problem is not none or @amount == @placed}>
       if @placed is none { "Bid" } else { "Change" }
     </button>
     if @placed is not none { <Withdraw plot={plot}/> }

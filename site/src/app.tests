@@ -1,0 +1,47 @@
+import test_tabs { css, open_blank_tab, open_tab, wait }
+import ./views/player { cash, pick }
+
+with test_tabs
+
+test "on a phone, a tap opens a plot's card in view, and nothing runs off the side" {
+  tab = open_blank_tab()
+  tab.add_touch_screen()
+  tab.resize(390, 800)
+  tab.visit("/")
+  tab.tap(css(".layers"))
+  expect tab.is_visible("Plot J8") and tab.bounding_box("Bid").y < 700.0
+  expect not tab.overflows_horizontally(css("html"))
+
+  tab.tap("Bid")
+  expect tab.is_visible("You’ve made 1 of your 3 bids.")
+}
+
+test "on a zoomed map, a click picks the plot under it, and a drag picks none" {
+  tab = open_tab("/")
+  tab.click("Zoom in")
+  wait(1s)
+  pick(tab, "H7")
+  expect tab.is_visible("Plot H7")
+
+  tab.press("escape")
+  tab.pointer_down()
+  tab.point_at(css(".layers"), 500.0, 500.0)
+  tab.pointer_up()
+  expect tab.count(css(".plot-card")) == 0
+}
+
+test "a limit that's typed but never bid costs nothing" {
+  tab = open_tab("/")
+  pick(tab, "M3")
+  tab.type("Your limit", "90")
+  expect tab.is_visible("You’ve made 0 of your 3 bids.")
+  tab.click("Open the bids")
+  expect cash(tab) == "$250k"
+}
+
+test "random clicks, typing and reloads never break the page" {
+  set_time_limit(120s)
+  tab = open_tab("/")
+  tab.set_frame_rate(2)
+  tab.run_random_steps(60)
+}
