@@ -53,6 +53,8 @@ pub fn Water.rain(edit self) {
   claim @rainfall == old @rainfall + 1
   claim @pools.size == old @pools.size
   claim every hollow, pool in old @pools { @pools[hollow].level >= pool.level }
+  claim @crossings.size == old @crossings.size
+  claim every at, crossing in old @crossings { @crossings[at].pass == crossing.pass }
 
   for edit pool in @pools { pool.add(pool.ground.size) }
   @rainfall += 1

@@ -93,6 +93,10 @@ pub fn Game.play(edit self, move: Move) {
   claim if fails { identical(self, old self) } else { @moves == old @moves + [move] }
   claim if old @phase == :over { fails }
 
+  // Land changes hands only when the bids are opened.
+  claim move is :open_bids
+    or every plot: Size { @board.ledger.owner(plot) == (old @board).ledger.owner(plot) }
+
   @check_turn(move)
   match move {
     :bid(plot, amount) => @envelope.bid(edit @board, plot, amount)

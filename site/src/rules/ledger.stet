@@ -73,6 +73,7 @@ pub fn Ledger.set_building(edit self, plot: Size, building: Building?) {
 // A year's rent from all of a developer's plots.
 pub fn Ledger.income(self, developer: Developer, sites: [Site]) -> Int {
   claim result >= 0
+  claim if @plots_of(developer).all(plot => sites[plot].zone == :flooded) { result == 0 }
 
   @plots_of(developer).sum(plot => @rent(plot, sites))
 }
