@@ -92,3 +92,10 @@ test "you're warned before a wet year floods a building" {
   tab.click("Build Vineyard for $30k")
   expect tab.texts(css(".flood-warning")) == ["A wet year would flood your building on K5"]
 }
+
+test "a flooded plot leaves the list of your land" {
+  tab = open_tab("/")
+  pass_years(tab, 2)
+  tab.click("Your land")
+  expect tab.has_text(css(".holdings"), "You own no dry land.")
+}

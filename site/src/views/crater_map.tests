@@ -2,7 +2,7 @@ import test_tabs { BrowserTab, css, open_tab }
 import ../colors { color_of }
 import ../land/crater { Crater }
 import ../rules/game { Game }
-import ./player { border_of, center_of, click_map, color_at, pick }
+import ./player { border_of, center_of, click_map, color_at, paint_at, pass_years, pick }
 
 with test_tabs
 
@@ -35,4 +35,38 @@ test "a plot is chosen by a click or the arrow keys, and let go by a click on th
 
   click_map(tab, vec2(-400.0, -400.0))
   expect not is_ringed(tab, "G8")
+}
+
+test "the waterfront is tinted, and the tint moves uphill with it" {
+  tab = open_tab("/")
+  expect color_at(tab, "property", center_of("K5")).a > 0
+  expect color_at(tab, "property", center_of("M3")).a == 0
+
+  pass_years(tab, 2)
+  expect color_at(tab, "property", center_of("K5")).a == 0
+  expect color_at(tab, "property", center_of("M3")).a > 0
+}
+
+test "a plot shows the building that's on it" {
+  tab = open_tab("/")
+  spot = center_of("P6") - vec2(0.0, 4.5)
+  (dome, grape) = ("#46b9ad", "#c687d8")
+  expect paint_at(tab, spot) == dome
+
+  pick(tab, "P6")
+  tab.click("Scrap Bathhouse for $24k")
+  tab.click("Build Vineyard for $30k")
+  expect paint_at(tab, spot) == grape
+}
+
+test "the arrows at a pass point the way that it spills" {
+  tab = open_tab("/")
+  pass_years(tab, 2)
+  chart = Crater(1).chart
+  (saucer, kettle) = (chart.hollows[1].center, chart.hollows[2].center)
+  pass = lattice.position(chart.joining_saddles()[1].point)
+  downstream = (saucer - kettle).normalize_or_zero() * 25.5
+  (ahead, behind) =
+    (color_at(tab, "property", pass + downstream), color_at(tab, "property", pass - downstream))
+  expect ahead.b > ahead.r and behind.b <= behind.r
 }

@@ -30,7 +30,11 @@ pub fn color_at(tab: BrowserTab, layer: Str, position: Position) -> TestColor {
 
 // The color of a plot's western border, which is its owner's.
 pub fn border_of(tab: BrowserTab, name: Str) -> Text {
-  color = color_at(tab, "property", center_of(name) - vec2(24.0, 0.0))
+  paint_at(tab, center_of(name) - vec2(24.0, 0.0))
+}
+
+pub fn paint_at(tab: BrowserTab, position: Position) -> Text {
+  color = color_at(tab, "property", position)
   "#{color.r.hex(2)}{color.g.hex(2)}{color.b.hex(2)}"
 }
 

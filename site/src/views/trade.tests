@@ -77,3 +77,17 @@ test "a plot's card says when each outlook would flood it" {
   pick(tab, "M3")
   expect tab.texts(css(".flooding")) == [7, 5, 6, 4].map(year => "floods in year {year}")
 }
+
+test "a plot's card draws its years on the waterfront, and says what the survey means for it" {
+  tab = open_tab("/")
+  pick(tab, "M3")
+  shore_years =
+    [1, 2, 3, 4].map(row => tab.count(css(".prospects li:nth-child({row}) .zone-waterfront")))
+  expect shore_years == [5, 3, 4, 3]
+
+  // The lake will stop between 69.3 and 76.3 m. These plots are at 49.0, 72.0 and 77.4 m.
+  for (name, verdict) in [("M3", "it will flood"), ("M2", "may stay dry"), ("K7", "never floods")] {
+    pick(tab, name)
+    expect tab.has_text(css(".fate"), verdict)
+  }
+}
