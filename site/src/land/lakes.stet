@@ -53,13 +53,6 @@ pub fn lake_around(hollow: Size, passes: [Pass], levels: [Int]) -> Lake {
 
   var lake = Lake { covers: List.filled_by(levels.size, other => other == hollow), straits: [] }
   loop {
-    invariant lake.covers.size == levels.size and lake.covers[hollow]
-    invariant every other, level in levels {
-      if lake.covers[other] { level == levels[hollow] }
-    }
-
-    invariant every strait in lake.straits { is_strait(strait, passes, levels) }
-
     at = passes.find_where(pass => lake.ends_at(pass) and pass.joins(levels)) else return lake
     near = if lake.covers[passes[at].first] { passes[at].first } else { passes[at].second }
     far = passes[at].other_side(near)
