@@ -50,7 +50,7 @@ read back the main figures and lists, and sample the map's pixels.
 - A plot floods when the water is above its middle. It keeps its owner, and is worth nothing. Its
   building can no longer be hauled, scrapped or sold.
 - A waterfront plot is next to a flooded one, and at most 12 m above that water.
-- Rivals see which plots you bid for, as you see which ones they've called to auction.
+- A bid for unowned land puts it up for auction. Rivals see those lots, as you see theirs.
 - A save is a crater's number and a list of moves. After a change to the rules or the terrain, an old
   save plays out differently, and stops at the first move that's no longer allowed.
 

@@ -23,12 +23,14 @@ pub view Help(on.close) {
     <ol>
       <li>
         <b>"Bid. "</b>
-        "Each year, make sealed bids for up to {bids_a_year} plots, and offer any of your own for sale. "
-        "The highest bidder pays the next highest bid, and you win ties."
+        "Each year, make sealed bids for up to {bids_a_year} plots, "
+        "and offer any of your own for sale. The highest bidder pays the next highest bid, "
+        "and you win ties."
       </li>
       <li>
         <b>"Build. "</b>
-        "Haul a building uphill to a vacant plot of yours before the water comes, or scrap it for two fifths of its cost."
+        "Haul a building uphill to a vacant plot of yours before the water comes, "
+        "or scrap it for two fifths of its cost."
       </li>
       <li>
         <b>"Let it rain. "</b>
@@ -48,12 +50,14 @@ pub view Help(on.close) {
     </ul>
     <p>
       <b>"Your rivals "</b>
-      "see only what you see. Noa Ark expects the wettest years to come again, Sunny Dunes the driest, and Max Lately the last three."
+      "see only what you see. Noa Ark expects the wettest years to come again, "
+      "Sunny Dunes the driest, and Max Lately the last three."
     </p>
     <p>
       <b>"The game ends "</b>
       "when the lake reaches the lowest of three gaps, whose true heights are hidden by cloud. "
-      "Each plot on that shore then counts for {money(closing_price(:waterfront))}, and each dry building for {closing_years} years of rent. The richest developer wins."
+      "Each plot on that shore then counts for {money(closing_price(:waterfront))}, "
+      "and each dry building for {closing_years} years of rent. The richest developer wins."
     </p>
     <footer><button class="primary" on.click={on.close()}>"Back to the crater"</button></footer>
   </dialog.Dialog>

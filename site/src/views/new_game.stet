@@ -27,7 +27,8 @@ view CraterForm() {
       "Crater number"
       <input inputmode="numeric" aria-label="Crater number" value={edit @number}/>
       <small>
-        "A number always has the same land and weather, so you can try one again, or challenge a friend to it."
+        "A number always has the same land and weather, "
+        "so you can try one again, or challenge a friend to it."
       </small>
     </label>
     if session.game.phase != :over and not session.game.moves.is_empty() {

@@ -31,7 +31,8 @@ pub view Verdict(board: Board, outlet: Outlet) {
   <Accounts board={board}/>
   <small class="muted">
     "A shore plot counts for {money(closing_price(:waterfront))}, "
-    "a lake view for {money(closing_price(:lake_view))} and an inland plot for {money(closing_price(:inland))}. "
+    "a lake view for {money(closing_price(:lake_view))} "
+    "and an inland plot for {money(closing_price(:inland))}. "
     "A dry building counts for {closing_years} years of its rent."
   </small>
 }
