@@ -1,12 +1,15 @@
 // Steps that the page tests share.
 //
-// The tests play crater 1. You start with a bathhouse on P6, at 44.8 m beside Ladle. The record
+// Most tests play crater 1. You start with a bathhouse on P6, at 44.8 m beside Ladle. The record
 // reads 56, 78, 150, 54, 61, 69, 39, 67 and 53 cm, and the next rains are 44, 128, 81 and 101 cm.
-import test_tabs { BrowserTab, TestColor, css, wait }
+import json
+import test_tabs { BrowserTab, TestColor, css, open_tab, wait }
 import vectors { vec2 }
 import ../land/lattice { Position }
 import ../land/plots
 import ../rules/fixtures { plot }
+import ../rules/game { Move }
+import ../rules/record { CraterNumber, Record }
 
 pub fn center_of(name: Str) -> Position { plots.all[plot(name)].center }
 
@@ -57,4 +60,16 @@ pub fn pass_years(tab: BrowserTab, count: Int) {
     tab.click("Open the bids")
     rain(tab)
   }
+}
+
+// Opens a game in which you bid $100k for a plot in year 1, built a bathhouse there, and have only
+// passed the years since. It's just before the rain of `year`.
+pub fn with_bathhouse(crater: CraterNumber, name: Str, year: Int) -> BrowserTab {
+  var moves: List<Move> = [:bid(plot(name), 100), :open_bids, :work(:build(plot(name), :bathhouse))]
+  for _ in 1..year { moves += [:rain, :open_bids] }
+
+  tab = open_tab("/")
+  tab.store(:local, "lakefront", json.encode(Record { crater, moves }))
+  tab.reload()
+  tab
 }

@@ -1,0 +1,18 @@
+import test_tabs { BrowserTab, css, open_tab }
+import ./player { pick }
+
+with test_tabs
+
+fn rows_of(tab: BrowserTab, name: Str) -> List<Text> {
+  pick(tab, name)
+  tab.texts(css(".flooding"))
+}
+
+// The lake will stop between 69.3 and 76.3 m, and those are the heights of G2 and K1.
+test "a card's rows are no surer than the survey" {
+  tab = open_tab("/")
+  expect rows_of(tab, "P6") == [3, 3, 3, 2].map(year => "floods in year {year}")
+  expect rows_of(tab, "G2") == [20, 14, 18, 10].map(year => "may flood in year {year}")
+  expect rows_of(tab, "B7") == ["may stay dry"; 4]
+  expect rows_of(tab, "K1") == ["stays dry"; 4]
+}
