@@ -20,7 +20,7 @@ pub type Board {
     (site.zone == :flooded) == is_under_water(@chart.value, @rainfall, plot)
   }
 
-spec fn is_under_water(chart: Chart, rainfall: Int, plot: Int) -> Bool {
+pub spec fn is_under_water(chart: Chart, rainfall: Int, plot: Int) -> Bool {
   ground = chart.grounds[plot]
   levels = chart.stages.get(min(rainfall, chart.stages.size - 1)) else return false
   levels.get(ground.hollow) is some(level) and level > ground.height

@@ -3,6 +3,7 @@ import fields
 import extra/data_table { column }
 import ../land/plots
 import ../outlook
+import ../rules/advice { buildings_at_risk, flooding }
 import ../session
 import ../words { money }
 
@@ -18,7 +19,10 @@ fn holding(plot: Size) -> Holding {
     name: plots.all[plot].name,
     building: session.game.board.ledger.building(plot)?.label else "Vacant",
     rent: session.game.board.rent(plot),
-    years_left: outlook.forecast.years_until(plot, :flooded) else forever,
+    years_left: match flooding(session.game.board, outlook.forecast.value, plot) {
+      :floods(years) => years
+      :stays_dry => forever
+    },
   }
 }
 
@@ -63,10 +67,7 @@ view FloodDate(years_left: Int) {
 
 // Warns of the player's buildings that a wet year would flood.
 pub view FloodWarning() {
-  live at_risk = session.game.board.dry_plots_of(:you).filter(plot => {
-    session.game.board.ledger.building(plot) is not none
-      and outlook.forecast_for(:wet).years_until(plot, :flooded) == 1
-  })
+  live at_risk = buildings_at_risk(session.game.board)
 
   if not @at_risk.is_empty() {
     <p class="flood-warning">

@@ -1,5 +1,6 @@
 // A plot's years to come, by each reading of the rainfall record.
 import ../outlook
+import ../rules/advice
 import ../rules/forecast { Fate, Outlook, fate }
 import ../session
 
@@ -10,8 +11,11 @@ table describe(verdict: Fate) -> Str {
 }
 
 fn flooding(plot: Size, reading: Outlook) -> Text {
-  years = outlook.forecast_for(reading).years_until(plot, :flooded) else return "stays dry"
-  if years == 1 { "floods this year" } else { "floods in year {session.game.year() + years - 1}" }
+  match advice.flooding(session.game.board, outlook.forecast_for(reading).value, plot) {
+    :floods(1) => "floods this year"
+    :floods(years) => "floods in year {session.game.year() + years - 1}"
+    :stays_dry => "stays dry"
+  }
 }
 
 pub view Prospects(plot: Size) {
