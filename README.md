@@ -24,6 +24,11 @@ three gaps in the rim are under cloud, so nobody knows just where the lake will 
 the lowest, the permanent shore is valued and the richest developer wins. "How to play" has the
 figures.
 
+"Your land" and a plot's card take their dates from the outlooks, and say "maybe" or "may" of any
+plot whose fate depends on the lowest gap. Before the rain, a warning names each building of yours
+that one year of the wet outlook would flood, if that gap were as high as the survey allows. A still
+wetter year can flood a building without warning.
+
 The game is saved in the browser after every move. A crater's number fixes its land and its weather,
 so you can play one again, or give it to a friend.
 
@@ -40,6 +45,9 @@ tested.
 | A flooded building earns exactly nothing. | A building's rent is 0 if its hollow's level is above the middle of its plot, and more than 0 if not. Rents are counted after the rain, and a developer whose land is all flooded gets none. | The amounts, and adding them up. |
 | Waterfront plots earn the highest rents. | In a crater of five hollows, a building earns more on any waterfront plot than on any other. | Which plots are on the waterfront. |
 | The game ends when the water finds the lowest gap. | It ends exactly when the rain reaches the amount that was worked out for that gap, and takes no move afterward. | Finding the lowest gap, and that amount. |
+| A plot that's shown as "never" or "stays dry" never floods. | That advice is given only for a plot at or above the top of some gap's surveyed range. A firm date is given just when the plot is below every gap's range, or no higher than the lowest water. | That the lake stops within the survey's range, and the dates. |
+| No building of yours floods without a warning, unless more fell than the wet outlook said. | In any numbered crater, the warning's list has a dry building of yours just when some rain, up to the wet outlook's, would flood it by the table of levels that the game reads. | The wet outlook's figure, and that the table ends at the highest level that the survey allows. |
+| Flood advice gives away no gap's true height, and no rain that's to come. | Nothing, though it too is worked out from a `Board` alone. | The board is the same whatever the coming weather or the gap's height. |
 | Auctions are fair. | A lot sells just when a bid meets its reserve. The highest bidder wins, and pays the next bid or the reserve. A sale takes the price from the buyer and pays any seller. Nobody is ever in debt. | Bringing each lot its bids, passing the result to the ledger, and that you win ties. |
 
 It's also proved that a refused move changes nothing. Nothing that's drawn is proved. Page tests

@@ -72,7 +72,7 @@ h1, h2, h3, p, ul, ol { margin: 0 }
 .zone-flooded { background: #7cc0dc }
 
 .prospects { display: grid; padding: 0; font-size: 12px }
-.prospects li { display: grid; grid-template-columns: 50px minmax(0, 1fr) 104px; align-items: center; gap: 6px }
+.prospects li { display: grid; grid-template-columns: 50px minmax(0, 1fr) 124px; align-items: center; gap: 6px }
 .years { display: flex; height: 12px }
 .years i { border-right: 1px solid var(--paper) }
 .flooding { text-align: right; white-space: nowrap }
@@ -99,6 +99,10 @@ h1, h2, h3, p, ul, ol { margin: 0 }
 h4 { margin: 0; color: var(--muted-foreground); font: 600 11px var(--font-sans); letter-spacing: 0.05em; text-transform: uppercase }
 .holdings { max-height: 420px }
 .holdings table, .accounts table { font-size: 13px }
+/* The columns fit a phone that's 320px wide, where a long date takes two lines of its row. */
+.holdings :is(th, td) { padding-inline: 2px }
+.holdings th button { margin-inline: -2px; padding-inline: 2px }
+.holdings td:last-child { padding: 0 2px 0 6px; line-height: 1.15; white-space: normal }
 .flood-warning { padding: 7px 14px; background: #fde5c0; color: #6b3d00; font-size: 13px }
 
 .bid-count { padding: 4px 14px; color: var(--muted-foreground); font-size: 12px; text-align: right }

@@ -23,7 +23,7 @@ test "once the rain has begun, it's too late to save a building from it" {
   tab = open_tab("/")
   pass_years(tab, 1)
   tab.click("Open the bids")
-  expect tab.texts(css(".flood-warning")) == ["A wet year would flood your building on P6"]
+  expect tab.texts(css(".flood-warning")) == ["A wet year could flood your building on P6"]
 
   tab.click("Let it rain")
   wait(300ms)

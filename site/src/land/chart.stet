@@ -23,6 +23,16 @@ pub data Chart {
   stages: List<List<Int>>,
 }
 
+// More rain never leaves a hollow lower.
+pub spec fn only_rises(stages: [List<Int>]) -> Bool {
+  every later in 0..stages.size {
+    every earlier in 0..later {
+      stages[earlier].size == stages[later].size
+        and every hollow, level in stages[earlier] { level <= stages[later][hollow] }
+    }
+  }
+}
+
 pub fn Chart.levels_after(self, rainfall: Int) -> List<Int> {
   @stages[min(rainfall, @stages.size - 1)]
 }

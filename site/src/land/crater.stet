@@ -1,6 +1,6 @@
 // Makes a whole crater from its number.
 import random { Rng }
-import ./chart { Chart, Gap, Ground, Hollow, highest_possible }
+import ./chart { Chart, Gap, Ground, Hollow, highest_possible, only_rises }
 import ./drainage { Drainage, Saddle }
 import ./lakes { lake_around }
 import ./lattice
@@ -24,6 +24,8 @@ pub data Outlet { gap: Size, point: Size, height: Int, rainfall: Int }
 pub data Crater { number: Int, chart: Frozen<Chart>, drainage: Drainage, outlet: Outlet }
 
 pub fn Crater.new(number: Int) -> Crater {
+  claim only_rises(result.chart.stages)
+
   var rng = random.stream(number, 0)
   loop {
     relief = Relief(edit rng)
@@ -122,8 +124,12 @@ fn faces_south(plot: Plot, heights: [Int]) -> Bool {
 }
 
 fn fill(take water: Water, top: Int) -> List<List<Int>> {
+  claim only_rises(result)
+
   var stages: List<List<Int>> = [water.levels()]
   while water.levels().any(level => level < top) {
+    invariant only_rises(stages) and stages.last() == water.levels()
+
     water.rain()
     stages.push(water.levels())
   }

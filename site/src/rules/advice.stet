@@ -1,11 +1,15 @@
 // What the player is told about floods. It's worked out from a Board, so it can't give away a gap's
 // true height or the coming rain.
+import ../land/chart { only_rises }
 import ./board { Board, is_under_water }
-import ./forecast { Forecast, Outlook }
+import ./forecast { Forecast, Outlook, fate }
+import ./sites { is_flooded }
 
 // `years` counts rains from now, and the coming rain is 1.
-pub type Flooding = floods(years: Int) | stays_dry
+pub type Flooding = floods(years: Int) | may_flood(years: Int) | may_stay_dry | stays_dry
 
+// A forecast only guesses where the lake will stop. So it gives the date, and the survey says how
+// sure the flood is.
 pub fn flooding(board: Board, forecast: Forecast, plot: Size) -> Flooding {
   // The lake will rise further, to the lowest gap, and each gap is within its surveyed range.
   spec height = board.height(plot)
@@ -15,23 +19,30 @@ pub fn flooding(board: Board, forecast: Forecast, plot: Size) -> Flooding {
   claim (result is :floods(_)) == must_flood
   claim (result is :stays_dry) == (is_above_a_gap and not must_flood)
 
-  :floods(forecast.years_until(plot, :flooded) else return :stays_dry)
+  years = forecast.years_until(plot, :flooded)
+  match fate(board, plot) {
+    :doomed => :floods(years else panic("a forecast reaches every plot that must flood"))
+    :uncertain => :may_flood(years else return :may_stay_dry)
+    :safe => :stays_dry
+  }
 }
 
-// The player's buildings that a wet year could flood.
+// The player's buildings that a wet year would flood, if the lowest gap were as high as the survey
+// allows. That's the level at which the chart's stages end.
 pub fn buildings_at_risk(board: Board) -> List<Size> {
   // A dry building of yours is named just when some rain, up to the wet outlook's, would flood it.
+  // The water only rises in any chart that Crater.new makes.
   spec wet = Outlook.wet.yearly_rain(board.history)
-  claim every plot: Size {
+  claim not only_rises(board.chart.stages) or every plot: Size {
     result.has(plot)
       == (has_your_dry_building(board, plot) and any rain in 0..=wet {
         is_under_water(board.chart.value, board.rainfall + rain, plot)
       })
   }
 
-  forecast = Forecast(board, :wet)
+  levels = board.chart.levels_after(board.rainfall + Outlook.wet.yearly_rain(board.history))
   board.dry_plots_of(:you).filter(plot => {
-    board.ledger.building(plot) is not none and forecast.years_until(plot, :flooded) == 1
+    board.ledger.building(plot) is not none and is_flooded(board.chart.grounds[plot], levels)
   })
 }
 

@@ -1,5 +1,6 @@
 import ../land/crater { Crater }
 import ../land/plots
+import ./fixtures { ramp }
 import ./game { Game }
 import ./record { CraterNumber }
 import ./weather
@@ -48,4 +49,18 @@ test "no building floods unwarned, unless more falls than the wet outlook said" 
     warned = buildings_at_risk(before)
     expect before.dry_plots_of(:you).filter(it => after.is_flooded(it) and not warned.has(it)) == []
   }
+}
+
+// The wet outlook is 90 cm. Row H is at 70 m, which is the middle of the survey's range, and row J
+// is at 80 m, which is above its top.
+test "the warning names just your dry buildings that a wet year could reach" {
+  (rainfall, expected) =
+    each((510, ""), (511, "G1"), (610, ""), (611, "H1 H2"), (700, "H1 H2"), (749, ""))
+  var board = Board(Frozen.of(ramp()), [10, 50, 90], rainfall, 0)
+  for name in ["G1", "H1", "H2", "H3", "H4", "J1"] {
+    board.ledger.sell(fixtures.plot(name), if name == "H3" { :ark } else { :you }, 0)
+    if name != "H4" { board.ledger.set_building(fixtures.plot(name), :hotel) }
+  }
+
+  expect buildings_at_risk(board).map(it => plots.all[it].name).join(" ") == expected
 }

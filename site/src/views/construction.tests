@@ -90,7 +90,7 @@ test "you're warned before a wet year floods a building" {
   tab.click("Open the bids")
   pick(tab, "K5")
   tab.click("Build Vineyard for $30k")
-  expect tab.texts(css(".flood-warning")) == ["A wet year would flood your building on K5"]
+  expect tab.texts(css(".flood-warning")) == ["A wet year could flood your building on K5"]
 }
 
 test "a flooded plot leaves the list of your land" {

@@ -3,15 +3,19 @@ import fields
 import extra/data_table { column }
 import ../land/plots
 import ../outlook
-import ../rules/advice { buildings_at_risk, flooding }
+import ../rules/advice { Flooding, buildings_at_risk }
 import ../session
 import ../words { money }
 
-data Holding { plot: Size, name: Text, building: Text, rent: Int, years_left: Int }
+data Holding { plot: Size, name: Text, building: Text, rent: Int, flood_order: Int }
 Holding is fields.Fields
 
-// This sorts the plots that aren't expected to flood after all the others.
-const forever = 1000
+// This sorts the plots that have no date after all the others.
+const undated = 1000
+
+fn flooding_of(plot: Size) -> Flooding {
+  advice.flooding(session.game.board, outlook.forecast.value, plot)
+}
 
 fn holding(plot: Size) -> Holding {
   Holding {
@@ -19,9 +23,10 @@ fn holding(plot: Size) -> Holding {
     name: plots.all[plot].name,
     building: session.game.board.ledger.building(plot)?.label else "Vacant",
     rent: session.game.board.rent(plot),
-    years_left: match flooding(session.game.board, outlook.forecast.value, plot) {
-      :floods(years) => years
-      :stays_dry => forever
+    flood_order: match flooding_of(plot) {
+      :floods(years) | :may_flood(years) => years
+      :may_stay_dry => undated
+      :stays_dry => undated + 1
     },
   }
 }
@@ -29,13 +34,13 @@ fn holding(plot: Size) -> Holding {
 pub view Holdings() {
   live rows = session.game.board.dry_plots_of(:you).map(plot => holding(plot))
   live columns = [
-    column("name", "Plot", width: 60),
-    column("building", "Use", width: 90),
-    column("rent", "Rent", width: 70, numeric: true),
-    column("years_left", "Floods", width: 90, numeric: true),
+    column("name", "Plot", width: 48),
+    column("building", "Use", width: 78),
+    column("rent", "Rent", width: 52, numeric: true),
+    column("flood_order", "Floods", width: 96, numeric: true),
   ]
   live table =
-    data_table.table(@rows, it => it.name, @columns, default_sort: "years_left", is_paged: false)
+    data_table.table(@rows, it => it.name, @columns, default_sort: "flood_order", is_paged: false)
 
   <data_table.Table
     table={@table}
@@ -49,29 +54,30 @@ pub view Holdings() {
         "name" => <button class="link" on.click={session.select(row.plot)}>{row.name}</button>
         "building" => "{row.building}"
         "rent" => "{money(row.rent)}"
-        else => <FloodDate years_left={row.years_left}/>
+        else => <FloodDate flooding={flooding_of(row.plot)}/>
       }
     }
   </data_table.Table>
 }
 
-view FloodDate(years_left: Int) {
-  if years_left == forever {
-    <span class="muted">"no"</span>
-  } else if years_left == 1 {
-    <strong class="danger">"this year"</strong>
-  } else {
-    "year {session.game.year() + years_left - 1}"
+view FloodDate(flooding: Flooding) {
+  match flooding {
+    :floods(1) => <strong class="danger">"this year"</strong>
+    :may_flood(1) => <strong class="danger">"maybe this year"</strong>
+    :floods(years) => "year {session.game.year() + years - 1}"
+    :may_flood(years) => "maybe year {session.game.year() + years - 1}"
+    :may_stay_dry => "maybe"
+    :stays_dry => <span class="muted">"never"</span>
   }
 }
 
-// Warns of the player's buildings that a wet year would flood.
+// Warns of the player's buildings that a wet year could flood.
 pub view FloodWarning() {
   live at_risk = buildings_at_risk(session.game.board)
 
   if not @at_risk.is_empty() {
     <p class="flood-warning">
-      "A wet year would flood your {if @at_risk.size == 1 { "building" } else { "buildings" }} on"
+      "A wet year could flood your {if @at_risk.size == 1 { "building" } else { "buildings" }} on"
       for plot in @at_risk {
         " "
         <button class="link" on.click={session.select(plot)}>{plots.all[plot].name}</button>

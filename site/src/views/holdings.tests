@@ -20,3 +20,15 @@ test "your land is sorted by date, then maybe, then never" {
   expect tab.texts(css(".holdings td:first-child")) == ["P6", "Q2", "B7", "K7"]
   expect tab.texts(css(".holdings td:last-child")) == ["year 3", "maybe year 17", "maybe", "never"]
 }
+
+test "the longest dates aren't cut off, on any screen" {
+  set_time_limit(120s)
+  (year, date) = each((1, "maybe year 17"), (16, "maybe this year"))
+  tab = with_bathhouse(1, "Q2", year)
+  tab.click("Your land")
+  expect tab.texts(css(".holdings td")).last() == date
+  for width in [1280, 800, 390, 320] {
+    tab.resize(width, 800)
+    expect not tab.overflows_horizontally(css("html, .holdings, .holdings :is(th, td)"))
+  }
+}

@@ -10,10 +10,15 @@ table describe(verdict: Fate) -> Str {
   :safe      => "It’s above the lowest gap, so it never floods."
 }
 
+fn date(years: Int) -> Text {
+  if years == 1 { "this year" } else { "in year {session.game.year() + years - 1}" }
+}
+
 fn flooding(plot: Size, reading: Outlook) -> Text {
   match advice.flooding(session.game.board, outlook.forecast_for(reading).value, plot) {
-    :floods(1) => "floods this year"
-    :floods(years) => "floods in year {session.game.year() + years - 1}"
+    :floods(years) => "floods {date(years)}"
+    :may_flood(years) => "may flood {date(years)}"
+    :may_stay_dry => "may stay dry"
     :stays_dry => "stays dry"
   }
 }

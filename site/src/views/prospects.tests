@@ -1,5 +1,5 @@
 import test_tabs { BrowserTab, css, open_tab }
-import ./player { pick }
+import ./player { pick, with_bathhouse }
 
 with test_tabs
 
@@ -15,4 +15,15 @@ test "a card's rows are no surer than the survey" {
   expect rows_of(tab, "G2") == [20, 14, 18, 10].map(year => "may flood in year {year}")
   expect rows_of(tab, "B7") == ["may stay dry"; 4]
   expect rows_of(tab, "K1") == ["stays dry"; 4]
+}
+
+test "a card's longest rows aren't cut off, on any screen" {
+  set_time_limit(120s)
+  (year, row) = each((1, "may flood in year 24"), (16, "may flood this year"))
+  tab = with_bathhouse(1, "Q2", year)
+  expect rows_of(tab, "Q2")[0] == row
+  for width in [1280, 800, 390, 320] {
+    tab.resize(width, 800)
+    expect not tab.overflows_horizontally(css(".plot-card, .flooding"))
+  }
 }
