@@ -1,7 +1,7 @@
 import test_tabs { css, open_tab }
 import ../land/crater { Crater }
 import ../land/lattice
-import ./player { bid, color_at, pass_years }
+import ./player { bid, color_at, pass_years, rain, with_bathhouse }
 
 with test_tabs
 
@@ -25,4 +25,20 @@ test "the game ends when the water finds the lowest gap, and shows who owns the 
   cells = tab.texts(css(".accounts td"))
   expect cells[12..] == ["You", "${250 - 19 + 26}k", "$100k", "${250 - 19 + 26 + 100}k"]
   expect tab.is_visible("{cells[0]} wins") and tab.texts(css(".standings b"))[0] == cells[0]
+}
+
+// Q2 is at 72.4 m, so it's on the very edge of the permanent shore.
+test "once the lake is full there's no warning, and the figures are final" {
+  tab = with_bathhouse(1, "Q2", 16)
+  expect tab.texts(css(".flood-warning")) == ["A wet year could flood your building on Q2"]
+  expect tab.is_visible("Worth, if the water stopped now")
+  expect tab.texts(css(".cash > *")) == ["$424k", "to spend"]
+
+  rain(tab)
+  if each(false, true) { tab.reload() }
+  expect tab.count(css(".flood-warning")) == 0
+  expect tab.texts(css(".cash > *")) == ["${424 + 39}k", "in cash"]
+  expect tab.texts(css(".almanac h4"))[0] == "Final worth"
+  standings = tab.texts(css(".standings :is(b, .figure)"))
+  expect standings[..2] == ["Max Lately", "$4,371k"] and standings[6..] == ["You", "$680k"]
 }
