@@ -1,7 +1,9 @@
-import test_tabs { css, open_tab }
+import test_tabs { css, open_tab, wait }
 import ../land/crater { Crater }
 import ../land/lattice
-import ./player { bid, color_at, pass_years, rain, with_bathhouse }
+import ../land/plots
+import ../rules/game { Game }
+import ./player { bid, color_at, pass_years, pick, rain, with_bathhouse }
 
 with test_tabs
 
@@ -41,4 +43,38 @@ test "once the lake is full there's no warning, and the figures are final" {
   expect tab.texts(css(".almanac h4"))[0] == "Final worth"
   standings = tab.texts(css(".standings :is(b, .figure)"))
   expect standings[..2] == ["Max Lately", "$4,371k"] and standings[6..] == ["You", "$680k"]
+}
+
+// No move changes the water, so this says how long any game in the crater lasts and what it floods.
+fn finished_game(crater: Int) -> Game {
+  var game = Game(Crater(crater))
+  while game.phase != :over {
+    game.play(if game.phase == :bidding { :open_bids } else { :rain })
+  }
+
+  game
+}
+
+const words_of_the_future: List<Text> = [
+  "flood", "could", "would", "may", " if ", "stays dry", "this year", "to come", "tomorrow",
+  "to spend",
+]
+
+test "nothing on the last screen speaks as if the game went on" {
+  set_time_limit(120s)
+  crater = each(2, 3, 8)
+  end = finished_game(crater)
+  lowest_dry = plots.matching(it => not end.board.is_flooded(it)).min_by(it => end.board.height(it))
+  name = plots.all[lowest_dry else panic("there's no shore")].name
+  tab = with_bathhouse(crater, name, end.year())
+
+  // The list of your land and a plot's card are both open as the game ends.
+  tab.set_frame_rate(2)
+  tab.click("Your land")
+  tab.click("Let it rain")
+  pick(tab, name)
+  expect words_of_the_future.any(it => tab.screen().contains(it))
+  wait(3s)
+  expect tab.is_visible("The lake is full") and tab.is_visible("Plot {name}")
+  expect words_of_the_future.filter(it => tab.screen().lower_ascii().contains(it)) == []
 }
