@@ -27,7 +27,7 @@ figures.
 "Your land" and a plot's card take their dates from the outlooks, and say "maybe" or "may" of any
 plot whose fate depends on the lowest gap. Before the rain, a warning names each building of yours
 that one year of the wet outlook would flood, if that gap were as high as the survey allows. A still
-wetter year can flood a building without warning.
+wetter year can flood a building without warning. Once the lake is full, there are no more warnings.
 
 The game is saved in the browser after every move. A crater's number fixes its land and its weather,
 so you can play one again, or give it to a friend.

@@ -10,7 +10,12 @@ import ./parts { Badge }
 
 pub view Almanac() {
   <aside class="almanac">
-    <section><h4>"Worth, if the water stopped now"</h4><Standings/></section>
+    <section>
+      <h4>
+        if session.game.phase == :over { "Final worth" } else { "Worth, if the water stopped now" }
+      </h4>
+      <Standings/>
+    </section>
     <section><h4>"Rainfall record"</h4><RainChart/></section>
     <section><h4>"Passes"</h4><Passes/></section>
   </aside>

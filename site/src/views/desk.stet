@@ -41,7 +41,13 @@ pub view Desk() {
       <p class="cash">
         <strong>{money(session.game.free_cash())}</strong>
         <small>
-          if @held_back > 0 { "to spend, and {money(@held_back)} in bids" } else { "to spend" }
+          if session.game.phase == :over {
+            "in cash"
+          } else if @held_back > 0 {
+            "to spend, and {money(@held_back)} in bids"
+          } else {
+            "to spend"
+          }
         </small>
       </p>
     </header>
@@ -54,7 +60,7 @@ pub view Desk() {
         <Lists/>
       }
     </div>
-    <FloodWarning/>
+    if session.game.phase != :over { <FloodWarning/> }
     if session.game.phase == :bidding {
       <p class="bid-count">
         "You’ve made {session.game.envelope.count()} of your {bids_a_year} bids."
