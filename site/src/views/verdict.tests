@@ -37,6 +37,8 @@ test "once the lake is full there's no warning, and the figures are final" {
   expect tab.texts(css(".cash > *")) == ["$424k", "to spend"]
 
   rain(tab)
+  expect tab.has_text(css(".verdict + .news h3"), ": 54 cm")
+  expect tab.has_text(css(".verdict + .news"), "You collected $39k in rent.")
   if each(false, true) { tab.reload() }
   expect tab.count(css(".flood-warning")) == 0
   expect tab.texts(css(".cash > *")) == ["${424 + 39}k", "in cash"]
@@ -77,4 +79,15 @@ test "nothing on the last screen speaks as if the game went on" {
   wait(3s)
   expect tab.is_visible("The lake is full") and tab.is_visible("Plot {name}")
   expect words_of_the_future.filter(it => tab.screen().lower_ascii().contains(it)) == []
+}
+
+test "the last year's news is below the winner" {
+  tab = with_bathhouse(8, "D4", 16)
+  rain(tab)
+  expect tab.is_visible("The water found Raven Gap at 70.0 m, and will rise no further.")
+  expect tab.texts(css(".news h3")) == ["Sunny Dunes wins", "An ordinary year: 81 cm"]
+  expect tab.has_text(
+    css(".verdict + .news"),
+    "You collected no rent. You lost the bathhouse on D4.",
+  )
 }
