@@ -3,6 +3,7 @@ import ../land/crater { Crater }
 import ../land/lattice
 import ../land/plots
 import ../rules/game { Game }
+import ../rules/record { replay }
 import ./player { bid, color_at, pass_years, pick, rain, with_bathhouse }
 
 with test_tabs
@@ -90,4 +91,20 @@ test "the last year's news is below the winner" {
     css(".verdict + .news"),
     "You collected no rent. You lost the bathhouse on D4.",
   )
+}
+
+test "a building's loss is in the news, whether the game goes on or ends" {
+  set_time_limit(120s)
+  crater = each(2, 3)
+  end = finished_game(crater)
+  year = end.year() - each(1, 0)
+  board = replay(Crater(crater), end.moves[..2 * year]).board
+  last_flooded = plots.matching(it => board.is_flooded(it)).max_by(it => board.height(it))
+  name = plots.all[last_flooded else panic("there's no lake")].name
+
+  tab = with_bathhouse(crater, name, year)
+  rain(tab)
+  fallen = board.history[board.history.size - 1]
+  expect tab.texts(css(".news h3")).count(it => it.ends_with(": {fallen} cm")) == 1
+  expect tab.has_text(css(".desk"), "You collected no rent. You lost the bathhouse on {name}.")
 }
