@@ -59,6 +59,7 @@ read back the main figures and lists, and sample the map's pixels.
   building can no longer be hauled, scrapped or sold.
 - A waterfront plot is next to a flooded one, and at most 12 m above that water.
 - A bid for unowned land puts it up for auction. Rivals see those lots, as you see theirs.
+- Each year's news follows its rain, and the last year's is below the winner. A reload drops it.
 - A save is a crater's number and a list of moves. After a change to the rules or the terrain, an old
   save plays out differently, and stops at the first move that's no longer allowed.
 

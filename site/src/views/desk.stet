@@ -7,6 +7,7 @@ import ../words { money }
 import ./holdings { FloodWarning, Holdings }
 import ./lots { Lots, Results }
 import ./new_game
+import ./parts { Bulletin }
 import ./plot_card { PlotCard }
 import ./verdict { Verdict }
 
@@ -54,7 +55,7 @@ pub view Desk() {
     <div class="papers" id="papers">
       if session.selected is some(plot) { <PlotCard key={plot} plot={plot}/> }
       if session.game.revealed_outlet() is some(outlet) {
-        <Verdict board={session.game.board} outlet={outlet}/>
+        <Verdict board={session.game.board} outlet={outlet} news={session.news}/>
       } else {
         if session.selected is none { <Briefing/> }
         <Lists/>
@@ -77,7 +78,7 @@ pub view Desk() {
 
 view Briefing() {
   if session.news is some(news) {
-    <div class="news" role="status"><h3>{news.headline}</h3><p>{news.lines.join(" ")}</p></div>
+    <Bulletin news={news}/>
   } else if session.game.year() == 1 and session.game.phase == :bidding {
     <div class="news">
       <h3>"The crater has stopped draining"</h3>

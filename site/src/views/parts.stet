@@ -1,5 +1,6 @@
 // Small pieces that several panels use.
 import ../colors { color_of, initial_of }
+import ../news { News }
 import ../rules/ledger { Developer }
 import ../sprites { Shape }
 
@@ -7,6 +8,10 @@ pub view Badge(developer: Developer) {
   <span class="initial" style.background-color={color_of(developer)} aria-hidden="true">
     {initial_of(developer)}
   </span>
+}
+
+pub view Bulletin(news: News) {
+  <div class="news" role="status"><h3>{news.headline}</h3><p>{news.lines.join(" ")}</p></div>
 }
 
 pub view Sprite(shapes: [Shape], half_width: Int = 21) {

@@ -3,11 +3,12 @@ import fields
 import extra/data_table { column }
 import ../colors { color_of }
 import ../land/crater { Outlet }
+import ../news { News }
 import ../rules/board { Board }
 import ../rules/buildings { closing_price, closing_years }
 import ../rules/ledger { Developer }
 import ../words { listed, meters, money }
-import ./parts { Badge }
+import ./parts { Badge, Bulletin }
 
 fn headline(winners: [Developer]) -> Text {
   match winners {
@@ -17,7 +18,7 @@ fn headline(winners: [Developer]) -> Text {
   }
 }
 
-pub view Verdict(board: Board, outlet: Outlet) {
+pub view Verdict(board: Board, outlet: Outlet, news: News?) {
   <div class="news verdict" role="status">
     <h3>{headline(board.winners())}</h3>
     <p>
@@ -25,6 +26,7 @@ pub view Verdict(board: Board, outlet: Outlet) {
       "and will rise no further."
     </p>
   </div>
+  if news is some(last_year) { <Bulletin news={last_year}/> }
   <h4>"Who owns the permanent shore"</h4>
   <Shore board={board}/>
   <h4>"Final accounts"</h4>

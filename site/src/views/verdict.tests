@@ -106,5 +106,9 @@ test "a building's loss is in the news, whether the game goes on or ends" {
   rain(tab)
   fallen = board.history[board.history.size - 1]
   expect tab.texts(css(".news h3")).count(it => it.ends_with(": {fallen} cm")) == 1
-  expect tab.has_text(css(".desk"), "You collected no rent. You lost the bathhouse on {name}.")
+  expect tab.has_text(css(".desk"), "You collected no rent.")
+
+  // Crater 2's last rain floods no plot, so by then the loss is old news.
+  is_news = crater != 2 or year < end.year()
+  expect tab.has_text(css(".desk"), "You lost the bathhouse on {name}.") == is_news
 }
