@@ -33,6 +33,7 @@ test "the water leaves at the lowest level from which it can reach the edge of t
 
   gap = crater.chart.gaps[outlet.gap]
   expect gap.lowest <= outlet.height <= highest_possible(crater.chart.gaps)
+  expect crater.chart.stages.last() == List.filled(5, highest_possible(crater.chart.gaps))
 }
 
 test "no lake ever stands above ground that it could run to" {

@@ -61,6 +61,16 @@ test "the rivals do the same, whatever the coming weather and the true height of
   expect one.outcomes == other.outcomes and one.board == other.board
 }
 
+test "until the game ends, the board doesn't give away the true height of the gap" {
+  var low = ramp_game(brim: each(650, 700, 749)), high = ramp_game(brim: 750)
+  while low.phase != :over {
+    expect low.board == high.board
+    move: Move = if low.phase == :bidding { :open_bids } else { :rain }
+    low.play(move)
+    high.play(move)
+  }
+}
+
 test "the rivals' bids don't depend on the size of yours" {
   rival_bids = [10, 300].map(amount => {
     var game = ramp_game()
