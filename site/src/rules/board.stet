@@ -2,7 +2,7 @@
 import ../land/chart { Chart }
 import ./auction { Lot }
 import ./buildings { closing_price, closing_years, list_price }
-import ./ledger { Developer, Ledger }
+import ./ledger { Developer, Ledger, rents_due }
 import ./sites { Site, sites_after }
 
 pub type Board {
@@ -85,6 +85,10 @@ pub fn Fortune.total(self) -> Int { @cash + @land + @buildings }
 
 // What a developer would finish with if the water stayed where it is.
 pub fn Board.fortune(self, developer: Developer) -> Fortune {
+  // A flooded building counts for nothing in the final accounts either.
+  claim result.cash == @ledger.cash(developer)
+  claim result.buildings == 3 * rents_due(@ledger.deeds, developer, @sites)
+
   Fortune {
     cash: @ledger.cash(developer),
     land: @ledger.plots_of(developer).sum(plot => closing_price(@sites[plot].zone)),
@@ -93,6 +97,10 @@ pub fn Board.fortune(self, developer: Developer) -> Fortune {
 }
 
 pub fn Board.shore_of(self, developer: Developer) -> List<Size> {
+  claim every plot, site in @sites {
+    result.has(plot) == (@ledger.owner(plot) == developer and site.zone == :waterfront)
+  }
+
   @ledger.plots_of(developer).filter(plot => @sites[plot].zone == :waterfront)
 }
 
@@ -102,6 +110,12 @@ pub fn Board.standings(self) -> List<Developer> {
 }
 
 pub fn Board.winners(self) -> List<Developer> {
+  // A developer wins just when nobody is richer.
+  claim every developer: Developer {
+    result.has(developer)
+      == (every other: Developer { @fortune(other).total() <= @fortune(developer).total() })
+  }
+
   best = @fortune(@standings()[0]).total()
   Developer.all.filter(developer => @fortune(developer).total() == best)
 }

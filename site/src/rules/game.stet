@@ -5,7 +5,7 @@ import ../land/plots
 import ./bidding { Envelope, Outcome }
 import ./board { Board }
 import ./forecast { Forecast }
-import ./ledger { Developer }
+import ./ledger { Developer, rents_due }
 import ./refusal { Refusal }
 import ./rivals { Rival }
 import ./weather
@@ -96,6 +96,14 @@ pub fn Game.play(edit self, move: Move) {
   // Land changes hands only when the bids are opened.
   claim move is :open_bids
     or every plot: Size { @board.ledger.owner(plot) == (old @board).ledger.owner(plot) }
+
+  // The rain pays each developer for the buildings that it leaves dry, and for nothing else.
+  claim if succeeds and move is :rain {
+    identical(@board.ledger.deeds, old @board.ledger.deeds) and every developer: Developer {
+      @board.ledger.cash(developer) - (old @board).ledger.cash(developer)
+        == rents_due(old @board.ledger.deeds, developer, @board.sites)
+    }
+  }
 
   @check_turn(move)
   match move {

@@ -124,3 +124,15 @@ test "in a whole game, land changes hands only at auction, and only dry building
   expect game.board.levels().all(level => level == crater.outlet.height)
   expect game.play(:rain) fails Refusal.game_over
 }
+
+// Crater 1's seventh year brings 39 cm, and its eighth 67 cm, which floods row C.
+test "a flooded building adds nothing to the rent of its owner's dry one" {
+  var game = ramp_game()
+  game.play(:work(:build(plot("C4"), :hotel)))
+  game.play(:work(:build(plot("E6"), :vineyard)))
+  for move in [Move.open_bids, Move.rain] { game.play(move) }
+  expect game.free_cash() == 110 + 40 + 4
+
+  for move in [Move.open_bids, Move.rain] { game.play(move) }
+  expect game.board.is_flooded(plot("C4")) and game.free_cash() == 154 + 6
+}

@@ -70,10 +70,21 @@ pub fn Ledger.set_building(edit self, plot: Size, building: Building?) {
   @deeds[plot] = Deed { owner, building }
 }
 
+// The rents of a developer's own dry buildings, each counted once.
+pub spec fn rents_due(deeds: Map<Size, Deed>, developer: Developer, sites: [Site]) -> Int {
+  deeds.keys().sum(plot => rent_due(deeds.get(plot), developer, sites.get(plot)))
+}
+
+spec fn rent_due(deed: Deed?, developer: Developer, site: Site?) -> Int {
+  (some(Deed { owner, building: some(building) }), some(place)) = (deed, site) else return 0
+  if owner == developer and place.zone != :flooded { building.rent(place) } else { 0 }
+}
+
 // A year's rent from all of a developer's plots.
 pub fn Ledger.income(self, developer: Developer, sites: [Site]) -> Int {
   claim result >= 0
   claim if @plots_of(developer).all(plot => sites[plot].zone == :flooded) { result == 0 }
+  claim result == rents_due(@deeds, developer, sites)
 
   @plots_of(developer).sum(plot => @rent(plot, sites))
 }
