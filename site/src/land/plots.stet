@@ -93,3 +93,14 @@ test "the middle plot has six neighbors" {
   expect middle.name == "J8"
   expect middle.neighbors.map(it => all[it].name) == ["H7", "H8", "J7", "J9", "K7", "K8"]
 }
+
+// The claims about a haul's price take this distance as given.
+test "a distance is the nearest whole number of plots, and is 1 just for neighbors" {
+  for from, start in all {
+    for to, end in all {
+      apart = (end.center - start.center).length()
+      expect (F64(distance(from, to)) * 54.0).is_near(apart, 27.0)
+      expect (distance(from, to) == 1) == start.neighbors.has(to)
+    }
+  }
+}

@@ -76,3 +76,5 @@ expect Building.bathhouse.rent(Site { zone: :waterfront, feature: :hot_spring })
 expect Building.bathhouse.rent(Site { zone: :waterfront, feature: :sunny_slope }) == 26
 expect Building.hotel.haul_price(3, 105) == 41
 expect Building.all.map(it => it.salvage()) == [12, 24, 64]
+expect Building.all.map(it => Int(it.cost)) == [30, 60, 160]
+expect Building.all.map(it => it.haul_price(1, 19)) == [8, 10, 32]

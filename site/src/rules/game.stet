@@ -97,6 +97,13 @@ pub fn Game.play(edit self, move: Move) {
   claim move is :open_bids
     or every plot: Size { @board.ledger.owner(plot) == (old @board).ledger.owner(plot) }
 
+  // Your work is done only when it's allowed, and you can pay for it as well as for your bids.
+  claim if move is :work(work) and succeeds {
+    work.is_allowed(old @board, :you)
+      and work.listed_price(old @board) <= old @free_cash()
+      and work.is_done(old @board, @board.ledger, :you)
+  }
+
   // The rain pays each developer for the buildings that it leaves dry, and for nothing else.
   claim if succeeds and move is :rain {
     identical(@board.ledger.deeds, old @board.ledger.deeds) and every developer: Developer {

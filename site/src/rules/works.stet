@@ -3,7 +3,7 @@ import json { Json }
 import ../land/plots
 import ./board { Board }
 import ./buildings { Building }
-import ./ledger { Developer }
+import ./ledger { Developer, Ledger }
 import ./refusal { Refusal }
 
 pub type Work =
@@ -13,9 +13,65 @@ pub type Work =
 
 pub Work is Json
 
+// Work is only done on a developer's own dry land, and never while that's up for auction.
+pub spec fn is_usable(board: Board, developer: Developer, plot: Size) -> Bool {
+  board.ledger.owner(plot) == developer
+    and board.sites.get(plot)?.zone != :flooded
+    and every lot in board.lots { lot.plot != plot }
+}
+
+pub spec fn Work.is_allowed(self, board: Board, developer: Developer) -> Bool {
+  ledger = board.ledger
+  match self {
+    :build(plot, _) => is_usable(board, developer, plot) and ledger.building(plot) is none
+    :haul(from, to) => is_usable(board, developer, from)
+      and is_usable(board, developer, to)
+      and ledger.building(from) is not none
+      and ledger.building(to) is none
+      and board.height(to) > board.height(from)
+    :scrap(plot) => is_usable(board, developer, plot) and ledger.building(plot) is not none
+  }
+}
+
+// The price list. A haul costs the building's fee, $2k for each plot and $1k for each 2 m climbed.
+pub spec fn Work.listed_price(self, board: Board) -> Int {
+  match self {
+    :build(_, building) => building.cost
+    :haul(from, to) => (board.ledger.building(from)?.haul_fee else 0)
+      + 2 * plots.distance(from, to)
+      + (board.height(to) - board.height(from)) / 20
+    :scrap(plot) => -((board.ledger.building(plot)?.cost else 0) * 2 / 5)
+  }
+}
+
+// What stands on a plot once the work is done.
+pub spec fn Work.leaves_on(self, plot: Size, before: Ledger) -> Building? {
+  match self {
+    :build(site, building) if plot == site => building
+    :haul(from, to) if plot == to => before.building(from)
+    :haul(emptied, _) | :scrap(emptied) if plot == emptied => none
+    else => before.building(plot)
+  }
+}
+
+// The developer has paid the listed price, the work is done, and the ledger is otherwise as it was.
+pub spec fn Work.is_done(self, before: Board, after: Ledger, developer: Developer) -> Bool {
+  (every payer: Developer {
+    paid = if payer == developer { @listed_price(before) } else { 0 }
+    after.cash(payer) == before.ledger.cash(payer) - paid
+  })
+    and every plot: Size {
+      after.building(plot) == @leaves_on(plot, before.ledger)
+        and after.owner(plot) == before.ledger.owner(plot)
+    }
+}
+
 // What the work would cost, whether or not the developer can afford it. Scrapping pays, so its
 // price is negative.
 pub fn Work.price(self, board: Board, developer: Developer) -> Int {
+  claim succeeds == @is_allowed(board, developer)
+  claim if succeeds { result == @listed_price(board) }
+
   match self {
     :build(plot, building) => {
       check_vacant(board, developer, plot)
@@ -41,6 +97,17 @@ pub fn Work.quote(self, board: Board, developer: Developer) -> Int? {
 pub fn Work.carry_out(self, edit board: Board, developer: Developer, held_back: Int = 0) {
   claim if fails { identical(board, old board) }
   claim every plot: Size { board.ledger.owner(plot) == (old board).ledger.owner(plot) }
+  claim succeeds
+    == (@is_allowed(old board, developer)
+      and @listed_price(old board) <= (old board).ledger.cash(developer) - held_back)
+  claim if succeeds { @is_done(old board, board.ledger, developer) }
+
+  // Nothing is put on a flooded plot or taken off one, and nobody touches another's building.
+  claim every plot, site in board.sites {
+    if site.zone == :flooded or board.ledger.owner(plot) != developer {
+      board.ledger.building(plot) == (old board).ledger.building(plot)
+    }
+  }
 
   price = @price(board, developer)
   if price > board.ledger.cash(developer) - held_back { fail Refusal.too_dear }
@@ -52,6 +119,16 @@ pub fn Work.carry_out(self, edit board: Board, developer: Developer, held_back: 
       board.ledger.set_building(from, none)
     }
     :scrap(plot) => board.ledger.set_building(plot, none)
+  }
+}
+
+// Only scrapping brings money in, and it brings in less than the building cost.
+pub proof fn work_never_pays(work: Work, board: Board, developer: Developer) {
+  claim if work.price(board, developer) returns price {
+    match work {
+      :scrap(plot) => board.ledger.building(plot) is some(building) and -price < building.cost
+      else => price > 0
+    }
   }
 }
 
