@@ -48,6 +48,8 @@ fn row_of_plots(row: Int) -> List<Plot> {
 
 // The numbers of the plots that pass a test.
 pub fn matching(is_wanted: fn(Size) -> Bool) -> List<Size> {
+  claim every plot in result { plot < all.size and is_wanted(plot) }
+
   var found = List<Size>()
   for plot in 0..all.size {
     if is_wanted(plot) { found.push(plot) }

@@ -40,6 +40,8 @@ pub fn is_time_to_build(building: Building, future: [Site]) -> Bool {
 
 // What a plot is worth to its owner, with whatever stands on it.
 pub fn plot_value(building: Building?, future: [Site]) -> Int {
+  claim result >= 0
+
   var earnings = 0.0
   for choice in Building.all { earnings = max(earnings, profit_at_best(choice, future)) }
   if building is some(standing) {
@@ -47,7 +49,7 @@ pub fn plot_value(building: Building?, future: [Site]) -> Int {
   }
 
   land = F64(closing_price(future[future.size - 1].zone)) * patience.powi(future.size)
-  (earnings + land).to_int_clamped()
+  (earnings + land).to_int_clamped(low: 0)
 }
 
 const shore = Site { zone: :waterfront, lake_size: 1 }

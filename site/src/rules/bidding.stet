@@ -17,8 +17,37 @@ pub fn Envelope.count(self) -> Int { @amounts.size }
 
 pub fn Envelope.total(self) -> Int { @amounts.values().sum() }
 
+// No plot is up for auction twice, under water, for nothing, or against its owner's will.
+pub spec fn has_fair_lots(board: Board) -> Bool {
+  (every lot in board.lots { is_fair_lot(lot, board) }) and every later, lot in board.lots {
+    every earlier in 0..later { board.lots[earlier].plot != lot.plot }
+  }
+}
+
+spec fn is_fair_lot(lot: Lot, board: Board) -> Bool {
+  owner = board.ledger.owner(lot.plot)
+  lot.reserve > 0
+    and board.sites.get(lot.plot)?.zone != :flooded
+    and (owner is none or owner == lot.caller)
+}
+
+// The player has at most three bids, and can pay for them all. Each is for a plot that's up for
+// auction and isn't theirs, and meets its reserve.
+pub spec fn Envelope.is_valid(self, board: Board) -> Bool {
+  @amounts.size <= 3
+    and @amounts.values().sum() <= board.ledger.cash(:you)
+    and every plot, amount in @amounts {
+      amount > 0
+        and board.ledger.owner(plot) != :you
+        and any lot in board.lots { lot.plot == plot and lot.reserve <= amount }
+    }
+}
+
 // Makes a bid, or changes one. A bid for unowned land also puts it up for auction.
 pub fn Envelope.bid(edit self, edit board: Board, plot: Size, amount: Int) {
+  proved require has_fair_lots(board) and @is_valid(board)
+  claim has_fair_lots(board) and @is_valid(board)
+
   @check_bid(board, plot, amount)
   if board.lot(plot) is none {
     board.lots.push(Lot { plot, reserve: board.reserve(plot), caller: :you })
@@ -44,6 +73,9 @@ pub fn Envelope.most_for(self, board: Board, plot: Size) -> Int {
 
 // Takes back the player's bid for a plot, or their offer of it.
 pub fn Envelope.withdraw(edit self, edit board: Board, plot: Size) {
+  proved require has_fair_lots(board) and @is_valid(board)
+  claim has_fair_lots(board) and @is_valid(board)
+
   if not @amounts.has(plot) and board.lot(plot)?.caller != :you { fail Refusal.nothing_to_withdraw }
   @amounts.retain((other, _) => other != plot)
   board.lots.retain(lot => lot.plot != plot or lot.caller != :you)
@@ -56,6 +88,10 @@ pub fn offer(edit board: Board, plot: Size, reserve: Int) {
 }
 
 pub fn call_rivals_lots(edit board: Board) {
+  proved require board.lots.is_empty()
+  claim has_fair_lots(board)
+  claim every lot in board.lots { lot.caller != :you }
+
   for rival in Rival.all {
     if rival.nomination(board) is some(lot) { board.lots.push(lot) }
     if rival.offer(board) is some(lot) { board.lots.push(lot) }

@@ -2,7 +2,7 @@
 import json { Json }
 import ../land/crater { Crater, Outlet }
 import ../land/plots
-import ./bidding { Envelope, Outcome }
+import ./bidding { Envelope, Outcome, has_fair_lots }
 import ./board { Board }
 import ./forecast { Forecast }
 import ./ledger { Developer, rents_due }
@@ -43,6 +43,10 @@ pub type Game {
   // The game ends exactly when the water reaches the lowest gap.
   claim @board.rainfall <= @outlet.rainfall
   claim (@phase == :over) == (@board.rainfall == @outlet.rainfall)
+  claim has_fair_lots(@board)
+  claim @envelope.is_valid(@board)
+  // No lot or bid is left over from one auction to the next.
+  claim @phase == :bidding or (@board.lots.is_empty() and @envelope.count() == 0)
 
 // The crater stopped draining a year ago, so it has kept the last rain on record.
 pub fn Game.new(crater: Crater) -> Game {
@@ -54,6 +58,7 @@ pub fn Game.new(crater: Crater) -> Game {
 
 fn Game.starting_from(take board: Board, outlet: Outlet, crater_number: Int) -> Game {
   require board.rainfall < outlet.rainfall
+  proved require board.lots.is_empty()
 
   bidding.call_rivals_lots(edit board)
   Game { crater_number, board, outlet }
@@ -155,6 +160,8 @@ fn Game.open_bids(edit self) {
 }
 
 fn Game.rain(edit self) {
+  proved require @phase == :building
+
   @board.pass_year(weather.rain_in(@crater_number, @board.history.size), @outlet.rainfall)
   @phase = if @board.rainfall == @outlet.rainfall { :over } else { :bidding }
   if @phase == :bidding { bidding.call_rivals_lots(edit @board) }

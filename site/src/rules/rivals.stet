@@ -25,6 +25,14 @@ fn value_of(plot: Size, board: Board, forecast: Forecast) -> Int {
 
 // The unowned plot that this rival thinks is the best bargain.
 pub fn Rival.nomination(self, board: Board) -> Lot? {
+  claim if result is some(lot) {
+    lot.caller == @developer
+      and lot.reserve > 0
+      and board.ledger.owner(lot.plot) is none
+      and not board.is_flooded(lot.plot)
+      and board.lot(lot.plot) is none
+  }
+
   forecast = Forecast(board, @outlook)
   for_sale = plots.matching(plot => {
     board.ledger.owner(plot) is none and not board.is_flooded(plot) and board.lot(plot) is none
@@ -36,6 +44,13 @@ pub fn Rival.nomination(self, board: Board) -> Lot? {
 
 // A building that this rival expects to flood next year, and hopes that an optimist will buy.
 pub fn Rival.offer(self, board: Board) -> Lot? {
+  claim if result is some(lot) {
+    lot.caller == @developer
+      and lot.reserve > 0
+      and board.ledger.owner(lot.plot) == @developer
+      and not board.is_flooded(lot.plot)
+  }
+
   forecast = Forecast(board, @outlook)
   doomed = try board.dry_plots_of(@developer).first_where(plot => {
     board.ledger.building(plot) is not none and forecast.years_until(plot, :flooded) == 2
