@@ -43,6 +43,16 @@ pub spec fn Envelope.is_valid(self, board: Board) -> Bool {
     }
 }
 
+// A new bid takes the place of any that the player has made for the same plot.
+pub spec fn Envelope.allows_bid(self, board: Board, plot: Size, amount: Int) -> Bool {
+  owner = board.ledger.owner(plot)
+  not board.is_flooded(plot)
+    and (owner is none or (owner != :you and board.lot(plot) is not none))
+    and (@amounts.has(plot) or @amounts.size < 3)
+    and amount >= board.reserve(plot)
+    and @amounts.values().sum() - (@amounts.get(plot) else 0) + amount <= board.ledger.cash(:you)
+}
+
 // Makes a bid, or changes one. A bid for unowned land also puts it up for auction.
 pub fn Envelope.bid(edit self, edit board: Board, plot: Size, amount: Int) {
   proved require has_fair_lots(board) and @is_valid(board)

@@ -55,6 +55,14 @@ pub fn Board.reserve(self, plot: Size) -> Int {
   @lot(plot)?.reserve else list_price(@sites[plot].zone)
 }
 
+// Each developer has been paid for the buildings that are now dry, and for nothing else.
+pub spec fn Board.has_paid_rents(self, before: Ledger) -> Bool {
+  identical(@ledger.deeds, before.deeds)
+    and every developer: Developer {
+      @ledger.cash(developer) == before.cash(developer) + rents_due(before.deeds, developer, @sites)
+    }
+}
+
 // A year's rain falls, and then the rents are paid. The crater keeps no more rain than `brim`.
 pub fn Board.pass_year(edit self, rain: Int, brim: Int) {
   claim @history == old @history + [rain] and @rainfall == min(old @rainfall + rain, brim)
@@ -63,6 +71,8 @@ pub fn Board.pass_year(edit self, rain: Int, brim: Int) {
     @ledger.cash(developer)
       == (old @ledger).cash(developer) + (old @ledger).income(developer, @sites)
   }
+
+  claim @has_paid_rents(old @ledger)
 
   @history.push(rain)
   @rainfall = min(@rainfall + rain, brim)

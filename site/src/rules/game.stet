@@ -2,6 +2,7 @@
 import json { Json }
 import ../land/crater { Crater, Outlet }
 import ../land/plots
+import ./auction { Lot }
 import ./bidding { Envelope, Outcome, has_fair_lots }
 import ./board { Board }
 import ./forecast { Forecast }
@@ -9,7 +10,7 @@ import ./ledger { Developer, rents_due }
 import ./refusal { Refusal }
 import ./rivals { Rival }
 import ./weather
-import ./works { Work }
+import ./works { Work, is_usable }
 
 const starting_cash = 250
 
@@ -94,28 +95,71 @@ pub fn Game.revealed_outlet(self) -> Outlet? {
   if @phase == :over { @outlet } else { none }
 }
 
+// Whether the rules let the player make this move.
+spec fn Game.allows(self, move: Move) -> Bool {
+  if move.plots().any(plot => plot >= @board.sites.size) { return false }
+  match (@phase, move) {
+    (:bidding, :bid(plot, amount)) => @envelope.allows_bid(@board, plot, amount)
+    (:bidding, :offer(plot, reserve)) => is_usable(@board, :you, plot) and reserve > 0
+    (:bidding, :withdraw(plot)) =>
+      @envelope.amount(plot) is not none or @board.lot(plot)?.caller == :you
+    (:bidding | :building, :work(work)) =>
+      work.is_allowed(@board, :you) and work.listed_price(@board) <= @free_cash()
+    (:bidding, :open_bids) | (:building, :rain) => true
+    else => false
+  }
+}
+
+// The player's bid for a plot, once the move has been made.
+spec fn Move.bid_after(self, plot: Size, before: Envelope) -> Int? {
+  match self {
+    :bid(wanted, amount) if wanted == plot => amount
+    :withdraw(unwanted) if unwanted == plot => none
+    :open_bids => none
+    else => before.amount(plot)
+  }
+}
+
+// A plot's lot, after any move but the rain, which has the rivals call new ones.
+spec fn Move.lot_after(self, plot: Size, before: Board) -> Lot? {
+  match self {
+    :bid(wanted, _) if wanted == plot => before.lot(plot)
+      else Lot { plot, reserve: before.reserve(plot), caller: :you }
+    :offer(offered, reserve) if offered == plot => Lot { plot, reserve, caller: :you }
+    :withdraw(unwanted) if unwanted == plot and before.lot(plot)?.caller == :you => none
+    :open_bids => none
+    else => before.lot(plot)
+  }
+}
+
 pub fn Game.play(edit self, move: Move) {
   claim if fails { identical(self, old self) } else { @moves == old @moves + [move] }
   claim if old @phase == :over { fails }
+  claim succeeds == (old self).allows(move)
 
   // Land changes hands only when the bids are opened.
   claim move is :open_bids
     or every plot: Size { @board.ledger.owner(plot) == (old @board).ledger.owner(plot) }
 
-  // Your work is done only when it's allowed, and you can pay for it as well as for your bids.
-  claim if move is :work(work) and succeeds {
-    work.is_allowed(old @board, :you)
-      and work.listed_price(old @board) <= old @free_cash()
-      and work.is_done(old @board, @board.ledger, :you)
+  // Bidding and offering cost nothing, and change only the bid and the lot for their own plot.
+  claim if move is :bid(_, _) | :offer(_, _) | :withdraw(_) {
+    identical(@board.ledger, old @board.ledger)
   }
 
-  // The rain pays each developer for the buildings that it leaves dry, and for nothing else.
-  claim if succeeds and move is :rain {
-    identical(@board.ledger.deeds, old @board.ledger.deeds) and every developer: Developer {
-      @board.ledger.cash(developer) - (old @board).ledger.cash(developer)
-        == rents_due(old @board.ledger.deeds, developer, @board.sites)
-    }
+  claim fails or every plot: Size {
+    @envelope.amount(plot) == move.bid_after(plot, old @envelope)
   }
+
+  claim if succeeds and move is not :rain {
+    every plot: Size { @board.lot(plot) == move.lot_after(plot, old @board) }
+  }
+
+  claim if succeeds and move is :rain {
+    every lot in @board.lots { lot.caller != :you }
+  }
+
+  claim if succeeds and move is :work(work) { work.is_done(old @board, @board.ledger, :you) }
+  claim if succeeds and move is :rain { @board.has_paid_rents(old @board.ledger) }
 
   @check_turn(move)
   match move {
@@ -161,6 +205,7 @@ fn Game.open_bids(edit self) {
 
 fn Game.rain(edit self) {
   proved require @phase == :building
+  claim @board.has_paid_rents(old @board.ledger)
 
   @board.pass_year(weather.rain_in(@crater_number, @board.history.size), @outlet.rainfall)
   @phase = if @board.rainfall == @outlet.rainfall { :over } else { :bidding }
