@@ -18,12 +18,14 @@ pub fn decide(reserve: Int, bids: [Bid]) -> Sale? {
       bids[winner].bidder == sale.buyer
         and sale.price <= bids[winner].amount
         and is_fair_price(sale.price, reserve, bids, winner)
+        and every earlier in bids[..winner] { earlier.amount < bids[winner].amount }
     }
   }
 
   var winner = 0
   for at, bid in bids {
     invariant every earlier in bids[..at] { earlier.amount <= bids[winner].amount }
+    invariant every earlier in bids[..winner] { earlier.amount < bids[winner].amount }
 
     if bid.amount > bids[winner].amount { winner = at }
   }

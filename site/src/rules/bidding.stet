@@ -1,7 +1,7 @@
 // A year's auction, from the player's first bid to the last sale.
 import ./auction { Bid, Lot, Sale, bids_a_year, decide }
 import ./board { Board }
-import ./ledger { Developer }
+import ./ledger { Developer, Ledger }
 import ./refusal { Refusal }
 import ./rivals { Rival }
 import ./works { check_usable }
@@ -110,17 +110,102 @@ pub fn call_rivals_lots(edit board: Board) {
 
 pub data Outcome { lot: Lot, seller: Developer?, bids: List<Bid>, sale: Sale? }
 
+// The rivals' bids for a plot. They're worked out from the board, and from nothing else.
+pub spec fn rivals_bids_for(plot: Size, board: Board) -> List<Bid> {
+  (Rival.ark.bids(board) + Rival.dunes.bids(board) + Rival.lately.bids(board)).filter(
+    bid => bid.plot == plot
+  )
+}
+
+spec fn Envelope.bids_for(self, plot: Size) -> List<Bid> {
+  if @amount(plot) is some(amount) { [Bid { bidder: :you, plot, amount }] } else { [] }
+}
+
+// A lot gets every bid that was made for its plot and no other, and goes to the best of them.
+spec fn Outcome.is_fair(self, lot: Lot, board: Board, envelope: Envelope) -> Bool {
+  @lot == lot
+    and @seller == board.ledger.owner(lot.plot)
+    and @bids == envelope.bids_for(lot.plot) + rivals_bids_for(lot.plot, board)
+    and @sale == decide(lot.reserve, @bids)
+}
+
+pub spec fn are_fair(outcomes: [Outcome], board: Board, envelope: Envelope) -> Bool {
+  outcomes.size == board.lots.size
+    and every at, lot in board.lots { outcomes[at].is_fair(lot, board, envelope) }
+}
+
+// What a developer was paid for this lot, or less than zero if they bought it.
+pub spec fn Outcome.proceeds(self, developer: Developer) -> Int {
+  sale = @sale else return 0
+  if developer == sale.buyer { -sale.price } else if @seller == developer { sale.price } else { 0 }
+}
+
+// Each plot that was sold has gone to its buyer, and its price to its seller. No other plot or
+// money has changed hands.
+pub spec fn is_settled(outcomes: [Outcome], before: Ledger, after: Ledger) -> Bool {
+  (every outcome in outcomes {
+    after.owner(outcome.lot.plot) == (outcome.sale?.buyer else outcome.seller)
+  })
+    and (every plot: Size {
+      after.owner(plot) == before.owner(plot)
+        or any outcome in outcomes { outcome.lot.plot == plot }
+    })
+    and (every plot: Size { after.building(plot) == before.building(plot) })
+    and every developer: Developer {
+      after.cash(developer) == before.cash(developer) + outcomes.sum(it => it.proceeds(developer))
+    }
+}
+
+// A plot changes hands only if it's dry and up for auction, and any owner put it there.
+pub spec fn only_lots_change_hands(before: Board, after: Ledger) -> Bool {
+  every plot: Size {
+    owner = before.ledger.owner(plot)
+    after.owner(plot) == owner
+      or (before.sites.get(plot)?.zone != :flooded
+        and any lot in before.lots { lot.plot == plot and (owner is none or owner == lot.caller) })
+  }
+}
+
 // The player's bid is opened first, so it wins a tie.
 pub fn open_bids(edit board: Board, envelope: Envelope) -> List<Outcome> {
-  all_bids = envelope.amounts.map((plot, amount) => Bid { bidder: :you, plot, amount })
-    + Rival.all.flat_map(rival => rival.bids(board))
+  proved require has_fair_lots(board)
+  claim board.lots.is_empty()
+  claim are_fair(result, old board, envelope)
+  claim is_settled(result, old board.ledger, board.ledger)
+  claim only_lots_change_hands(old board, board.ledger)
+
+  theirs = Rival.all.flat_map(rival => rival.bids(board))
+  lots = replace(edit board.lots, [])
   var outcomes = List<Outcome>()
-  for lot in replace(edit board.lots, []) {
-    bids = all_bids.filter(bid => bid.plot == lot.plot)
+  for done, lot in lots {
+    invariant outcomes.size == done
+    invariant every at in 0..done { outcomes[at].is_fair(lots[at], old board, envelope) }
+    invariant is_settled(outcomes, old board.ledger, board.ledger)
+
+    var bids = List<Bid>()
+    if envelope.amount(lot.plot) is some(amount) {
+      bids.push(Bid { bidder: :you, plot: lot.plot, amount })
+    }
+
+    bids += theirs.filter(bid => bid.plot == lot.plot)
     sale = decide(lot.reserve, bids)
     outcomes.push(Outcome { lot, seller: board.ledger.owner(lot.plot), bids, sale })
     if sale is some(sold) { board.ledger.sell(lot.plot, sold.buyer, sold.price) }
   }
 
   outcomes
+}
+
+// You win a lot just when no rival bids more, so you win ties. You never pay more than you bid.
+pub proof fn you_win_unless_outbid(board: Board, envelope: Envelope, lot: Lot, outcome: Outcome) {
+  require outcome.is_fair(lot, board, envelope)
+
+  spec yours = envelope.amount(lot.plot)
+  claim (outcome.sale?.buyer == :you)
+    == (yours is some(amount)
+      and amount >= lot.reserve
+      and every bid in rivals_bids_for(lot.plot, board) { bid.amount <= amount })
+  claim if outcome.sale is some(sale) and sale.buyer == :you {
+    yours is some(amount) and sale.price <= amount
+  }
 }

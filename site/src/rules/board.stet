@@ -57,10 +57,9 @@ pub fn Board.reserve(self, plot: Size) -> Int {
 
 // Each developer has been paid for the buildings that are now dry, and for nothing else.
 pub spec fn Board.has_paid_rents(self, before: Ledger) -> Bool {
-  identical(@ledger.deeds, before.deeds)
-    and every developer: Developer {
-      @ledger.cash(developer) == before.cash(developer) + rents_due(before.deeds, developer, @sites)
-    }
+  identical(@ledger.deeds, before.deeds) and every developer: Developer {
+    @ledger.cash(developer) == before.cash(developer) + rents_due(before.deeds, developer, @sites)
+  }
 }
 
 // A year's rain falls, and then the rents are paid. The crater keeps no more rain than `brim`.

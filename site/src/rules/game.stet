@@ -3,10 +3,10 @@ import json { Json }
 import ../land/crater { Crater, Outlet }
 import ../land/plots
 import ./auction { Lot }
-import ./bidding { Envelope, Outcome, has_fair_lots }
+import ./bidding { Envelope, Outcome, are_fair, has_fair_lots, only_lots_change_hands }
 import ./board { Board }
 import ./forecast { Forecast }
-import ./ledger { Developer, rents_due }
+import ./ledger { Developer, Ledger }
 import ./refusal { Refusal }
 import ./rivals { Rival }
 import ./weather
@@ -132,6 +132,19 @@ spec fn Move.lot_after(self, plot: Size, before: Board) -> Lot? {
   }
 }
 
+// The bids have been opened, and the rivals have then done their building, which changes no owner
+// and leaves your cash and your buildings alone.
+spec fn Game.has_held_auction(self, before: Board, envelope: Envelope) -> Bool {
+  ledger = @board.ledger
+  are_fair(@outcomes, before, envelope)
+    and only_lots_change_hands(before, ledger)
+    and (every it in @outcomes { ledger.owner(it.lot.plot) == (it.sale?.buyer else it.seller) })
+    and ledger.cash(:you) == before.ledger.cash(:you) + @outcomes.sum(it => it.proceeds(:you))
+    and every plot: Size {
+      ledger.owner(plot) != :you or ledger.building(plot) == before.ledger.building(plot)
+    }
+}
+
 pub fn Game.play(edit self, move: Move) {
   claim if fails { identical(self, old self) } else { @moves == old @moves + [move] }
   claim if old @phase == :over { fails }
@@ -159,7 +172,15 @@ pub fn Game.play(edit self, move: Move) {
   }
 
   claim if succeeds and move is :work(work) { work.is_done(old @board, @board.ledger, :you) }
+  claim if succeeds and move is :open_bids { @has_held_auction(old @board, old @envelope) }
   claim if succeeds and move is :rain { @board.has_paid_rents(old @board.ledger) }
+
+  // The rivals are held to the same rules, since these are the only ways to change the ledger.
+  claim never uses Ledger.sell except [bidding.open_bids]
+  claim never uses Ledger.charge except [Work.carry_out]
+  claim never uses Ledger.set_building except [Work.carry_out]
+  claim never uses Ledger.collect_rents except [Board.pass_year]
+  claim never uses Ledger.new
 
   @check_turn(move)
   match move {
@@ -192,15 +213,28 @@ fn Move.plots(self) -> List<Size> {
 
 fn Game.open_bids(edit self) {
   proved require @phase == :bidding
+  claim @has_held_auction(old @board, old @envelope)
 
   @outcomes = bidding.open_bids(edit @board, replace(edit @envelope, Envelope()))
+  do_rivals_work(edit @board)
+  @phase = :building
+}
+
+fn do_rivals_work(edit board: Board) {
+  claim leaves_you_alone(old board.ledger, board.ledger)
+
   for rival in Rival.all {
-    while rival.next_work(@board) is some(work) {
-      work.carry_out(edit @board, rival.developer) catch _ { panic("a rival broke a rule") }
+    while rival.next_work(board) is some(work) {
+      work.carry_out(edit board, rival.developer) catch _ { panic("a rival broke a rule") }
     }
   }
+}
 
-  @phase = :building
+spec fn leaves_you_alone(before: Ledger, after: Ledger) -> Bool {
+  after.cash(:you) == before.cash(:you) and every plot: Size {
+    after.owner(plot) == before.owner(plot)
+      and (before.owner(plot) != :you or after.building(plot) == before.building(plot))
+  }
 }
 
 fn Game.rain(edit self) {

@@ -136,3 +136,16 @@ test "a flooded building adds nothing to the rent of its owner's dry one" {
   for move in [Move.open_bids, Move.rain] { game.play(move) }
   expect game.board.is_flooded(plot("C4")) and game.free_cash() == 154 + 6
 }
+
+test "you win a tie with the keenest rival, and lose by $1k" {
+  var game = ramp_game()
+  wanted = game.board.lots[0].plot
+  bids = Rival.all.flat_map(rival => rival.bids(game.board)).filter(bid => bid.plot == wanted)
+  best = bids.max_by(bid => bid.amount) else panic("no rival bid")
+  (amount, winner, cash) =
+    each((best.amount, Developer.you, 300 - best.amount), (best.amount - 1, best.bidder, 300))
+
+  game.play(:bid(wanted, amount))
+  game.play(:open_bids)
+  expect game.board.ledger.owner(wanted) == winner and game.free_cash() == cash
+}

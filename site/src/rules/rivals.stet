@@ -60,6 +60,14 @@ pub fn Rival.offer(self, board: Board) -> Lot? {
 }
 
 pub fn Rival.bids(self, board: Board) -> List<Bid> {
+  // A rival is held to the player's rules. It makes at most three bids, and can pay for them all.
+  claim result.size <= 3 and result.sum(bid => bid.amount) <= board.ledger.cash(@developer)
+  claim every bid in result {
+    bid.bidder == @developer
+      and board.ledger.owner(bid.plot) != @developer
+      and any lot in board.lots { lot.plot == bid.plot and lot.reserve <= bid.amount }
+  }
+
   forecast = Forecast(board, @outlook)
   lots = board.lots.filter(lot => board.ledger.owner(lot.plot) != @developer)
   var bids = List<Bid>(), purse = board.ledger.cash(@developer)
