@@ -2,7 +2,7 @@
 import json { Json }
 import ../land/crater { Crater, Outlet }
 import ../land/plots
-import ./auction { Lot }
+import ./auction { Bid, Lot }
 import ./bidding { Envelope, Outcome, are_fair, has_fair_lots, only_lots_change_hands }
 import ./board { Board }
 import ./forecast { Forecast }
@@ -11,6 +11,8 @@ import ./refusal { Refusal }
 import ./rivals { Rival }
 import ./weather
 import ./works { Work, is_usable }
+
+part secrecy
 
 const starting_cash = 250
 
@@ -149,6 +151,15 @@ pub fn Game.play(edit self, move: Move) {
   claim if fails { identical(self, old self) } else { @moves == old @moves + [move] }
   claim if old @phase == :over { fails }
   claim succeeds == (old self).allows(move)
+
+  // The record grows only when it rains, and then by the rain that has just fallen in the crater.
+  claim if succeeds and move is :rain {
+    rain = weather.rain_in(@crater_number, old @board.history.size)
+    @board.history == old @board.history + [rain]
+      and @board.rainfall == min(old @board.rainfall + rain, @outlet.rainfall)
+  } else {
+    @board.history == old @board.history and @board.rainfall == old @board.rainfall
+  }
 
   // Land changes hands only when the bids are opened.
   claim move is :open_bids

@@ -1,6 +1,7 @@
 import random
 import ./buildings { Building }
 import ./fixtures { plot, ramp_board }
+import ./record { CraterNumber }
 
 fn ramp_game(brim: Int = 700, crater_number: Int = 1) -> Game {
   outlet = Outlet { gap: 0, point: 0, height: brim, rainfall: brim }
@@ -148,4 +149,40 @@ test "you win a tie with the keenest rival, and lose by $1k" {
   game.play(:bid(wanted, amount))
   game.play(:open_bids)
   expect game.board.ledger.owner(wanted) == winner and game.free_cash() == cash
+}
+
+// The same board, with other weather to come, another gap, and each of your bids at its reserve.
+fn with_other_secrets(game: Game, edit rng: random.Rng) -> Game {
+  outlet = Outlet { ..game.outlet, rainfall: game.board.rainfall + 1 + rng.below(999), height: 0 }
+  var twin = Game { ..game, crater_number: rng.below(99_999), outlet }
+  for lot in game.board.lots {
+    if game.envelope.amount(lot.plot) is not none { twin.play(:bid(lot.plot, lot.reserve)) }
+  }
+
+  twin
+}
+
+fn bids_of_rivals(take game: Game) -> List<Bid> {
+  game.play(:open_bids)
+  game.outcomes.flat_map(it => it.bids.filter(bid => bid.bidder != :you))
+}
+
+test "in every year of a real game, no secret changes the rivals' bids" (
+  number: CraterNumber,
+  seed: u32,
+) {
+  set_time_limit(120s)
+  var game = Game(Crater(number)), rng = random.new(seed), compared = 0
+  while game.phase != :over {
+    move = random_move(game, edit rng)
+    if move is :open_bids and game.phase == :bidding {
+      bids = bids_of_rivals(game)
+      expect bids == bids_of_rivals(with_other_secrets(game, edit rng))
+      compared += bids.size
+    }
+
+    game.play(move) catch _ { continue }
+  }
+
+  expect compared > 0
 }
