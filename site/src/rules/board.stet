@@ -1,9 +1,9 @@
 // All that a developer can see. It holds no future rain, no true gap height and no sealed bid.
 import ../land/chart { Chart }
 import ./auction { Lot }
-import ./buildings { closing_price, closing_years, list_price }
+import ./buildings { Building, closing_price, closing_years, list_price }
 import ./ledger { Developer, Ledger, rents_due }
-import ./sites { Site, sites_after }
+import ./sites { Site, sites_after, zone_of }
 
 pub type Board {
   pub readonly chart: Frozen<Chart>,
@@ -19,6 +19,15 @@ pub type Board {
   claim every plot, site in @sites {
     (site.zone == :flooded) == is_under_water(@chart.value, @rainfall, plot)
   }
+  // The zones are always those of today's water.
+  claim every plot, site in @sites {
+    levels = levels_at(@chart.value, @rainfall)
+    site.zone == zone_of(@chart.grounds, levels, plot) and site.lake_size <= levels.size
+  }
+
+spec fn levels_at(chart: Chart, rainfall: Int) -> [Int] {
+  chart.stages.get(min(rainfall, chart.stages.size - 1)) else []
+}
 
 pub spec fn is_under_water(chart: Chart, rainfall: Int, plot: Int) -> Bool {
   ground = chart.grounds[plot]
@@ -85,6 +94,18 @@ pub proof fn only_dry_buildings_earn(board: Board, plot: Size) {
     board.rent(plot) == 0
   } else {
     board.rent(plot) > 0
+  }
+}
+
+// On any board with five hollows, a building earns more on the waterfront than anywhere else.
+pub proof fn the_shore_pays_best(board: Board, building: Building, shore: Size, other: Size) {
+  require shore < board.sites.size and other < board.sites.size
+  require every levels in board.chart.stages { levels.size == 5 }
+
+  spec today = levels_at(board.chart.value, board.rainfall)
+  claim if zone_of(board.chart.grounds, today, shore) == :waterfront
+      and zone_of(board.chart.grounds, today, other) != :waterfront {
+    building.rent(board.sites[shore]) > building.rent(board.sites[other])
   }
 }
 

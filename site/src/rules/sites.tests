@@ -1,3 +1,4 @@
+import ../land/crater { Crater }
 import ./fixtures { plot, ramp }
 
 fn zones(rainfall: Int) -> List<Zone> {
@@ -20,4 +21,28 @@ test "a plot that's more than 12 m above the water next to it only has a view" {
   chart.grounds[plot("C4")].height = 290
   expect sites_after(chart, 169)[plot("C4")].zone == :lake_view
   expect sites_after(chart, 170)[plot("C4")].zone == :waterfront
+}
+
+// The claims take each plot's neighbors as given, so this measures on the map instead.
+fn measured_zone(chart: Chart, levels: [Int], here: Size) -> Zone {
+  var zone = Zone.inland
+  for there, ground in chart.grounds {
+    level = levels[ground.hollow]
+    if level <= ground.height { continue }
+    if there == here { return :flooded }
+    apart = (plots.all[there].center - plots.all[here].center).length() / plots.width
+    if apart < 1.01 and chart.grounds[here].height - level <= 120 { zone = :waterfront }
+    if apart < 2.01 and zone == :inland { zone = :lake_view }
+  }
+
+  zone
+}
+
+test "in a real crater, each zone is what a ruler on the map would make it" {
+  chart = Crater(each(1..=6)).chart.value
+  for rainfall in 0..chart.stages.size by 50 {
+    measured =
+      List.filled_by(plots.all.size, it => measured_zone(chart, chart.stages[rainfall], it))
+    expect sites_after(chart, rainfall).map(site => site.zone) == measured
+  }
 }
