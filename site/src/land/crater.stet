@@ -2,11 +2,11 @@
 import random { Rng }
 import ./chart { Chart, Gap, Ground, Hollow, highest_possible, only_rises }
 import ./drainage { Drainage, Saddle }
-import ./lakes { lake_around }
+import ./lakes { Pass, lake_around }
 import ./lattice
 import ./plots { Plot }
 import ./relief { Notch, Relief }
-import ./water { Water }
+import ./water { Water, is_filled_by_rain }
 
 const hollow_names: List<Text> = [
   "Kettle", "Cinder", "Teacup", "Pumice", "Ember", "Thimble", "Sulfur", "Ladle", "Basalt", "Saucer",
@@ -25,6 +25,11 @@ pub data Crater { number: Int, chart: Frozen<Chart>, drainage: Drainage, outlet:
 
 pub fn Crater.new(number: Int) -> Crater {
   claim only_rises(result.chart.stages)
+  claim is_filled_by_rain(
+    result.chart.stages,
+    result.drainage.grounds(),
+    result.chart.saddles.map(it => it.pass),
+  )
 
   var rng = random.stream(number, 0)
   loop {
@@ -69,7 +74,7 @@ fn survey(number: Int, take drainage: Drainage, relief: Relief, edit rng: Rng) -
   chart = Chart {
     hollows: name_hollows(relief, edit rng),
     grounds: survey_plots(drainage, edit rng),
-    stages: fill(Water(drainage.grounds(), saddles.map(it => it.pass)), highest_possible(gaps)),
+    stages: fill(drainage.grounds(), saddles.map(it => it.pass), highest_possible(gaps)),
     saddles,
     gaps,
   }
@@ -123,12 +128,16 @@ fn faces_south(plot: Plot, heights: [Int]) -> Bool {
   north - south >= 50
 }
 
-fn fill(take water: Water, top: Int) -> List<List<Int>> {
+fn fill(grounds: [List<Int>], passes: [Pass], top: Int) -> List<List<Int>> {
   claim only_rises(result)
+  claim is_filled_by_rain(result, grounds, passes)
 
+  var water = Water(grounds, passes)
   var stages: List<List<Int>> = [water.levels()]
   while water.levels().any(level => level < top) {
     invariant only_rises(stages) and stages.last() == water.levels()
+    invariant water.is_stage(grounds, passes, stages.size - 1, water.levels())
+    invariant is_filled_by_rain(stages, grounds, passes)
 
     water.rain()
     stages.push(water.levels())

@@ -47,6 +47,24 @@ test "no lake ever stands above ground that it could run to" {
   }
 }
 
+// This goes by the map's points, so it checks the ground that each hollow was given too.
+test "the table's lakes hold all the rain that fell inside the rim, to within a step" {
+  crater = Crater(each(1..=4))
+  drainage = crater.drainage
+  for rainfall in 1..crater.chart.stages.size by 15 {
+    var fallen = 0, held = 0, room = 0
+    for point, hollow in drainage.hollow_of {
+      if hollow == drainage.outside { continue }
+      depth = crater.chart.stages[rainfall][hollow] - drainage.heights[point]
+      fallen += rainfall
+      held += 10 * max(0, depth)
+      room += 10 * max(0, depth + 1)
+    }
+
+    expect held <= fallen < room
+  }
+}
+
 test "a number always gives the same crater" {
   expect Crater(7) == Crater(7)
   expect Crater(7).drainage != Crater(8).drainage

@@ -51,6 +51,7 @@ pub fn lake_around(hollow: Size, passes: [Pass], levels: [Int]) -> Lake {
   claim every pass in passes { not (result.ends_at(pass) and pass.joins(levels)) }
   claim every strait in result.straits { is_strait(strait, passes, levels) }
   claim result.straits.size + 1 == result.covers.count(it => it)
+  claim if result.straits.first() is some(first) { first.near == hollow }
 
   var lake = Lake { covers: List.filled_by(levels.size, other => other == hollow), straits: [] }
   loop {

@@ -35,6 +35,9 @@ pub fn Pool.spare(self) -> Int { @held - @volume_now }
 // The water that's still needed to rise a step. It's negative if there's more than enough.
 pub fn Pool.shortfall(self) -> Int { @volume_next - @held }
 
+// There isn't enough water to rise another step.
+pub spec fn Pool.is_settled(self) -> Bool { @held < @volume_next }
+
 pub fn Pool.add(edit self, amount: Int) {
   require amount >= -@spare()
 

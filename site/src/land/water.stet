@@ -1,6 +1,6 @@
 // Rain fills each hollow, spills over the passes, and joins the hollows into lakes.
 import ./lakes { Lake, Pass, Strait, lake_around }
-import ./pool { Pool }
+import ./pool { Pool, volume_below }
 
 // `flow` is all the water that has gone from the pass's first hollow to its second, less any that
 // has come back.
@@ -35,10 +35,46 @@ pub type Water { pools: List<Pool>, crossings: List<Crossing>, rainfall: Int = 0
     first == second or max(first, second) <= crossing.pass.height
   }
 
+// This water lies on these hollows and passes, has had this much rain, and stands at these levels.
+pub spec fn Water.is_stage(
+  self,
+  grounds: [List<Int>],
+  passes: [Pass],
+  rainfall: Int,
+  levels: [Int],
+) -> Bool {
+  @lies_on(grounds, passes)
+    and @rainfall == rainfall
+    and levels.size == @pools.size
+    and every hollow, pool in @pools { pool.level == levels[hollow] }
+    and (rainfall == 0 or every hollow in 0..@pools.size { @has_risen(hollow) })
+}
+
+pub spec fn Water.lies_on(self, grounds: [List<Int>], passes: [Pass]) -> Bool {
+  @pools.size == grounds.size
+    and @crossings.size == passes.size
+    and (every hollow, pool in @pools { pool.ground == grounds[hollow] })
+    and every at, crossing in @crossings { crossing.pass == passes[at] }
+}
+
+// The hollow hasn't reached any of its passes.
+spec fn Water.is_alone(self, hollow: Int) -> Bool {
+  pool = @pools.get(hollow) else return false
+  every crossing in @crossings {
+    not crossing.pass.touches(hollow) or pool.level < crossing.pass.height
+  }
+}
+
+// A hollow that's alone stands as high as its water can fill it.
+spec fn Water.has_risen(self, hollow: Int) -> Bool {
+  not @is_alone(hollow) or @pools[hollow].is_settled()
+}
+
 // `grounds` has the heights of each hollow's points.
 pub fn Water.new(grounds: [List<Int>], passes: [Pass]) -> Water {
   require every pass in passes { pass.first < grounds.size and pass.second < grounds.size }
   require every ground in grounds { not ground.is_empty() }
+  claim result.lies_on(grounds, passes) and result.rainfall == 0
 
   Water {
     pools: grounds.map(ground => Pool(ground)),
@@ -55,14 +91,20 @@ pub fn Water.rain(edit self) {
   claim every hollow, pool in old @pools { @pools[hollow].level >= pool.level }
   claim @crossings.size == old @crossings.size
   claim every at, crossing in old @crossings { @crossings[at].pass == crossing.pass }
+  claim every hollow, pool in old @pools { @pools[hollow].ground == pool.ground }
+  claim every hollow in 0..@pools.size { @has_risen(hollow) }
 
   for edit pool in @pools { pool.add(pool.ground.size) }
   @rainfall += 1
 
   var is_moving = true
   while is_moving {
+    invariant is_moving or every hollow in 0..@pools.size { @has_risen(hollow) }
+
     is_moving = false
     for hollow in 0..@pools.size {
+      invariant is_moving or every earlier in 0..hollow { @has_risen(earlier) }
+
       if @move_water(hollow) { is_moving = true }
     }
   }
@@ -71,6 +113,11 @@ pub fn Water.rain(edit self) {
 // Has this hollow's lake spill if it has reached a way out, and otherwise rise a step if it can.
 // Returns whether anything changed.
 fn Water.move_water(edit self, hollow: Size) -> Bool {
+  claim has_same_land(self, old self)
+  claim result or @has_risen(hollow)
+  claim result
+    or every other in 0..@pools.size { @has_risen(other) or not (old self).has_risen(other) }
+
   passes = @crossings.map(crossing => crossing.pass)
   level = @pools[hollow].level
   lake = lake_around(hollow, passes, @levels())
@@ -92,23 +139,30 @@ fn Water.move_water(edit self, hollow: Size) -> Bool {
 }
 
 spec fn is_open(water: Water, strait: Strait) -> Bool {
-  crossing = water.crossings.get(strait.pass) else return false
-  every side in [strait.near, strait.far] {
-    crossing.pass.touches(side) and water.pools[side].level >= crossing.pass.height
-  }
+  pass = water.crossings.get(strait.pass)?.pass else return false
+  pass.touches(strait.near)
+    and pass.touches(strait.far)
+    and min(water.pools[pass.first].level, water.pools[pass.second].level) >= pass.height
+}
+
+spec fn has_same_land(a: Water, b: Water) -> Bool {
+  a.pools.size == b.pools.size
+    and a.crossings.size == b.crossings.size
+    and (every i in 0..a.pools.size { a.pools[i].ground == b.pools[i].ground })
+    and (every i in 0..a.crossings.size { a.crossings[i].pass == b.crossings[i].pass })
 }
 
 spec fn has_same_surface(a: Water, b: Water) -> Bool {
-  a.pools.size == b.pools.size
-    and a.crossings.size == b.crossings.size
-    and (every i in 0..a.pools.size { a.pools[i].level == b.pools[i].level })
-    and (every i in 0..a.crossings.size { a.crossings[i].pass == b.crossings[i].pass })
+  has_same_land(a, b) and every i in 0..a.pools.size { a.pools[i].level == b.pools[i].level }
 }
 
 // Brings all of a lake's spare water to the hollow that it was traced from.
 fn Water.gather(edit self, lake: Lake) {
   proved require every strait in lake.straits { is_open(self, strait) }
   claim has_same_surface(self, old self)
+  claim every hollow, pool in old @pools {
+    not (old self).is_alone(hollow) or @pools[hollow] == pool
+  }
 
   for strait in reverse lake.straits { @spill(strait.pass, strait.far, @pools[strait.far].spare()) }
 }
@@ -148,9 +202,51 @@ fn Water.spill(edit self, over: Size, from: Size, amount: Int) {
   proved require @pools[from].level >= @crossings[over].pass.height
   require amount >= 0
   claim has_same_surface(self, old self)
+  claim every hollow, pool in old @pools {
+    (amount > 0 and @crossings[over].pass.touches(hollow)) or @pools[hollow] == pool
+  }
 
   pass = @crossings[over].pass
   @pools[from].add(-amount)
   @pools[pass.other_side(from)].add(amount)
   @crossings[over].flow += if from == pass.first { amount } else { -amount }
+}
+
+// Each row of the table has the levels of a Water, and so keeps all of that type's rules. Its
+// position is the rain that has fallen.
+pub spec fn is_filled_by_rain(stages: [List<Int>], grounds: [List<Int>], passes: [Pass]) -> Bool {
+  every rainfall, levels in stages {
+    any water: Water { water.is_stage(grounds, passes, rainfall, levels) }
+  }
+}
+
+// What the rule about spilling means for the levels alone, which are all that the game reads.
+pub proof fn levels_obey_the_passes(
+  water: Water,
+  grounds: [List<Int>],
+  passes: [Pass],
+  rainfall: Size,
+  levels: [Int],
+  hollow: Size,
+) {
+  require water.is_stage(grounds, passes, rainfall, levels) and hollow < levels.size
+
+  spec own_rain = rainfall * grounds[hollow].size
+
+  // Until a neighbor has reached the pass between them, a hollow has no water but its own rain.
+  claim (any pass in passes {
+    pass.touches(hollow) and levels[pass.other_side(hollow)] >= pass.height
+  }) or volume_below(grounds[hollow], levels[hollow]) <= own_rain
+
+  // Until it has reached a pass itself, it loses none, so it's as high as that rain can fill it.
+  claim (any pass in passes { pass.touches(hollow) and levels[hollow] >= pass.height })
+    or rainfall == 0
+    or own_rain < volume_below(grounds[hollow], levels[hollow] + 1)
+
+  // It stands above a pass only when the other side is level with it.
+  claim every pass in passes {
+    if pass.touches(hollow) and levels[hollow] > pass.height {
+      levels[pass.other_side(hollow)] == levels[hollow]
+    }
+  }
 }

@@ -1,5 +1,3 @@
-import ./pool { volume_below }
-
 fn levels_after(take water: Water, centimeters: Int) -> List<Int> {
   for _ in 0..centimeters { water.rain() }
   water.levels()
