@@ -54,6 +54,8 @@ pub fn Chart.rainfall_to_reach(self, level: Int) -> Int {
 
 // The level that the lake can't pass, since one of the gaps is sure to be no higher.
 pub fn highest_possible(gaps: [Gap]) -> Int {
+  claim (every gap in gaps { result <= gap.highest }) and any gap in gaps { result == gap.highest }
+
   gaps.map(gap => gap.highest).min() else panic("a crater has gaps")
 }
 

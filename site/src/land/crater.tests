@@ -23,7 +23,15 @@ fn bottom_of(hollow: Hollow) -> Size {
 }
 
 test "the water leaves at the lowest level from which it can reach the edge of the map" {
-  crater = Crater(each(1..=12))
+  check_outlet(Crater(each(1..=12)))
+}
+
+test "the same goes for a crater of any number" (number: u32) {
+  set_time_limit(120s)
+  check_outlet(Crater(number))
+}
+
+fn check_outlet(crater: Crater) {
   (heights, outlet) = (crater.drainage.heights, crater.outlet)
   start = bottom_of(crater.chart.hollows[0])
   expect not reachable(heights, start, outlet.height - 1).any(it => lattice.is_on_edge(it))
@@ -34,6 +42,13 @@ test "the water leaves at the lowest level from which it can reach the edge of t
   gap = crater.chart.gaps[outlet.gap]
   expect gap.lowest <= outlet.height <= highest_possible(crater.chart.gaps)
   expect crater.chart.stages.last() == List.filled(5, highest_possible(crater.chart.gaps))
+}
+
+test "a crater isn't used if a hollow gets to the outlet early, or the lake jumps past it" {
+  (stages, is_used): (List<List<Int>>, Bool) =
+    each(([[9, 9], [10, 10]], true), ([[9, 10], [10, 10]], false), ([[9, 9], [10, 11]], false))
+  chart = Chart { hollows: [], saddles: [], gaps: [], grounds: [], stages }
+  expect arrives_level(chart, Outlet { gap: 0, point: 0, height: 10, rainfall: 1 }) == is_used
 }
 
 test "no lake ever stands above ground that it could run to" {

@@ -17,6 +17,8 @@ pub data Notch { center: Position, height: F64 }
 pub data Relief { heights: List<Int>, bottoms: List<Size>, gaps: List<Notch> }
 
 pub fn Relief.new(edit rng: Rng) -> Relief {
+  claim result.bottoms.size == 5 and result.gaps.size == 3
+
   dips = place_dips(edit rng)
   mounds = dips + place_cones(edit rng)
   notches = place_notches(edit rng)
