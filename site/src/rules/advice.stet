@@ -3,6 +3,7 @@
 import ../land/chart { only_rises }
 import ./board { Board, is_under_water }
 import ./forecast { Forecast, Outlook, fate }
+import ./game { Game, share_a_crater, the_lake_stops_at_the_outlet }
 import ./sites { is_flooded }
 
 // `years` counts rains from now, and the coming rain is 1.
@@ -25,6 +26,24 @@ pub fn flooding(board: Board, forecast: Forecast, plot: Size) -> Flooding {
     :uncertain => :may_flood(years else return :may_stay_dry)
     :safe => :stays_dry
   }
+}
+
+// A plot that's said to stay dry is dry at every moment of the game. One that's given a firm date
+// is under water by the end.
+pub proof fn sure_advice_comes_true(now: Game, later: Game, forecast: Forecast, plot: Size) {
+  require share_a_crater(now, later) and now.phase != :over and plot < now.board.sites.size
+
+  spec is_dry = not later.board.is_flooded(plot)
+  spec has_escaped = is_dry and later.phase == :over
+  claim if flooding(now.board, forecast, plot) returns :stays_dry { is_dry }
+  claim if flooding(now.board, forecast, plot) returns :floods(_) { not has_escaped }
+
+  // The sentence on a plot's card comes straight from its fate.
+  claim if fate(now.board, plot) returns :safe { is_dry }
+  claim if fate(now.board, plot) returns :doomed { not has_escaped }
+
+  the_lake_stops_at_the_outlet(now)
+  the_lake_stops_at_the_outlet(later)
 }
 
 // The player's buildings that a wet year would flood, if the lowest gap were as high as the survey

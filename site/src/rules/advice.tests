@@ -1,7 +1,6 @@
 import ../land/crater { Crater }
 import ../land/plots
 import ./fixtures { ramp }
-import ./game { Game }
 import ./record { CraterNumber }
 import ./weather
 

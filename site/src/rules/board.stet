@@ -16,6 +16,8 @@ pub type Board {
   pub lots: List<Lot> = [],
 }
   claim @sites.size == @chart.grounds.size
+  claim @rainfall >= 0
+  claim every ground in @chart.grounds { ground.hollow < levels_at(@chart.value, @rainfall).size }
   claim every plot, site in @sites {
     (site.zone == :flooded) == is_under_water(@chart.value, @rainfall, plot)
   }

@@ -46,6 +46,7 @@ pub type Game {
   // The game ends exactly when the water reaches the lowest gap.
   claim @board.rainfall <= @outlet.rainfall
   claim (@phase == :over) == (@board.rainfall == @outlet.rainfall)
+  claim @outlet.drains(@board.chart.value)
   claim has_fair_lots(@board)
   claim @envelope.is_valid(@board)
   // No lot or bid is left over from one auction to the next.
@@ -53,6 +54,10 @@ pub type Game {
 
 // The crater stopped draining a year ago, so it has kept the last rain on record.
 pub fn Game.new(crater: Crater) -> Game {
+  claim identical(result.board.chart, crater.chart) and result.outlet == crater.outlet
+  claim result.crater_number == crater.number and result.board.history.size == 9
+  claim every year, rain in result.board.history { rain == weather.rain_in(crater.number, year) }
+
   history = List.filled_by(weather.years_on_record, year => weather.rain_in(crater.number, year))
   var board = Board(crater.chart, history, history[history.size - 1], starting_cash)
   grant_first_plots(edit board)
@@ -61,7 +66,7 @@ pub fn Game.new(crater: Crater) -> Game {
 
 fn Game.starting_from(take board: Board, outlet: Outlet, crater_number: Int) -> Game {
   require board.rainfall < outlet.rainfall
-  proved require board.lots.is_empty()
+  proved require board.lots.is_empty() and outlet.drains(board.chart.value)
 
   bidding.call_rivals_lots(edit board)
   Game { crater_number, board, outlet }
@@ -94,7 +99,29 @@ pub fn Game.free_cash(self) -> Int { @board.ledger.cash(:you) - @envelope.total(
 
 // Nobody learns where the water leaves until it does.
 pub fn Game.revealed_outlet(self) -> Outlet? {
+  claim (result is none) == (@phase != :over)
+
   if @phase == :over { @outlet } else { none }
+}
+
+// Every hollow is below the outlet until the game ends, and is then exactly level with it.
+pub proof fn the_lake_stops_at_the_outlet(game: Game) {
+  claim every level in game.board.levels() {
+    if game.phase == :over { level == game.outlet.height } else { level < game.outlet.height }
+  }
+}
+
+// The lake never passes the top of any gap's surveyed range, and it ends within one of them.
+pub proof fn the_survey_holds(game: Game) {
+  claim every level in game.board.levels() {
+    (every gap in game.board.chart.gaps { level <= gap.highest })
+      and (game.phase != :over or any gap in game.board.chart.gaps { gap.lowest <= level })
+  }
+}
+
+// These could be two moments of one game.
+pub spec fn share_a_crater(one: Game, other: Game) -> Bool {
+  identical(one.board.chart, other.board.chart) and one.outlet == other.outlet
 }
 
 // Whether the rules let the player make this move.
@@ -150,6 +177,7 @@ spec fn Game.has_held_auction(self, before: Board, envelope: Envelope) -> Bool {
 pub fn Game.play(edit self, move: Move) {
   claim if fails { identical(self, old self) } else { @moves == old @moves + [move] }
   claim if old @phase == :over { fails }
+  claim share_a_crater(self, old self) and @crater_number == old @crater_number
   claim succeeds == (old self).allows(move)
 
   // The record grows only when it rains, and then by the rain that has just fallen in the crater.

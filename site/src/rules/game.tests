@@ -1,4 +1,5 @@
 import random
+import ../land/chart { highest_possible }
 import ./buildings { Building }
 import ./fixtures { plot, ramp_board }
 import ./record { CraterNumber }
@@ -151,9 +152,11 @@ test "you win a tie with the keenest rival, and lose by $1k" {
   expect game.board.ledger.owner(wanted) == winner and game.free_cash() == cash
 }
 
-// The same board, with other weather to come, another gap, and each of your bids at its reserve.
+// The same board, with other weather to come, the gap as high as the survey allows, and each of
+// your bids at its reserve.
 fn with_other_secrets(game: Game, edit rng: random.Rng) -> Game {
-  outlet = Outlet { ..game.outlet, rainfall: game.board.rainfall + 1 + rng.below(999), height: 0 }
+  height = highest_possible(game.board.chart.gaps)
+  outlet = Outlet { ..game.outlet, height, rainfall: game.board.chart.rainfall_to_reach(height) }
   var twin = Game { ..game, crater_number: rng.below(99_999), outlet }
   for lot in game.board.lots {
     if game.envelope.amount(lot.plot) is not none { twin.play(:bid(lot.plot, lot.reserve)) }
