@@ -1,6 +1,8 @@
 // Lakefront for Now: develop land in a crater that's filling with rain.
 import widgets/toasts
 import widgets/tooltips
+import ./rules/game { Game }
+import ./rules/weather
 import ./session
 import ./views/almanac { Almanac }
 import ./views/crater_map { CraterMap }
@@ -8,6 +10,9 @@ import ./views/desk { Desk }
 import ./views/help { Help }
 import ./views/look_ahead { Legend, LookAhead }
 import ./views/new_game { NewGame }
+
+// No panel, forecast or piece of advice can look up the weather. Only the game itself does.
+claim never uses weather.rain_in except [Game.new, Game.play]
 
 view Page() {
   var shows_help = false

@@ -96,3 +96,15 @@ test "a save that can't be read gives a fresh game" {
   tab.reload()
   expect tab.is_visible("Crater 1") and cash(tab) == "$250k"
 }
+
+test "a reserve that's too large for JavaScript's numbers doesn't spoil the game or its save" {
+  tab = open_tab("/")
+  pick(tab, "P6")
+  tab.type("Ask at least", "9223372036854775807")
+  tab.click("Sell at auction")
+  tab.reload()
+  expect tab.is_visible("from $9,223,372,036,854,775,807k")
+
+  tab.click("Open the bids")
+  expect tab.is_visible("P6 went unsold")
+}

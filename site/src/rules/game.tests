@@ -2,7 +2,7 @@ import random
 import ../land/chart { highest_possible }
 import ./buildings { Building }
 import ./fixtures { plot, ramp_board }
-import ./record { CraterNumber }
+import ./record { CraterNumber, Record, replay }
 
 fn ramp_game(brim: Int = 700, crater_number: Int = 1) -> Game {
   outlet = Outlet { gap: 0, point: 0, height: brim, rainfall: brim }
@@ -188,4 +188,32 @@ test "in every year of a real game, no secret changes the rivals' bids" (
   }
 
   expect compared > 0
+}
+
+// Bids all that it can, sells for next to nothing or for the earth, and asks for the impossible.
+fn reckless_move(game: Game, edit rng: random.Rng) -> Move {
+  amounts = [Int.min_value(), -1, 0, 1, game.free_cash(), game.free_cash() + 1, Int.max_value()]
+  amount = amounts[rng.below(amounts.size)]
+  match rng.below(6) {
+    0 => :bid(rng.choice(game.board.lots)?.plot else plots.all.size, amount)
+    1 => :offer(rng.choice(game.board.ledger.plots_of(:you)) else plots.all.size, amount)
+    2 => :bid(rng.below(plots.all.size + 1), 20)
+    else => random_move(game, edit rng)
+  }
+}
+
+// The claims say nothing of a move that panics, as a sale would if its buyer couldn't pay.
+test "a reckless player's game reaches its end, and its save plays out the same" (
+  number: CraterNumber,
+  seed: u32,
+) {
+  set_time_limit(120s)
+  crater = Crater(number)
+  var game = Game(crater), rng = random.new(seed)
+  while game.phase != :over {
+    game.play(reckless_move(game, edit rng)) catch _ { continue }
+  }
+
+  saved = json.decode<Record>(json.encode(Record { crater: number, moves: game.moves }))
+  expect saved.crater == number and replay(crater, saved.moves) == game
 }
