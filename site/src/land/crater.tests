@@ -44,6 +44,15 @@ fn check_outlet(crater: Crater) {
   expect crater.chart.stages.last() == List.filled(5, highest_possible(crater.chart.gaps))
 }
 
+test "the survey doesn't give away where in its range the outlet is" {
+  thirds = List.filled_by(12, number => {
+    crater = Crater(number + 1)
+    (crater.outlet.height - crater.chart.gaps[crater.outlet.gap].lowest) / 24
+  })
+
+  expect Set.of(thirds) == Set.of([0, 1, 2])
+}
+
 test "a crater isn't used if a hollow gets to the outlet early, or the lake jumps past it" {
   (stages, is_used): (List<List<Int>>, Bool) =
     each(([[9, 9], [10, 10]], true), ([[9, 10], [10, 10]], false), ([[9, 9], [10, 11]], false))

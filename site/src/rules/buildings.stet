@@ -69,6 +69,8 @@ pub table closing_price(zone: Zone) -> Size {
 }
 
 expect Building.all.map(it => it.rent(Site { zone: :waterfront, lake_size: 1 })) == [10, 26, 40]
+expect Building.all.map(it => it.rent(Site { zone: :lake_view, lake_size: 1 })) == [6, 6, 15]
+expect Building.all.map(it => it.rent(Site { zone: :inland })) == [4, 2, 4]
 expect Building.hotel.rent(Site { zone: :waterfront, lake_size: 5 }) == 72
 expect Building.hotel.rent(Site { zone: :lake_view, lake_size: 3, feature: :hot_spring }) == 21
 expect Building.vineyard.rent(Site { zone: :inland, feature: :sunny_slope }) == 6
@@ -78,3 +80,5 @@ expect Building.hotel.haul_price(3, 105) == 41
 expect Building.all.map(it => it.salvage()) == [12, 24, 64]
 expect Building.all.map(it => Int(it.cost)) == [30, 60, 160]
 expect Building.all.map(it => it.haul_price(1, 19)) == [8, 10, 32]
+expect Zone.all.map(it => Int(list_price(it))) == [0, 20, 10, 5]
+expect Zone.all.map(it => Int(closing_price(it))) == [0, 100, 20, 5]

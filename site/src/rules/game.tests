@@ -9,6 +9,16 @@ fn ramp_game(brim: Int = 700, crater_number: Int = 1) -> Game {
   Game.starting_from(ramp_board(), outlet, crater_number)
 }
 
+test "each developer starts with $250k and one bathhouse on the waterfront" (number: CraterNumber) {
+  set_time_limit(120s)
+  board = Game(Crater(number)).board
+  for developer in Developer.all {
+    [home] = board.ledger.plots_of(developer) else panic("{developer.label} hasn't just one plot")
+    expect board.ledger.cash(developer) == 250
+    expect board.ledger.building(home) == :bathhouse and board.sites[home].zone == :waterfront
+  }
+}
+
 test "bids hold back cash until they're withdrawn or opened" {
   var game = ramp_game()
   game.play(:bid(plot("S1"), 200))

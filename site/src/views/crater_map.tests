@@ -70,3 +70,12 @@ test "the arrows at a pass point the way that it spills" {
     (color_at(tab, "property", pass + downstream), color_at(tab, "property", pass - downstream))
   expect ahead.b > ahead.r and behind.b <= behind.r
 }
+
+// The ground is drawn at its true heights, so only the clouds keep the lowest gap a secret.
+test "cloud covers every gap, and the spot where the water will leave" {
+  tab = open_tab("/")
+  crater = Crater(1)
+  for spot in crater.chart.gaps.map(it => it.center) + [lattice.position(crater.outlet.point)] {
+    expect color_at(tab, "property", spot).a == 255
+  }
+}
