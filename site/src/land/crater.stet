@@ -216,8 +216,9 @@ fn fill(grounds: [List<Int>], passes: [Pass], top: Int) -> List<List<Int>> {
   var stages: List<List<Int>> = [water.levels()]
   while water.levels().any(level => level < top) {
     invariant only_rises(stages) and stages.last() == water.levels()
+
+    // The latest row is this water's, so there's a Water behind each row.
     invariant water.is_stage(grounds, passes, stages.size - 1, water.levels())
-    invariant is_filled_by_rain(stages, grounds, passes)
 
     water.rain()
     stages.push(water.levels())

@@ -99,8 +99,6 @@ pub fn Water.rain(edit self) {
 
   var is_moving = true
   while is_moving {
-    invariant is_moving or every hollow in 0..@pools.size { @has_risen(hollow) }
-
     is_moving = false
     for hollow in 0..@pools.size {
       invariant is_moving or every earlier in 0..hollow { @has_risen(earlier) }

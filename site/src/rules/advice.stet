@@ -42,7 +42,10 @@ pub proof fn sure_advice_comes_true(now: Game, later: Game, forecast: Forecast, 
   claim if fate(now.board, plot) returns :safe { is_dry }
   claim if fate(now.board, plot) returns :doomed { not has_escaped }
 
+  // The lake still has some way to rise.
   the_lake_stops_at_the_outlet(now)
+
+  // It rises to the outlet, which is within the survey's range, and no further.
   the_lake_stops_at_the_outlet(later)
 }
 

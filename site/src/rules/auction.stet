@@ -24,6 +24,7 @@ pub fn decide(reserve: Int, bids: [Bid]) -> Sale? {
 
   var winner = 0
   for at, bid in bids {
+    // The winner so far is the first of the highest bids.
     invariant every earlier in bids[..at] { earlier.amount <= bids[winner].amount }
     invariant every earlier in bids[..winner] { earlier.amount < bids[winner].amount }
 

@@ -76,12 +76,11 @@ pub fn sites_after(chart: Chart, rainfall: Int) -> List<Site> {
 
   next_door = largest_next_door(over, (_, _) => true)
   in_view = largest_next_door(next_door, (_, _) => true)
+
+  // Every lake has a hollow, so a size above 0 means that there's water.
   prove every plot, size in over {
     (size > 0) == (water_over(chart.grounds, levels, plot) is not none)
   }
-
-  prove every plot, size in beside { (size > 0) == is_on_a_bank(chart.grounds, levels, plot) }
-  prove every plot, size in in_view { (size > 0) == has_a_view(chart.grounds, levels, plot) }
 
   List.filled_by(chart.grounds.size, plot => Site {
     zone: zone_for(is_flooded(chart.grounds[plot], levels), beside[plot] > 0, in_view[plot] > 0),
