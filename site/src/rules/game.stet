@@ -180,6 +180,13 @@ pub fn Game.play(edit self, move: Move) {
   claim share_a_crater(self, old self) and @crater_number == old @crater_number
   claim succeeds == (old self).allows(move)
 
+  // Each year has one auction, and then one rain.
+  claim fails or match move {
+    :open_bids => @phase == :building
+    :rain => @phase != :building
+    else => @phase == old @phase
+  }
+
   // The record grows only when it rains, and then by the rain that has just fallen in the crater.
   claim if succeeds and move is :rain {
     rain = weather.rain_in(@crater_number, old @board.history.size)

@@ -16,6 +16,9 @@ pub type Ledger { pub readonly deeds: Map<Size, Deed>, balances: List<Int> }
   claim @balances.size == Developer.all.size
   // Nobody is ever in debt.
   claim every balance in @balances { balance >= 0 }
+  // There's no other way to move money or land, so Game.play can say who may use each.
+  claim every method except [sell, charge, collect_rents] { @balances == old @balances }
+  claim every method except [sell, set_building] { identical(@deeds, old @deeds) }
 
 pub fn Ledger.new(cash_each: Size) -> Ledger {
   Ledger { deeds: Map(), balances: List.filled(Developer.all.size, Int(cash_each)) }
