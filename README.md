@@ -34,24 +34,46 @@ so you can play one again, or give it to a friend.
 
 ## The rules that it keeps
 
-The proofs are about calls that return. That the water settles and that nothing panics is only
-tested.
+The proofs are about calls that return. That the water settles, that a game reaches its end and that
+nothing panics is only tested, in whole games of random and reckless moves. A `require` is checked
+as the game runs, as is the one that a buyer can pay.
+
+### The water
 
 | Rule | Proved | Only tested |
 |-|-|-|
-| A hollow spills into its neighbor only after reaching the pass between them. | A hollow holds exactly its own rain and what has crossed its passes. Water crosses only from a side that has reached the pass. Above a pass, both sides are level. No level falls. | Finding the hollows and passes on the map, that a lake rises as far as its water allows, and copying the levels into the table that the game reads. |
-| Rivals bid from the same rainfall history that you see. | Nothing, though their code is handed only a `Board`, which has no future rain, true gap height or sealed bid. | Their bids are the same whatever the coming weather, the gap's height or the size of your bid. |
-| Each plot has one owner at most. | No plot is in two developers' hands, and land changes hands only when the bids are opened. | Only the plots that were up for auction change hands. |
-| A flooded building earns exactly nothing. | A building's rent is 0 if its hollow's level is above the middle of its plot, and more than 0 if not. Rents are counted after the rain, and a developer whose land is all flooded gets none. | The amounts, and adding them up. |
-| Waterfront plots earn the highest rents. | In a crater of five hollows, a building earns more on any waterfront plot than on any other. | Which plots are on the waterfront. |
-| The game ends when the water finds the lowest gap. | It ends exactly when the rain reaches the amount that was worked out for that gap, and takes no move afterward. | Finding the lowest gap, and that amount. |
-| A plot that's shown as "never" or "stays dry" never floods. | That advice is given only for a plot at or above the top of some gap's surveyed range. A firm date is given just when the plot is below every gap's range, or no higher than the lowest water. | That the lake stops within the survey's range, and the dates. |
-| No building of yours floods without a warning, unless more fell than the wet outlook said. | In any numbered crater, the warning's list has a dry building of yours just when some rain, up to the wet outlook's, would flood it by the table of levels that the game reads. | The wet outlook's figure, and that the table ends at the highest level that the survey allows. |
-| Flood advice gives away no gap's true height, and no rain that's to come. | Nothing, though it too is worked out from a `Board` alone. | The board is the same whatever the coming weather or the gap's height. |
-| Auctions are fair. | A lot sells just when a bid meets its reserve. The highest bidder wins, and pays the next bid or the reserve. A sale takes the price from the buyer and pays any seller. Nobody is ever in debt. | Bringing each lot its bids, passing the result to the ledger, and that you win ties. |
+| A hollow spills into its neighbor only after reaching the pass between them. | This holds for every row of the table of levels that the game reads. A hollow holds exactly its own rain and what has crossed its passes, and water crosses only from a side that has reached the pass. Until it reaches one, a hollow is at least as high as its own rain can fill it. Above a pass, both sides are level. No level falls. Each pass is the lowest step between its two hollows, and none is missed. | Which hollow each point of the map drains into, handing each hollow its points' heights, and that a lake which has reached a pass rises as far as its water allows. |
+| The game ends when the water finds the lowest gap. | The outlet is the lowest step from any hollow to the land outside. It's within its gap's surveyed range, and no gap's range is wholly below it. Given the check below, every hollow is lower than the outlet until the game ends, and is then level with it. No move is taken afterward. | That the water could run from that step to the edge of the map, and which gap the step is in. |
+| Waterfront plots earn the highest rents. | On every board, a plot is waterfront just when it's dry, next to a flooded one, and at most 12 m above that water. A building earns more there than on any plot that isn't. | Which plots are neighbors, the figures in the table of rents, and the size of lake that a hotel is paid for. |
 
-It's also proved that a refused move changes nothing. Nothing that's drawn is proved. Page tests
-read back the main figures and lists, and sample the map's pixels.
+One thing is **checked as each crater is made**, and not proved: that no hollow gets to the outlet's
+height before the others, and that the last centimeter of rain takes none past it. Land that failed
+would be thrown away and made again.
+
+### Land and money
+
+| Rule | Proved | Only tested |
+|-|-|-|
+| Each plot has one owner at most. | No plot is in two developers' hands, or up for auction twice. A plot changes hands only when the bids are opened, and only if it's dry, it's up for auction, and any owner put it there. | The plots and cash that a game starts with. |
+| A flooded building earns exactly nothing. | A building's rent is 0 if its hollow's level is above the middle of its plot, and more than 0 if not. The rain adds to each developer's cash just the rents of their own buildings that it leaves dry. Only those count in the final accounts. | The figures in the table of rents. |
+| Auctions are fair. | Each lot gets all the bids for its plot, and no others. It sells just when one meets its reserve. The highest bidder wins, you win ties, and the price is the next bid or the reserve. The plot goes to the buyer with its building, the price goes from the buyer to any seller, and nothing else moves. Nobody makes over three bids, or bids more in all than they have. Nobody is ever in debt. | The land office's prices, and what a rival thinks a plot is worth. |
+| Buildings can be hauled uphill, at a price. | Building, hauling and scrapping cost what the price list says, and change only their own plots. A haul goes uphill to a vacant plot, and keeps its building. Nobody can work on a plot that's flooded, up for auction or not theirs, and you can't spend what you've bid. Rivals build by the same code, and never touch your cash or your buildings. | Each building's cost and fee, and the distance between two plots. |
+| The richest developer wins. | A developer wins just when nobody's worth is higher. | Valuing the land, and adding it to the cash and the buildings. |
+
+It's also proved that a move is accepted just when the rules allow it, that a refused one changes
+nothing, and that bidding, offering and withdrawing cost nothing.
+
+### Secrets and advice
+
+| Rule | Proved | Only tested |
+|-|-|-|
+| Rivals bid from the same rainfall history that you see. | Given the same board, rivals make the same bids, whatever the coming weather, the gap's height and your sealed bids. The board's record is just the rain that has fallen. The size of a bid leaves no mark on the board. Two games with the same chart and record start alike, and stay alike under the same moves, until different rain falls or one of them ends. | That the chart doesn't give away the outlet, which may be anywhere in its surveyed range. |
+| Flood advice gives away no gap's true height, and no rain that's to come. | The board keeps those secrets, as above. Nothing on the page but starting a game or playing a move can look up the weather. The table of levels runs to the top of the survey's range, wherever the outlet is. | That the panels show only what the board has, and that cloud covers the gaps. The map is drawn from the true heights. |
+| A plot that's shown as "never" or "stays dry" never floods. | Given the check on each crater, such a plot is dry for the whole game, and one that's said for sure to flood is under water by the end. A firm date is given just when the plot is below every gap's range, or no higher than the lowest water. | The dates. |
+| No building of yours floods without a warning, unless more fell than the wet outlook said. | The warning's list has a dry building of yours just when some rain, up to the wet outlook's, would flood it by the table of levels. | The wet outlook's figure. |
+
+Nothing that's drawn is proved, and nor are saving and undo. Page tests read back the main figures
+and lists, and sample the map's pixels.
 
 ## Choices where the brief is silent
 
@@ -66,7 +88,8 @@ read back the main figures and lists, and sample the map's pixels.
 ## The code
 
 In site/src, land/ makes the crater and fills it, and rules/ is the game. Neither has a var or a
-view. map/ paints the canvases, views/ has the panels, and session.stet holds the game in hand.
+view. map/ paints the canvases, views/ has the panels, and session.stet holds the game in hand. To
+read the claims, start at `Game.play` and `Crater.new`, and for secrets, rules/secrecy.stet.
 
 The page uses Stet's look, zoomable, data_table, undo, dialog, tabs, toasts, tooltips and icons. It
 leaves out widgets/shortcuts, since its only keys are Escape and the arrows on the map. The lots,
