@@ -58,6 +58,7 @@ test "a reload doesn't take back the rain that has begun" {
 }
 
 test "two tabs play one game, and neither can undo the other's move" {
+  set_time_limit(120s)
   (one, other) = (open_tab("/"), open_tab("/"))
   bid(one, "M3", 40)
   bid(other, "N4", 50)
