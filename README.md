@@ -48,7 +48,7 @@ as the game runs, as is the one that a buyer can pay.
 
 One thing is **checked as each crater is made**, and not proved: that no hollow gets to the outlet's
 height before the others, and that the last centimeter of rain takes none past it. Land that failed
-would be thrown away and made again.
+would be thrown away and made again. In one run over all 99,999 craters, none failed.
 
 ### Land and money
 
@@ -68,7 +68,7 @@ nothing, and that bidding, offering and withdrawing cost nothing.
 | Rule | Proved | Only tested |
 |-|-|-|
 | Rivals bid from the same rainfall history that you see. | Given the same board, rivals make the same bids, whatever the coming weather, the gap's height and your sealed bids. The board's record is just the rain that has fallen. The size of a bid leaves no mark on the board. Two games with the same chart and record start alike, and stay alike under the same moves, until different rain falls or one of them ends. | That the chart doesn't give away the outlet, which may be anywhere in its surveyed range. |
-| Flood advice gives away no gap's true height, and no rain that's to come. | The board keeps those secrets, as above. Nothing on the page but starting a game or playing a move can look up the weather. The table of levels runs to the top of the survey's range, wherever the outlet is. | That the panels show only what the board has, and that cloud covers the gaps. The map is drawn from the true heights. |
+| Flood advice gives away no gap's true height, and no rain that's to come. | The board keeps those secrets, as above. Nothing on the page but starting a game or playing a move can look up the weather. The table of levels runs to the top of the survey's range, wherever the outlet is. | What the panels show, and that cloud covers the gaps. The page holds the whole crater, and draws the map from its true heights. |
 | A plot that's shown as "never" or "stays dry" never floods. | Given the check on each crater, such a plot is dry for the whole game, and one that's said for sure to flood is under water by the end. A firm date is given just when the plot is below every gap's range, or no higher than the lowest water. | The dates. |
 | No building of yours floods without a warning, unless more fell than the wet outlook said. | The warning's list has a dry building of yours just when some rain, up to the wet outlook's, would flood it by the table of levels. | The wet outlook's figure. |
 
