@@ -1,5 +1,5 @@
 import test_tabs { css, open_tab }
-import ./player { bid, with_bathhouse }
+import ./player { bid, pass_years, with_bathhouse }
 
 with test_tabs
 
@@ -9,6 +9,14 @@ test "you're warned of a flood that's above the forecast's last shore" {
   tab.click("Your land")
   expect tab.texts(css(".holdings td:last-child")) == ["maybe"]
   expect tab.texts(css(".flood-warning")) == ["A wet year could flood your building on D4"]
+}
+
+test "on a phone, the warning is on screen before the rain" {
+  tab = open_tab("/")
+  tab.resize(390, 700)
+  pass_years(tab, 1)
+  tab.click("Open the bids")
+  expect tab.bounding_box(css(".flood-warning")).y < tab.bounding_box("Let it rain").y
 }
 
 test "your land is sorted by date, then maybe, then never" {
