@@ -1,5 +1,7 @@
-import test_tabs { css, open_tab }
-import ./player { bid, pass_years, with_bathhouse }
+import test_tabs { BrowserTab, css, open_tab }
+import ../rules/fixtures { plot }
+import ../rules/game { Move }
+import ./player { bid, pass_years, with_bathhouse, with_save }
 
 with test_tabs
 
@@ -17,6 +19,45 @@ test "on a phone, the warning is on screen before the rain" {
   pass_years(tab, 1)
   tab.click("Open the bids")
   expect tab.bounding_box(css(".flood-warning")).y < tab.bounding_box("Let it rain").y
+}
+
+// You have a vineyard on each of these low plots, and it's just before the first rain.
+fn with_vineyards(names: [Str]) -> BrowserTab {
+  var moves = names.map(name => Move.bid(plot(name), 50))
+  moves.push(:open_bids)
+  moves += names.map(name => Move.work(:build(plot(name), :vineyard)))
+  with_save(1, moves)
+}
+
+fn expect_warning_in_sight(tab: BrowserTab, window_height: Int) {
+  warning = tab.bounding_box(css(".flood-warning"))
+  expect 0.0 <= warning.y and warning.y + warning.height <= F64(window_height)
+  expect not warning.overlaps(tab.bounding_box("Let it rain"))
+
+  // Pointing at a spot fails if anything covers it.
+  for y in [2.0, warning.height - 2.0] { tab.point_at(css(".flood-warning"), 20.0, y) }
+}
+
+// These are on both sides of each change of layout.
+const windows = [
+  (320, 568), (390, 700), (667, 375), (759, 900), (760, 900), (844, 390), (1099, 560), (1100, 559),
+  (1100, 560),
+]
+
+test "the whole warning is in sight in any window, however it's scrolled and with a card open" {
+  set_time_limit(120s)
+  tab = with_vineyards(["K5", "J4", "L5"][..each(1, 3)])
+  for (width, height) in windows {
+    tab.resize(width, height)
+    for distance in [5000.0, -5000.0] {
+      tab.scroll_by("Let it rain", 0.0, distance)
+      expect_warning_in_sight(tab, height)
+    }
+
+    tab.click(css(".flood-warning button", text: "K5"))
+    expect_warning_in_sight(tab, height)
+    tab.click("Close")
+  }
 }
 
 test "your land is sorted by date, then maybe, then never" {

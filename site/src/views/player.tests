@@ -68,6 +68,10 @@ pub fn with_bathhouse(crater: CraterNumber, name: Str, year: Int) -> BrowserTab 
   var moves: List<Move> = [:bid(plot(name), 100), :open_bids, :work(:build(plot(name), :bathhouse))]
   for _ in 1..year { moves += [:rain, :open_bids] }
 
+  with_save(crater, moves)
+}
+
+pub fn with_save(crater: CraterNumber, take moves: List<Move>) -> BrowserTab {
   tab = open_tab("/")
   tab.store(:local, "lakefront", json.encode(Record { crater, moves }))
   tab.reload()
