@@ -12,7 +12,6 @@
   --water: #3388b0;
   --yours: #cf2448;
   --hexagon: polygon(50% 0, 100% 25%, 100% 75%, 50% 100%, 0 75%, 0 25%);
-  --toasts-inset: auto 1rem 5rem auto;
 }
 
 body { background: var(--table) }
@@ -20,6 +19,7 @@ h1, h2, h3, p, ul, ol { margin: 0 }
 
 /* On a wide screen the game fills the window, with the map between two panels. */
 .game {
+  --toasts-inset: auto 1rem calc(var(--footer-height) + 20px) auto;
   display: grid;
   grid-template:
     "masthead stage desk" auto
@@ -48,13 +48,13 @@ h1, h2, h3, p, ul, ol { margin: 0 }
   background: var(--paper);
 }
 
-.desk > header, .desk > footer { display: flex; justify-content: space-between; gap: 8px; padding: 10px 14px }
+.desk > header, .turn-buttons { display: flex; justify-content: space-between; gap: 8px; padding: 10px 14px }
 .desk > header { border-bottom: 1px solid var(--rule) }
 .desk > header :is(h2, strong) { font: 700 24px/1.15 var(--font-heading) }
 .desk > header small { display: block; font: 12px var(--font-sans); color: var(--muted-foreground) }
-.desk > footer { border-top: 1px solid var(--rule) }
-.desk > footer button { height: 42px }
-.desk > footer .primary { flex: 1; font-size: 16px }
+.turn-buttons { border-top: 1px solid var(--rule) }
+.turn-buttons button { height: 42px }
+.turn-buttons .primary { flex: 1; font-size: 16px }
 .cash { text-align: right }
 .papers { flex: 1; display: grid; grid-template-columns: 100%; grid-auto-rows: max-content; gap: 10px; padding: 12px 14px; overflow-y: auto }
 
@@ -128,16 +128,16 @@ h4 { margin: 0; color: var(--muted-foreground); font: 600 11px var(--font-sans);
   .desk { position: sticky; top: 14px; height: calc(100dvh - 76px) }
 }
 
-/* On a phone it's one column, and the chosen plot and the next step stay in reach. */
+/* On a phone it's one column, and the chosen plot, the warning and the next step stay in sight. */
 @media (max-width: 759px) {
-  .game { grid-template: "masthead" "stage" "desk" "almanac" / 100%; padding: 8px 8px 76px }
+  .game { grid-template: "masthead" "stage" "desk" "almanac" / 100%; padding: 8px 8px calc(var(--footer-height) + 13px) }
   .masthead h1 { font-size: 22px }
   .desk { position: static; height: auto }
   .desk > footer { position: fixed; inset: auto 0 0; z-index: 3; background: var(--paper) }
 
   .plot-card {
     position: fixed;
-    inset: auto 0 62px;
+    inset: auto 0 var(--footer-height);
     z-index: 2;
     max-height: 62dvh;
     overflow-y: auto;

@@ -17,7 +17,11 @@ claim never uses weather.rain_in except [Game.new, Game.play]
 view Page() {
   var shows_help = false
 
-  <main class="game light" on.keydown.escape={session.select(none)}>
+  <main
+    class="game light"
+    style.--footer-height="{desk.footer_height}px"
+    on.keydown.escape={session.select(none)}
+  >
     <header class="masthead">
       <h1>"Lakefront " <em>"for Now"</em></h1>
       <nav>

@@ -1,4 +1,5 @@
 // The panel in which the player takes their turn.
+import browser
 import icons { Icon }
 import widgets/tabs
 import ../rules/auction { bids_a_year }
@@ -17,6 +18,14 @@ table Listing | label: Str {
 }
 
 var listing = Listing.auction
+
+// On a phone the footer is fixed to the window, and the rest of the page has to keep clear of it.
+// Its height depends on the warning.
+pub var footer_height = 0.0
+
+fn measure(footer: HTMLElement) {
+  ResizeObserver(_ => @footer_height = footer.get_bounding_client_rect().height).observe(footer)
+}
 
 // Each step begins with the auction's lots or its results in view.
 task show_auction {
@@ -61,17 +70,20 @@ pub view Desk() {
         <Lists/>
       }
     </div>
-    if session.game.phase != :over { <FloodWarning/> }
     if session.game.phase == :bidding {
       <p class="bid-count">
         "You’ve made {session.game.envelope.count()} of your {bids_a_year} bids."
       </p>
     }
-    <footer>
-      <button disabled={not session.can_undo} on.click={session.take_back()}>
-        <Icon name={icons.undo_2}/>"Undo"
-      </button>
-      <NextStep/>
+    // The warning goes wherever the button for the rain does.
+    <footer on.mount={measure(element)}>
+      if session.game.phase != :over { <FloodWarning/> }
+      <div class="turn-buttons">
+        <button disabled={not session.can_undo} on.click={session.take_back()}>
+          <Icon name={icons.undo_2}/>"Undo"
+        </button>
+        <NextStep/>
+      </div>
     </footer>
   </section>
 }

@@ -46,7 +46,7 @@ const windows = [
 
 test "the whole warning is in sight in any window, however it's scrolled and with a card open" {
   set_time_limit(120s)
-  tab = with_vineyards(["K5", "J4", "L5"][..each(1, 3)])
+  tab = with_vineyards(["L10", "D10", "L12"][..each(1, 3)])
   for (width, height) in windows {
     tab.resize(width, height)
     for distance in [5000.0, -5000.0] {
@@ -54,9 +54,21 @@ test "the whole warning is in sight in any window, however it's scrolled and wit
       expect_warning_in_sight(tab, height)
     }
 
-    tab.click(css(".flood-warning button", text: "K5"))
+    tab.click(css(".flood-warning button", text: "L10"))
     expect_warning_in_sight(tab, height)
     tab.click("Close")
+  }
+}
+
+test "on a phone, a long warning covers neither a card nor the end of the page" {
+  tab = with_vineyards(["L10", "D10", "L12"])
+  tab.resize(320, 568)
+  tab.scroll_by("Let it rain", 0.0, 5000.0)
+  tab.click(css(".flood-warning button", text: "L10"))
+  warning = tab.bounding_box(css(".flood-warning"))
+  expect warning.height > 40.0
+  for box in tab.bounding_boxes(css(".plot-card, .almanac")) {
+    expect box.y + box.height <= warning.y
   }
 }
 
