@@ -26,6 +26,15 @@ pub fn click_map(tab: BrowserTab, position: Position) {
 
 pub fn pick(tab: BrowserTab, name: Str) { click_map(tab, center_of(name)) }
 
+// The second tap lands on whatever the first has left at that spot.
+pub fn double_tap(tab: BrowserTab, target: Str) {
+  (box, page) = (tab.bounding_box(target), tab.bounding_box(css("main")))
+  for _ in 0..2 {
+    tab.finger_down(css("main"), box.x + box.width - 20.0 - page.x, box.y + box.height / 2.0 - page.y)
+    tab.finger_up()
+  }
+}
+
 pub fn color_at(tab: BrowserTab, layer: Str, position: Position) -> TestColor {
   spot = on_screen(tab, position)
   tab.color_at(css("#{layer}"), spot.x, spot.y)
