@@ -1,5 +1,5 @@
-import test_tabs { css, open_tab, wait }
-import ./player { double_tap }
+import test_tabs { BrowserTab, css, open_tab, wait }
+import ./player { bid, double_tap, pass_years, pick, saved_record }
 
 with test_tabs
 
@@ -8,4 +8,43 @@ test "a double tap opens the bids, and doesn't go on to the rain" {
   double_tap(tab, "Open the bids")
   wait(3s)
   expect tab.texts(css(".desk h2")) == ["Year 1 Build before the rain"]
+}
+
+type Slip = double_click | double_tap | held_enter
+
+// Returns how many moves that added to the game.
+fn fumble(tab: BrowserTab, button: Str, slip: Slip) -> Int {
+  before = saved_record(tab).moves.size
+  wait(1s)
+  match slip {
+    :double_click => tab.double_click(button)
+    :double_tap => double_tap(tab, button)
+    :held_enter => {
+      tab.focus(button)
+      tab.key_down("enter")
+      tab.key_repeat("enter")
+      tab.key_up("enter")
+    }
+  }
+
+  wait(3s)
+  saved_record(tab).moves.size - before
+}
+
+test "a press that bounces makes just one move, on every button that makes any" {
+  set_time_limit(120s)
+  slip = each(Slip.all)
+  tab = open_tab("/")
+  bid(tab, "M3", 10)
+  pass_years(tab, 1)
+  pick(tab, "N4")
+  expect fumble(tab, "Bid", slip) == 1
+
+  pick(tab, "P6")
+  for button in [
+    "Scrap Bathhouse for $24k", "Build Bathhouse for $60k", "Haul To M3 for $18k",
+    "Sell at auction", "Withdraw", "Open the bids", "Let it rain",
+  ] {
+    expect (button, fumble(tab, button, slip)) == (button, 1)
+  }
 }

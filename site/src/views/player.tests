@@ -86,3 +86,7 @@ pub fn with_save(crater: CraterNumber, take moves: List<Move>) -> BrowserTab {
   tab.reload()
   tab
 }
+
+pub fn saved_record(tab: BrowserTab) -> Record {
+  json.decode<Record>(tab.stored(:local, "lakefront") else panic("nothing is saved"))
+}
