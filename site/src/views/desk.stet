@@ -133,15 +133,21 @@ view Lists() {
   </tabs.Panel>
 }
 
-// One button takes both steps, so that it keeps the focus. A double click mustn't take them both.
+// A double click or tap mustn't take two steps. So each step has a new button, which the page won't
+// give the second half of a press to, and the focus is handed from one to the next.
 view NextStep() {
+  var has_focus = false
   live is_bidding = session.game.phase == :bidding
 
   if session.game.phase == :over {
     <button class="primary" on.click={new_game.open()}>"Try another crater"</button>
   } else {
     <button
+      key={session.game.phase}
       class="primary"
+      autofocus={@has_focus}
+      on.focus={@has_focus = true}
+      on.blur={@has_focus = false}
       on.click={
         if event.click_count < 2 {
           session.play(if @is_bidding { :open_bids } else { :rain })

@@ -48,3 +48,35 @@ test "a press that bounces makes just one move, on every button that makes any" 
     expect (button, fumble(tab, button, slip)) == (button, 1)
   }
 }
+
+test "tapping to hurry the rain doesn't open next year's bids" {
+  tab = open_tab("/")
+  tab.set_frame_rate(10)
+  tab.click("Open the bids")
+  tab.click("Let it rain")
+  wait(1500ms)
+  for is_raining in [true, false] {
+    expect tab.is_visible("Raining…") == is_raining
+    tab.finger_down(css(".turn-buttons .primary"), 20.0, 20.0)
+    tab.finger_up()
+    wait(400ms)
+  }
+
+  expect tab.texts(css(".desk h2")) == ["Year 2 Bid for land"]
+}
+
+test "the next step keeps the focus from year to year, and never takes it from elsewhere" {
+  tab = open_tab("/")
+  tab.set_frame_rate(2)
+  tab.focus("Open the bids")
+  for next in ["Let it rain", "Open the bids", "Let it rain"] {
+    tab.press("enter")
+    wait(3s)
+    expect tab.is_focused(next)
+  }
+
+  tab.press("enter")
+  tab.focus("Wet outlook")
+  wait(3s)
+  expect tab.is_visible("Open the bids") and tab.is_focused("Wet outlook")
+}
