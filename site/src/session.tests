@@ -1,5 +1,6 @@
+import json
 import test_tabs { css, open_tab, wait }
-import ./views/player { bid, cash, center_of, color_at, pass_years, pick }
+import ./views/player { bid, cash, center_of, color_at, pass_years, pick, saved_record }
 
 with test_tabs
 
@@ -70,6 +71,14 @@ test "two tabs play one game, and neither can undo the other's move" {
   bid(other, "R1", 30)
   wait(3s)
   expect one.is_visible("You bid $30k") and cash(one) == cash(other)
+}
+
+test "a bid in a tab that has fallen behind doesn't erase the years played in another" {
+  tab = open_tab("/")
+  newer = Record { moves: [:open_bids, :rain, :open_bids, :rain] }
+  tab.store(:local, "lakefront", json.encode(newer), is_heard: false)
+  bid(tab, "M3", 40)
+  expect saved_record(tab) == newer and tab.has_text(css(".desk h2"), "Year 3")
 }
 
 test "a new game stops the old one's rain, and a canceled one changes nothing" {
