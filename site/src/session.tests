@@ -81,6 +81,46 @@ test "a bid in a tab that has fallen behind doesn't erase the years played in an
   expect saved_record(tab) == newer and tab.has_text(css(".desk h2"), "Year 3")
 }
 
+test "whatever is pressed in a tab that's out of date, it catches up and saves nothing" {
+  set_time_limit(120s)
+  presses: List<Text> = each(
+    ["Scrap Bathhouse for $24k"],
+    ["Sell at auction"],
+    ["Open the bids"],
+    ["Undo"],
+    ["New game", "Start"],
+  )
+  tab = open_tab("/")
+  bid(tab, "M3", 40)
+  pick(tab, "P6")
+
+  // The other tab has gone on, undone the bid, or made the same bid in a new game.
+  moves = saved_record(tab).moves
+  newer = each(Record { moves: moves + [:open_bids] }, Record {}, Record { crater: 8, moves })
+  tab.store(:local, "lakefront", json.encode(newer), is_heard: false)
+  for button in presses { tab.click(button) }
+
+  expect saved_record(tab) == newer
+  expect tab.has_text(css(".toast"), "another tab")
+  caught_up = tab.texts(css(".masthead, .desk"))
+  tab.reload()
+  expect tab.texts(css(".masthead, .desk")) == caught_up
+}
+
+test "a game goes on while it can't be saved, and is saved whole once it can" {
+  tab = open_tab("/")
+  bid(tab, "M3", 40)
+  tab.set_storage_full(true)
+  pass_years(tab, 2)
+  expect tab.is_visible("Your changes couldn't be saved on this device.")
+
+  tab.click("Dismiss")
+  tab.set_storage_full(false)
+  tab.click("Open the bids")
+  tab.reload()
+  expect tab.texts(css(".desk h2")) == ["Year 3 Build before the rain"]
+}
+
 test "a new game stops the old one's rain, and a canceled one changes nothing" {
   tab = open_tab("/")
   tab.click("Open the bids")
