@@ -44,7 +44,7 @@ pub fn play(move: Move) {
     return
   }
 
-  save(next)
+  if not save(next) { return }
 
   // Opening the bids and the rain both reveal something, so there's no going back past them.
   if move is :open_bids | :rain {
@@ -83,16 +83,31 @@ action show_storm(next: Game) {
 }
 
 pub fn take_back() {
-  if @history.undo(edit @game) { save(@game) }
+  if @history.undo(edit @game) { _ = save(@game) }
 }
 
 pub fn start(crater: CraterNumber) {
   load(Record { crater })
-  save(@game)
+  _ = save(@game)
 }
 
-fn save(latest: Game) {
-  @saved.set(Record { crater: latest.crater_number, moves: latest.moves })
+// If another tab has saved without this one hearing, this takes up that tab's game instead, and
+// returns false.
+fn save(latest: Game) -> Bool {
+  (known, record) =
+    (copy @saved.value, Record { crater: latest.crater_number, moves: latest.moves })
+  is_up_to_date = @saved.change(newest => {
+    if newest != known { return false }
+    newest = record
+    true
+  })
+
+  if not is_up_to_date {
+    follow_other_tab()
+    toasts.show("That wasn’t done, since the game had changed in another tab.", kind: :warning)
+  }
+
+  is_up_to_date
 }
 
 fn follow_other_tab() { load(@saved.value) }
