@@ -1,6 +1,6 @@
 import json
 import test_tabs { css, open_tab, wait }
-import ./views/player { bid, cash, center_of, color_at, pass_years, pick, saved_record }
+import ./views/player { bid, cash, center_of, color_at, pass_years, pick, saved_record, with_save }
 
 with test_tabs
 
@@ -145,6 +145,14 @@ test "a save that can't be read gives a fresh game" {
   tab.store(:local, "lakefront", each("nonsense", `{"crater":-4,"moves":[]}`))
   tab.reload()
   expect tab.is_visible("Crater 1") and cash(tab) == "$250k"
+}
+
+test "you're told when a save stops short" {
+  tab = with_save(1, [:open_bids, :rain, :work(:scrap(0)), :open_bids, :rain])
+  expect tab.has_text(css(".desk h2"), "Year 2")
+  expect tab.is_visible(
+    "Your saved game could only be restored as far as year 2. Your next move will replace it."
+  )
 }
 
 test "a reserve that's too large for JavaScript's numbers doesn't spoil the game or its save" {
