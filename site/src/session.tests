@@ -1,6 +1,8 @@
 import json
 import test_tabs { css, open_tab, wait }
-import ./views/player { bid, cash, center_of, color_at, pass_years, pick, saved_record, with_save }
+import ./views/player {
+  bid, cash, center_of, color_at, pass_years, pick, rain, saved_record, with_save,
+}
 
 with test_tabs
 
@@ -153,6 +155,28 @@ test "you're told when a save stops short" {
   expect tab.is_visible(
     "Your saved game could only be restored as far as year 2. Your next move will replace it."
   )
+}
+
+test "however a save arrives, you're told just if some of it is lost, and it's left as it was" {
+  set_time_limit(120s)
+  (text, is_whole) = each(
+    (`{"crater":1,"moves":["open_bids","rain"]}`, true),
+    (`{"crater":1,"moves":["rain","open_bids"]}`, false),
+    (`{"crater":1,"moves":["open_bids","rain","rain"]}`, false),
+    (`{"crater":1,"moves":["open_bids","dig"]}`, false),
+  )
+  tab = open_tab("/")
+  is_heard = each(true, false)
+  tab.store(:local, "lakefront", text, is_heard: is_heard)
+  if not is_heard { tab.reload() }
+
+  wait(1m)
+  expect tab.has_text(css("main"), "Your saved game") == not is_whole
+  expect tab.stored(:local, "lakefront") == text
+
+  // A game that goes on from there is saved whole, even while its rain is still being shown.
+  tab.click("Open the bids")
+  always(() => not tab.has_text(css("main"), "Your saved game"), () => rain(tab))
 }
 
 test "a reserve that's too large for JavaScript's numbers doesn't spoil the game or its save" {

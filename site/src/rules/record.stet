@@ -12,8 +12,13 @@ pub Record is Json
 
 // Plays the moves again. They may have been edited or damaged, so this stops at any that's refused.
 pub fn replay(crater: Crater, moves: [Move]) -> Game {
+  // No move is skipped, so a game with as many moves as its save has all of them.
+  claim result.moves.size <= moves.size and result.moves == moves[..result.moves.size]
+
   var game = Game(crater)
-  for move in moves {
+  for played, move in moves {
+    invariant game.moves == moves[..played]
+
     game.play(move) catch _ { break }
   }
 
