@@ -103,7 +103,7 @@ h4 { margin: 0; color: var(--muted-foreground); font: 600 11px var(--font-sans);
 .holdings :is(th, td) { padding-inline: 2px }
 .holdings th button { margin-inline: -2px; padding-inline: 2px }
 .holdings td:last-child { padding: 0 2px 0 6px; line-height: 1.15; white-space: normal }
-.flood-warning { padding: 7px 14px; background: #fde5c0; color: #6b3d00; font-size: 13px }
+.flood-warning, .save-warning { padding: 7px 14px; background: #fde5c0; color: #6b3d00; font-size: 13px }
 
 .bid-count { padding: 4px 14px; color: var(--muted-foreground); font-size: 12px; text-align: right }
 

@@ -25,6 +25,15 @@ var history = undo.History<Game>.new()
 
 pub live can_undo = @history.can_undo()
 
+// Why the game in hand isn't all of the saved one. In a storm, it's rightly a move behind.
+pub live save_problem: Text? = if @saved.is_unreadable {
+  "Your saved game couldn’t be read."
+} else if @storm is none and @game.moves.size < @saved.value.moves.size {
+  "Your saved game could only be restored as far as year {@game.year()}."
+} else {
+  none
+}
+
 pub fn select(plot: Size?) { @selected = plot }
 
 // Moves the selection to the next plot in a direction, or starts it in the middle of the map.

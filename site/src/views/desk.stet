@@ -20,7 +20,7 @@ table Listing | label: Str {
 var listing = Listing.auction
 
 // On a phone the footer is fixed to the window, and the rest of the page has to keep clear of it.
-// Its height depends on the warning.
+// Its height depends on the warnings.
 pub var footer_height = 0.0
 
 fn measure(footer: HTMLElement) {
@@ -75,8 +75,11 @@ pub view Desk() {
         "You’ve made {session.game.envelope.count()} of your {bids_a_year} bids."
       </p>
     }
-    // The warning goes wherever the button for the rain does.
+    // The warnings go wherever the button for the next step does.
     <footer on.mount={measure(element)}>
+      if session.save_problem is some(problem) {
+        <p class="save-warning" role="alert">"{problem} Your next move will replace it."</p>
+      }
       if session.game.phase != :over { <FloodWarning/> }
       <div class="turn-buttons">
         <button disabled={not session.can_undo} on.click={session.take_back()}>
