@@ -1,4 +1,4 @@
-import test_tabs { css, open_tab }
+import test_tabs { BrowserTab, css, open_tab, wait }
 import ./player { center_of, color_at, pass_years }
 
 with test_tabs
@@ -15,6 +15,23 @@ test "the rainfall record gains each year's rain, and the outlooks follow it" {
 
   tab.click("Wet outlook")
   expect tab.is_visible("The line is 118 cm, the average of the wettest third of the years.")
+}
+
+// All the words that appear as you tab through the page, and open whatever is folded away.
+fn seen_by_keyboard(tab: BrowserTab) -> Text {
+  var seen = ""
+  for _ in 0..30 {
+    tab.press("tab")
+    if tab.count(css("details:not([open]) > summary:focus")) > 0 { tab.press("enter") }
+    wait(500ms)
+    seen.add(tab.texts(css("main, [role=tooltip]")).join(" "))
+  }
+
+  seen
+}
+
+test "a year's rain can be read without a mouse" {
+  expect seen_by_keyboard(open_tab("/")).contains("7 years before you came: 150 cm")
 }
 
 test "the passes go from dry to spilling to merged" {
