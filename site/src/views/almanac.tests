@@ -1,5 +1,5 @@
 import test_tabs { BrowserTab, css, open_tab, wait }
-import ./player { center_of, color_at, pass_years }
+import ./player { center_of, color_at, pass_years, pick }
 
 with test_tabs
 
@@ -32,6 +32,23 @@ fn seen_by_keyboard(tab: BrowserTab) -> Text {
 
 test "a year's rain can be read without a mouse" {
   expect seen_by_keyboard(open_tab("/")).contains("7 years before you came: 150 cm")
+}
+
+test "whatever a tooltip tells the mouse, the keyboard can find too" {
+  set_time_limit(120s)
+  tab = open_tab("/")
+  pass_years(tab, 1)
+  pick(tab, "P6")
+  page = tab.bounding_box(css("main"))
+  tips = tab.bounding_boxes(css("[data-tip]")).flat_map(box => {
+    tab.point_at(css("main"), box.x + box.width / 2.0 - page.x, box.y + box.height - 3.0 - page.y)
+    wait(1s)
+    tab.texts(css("[role=tooltip]"))
+  })
+
+  expect tips.has("Year 1: 44 cm")
+  seen = seen_by_keyboard(tab)
+  expect tips.filter(tip => not seen.contains(tip)) == []
 }
 
 test "the passes go from dry to spilling to merged" {
