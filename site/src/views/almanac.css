@@ -8,3 +8,5 @@ section { display: grid; align-content: start; gap: 6px; padding-top: 12px; bord
 .rain-chart .played { background: var(--water) }
 .rain-chart span { position: absolute; inset-inline: 0; border-top: 1.5px dashed var(--yours); pointer-events: none; transition: bottom 0.3s }
 .basis { color: var(--muted-foreground); font-size: 12px }
+.rain-figures { margin: 0; padding: 0; border: 0 }
+.rain-figures summary { padding: 4px 0; font-size: 13px; outline-offset: -2px }

@@ -66,6 +66,16 @@ view RainChart() {
     <span style.bottom="{percent_of_most(@expected)}%"></span>
   </div>
   <p class="basis">"The line is {@expected} cm, the average of {outlook.chosen.basis}."</p>
+
+  // A bar's tooltip needs a mouse.
+  <details class="rain-figures">
+    <summary>"Each year’s rain"</summary>
+    <ol class="rows">
+      for index, rain in session.game.board.history key index {
+        <li>{describe_year(index, rain)}</li>
+      }
+    </ol>
+  </details>
 }
 
 fn describe_pass(pass: Pass) -> Text {

@@ -34,6 +34,16 @@ test "a year's rain can be read without a mouse" {
   expect seen_by_keyboard(open_tab("/")).contains("7 years before you came: 150 cm")
 }
 
+test "a tap lists the whole record, oldest first" {
+  tab = open_tab("/")
+  pass_years(tab, 1)
+  tab.resize(320, 568)
+  tab.tap("Each year’s rain")
+  years = tab.texts(css(".rain-figures li"))
+  expect years.size == 10
+  expect years[0] == "9 years before you came: 56 cm" and years[9] == "Year 1: 44 cm"
+}
+
 test "whatever a tooltip tells the mouse, the keyboard can find too" {
   set_time_limit(120s)
   tab = open_tab("/")
