@@ -65,6 +65,24 @@ test "selling a plot pays you, and hands it over" {
   expect border_of(tab, "P6") == color_of(:dunes)
 }
 
+test "after Undo, your limit is the bid that stands" {
+  tab = open_tab("/")
+  bid(tab, "J11", 90)
+  tab.type("Your limit", "15")
+  tab.click("Change")
+  tab.click("Undo")
+  expect tab.value("Your limit") == "90"
+}
+
+test "the asking price counts a building that you've just put up" {
+  tab = open_tab("/")
+  bid(tab, "M3", 10)
+  pass_years(tab, 1)
+  pick(tab, "M3")
+  tab.click("Build Hotel for $160k")
+  expect tab.value("Ask at least") == "170"
+}
+
 // M3 floods after 298 cm more. The outlooks expect 48, 69, 53 and 99 cm a year, and after the
 // first year's 44 cm they expect 45, 67, 54 and 99.
 test "a plot's card says when each outlook would flood it" {
