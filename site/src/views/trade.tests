@@ -1,4 +1,4 @@
-import test_tabs { css, open_tab }
+import test_tabs { BrowserTab, css, open_tab, wait }
 import ../colors { color_of }
 import ./player { bid, border_of, cash, pass_years, pick }
 
@@ -81,6 +81,33 @@ test "the asking price counts a building that you've just put up" {
   pick(tab, "M3")
   tab.click("Build Hotel for $160k")
   expect tab.value("Ask at least") == "170"
+}
+
+fn card(tab: BrowserTab) -> (List<Text>, Text?) {
+  field = css(".plot-card input")
+  (tab.texts(css(".plot-card")), if tab.count(field) > 0 { tab.value(field) } else { none })
+}
+
+test "after any move or Undo, an open card reads just as it would if it were opened afresh" {
+  set_time_limit(120s)
+  tab = open_tab("/")
+  bid(tab, "M3", 10)
+  pass_years(tab, 1)
+  bid(tab, "N4", 50)
+  for (name, button) in [
+    ("N4", "Withdraw"), ("N4", "Undo"), ("N4", "Undo"), ("N4", "Bid"),
+    ("P6", "Scrap Bathhouse for $24k"), ("P6", "Build Hotel for $160k"), ("P6", "Sell at auction"),
+    ("P6", "Withdraw"), ("P6", "Haul To M3 for $40k"), ("M3", "Undo"),
+  ] {
+    pick(tab, name)
+    tab.click(button)
+    left_open = card(tab)
+    shown = tab.texts(css(".plot-card h3"))[0].replace("Plot ", "")
+    tab.click("Close")
+    pick(tab, shown)
+    expect left_open == card(tab)
+    wait(1s)
+  }
 }
 
 // M3 floods after 298 cm more. The outlooks expect 48, 69, 53 and 99 cm a year, and after the
