@@ -1,5 +1,6 @@
 // The forms for bidding on a plot and for selling one.
 import ../rules/auction { bids_a_year }
+import ../rules/buildings { list_price }
 import ../session
 import ../words { money }
 
@@ -31,8 +32,15 @@ fn problem_with_bid(plot: Size, amount: Int?) -> Text? {
 view BidForm(plot: Size) {
   live placed = session.game.envelope.amount(plot)
   live reserve = session.game.board.reserve(plot)
-  var amount: Int? = @placed else @reserve
+  live suggested = @placed else @reserve
+  var amount: Int? = @suggested
   live problem = problem_with_bid(plot, @amount)
+
+  task follow_bid {
+    restart on @suggested
+
+    @amount = @suggested
+  }
 
   <form class="trade" on.submit={session.play(:bid(plot, @amount else return))}>
     <MoneyField label="Your limit" amount={edit @amount}/>
@@ -47,8 +55,16 @@ view BidForm(plot: Size) {
 }
 
 view OfferForm(plot: Size) {
-  var amount: Int? =
-    session.game.board.reserve(plot) + (session.game.board.ledger.building(plot)?.cost else 0)
+  live suggested = list_price(session.game.board.sites[plot].zone)
+    + (session.game.board.ledger.building(plot)?.cost else 0)
+  var amount: Int? = @suggested
+
+  // A price that was for the bare plot, or for another building, no longer applies.
+  task follow_building {
+    restart on @suggested
+
+    @amount = @suggested
+  }
 
   if session.game.board.lot(plot) is some(lot) {
     <div class="trade">

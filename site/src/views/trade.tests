@@ -99,14 +99,16 @@ test "after any move or Undo, an open card reads just as it would if it were ope
     ("P6", "Scrap Bathhouse for $24k"), ("P6", "Build Hotel for $160k"), ("P6", "Sell at auction"),
     ("P6", "Withdraw"), ("P6", "Haul To M3 for $40k"), ("M3", "Undo"),
   ] {
+    // Two quick clicks on one plot would zoom the map.
+    wait(1s)
     pick(tab, name)
     tab.click(button)
+    wait(1s)
     left_open = card(tab)
     shown = tab.texts(css(".plot-card h3"))[0].replace("Plot ", "")
     tab.click("Close")
     pick(tab, shown)
     expect left_open == card(tab)
-    wait(1s)
   }
 }
 
