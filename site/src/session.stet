@@ -16,8 +16,11 @@ pub data Storm { rain: Int, progress: F64, rainfall: Int }
 
 live saved = storage.slot("lakefront", Record {}, on.outside_change: follow_other_tab())
 
-pub var crater = Frozen.of(Crater(@saved.value.crater))
-pub var game = replay(@crater.value, @saved.value.moves)
+// This holds the true outlet, so the rest of the page gets only the ground that it has to draw.
+var crater = crater_of(@saved.value)
+pub live drainage = @crater.drainage
+
+pub var game = game_of(@saved.value)
 pub var selected: Size? = none
 pub var storm: Storm? = none
 pub var news: News? = none
@@ -123,8 +126,13 @@ fn follow_other_tab() { load(@saved.value) }
 
 fn load(record: Record) {
   show_storm.stop()
-  if record.crater != @crater.number { @crater = Frozen.of(Crater(record.crater)) }
-  @game = replay(@crater.value, record.moves)
+  if record.crater != @crater.number { @crater = crater_of(record) }
+  @game = game_of(record)
   (@selected, @storm, @news) = (none, none, none)
   @history.clear()
 }
+
+// These two stay private, since the claims in app.stet let them at the secrets.
+fn crater_of(record: Record) -> Frozen<Crater> { Frozen.of(Crater(record.crater)) }
+
+fn game_of(record: Record) -> Game { replay(@crater.value, record.moves) }

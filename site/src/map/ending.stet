@@ -1,7 +1,7 @@
 // Draws what's revealed when the clouds lift: the new river, and the permanent shore.
 import browser
 import vectors { vec2 }
-import ../land/crater { Crater, Outlet }
+import ../land/crater { Outlet }
 import ../land/lattice
 import ../rules/board { Board }
 import ../rules/ledger { Developer }
@@ -12,8 +12,7 @@ import ./ink { Pen }
 const upstream_steps = 4
 const downstream_steps = 50
 
-pub fn draw_river(pen: Pen, crater: Crater, outlet: Outlet) {
-  heights = crater.drainage.heights[..]
+pub fn draw_river(pen: Pen, heights: [Int], outlet: Outlet) {
   course = follow_valley(heights, outlet.point, upstream_steps, -1.0).reversed()
     + follow_valley(heights, outlet.point, downstream_steps, 1.0)
   river = Path2D()

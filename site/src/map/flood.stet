@@ -1,6 +1,6 @@
 // Draws the water.
 import browser
-import ../land/crater { Crater }
+import ../land/drainage { Drainage }
 import ./contours { Ring, rings_above }
 import ./ink { Pen }
 
@@ -11,15 +11,15 @@ const depth_colors = [
 ]
 
 // How far each point is below the level of its hollow.
-fn depths(crater: Crater, rainfall: Int) -> List<Int> {
+fn depths(drainage: Drainage, levels: [Int]) -> List<Int> {
   // The land outside the rim comes last, and holds no water.
-  levels = crater.chart.levels_after(rainfall) + [0]
-  (heights, hollow_of) = (crater.drainage.heights[..], crater.drainage.hollow_of[..])
-  List.filled_by(heights.size, point => levels[hollow_of[point]] - heights[point])
+  surfaces = levels + [0]
+  (heights, hollow_of) = (drainage.heights[..], drainage.hollow_of[..])
+  List.filled_by(heights.size, point => surfaces[hollow_of[point]] - heights[point])
 }
 
-pub fn draw(pen: Pen, crater: Crater, rainfall: Int) {
-  field = depths(crater, rainfall)
+pub fn draw(pen: Pen, drainage: Drainage, levels: [Int]) {
+  field = depths(drainage, levels)
   for (depth, color) in depth_colors {
     band = ink.outline(rings_above(field, depth))
     if depth == 0 { ink.stroke(pen, band, "#f4fbf3", 5.0) }
@@ -29,8 +29,8 @@ pub fn draw(pen: Pen, crater: Crater, rainfall: Int) {
 
 // A forecast's water is see-through, with a dashed shore, so that it isn't taken for the real
 // thing.
-pub fn draw_forecast(pen: Pen, crater: Crater, rainfall: Int) {
-  shore = ink.outline(rings_above(depths(crater, rainfall), 0))
+pub fn draw_forecast(pen: Pen, drainage: Drainage, levels: [Int]) {
+  shore = ink.outline(rings_above(depths(drainage, levels), 0))
   ink.fill(pen, shore, "rgb(95 180 225 / 0.62)")
   ink.stroke(pen, shore, "#0b5a9c", 2.2, [7.0, 6.0])
 }

@@ -87,10 +87,10 @@ fn describe_pass(pass: Pass) -> Text {
 }
 
 view Passes() {
-  live hollows = session.crater.chart.hollows
+  live hollows = session.game.board.chart.hollows
 
   <ul class="rows passes">
-    for saddle in session.crater.chart.joining_saddles() key saddle.pass {
+    for saddle in session.game.board.chart.joining_saddles() key saddle.pass {
       <li>
         <div>
           <span>

@@ -27,24 +27,25 @@ live rainfall = session.storm?.rainfall else session.game.board.rainfall
 live labeled_rainfall = if outlook.years_ahead > 0 { outlook.rainfall } else { @rainfall }
 
 task paint_ground {
-  restart on session.crater.number
+  restart on session.game.crater_number
 
   await next_draw()
   pen = ink.fresh_pen(document.element("canvas#ground")) else return
-  terrain.draw(pen, session.crater.drainage.heights)
+  terrain.draw(pen, session.drainage.heights)
 }
 
 task paint_water {
-  restart on session.crater.number, @rainfall, outlook.rainfall, @outlet
+  restart on session.game.crater_number, @rainfall, outlook.rainfall, @outlet
 
   await next_draw()
   pen = ink.fresh_pen(document.element("canvas#water")) else return
+  chart = session.game.board.chart
   if outlook.years_ahead > 0 {
-    flood.draw_forecast(pen, session.crater.value, outlook.rainfall)
+    flood.draw_forecast(pen, session.drainage, chart.levels_after(outlook.rainfall))
   }
 
-  if @outlet is some(outlet) { ending.draw_river(pen, session.crater.value, outlet) }
-  flood.draw(pen, session.crater.value, @rainfall)
+  if @outlet is some(outlet) { ending.draw_river(pen, session.drainage.heights, outlet) }
+  flood.draw(pen, session.drainage, chart.levels_after(@rainfall))
 }
 
 task paint_property {

@@ -32,7 +32,7 @@ view CraterForm() {
       </small>
     </label>
     if session.game.phase != :over and not session.game.moves.is_empty() {
-      <p class="warning">"This ends your game in crater {session.crater.number}."</p>
+      <p class="warning">"This ends your game in crater {session.game.crater_number}."</p>
     }
     <footer>
       <button type="button" on.click={@is_open = false}>"Cancel"</button>

@@ -30,7 +30,11 @@ pub fn pick(tab: BrowserTab, name: Str) { click_map(tab, center_of(name)) }
 pub fn double_tap(tab: BrowserTab, target: Str) {
   (box, page) = (tab.bounding_box(target), tab.bounding_box(css("main")))
   for _ in 0..2 {
-    tab.finger_down(css("main"), box.x + box.width - 20.0 - page.x, box.y + box.height / 2.0 - page.y)
+    tab.finger_down(
+      css("main"),
+      box.x + box.width - 20.0 - page.x,
+      box.y + box.height / 2.0 - page.y,
+    )
     tab.finger_up()
   }
 }
