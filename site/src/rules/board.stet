@@ -115,10 +115,22 @@ pub data Fortune { cash: Int, land: Int, buildings: Int }
 
 pub fn Fortune.total(self) -> Int { @cash + @land + @buildings }
 
+// A developer's cash, their dry land at its closing price, and three years of their rents.
+spec fn Board.worth(self, developer: Developer) -> Int {
+  @ledger.cash(developer) + @land_worth(developer) + 3 * rents_due(@ledger.deeds, developer, @sites)
+}
+
+spec fn Board.land_worth(self, developer: Developer) -> Int {
+  @ledger.deeds.keys().sum(plot => {
+    zone = @sites.get(plot)?.zone else :flooded
+    if @ledger.owner(plot) == developer and zone != :flooded { Int(closing_price(zone)) } else { 0 }
+  })
+}
+
 // What a developer would finish with if the water stayed where it is.
 pub fn Board.fortune(self, developer: Developer) -> Fortune {
-  // A flooded building counts for nothing in the final accounts either.
-  claim result.cash == @ledger.cash(developer)
+  // A flooded plot or building counts for nothing in the final accounts either.
+  claim result.cash == @ledger.cash(developer) and result.land == @land_worth(developer)
   claim result.buildings == 3 * rents_due(@ledger.deeds, developer, @sites)
 
   Fortune {
@@ -144,8 +156,7 @@ pub fn Board.standings(self) -> List<Developer> {
 pub fn Board.winners(self) -> List<Developer> {
   // A developer wins just when nobody is richer.
   claim every developer: Developer {
-    result.has(developer)
-      == (every other: Developer { @fortune(other).total() <= @fortune(developer).total() })
+    result.has(developer) == (every other: Developer { @worth(other) <= @worth(developer) })
   }
 
   best = @fortune(@standings()[0]).total()
