@@ -68,10 +68,22 @@ pub fn Rival.bids(self, board: Board) -> List<Bid> {
       and any lot in board.lots { lot.plot == bid.plot and lot.reserve <= bid.amount }
   }
 
+  // It bids only once for a lot, since a second bid could set the price that it pays.
+  claim every plot: Size {
+    result.count(bid => bid.plot == plot) <= board.lots.count(lot => lot.plot == plot)
+  }
+
   forecast = Forecast(board, @outlook)
-  lots = board.lots.filter(lot => board.ledger.owner(lot.plot) != @developer)
+  lots = board.lots
+    .filter(lot => board.ledger.owner(lot.plot) != @developer)
+    .sorted_by(lot => lot.reserve - value_of(lot.plot, board, forecast))
   var bids = List<Bid>(), purse = board.ledger.cash(@developer)
-  for lot in lots.sorted_by(it => it.reserve - value_of(it.plot, board, forecast)) {
+  for done, lot in lots {
+    invariant bids.sum(it => it.amount) + purse == board.ledger.cash(@developer) and purse >= 0
+    invariant every plot: Size {
+      bids.count(it => it.plot == plot) <= lots[..done].count(it => it.plot == plot)
+    }
+
     // A building's salvage is certain, so it needs no margin. Half the purse is kept for building.
     salvage = board.ledger.building(lot.plot)?.salvage() else 0
     limit = salvage + (value_of(lot.plot, board, forecast) - salvage) * keenness(purse) / 100
