@@ -142,6 +142,24 @@ test "a new game stops the old one's rain, and a canceled one changes nothing" {
   expect tab.is_visible("Crater 7")
 }
 
+// If this fails, a change to the land, the rules or the rivals has altered games that people have
+// saved. This one has every kind of move, and lasts 29 years.
+test "a save from an earlier version plays out as it did then" {
+  opening = [
+    `{"bid":[76,45]},{"withdraw":76},{"work":{"scrap":138}},{"work":{"build":[138,"bathhouse"]}}`,
+    `{"offer":[138,28]},{"bid":[17,84]},"open_bids",{"work":{"build":[17,"vineyard"]}},"rain"`,
+    `"open_bids","rain"`,
+    `{"offer":[17,46]},{"bid":[86,68]},"open_bids",{"work":{"haul":[17,86]}},"rain"`,
+  ]
+  moves = opening.join(",") + `,"open_bids","rain"`.repeat(26)
+  tab = open_tab("/")
+  tab.store(:local, "lakefront", `{"crater":84705,"moves":[` + moves + `]}`)
+  tab.reload()
+  expect tab.texts(css(".desk h2")) == ["Year 29 The lake is full"]
+  expect tab.texts(css(".standings :is(b, .figure)")).join(" ")
+    == "Noa Ark $24,113k Sunny Dunes $6,228k Max Lately $3,480k You $345k"
+}
+
 test "a save that can't be read gives a fresh game" {
   tab = open_tab("/")
   tab.store(:local, "lakefront", each("nonsense", `{"crater":-4,"moves":[]}`))
