@@ -25,9 +25,10 @@ the lowest, the permanent shore is valued and the richest developer wins. "How t
 figures.
 
 "Your land" and a plot's card take their dates from the outlooks, and say "maybe" or "may" of any
-plot whose fate depends on the lowest gap. Before the rain, a warning names each building of yours
-that one year of the wet outlook would flood, if that gap were as high as the survey allows. A still
-wetter year can flood a building without warning. Once the lake is full, there are no more warnings.
+plot whose fate depends on the lowest gap. Just above "Let it rain", a warning names each building of
+yours that one year of the wet outlook would flood, if that gap were as high as the survey allows. A
+still wetter year can flood a building without warning. Once the lake is full, there are no more
+warnings.
 
 The game is saved in the browser after every move. A crater's number fixes its land and its weather,
 so you can play one again, or give it to a friend.
@@ -56,9 +57,9 @@ would be thrown away and made again. In one run over all 99,999 craters, none fa
 |-|-|-|
 | Each plot has one owner at most. | No plot is in two developers' hands, or up for auction twice. A plot changes hands only when the bids are opened, and only if it's dry, it's up for auction, and any owner put it there. | The plots and cash that a game starts with. |
 | A flooded building earns exactly nothing. | A building's rent is 0 if its hollow's level is above the middle of its plot, and more than 0 if not. The rain adds to each developer's cash just the rents of their own buildings that it leaves dry. Only those count in the final accounts. | The figures in the table of rents. |
-| Auctions are fair. | Each lot gets all the bids for its plot, and no others. It sells just when one meets its reserve. The highest bidder wins, you win ties, and the price is the next bid or the reserve. The plot goes to the buyer with its building, the price goes from the buyer to any seller, and nothing else moves. Nobody makes over three bids, or bids more in all than they have. Nobody is ever in debt. | The land office's prices, and what a rival thinks a plot is worth. |
+| Auctions are fair. | Each lot gets all the bids for its plot, and no others. It sells just when one meets its reserve. The highest bidder wins, you win ties, and the price is the next bid or the reserve. The plot goes to the buyer with its building, the price goes from the buyer to any seller, and nothing else moves. Nobody makes over three bids, bids twice for a lot, or bids more in all than they have. Nobody is ever in debt. | The land office's prices, and what a rival thinks a plot is worth. |
 | Buildings can be hauled uphill, at a price. | Building, hauling and scrapping cost what the price list says, and change only their own plots. A haul goes uphill to a vacant plot, and keeps its building. Nobody can work on a plot that's flooded, up for auction or not theirs, and you can't spend what you've bid. Rivals build by the same code, and never touch your cash or your buildings. | Each building's cost and fee, and the distance between two plots. |
-| The richest developer wins. | A developer wins just when nobody's worth is higher. | Valuing the land, and adding it to the cash and the buildings. |
+| The richest developer wins. | A developer wins just when nobody's worth is higher. That's their cash, the closing prices of their dry plots, and three years of their rents. | The figures in the table of closing prices. |
 
 It's also proved that a move is accepted just when the rules allow it, that a refused one changes
 nothing, and that bidding, offering and withdrawing cost nothing.
@@ -67,23 +68,29 @@ nothing, and that bidding, offering and withdrawing cost nothing.
 
 | Rule | Proved | Only tested |
 |-|-|-|
-| Rivals bid from the same rainfall history that you see. | Given the same board, rivals make the same bids, whatever the coming weather, the gap's height and your sealed bids. The board's record is just the rain that has fallen. The size of a bid leaves no mark on the board. Two games with the same chart and record start alike, and stay alike under the same moves, until different rain falls or one of them ends. | That the chart doesn't give away the outlet, which may be anywhere in its surveyed range. |
-| Flood advice gives away no gap's true height, and no rain that's to come. | The board keeps those secrets, as above. Nothing on the page but starting a game or playing a move can look up the weather. The table of levels runs to the top of the survey's range, wherever the outlet is. | What the panels show, and that cloud covers the gaps. The page holds the whole crater, and draws the map from its true heights. |
+| Rivals bid from the same rainfall history that you see. | Given the same board, rivals make the same bids, whatever the coming weather, the gap's height and your sealed bids. The board's record is just the rain that has fallen. The size of a bid leaves no mark on the board. Two games with the same chart and record start alike, and stay alike under the same moves, until different rain falls or one of them ends. | That the outlet may be anywhere in its surveyed range. The heights of the plots near a gap do hint at it, though no rival or advice reads them that way. |
+| Flood advice gives away no gap's true height, and no rain that's to come. | The board keeps those secrets, as above. No panel can look up the weather, play a copy of the game, or read the outlet before the end. The table of levels runs to the top of the survey's range, wherever the outlet is. | What the panels show, and that cloud covers the gaps. The map is drawn from the true heights, which any panel could read. |
 | A plot that's shown as "never" or "stays dry" never floods. | Given the check on each crater, such a plot is dry for the whole game, and one that's said for sure to flood is under water by the end. A firm date is given just when the plot is below every gap's range, or no higher than the lowest water. | The dates. |
-| No building of yours floods without a warning, unless more fell than the wet outlook said. | The warning's list has a dry building of yours just when some rain, up to the wet outlook's, would flood it by the table of levels. | The wet outlook's figure. |
+| No building of yours floods without a warning, unless more fell than the wet outlook said. | The warning's list has a dry building of yours just when some rain, up to the wet outlook's, would flood it by the table of levels. | The wet outlook's figure, and that the warning is on screen. |
 
-Nothing that's drawn is proved, and nor are saving and undo. Page tests read back the main figures
-and lists, and sample the map's pixels.
+Nothing that's drawn is proved. Nor are saving and undo, except that a replay skips no move. Page
+tests read back the main figures and lists, and sample the map's pixels.
 
 ## Choices where the brief is silent
 
 - A plot floods when the water is above its middle. It keeps its owner, and is worth nothing. Its
   building can no longer be hauled, scrapped or sold.
 - A waterfront plot is next to a flooded one, and at most 12 m above that water.
+- A lake that reaches two passes of the same height fills one neighbor first, and then the other.
+  The page shows both passes as spilling.
 - A bid for unowned land puts it up for auction. Rivals see those lots, as you see theirs.
 - Each year's news follows its rain, and the last year's is below the winner. A reload drops it.
 - A save is a crater's number and a list of moves. After a change to the rules or the terrain, an old
-  save plays out differently, and stops at the first move that's no longer allowed.
+  save plays out differently, and stops at the first move that's no longer allowed. The page says so
+  if a save stops short or can't be read, and the next move replaces it. A test replays an old save,
+  to catch such a change.
+- All tabs play one game. If a tab has missed another's save, its next press only catches it up.
+- A browser that's killed may lose its last minute of moves.
 
 ## The code
 
@@ -93,4 +100,5 @@ read the claims, start at `Game.play` and `Crater.new`, and for secrets, rules/s
 
 The page uses Stet's look, zoomable, data_table, undo, dialog, tabs, toasts, tooltips and icons. It
 leaves out widgets/shortcuts, since its only keys are Escape and the arrows on the map. The lots,
-standings and passes are short lists with no column headings, so they aren't data tables.
+standings, passes and years of rain are short lists with no column headings, so they aren't data
+tables.
