@@ -80,3 +80,14 @@ test "the next step keeps the focus from year to year, and never takes it from e
   wait(3s)
   expect tab.is_visible("Open the bids") and tab.is_focused("Wet outlook")
 }
+
+test "a toast covers neither the warning nor the next step" {
+  tab = open_tab("/")
+  tab.resize(each(390, 1280), 700)
+  pass_years(tab, 1)
+  tab.store(:local, "lakefront", `{"moves":["open_bids","rain","open_bids"]}`, is_heard: false)
+  tab.click("Open the bids")
+  wait(1s)
+  toast = tab.bounding_box(css(".toast"))
+  expect toast.y + toast.height <= tab.bounding_box(css(".flood-warning")).y
+}
