@@ -19,7 +19,6 @@ h1, h2, h3, p, ul, ol { margin: 0 }
 
 /* On a wide screen the game fills the window, with the map between two panels. */
 .game {
-  --toasts-inset: auto 1rem calc(var(--footer-height) + 20px) auto;
   display: grid;
   grid-template:
     "masthead stage desk" auto
@@ -31,6 +30,8 @@ h1, h2, h3, p, ul, ol { margin: 0 }
   padding: 14px;
   background: var(--table);
 }
+
+.toasts { --toasts-inset: auto 1rem calc(var(--footer-height) + 20px) auto }
 
 .masthead { grid-area: masthead; display: flex; flex-wrap: wrap; align-items: baseline; justify-content: space-between; gap: 4px 16px }
 .masthead nav { display: flex; align-items: baseline; gap: 12px; font-size: 13px; white-space: nowrap }
