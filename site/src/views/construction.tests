@@ -1,5 +1,5 @@
 import test_tabs { BrowserTab, css, open_tab }
-import ./player { bid, cash, pass_years, pick, rain }
+import ./player { bid, cash, pass_years, pick, rain, with_bathhouse }
 
 with test_tabs
 
@@ -42,6 +42,24 @@ test "a vacant plot's card adds up what each building would earn" {
     "$6k this year, ${6 + 3 * 26}k in all",
     "$15k this year, ${15 + 2 * 40 + 48}k in all",
   ]
+}
+
+fn estimates_of(tab: BrowserTab, name: Str) -> List<Text> {
+  pick(tab, name)
+  tab.texts(css(".works b + small"))
+}
+
+// Q2 is at 72.4 m, and in year 16 the lake could still stop anywhere from 71.7 to 76.3 m.
+test "a building whose fate depends on the gap is given a range" {
+  set_time_limit(120s)
+  (year, reading, expected) = each(
+    (16, "Average", "$0k–$39k this year, $0k–$39k in all, $0k–$117k at the end"),
+    (13, "Average", "$39k this year, $78k–$156k in all, $0k–$117k at the end"),
+    (13, "Wet", "$39k this year, $39k–$117k in all, $0k–$117k at the end"),
+  )
+  tab = with_bathhouse(1, "Q2", year)
+  tab.click("{reading} outlook")
+  expect estimates_of(tab, "Q2") == [expected]
 }
 
 test "a hauled building earns at its new plot, and the list of your land follows it" {
