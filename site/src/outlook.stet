@@ -1,5 +1,6 @@
 // The forecasts for the game in hand, the one that the player is going by, and how far into it the
 // map is looking.
+import ./rules/estimate { Futures }
 import ./rules/forecast { Forecast, Outlook }
 import ./session
 
@@ -10,6 +11,7 @@ live board = session.game.board
 live forecasts = Outlook.all.map(outlook => Frozen.of(Forecast(@board, outlook)))
 
 pub live forecast = forecast_for(@chosen)
+pub live futures = Frozen.of(Futures(@board, @chosen))
 
 // A wetter outlook has fewer years, so it may not reach as far as was asked.
 pub live years_ahead = min(@asked_ahead, @forecast.years.size)

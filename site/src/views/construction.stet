@@ -9,8 +9,8 @@ import ../words { money }
 import ./parts { Sprite }
 
 fn earnings(building: Building, plot: Size) -> Text {
-  rents = outlook.forecast.sites_of(plot).map(site => building.rent(site))
-  "{money(rents.first() else 0)} this year, {money(rents.sum())} in all"
+  estimate = outlook.futures.estimate(building, plot)
+  "{money(estimate.this_year.least)} this year, {money(estimate.in_all.least)} in all"
 }
 
 pub view Construction(plot: Size) {
