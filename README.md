@@ -30,6 +30,11 @@ yours that one year of the wet outlook would flood, if that gap were as high as 
 still wetter year can flood a building without warning. Once the lake is full, there are no more
 warnings.
 
+A card gives three figures for each building and each haul: its rent this year, its rent in all, and
+what the building alone would count for at the end, which isn't part of "in all". They take the
+chosen outlook's rain, and run from the least to the most over every height at which the lake could
+still stop.
+
 The game is saved in the browser after every move. A crater's number fixes its land and its weather,
 so you can play one again, or give it to a friend.
 

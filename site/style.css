@@ -97,6 +97,7 @@ h1, h2, h3, p, ul, ol { margin: 0 }
 
 .sprite { flex: none; width: 32px; height: 32px; stroke-width: 1.2; stroke-linejoin: round; stroke-linecap: round }
 .works li > div { padding: 2px 0 }
+.earnings span { white-space: nowrap }
 h4 { margin: 0; color: var(--muted-foreground); font: 600 11px var(--font-sans); letter-spacing: 0.05em; text-transform: uppercase }
 .holdings { max-height: 420px }
 .holdings table, .accounts table { font-size: 13px }

@@ -2,6 +2,10 @@
 
 pub fn money(thousands: Int) -> Text { "${thousands.with_commas()}k" }
 
+pub fn money_between(least: Int, most: Int) -> Text {
+  if least == most { money(least) } else { "{money(least)}–{money(most)}" }
+}
+
 pub fn meters(decimeters: Int) -> Text { "{tenths(decimeters)} m" }
 
 pub fn meters_between(lowest: Int, highest: Int) -> Text { "{tenths(lowest)}–{meters(highest)}" }
@@ -14,6 +18,7 @@ pub fn listed(names: [Text]) -> Text {
 }
 
 expect money(1250) == "$1,250k"
+expect money_between(0, 39) == "$0k–$39k" and money_between(39, 39) == "$39k"
 expect meters_between(650, 723) == "65.0–72.3 m"
 expect listed(["Kettle"]) == "Kettle"
 expect listed(["Kettle", "Ember", "Ladle"]) == "Kettle, Ember and Ladle"

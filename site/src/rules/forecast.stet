@@ -36,16 +36,20 @@ pub fn likely_final_level(board: Board) -> Int {
   (lowest + highest) / 2
 }
 
+// The rainfall so far at the end of each year, until the lake stops at this level.
+pub fn rainfalls_until(board: Board, outlook: Outlook, final_level: Int) -> List<Int> {
+  rain = outlook.yearly_rain(board.history)
+  brim = board.chart.rainfall_to_reach(final_level)
+  List.filled_by((brim - board.rainfall).ceil_div(rain), year => {
+    min(board.rainfall + (year + 1) * rain, brim)
+  })
+}
+
 // For each year until the lake is expected to stop, the rainfall so far and every plot's site.
 pub data Forecast { rainfalls: List<Int>, years: List<List<Site>> }
 
 pub fn Forecast.new(board: Board, outlook: Outlook) -> Forecast {
-  rain = outlook.yearly_rain(board.history)
-  brim = board.chart.rainfall_to_reach(likely_final_level(board))
-  rainfalls = List.filled_by((brim - board.rainfall).ceil_div(rain), year => {
-    min(board.rainfall + (year + 1) * rain, brim)
-  })
-
+  rainfalls = rainfalls_until(board, outlook, likely_final_level(board))
   Forecast { years: rainfalls.map(rainfall => sites_after(board.chart.value, rainfall)), rainfalls }
 }
 

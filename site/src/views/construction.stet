@@ -2,15 +2,24 @@
 import ../land/plots
 import ../outlook
 import ../rules/buildings { Building }
+import ../rules/estimate { Bounds, Estimate }
 import ../rules/works { Work, hauls_from }
 import ../session
 import ../sprites
-import ../words { money }
+import ../words { money, money_between }
 import ./parts { Sprite }
 
-fn earnings(building: Building, plot: Size) -> Text {
-  estimate = outlook.futures.estimate(building, plot)
-  "{money(estimate.this_year.least)} this year, {money(estimate.in_all.least)} in all"
+fn amount(bounds: Bounds) -> Text { money_between(bounds.least, bounds.most) }
+
+// Each figure has a span, so that a line breaks only between two of them.
+view Earnings(estimate: Estimate) {
+  <small class="earnings">
+    <span>"{amount(estimate.this_year)} this year,"</span>
+    " "
+    <span>"{amount(estimate.in_all)} in all,"</span>
+    " "
+    <span>"{amount(estimate.at_end)} at the end"</span>
+  </small>
 }
 
 pub view Construction(plot: Size) {
@@ -46,7 +55,7 @@ view WorkRow(building: Building, plot: Size, work: Work, verb: Str) {
   <li>
     <div>
       <Sprite shapes={sprites.of_building(building)}/>
-      <span><b>{@title}</b><small>{earnings(building, plot)}</small></span>
+      <span><b>{@title}</b><Earnings estimate={outlook.futures.estimate(building, plot)}/></span>
       if work.quote(session.game.board, :you) is some(price) {
         <button
           class="small figure"

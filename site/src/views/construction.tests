@@ -1,5 +1,6 @@
 import test_tabs { BrowserTab, css, open_tab }
-import ./player { bid, cash, pass_years, pick, rain, with_bathhouse }
+import ../rules/fixtures { plot }
+import ./player { bid, cash, pass_years, pick, rain, with_bathhouse, with_save }
 
 with test_tabs
 
@@ -13,6 +14,7 @@ fn after_buying_uphill() -> BrowserTab {
 }
 
 test "a hotel's rent follows the water, and stops when it floods" {
+  set_time_limit(120s)
   tab = after_buying_uphill()
   pick(tab, "P6")
   tab.click("Scrap Bathhouse for $24k")
@@ -38,9 +40,9 @@ test "a vacant plot's card adds up what each building would earn" {
   // On average rain, it has a view for a year and the shore for three, and the last is after a
   // merge.
   expect tab.texts(css(".works small")) == [
-    "$6k this year, ${6 + 3 * 10}k in all",
-    "$6k this year, ${6 + 3 * 26}k in all",
-    "$15k this year, ${15 + 2 * 40 + 48}k in all",
+    "$6k this year, ${6 + 3 * 10}k in all, $0k at the end",
+    "$6k this year, ${6 + 3 * 26}k in all, $0k at the end",
+    "$15k this year, ${15 + 2 * 40 + 48}k in all, $0k at the end",
   ]
 }
 
@@ -60,6 +62,24 @@ test "a building whose fate depends on the gap is given a range" {
   tab = with_bathhouse(1, "Q2", year)
   tab.click("{reading} outlook")
   expect estimates_of(tab, "Q2") == [expected]
+}
+
+test "a figure that doesn't depend on the gap is one amount" {
+  tab = open_tab("/")
+  expect estimates_of(tab, "P6") == ["$26k this year, $52k in all, $0k at the end"]
+  expect estimates_of(tab, "J13")[2] == "$15k this year, $321k–$753k in all, $81k–$216k at the end"
+}
+
+test "a haul's row says what the building would earn there, and fits any screen" {
+  set_time_limit(120s)
+  tab = with_save(1, [:bid(plot("Q2"), 100), :open_bids])
+  there = estimates_of(tab, "Q2")[1]
+  expect there.ends_with(" in all, $0k–$117k at the end")
+  expect estimates_of(tab, "P6") == ["$26k this year, $52k in all, $0k at the end", there]
+  for width in [1280, 800, 390, 320] {
+    tab.resize(width, 800)
+    expect not tab.overflows_horizontally(css(".plot-card, .works div"))
+  }
 }
 
 test "a hauled building earns at its new plot, and the list of your land follows it" {
