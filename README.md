@@ -33,7 +33,8 @@ warnings.
 A card gives three figures for each building and each haul: its rent this year, its rent in all, and
 what the building alone would count for at the end, which isn't part of "in all". They take the
 chosen outlook's rain, and run from the least to the most over every height at which the lake could
-still stop.
+still stop. The card's colored strips and the slider assume that it stops halfway through those
+heights, and the key under the strips gives that guess.
 
 The game is saved in the browser after every move. A crater's number fixes its land and its weather,
 so you can play one again, or give it to a friend.

@@ -77,6 +77,10 @@ h1, h2, h3, p, ul, ol { margin: 0 }
 .years { display: flex; height: 12px }
 .years i { border-right: 1px solid var(--paper) }
 .flooding { text-align: right; white-space: nowrap }
+.strip-key { font-size: 11px }
+.strip-key ul { display: flex; flex-wrap: wrap; gap: 0 9px; padding: 0 }
+.strip-key li { display: flex; align-items: center; gap: 4px }
+.strip-key i { width: 10px; height: 10px }
 .fate { font-size: 12px }
 
 .trade { display: flex; flex-flow: row wrap; align-items: center; gap: 5px 8px; margin: 0 }

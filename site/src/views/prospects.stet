@@ -1,8 +1,10 @@
 // A plot's years to come, by each reading of the rainfall record.
 import ../outlook
 import ../rules/advice
-import ../rules/forecast { Fate, Outlook, fate }
+import ../rules/forecast { Fate, Outlook, fate, likely_final_level }
+import ../rules/sites { Zone }
 import ../session
+import ../words { meters }
 
 table describe(verdict: Fate) -> Str {
   :doomed    => "It’s below every gap, so it will flood."
@@ -39,5 +41,19 @@ pub view Prospects(plot: Size) {
       </li>
     }
   </ul>
+  <StripKey/>
   <p class="fate muted">{describe(fate(session.game.board, plot))}</p>
+}
+
+view StripKey() {
+  live guess = meters(likely_final_level(session.game.board))
+
+  <div class="strip-key muted">
+    <ul aria-label="Key to the strips">
+      for zone in reverse Zone.all {
+        <li><i class="zone-{zone.name}"></i>{zone.label}</li>
+      }
+    </ul>
+    <p>"A block is a year. The strips assume a gap at {@guess}."</p>
+  </div>
 }

@@ -17,6 +17,19 @@ test "a card's rows are no surer than the survey" {
   expect rows_of(tab, "K1") == ["stays dry"; 4]
 }
 
+// By year 16 the water is at 71.6 m, so the guess is halfway from 71.7 to 76.3 m.
+test "the strips have a key, which gives the height of gap that they assume" {
+  set_time_limit(120s)
+  (year, height) = each((1, "72.8 m"), (16, "74.0 m"))
+  tab = with_bathhouse(1, "Q2", year)
+  pick(tab, "Q2")
+  names = ["inland", "lake_view", "waterfront", "flooded"].flat_map(
+    zone => tab.texts(css(".strip-key li:has(.zone-{zone})"))
+  )
+  expect names == ["Inland", "Lake view", "Waterfront", "Under water"]
+  expect tab.is_visible("A block is a year. The strips assume a gap at {height}.")
+}
+
 test "a card's longest rows aren't cut off, on any screen" {
   set_time_limit(120s)
   (year, row) = each((1, "may flood in year 24"), (16, "may flood this year"))
