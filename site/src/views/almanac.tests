@@ -1,5 +1,5 @@
-import test_tabs { BrowserTab, css, open_tab, wait }
-import ./player { center_of, color_at, pass_years, pick }
+import test_tabs { BrowserTab, css, in_row, open_tab, wait }
+import ./player { after_passing, center_of, color_at, pass_years, pick }
 
 with test_tabs
 
@@ -70,6 +70,35 @@ test "the passes go from dry to spilling to merged" {
   pass_years(tab, 3)
   expect tab.texts(css(".passes small"))
     == ["Merged", "Kettle is spilling over", "Ember is spilling over", "Ladle has 3.1 m to go"]
+}
+
+fn state_of(tab: BrowserTab, pass: Str) -> Text { tab.texts(in_row(pass, css("small"))).join("") }
+
+// Both of Kettle's passes are at 56.9 m.
+test "of two passes at one height, only the one that takes the overflow is spilling" {
+  set_time_limit(120s)
+  tab = after_passing(124, 1)
+  pass_years(tab, 1)
+  expect tab.has_text(css(".news"), "Kettle began to spill into Ember.")
+  expect not tab.has_text(css(".news"), "Pumice")
+  for years in [0, 4] {
+    pass_years(tab, years)
+    expect state_of(tab, "Kettle – Ember") == "Kettle is spilling over"
+    expect state_of(tab, "Kettle – Pumice") == "Kettle has reached the pass"
+  }
+}
+
+test "the second of two tied passes begins to spill once the first has merged" {
+  set_time_limit(120s)
+  tab = after_passing(386, 3)
+  expect state_of(tab, "Ember – Sulfur") == "Ember is spilling over"
+  expect state_of(tab, "Saucer – Ember") == "Ember has reached the pass"
+
+  pass_years(tab, 1)
+  expect state_of(tab, "Ember – Sulfur") == "Merged"
+  expect state_of(tab, "Saucer – Ember") == "Ember is spilling over"
+  expect tab.has_text(css(".news"), "Ember and Sulfur merged.")
+  expect tab.has_text(css(".news"), "Ember began to spill into Saucer.")
 }
 
 test "your worth is your cash, your land and three years' rent, until the land floods" {

@@ -2,7 +2,9 @@ import test_tabs { BrowserTab, css, open_tab }
 import ../colors { color_of }
 import ../land/crater { Crater }
 import ../rules/game { Game }
-import ./player { border_of, center_of, click_map, color_at, paint_at, pass_years, pick }
+import ./player {
+  after_passing, border_of, center_of, click_map, color_at, paint_at, pass_years, pick,
+}
 
 with test_tabs
 
@@ -69,6 +71,20 @@ test "the arrows at a pass point the way that it spills" {
   (ahead, behind) =
     (color_at(tab, "property", pass + downstream), color_at(tab, "property", pass - downstream))
   expect ahead.b > ahead.r and behind.b <= behind.r
+}
+
+// Kettle's passes to Ember and to Pumice are the last two, and are both at 56.9 m.
+test "a pass that takes no overflow has no arrows, today or under the slider" {
+  (years, ahead) = each((2, 0), (0, 4))
+  tab = after_passing(124, years)
+  tab.type("Years ahead", "{ahead}")
+  chart = Crater(124).chart
+  have_arrows = chart.joining_saddles()[2..].map(saddle => {
+    heading = chart.hollows[saddle.pass.second].center - chart.hollows[saddle.pass.first].center
+    paint_at(tab, lattice.position(saddle.point) + heading.normalize_or_zero() * 25.5) == "#0b69b7"
+  })
+
+  expect have_arrows == [true, false]
 }
 
 // The ground is drawn at its true heights, so only the clouds keep the lowest gap a secret.

@@ -84,6 +84,14 @@ pub fn with_bathhouse(crater: CraterNumber, name: Str, year: Int) -> BrowserTab 
   with_save(crater, moves)
 }
 
+// Opens a game in which you've only passed, for this many years.
+pub fn after_passing(crater: CraterNumber, years: Int) -> BrowserTab {
+  var moves = List<Move>()
+  for _ in 0..years { moves += [:open_bids, :rain] }
+
+  with_save(crater, moves)
+}
+
 pub fn with_save(crater: CraterNumber, take moves: List<Move>) -> BrowserTab {
   tab = open_tab("/")
   tab.store(:local, "lakefront", json.encode(Record { crater, moves }))
