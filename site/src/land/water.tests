@@ -38,15 +38,21 @@ test "water runs on through a full hollow, and leaves a higher pass dry" {
 type Few = Int where 0 <= it < 4
 type Low = Int where 0 <= it < 12
 
-test "on any ground, no water is lost and every lake is as high as its water can reach" (
-  points: List<(Few, Low)>,
-  ridges: List<(Few, Few, Low)>,
-) {
+// Four hollows, with these points and ridges.
+fn land(points: [(Few, Low)], ridges: [(Few, Few, Low)]) -> (List<List<Int>>, List<Pass>) {
   var grounds: List<List<Int>> = [[0], [1], [2], [3]]
   for (hollow, height) in points { grounds[hollow].push(height) }
   passes = ridges
     .filter(it => it.0 != it.1)
     .map(((first, second, height)) => Pass { first, second, height })
+  (grounds, passes)
+}
+
+test "on any ground, no water is lost and every lake is as high as its water can reach" (
+  points: List<(Few, Low)>,
+  ridges: List<(Few, Few, Low)>,
+) {
+  (grounds, passes) = land(points, ridges)
   var water = Water(grounds, passes)
   for fallen in 1..=80 {
     water.rain()
@@ -61,6 +67,32 @@ test "on any ground, no water is lost and every lake is as high as its water can
       } else {
         expect held < members.sum(it => volume_below(grounds[it], level + 1))
       }
+    }
+  }
+}
+
+fn sides_reached(passes: [Pass], levels: [Int]) -> List<(Bool, Bool)> {
+  passes.map(pass => (levels[pass.first] >= pass.height, levels[pass.second] >= pass.height))
+}
+
+test "on any ground, a pass is said to be spilling just when water is crossing it, and that way" (
+  points: List<(Few, Low)>,
+  ridges: List<(Few, Few, Low)>,
+) {
+  (grounds, passes) = land(points, ridges)
+  var water = Water(grounds, passes)
+  for _ in 0..80 {
+    before = copy water
+    water.rain()
+    levels = water.levels()
+
+    // The overflow changes course partway through a centimeter in which a pass is reached.
+    if sides_reached(passes, levels) != sides_reached(passes, before.levels()) { continue }
+    for at, pass in passes {
+      crossed = water.crossings[at].flow - before.crossings[at].flow
+      source = if crossed > 0 { pass.first } else { pass.second }
+      is_spilling = crossed != 0 and not pass.joins(levels)
+      expect pass.spilling_side(levels) == if is_spilling { some(source) } else { none }
     }
   }
 }
