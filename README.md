@@ -88,7 +88,8 @@ tests read back the main figures and lists, and sample the map's pixels.
   building can no longer be hauled, scrapped or sold.
 - A waterfront plot is next to a flooded one, and at most 12 m above that water.
 - A lake that reaches two passes of the same height fills one neighbor first, and then the other.
-  The page shows both passes as spilling.
+  Only the pass that takes the overflow is shown as spilling. The other reads "… has reached the
+  pass", keeps the plain mark, and makes no news.
 - A bid for unowned land puts it up for auction. Rivals see those lots, as you see theirs.
 - Each year's news follows its rain, and the last year's is below the winner. A reload drops it.
 - A save is a crater's number and a list of moves. After a change to the rules or the terrain, an old

@@ -55,8 +55,8 @@ fn change_at(pass: Pass, before: Board, after: Board) -> Text? {
     return "{hollows[pass.first].name} and {hollows[pass.second].name} merged."
   }
 
-  from = try pass.spilling_side(after.levels())
-  if pass.spilling_side(before.levels()) == from { return none }
+  from = try after.chart.spilling_side(pass, after.levels())
+  if before.chart.spilling_side(pass, before.levels()) == from { return none }
   "{hollows[from].name} began to spill into {hollows[pass.other_side(from)].name}."
 }
 

@@ -1,6 +1,6 @@
 // What everyone knows about a crater. The true heights of the rim's gaps aren't here.
 import ./drainage { Saddle }
-import ./lakes { lake_around }
+import ./lakes { Pass, lake_around }
 import ./lattice { Position }
 
 pub data Hollow { name: Text, center: Position, floor: Int }
@@ -45,6 +45,12 @@ pub fn Chart.joining_saddles(self) -> List<Saddle> {
     just_below = List.filled(@hollows.size, Int(saddle.pass.height) - 1)
     lake_around(saddle.pass.first, passes, just_below).ends_at(saddle.pass)
   })
+}
+
+// The hollow whose water is running over a pass.
+pub fn Chart.spilling_side(self, pass: Pass, levels: [Int]) -> Size? {
+  passes = @saddles.map(it => it.pass)
+  lakes.spilling_side(passes.find(pass) else panic("a pass isn't on the chart"), passes, levels)
 }
 
 // How much rain it takes, from the start, to bring every hollow up to a level.

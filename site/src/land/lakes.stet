@@ -15,7 +15,7 @@ pub fn Pass.joins(self, levels: [Int]) -> Bool {
 }
 
 // The hollow that has reached the pass, if the other hasn't yet.
-pub fn Pass.spilling_side(self, levels: [Int]) -> Size? {
+pub fn Pass.reached_side(self, levels: [Int]) -> Size? {
   match (levels[@first] >= @height, levels[@second] >= @height) {
     (true, false) => @first
     (false, true) => @second
@@ -33,6 +33,19 @@ pub data Lake { covers: List<Bool>, straits: List<Strait> }
 pub fn Lake.hollow_count(self) -> Int { @straits.size + 1 }
 
 pub fn Lake.ends_at(self, pass: Pass) -> Bool { @covers[pass.first] != @covers[pass.second] }
+
+// The pass, by its number, that takes all of the lake's overflow. If the lake has reached several,
+// the others wait until the neighbor beyond the first is full.
+pub fn Lake.overflow_pass(self, passes: [Pass], level: Int) -> Size? {
+  passes.find_where(pass => @ends_at(pass) and level >= pass.height)
+}
+
+// The hollow whose water is running over the pass with this number.
+pub fn spilling_side(at: Size, passes: [Pass], levels: [Int]) -> Size? {
+  from = try passes[at].reached_side(levels)
+  lake = lake_around(from, passes, levels)
+  if lake.overflow_pass(passes, levels[from]) == at { from } else { none }
+}
 
 spec fn is_strait(strait: Strait, passes: [Pass], levels: [Int]) -> Bool {
   pass = passes.get(strait.pass) else return false

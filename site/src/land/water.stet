@@ -119,7 +119,7 @@ fn Water.move_water(edit self, hollow: Size) -> Bool {
   passes = @crossings.map(crossing => crossing.pass)
   level = @pools[hollow].level
   lake = lake_around(hollow, passes, @levels())
-  if passes.find_where(pass => lake.ends_at(pass) and level >= pass.height) is some(outlet) {
+  if lake.overflow_pass(passes, level) is some(outlet) {
     // The hollow that's beside the outlet does the spilling, when its turn comes.
     if not passes[outlet].touches(hollow) { return false }
     @gather(lake)

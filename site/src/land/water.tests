@@ -92,7 +92,8 @@ test "on any ground, a pass is said to be spilling just when water is crossing i
       crossed = water.crossings[at].flow - before.crossings[at].flow
       source = if crossed > 0 { pass.first } else { pass.second }
       is_spilling = crossed != 0 and not pass.joins(levels)
-      expect pass.spilling_side(levels) == if is_spilling { some(source) } else { none }
+      expect lakes.spilling_side(at, passes, levels)
+        == if is_spilling { some(source) } else { none }
     }
   }
 }

@@ -20,9 +20,9 @@ pub fn draw_hollows(pen: Pen, chart: Chart, levels: [Int]) {
   }
 }
 
-// A dry pass has the surveyor's mark of two facing brackets. One that's spilling has an arrow.
+// A pass has the surveyor's mark of two facing brackets, or arrows while it's spilling.
 fn draw_pass(pen: Pen, chart: Chart, saddle: Saddle, levels: [Int]) {
-  spiller = saddle.pass.spilling_side(levels)
+  spiller = chart.spilling_side(saddle.pass, levels)
   from = spiller else saddle.pass.first
   heading = chart.hollows[saddle.pass.other_side(from)].center - chart.hollows[from].center
   ink.at(pen, lattice.position(saddle.point), () => {

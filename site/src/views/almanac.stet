@@ -79,9 +79,14 @@ view RainChart() {
 }
 
 fn describe_pass(pass: Pass) -> Text {
-  (hollows, levels) = (session.game.board.chart.hollows, session.game.board.levels())
+  (chart, levels) = (session.game.board.chart, session.game.board.levels())
+  hollows = chart.hollows
   if pass.joins(levels) { return "Merged" }
-  if pass.spilling_side(levels) is some(from) { return "{hollows[from].name} is spilling over" }
+  if chart.spilling_side(pass, levels) is some(from) {
+    return "{hollows[from].name} is spilling over"
+  }
+
+  if pass.reached_side(levels) is some(side) { return "{hollows[side].name} has reached the pass" }
   higher = if levels[pass.first] >= levels[pass.second] { pass.first } else { pass.second }
   "{hollows[higher].name} has {meters(pass.height - levels[higher])} to go"
 }
