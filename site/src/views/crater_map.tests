@@ -1,4 +1,4 @@
-import test_tabs { BrowserTab, css, open_tab }
+import test_tabs { BoundingBox, BrowserTab, css, open_tab, wait }
 import ../colors { color_of }
 import ../land/crater { Crater }
 import ../rules/game { Game }
@@ -37,6 +37,39 @@ test "a plot is chosen by a click or the arrow keys, and let go by a click on th
 
   click_map(tab, vec2(-400.0, -400.0))
   expect not is_ringed(tab, "G8")
+}
+
+// Where a plot is in the window. It's 54 of the map's 1000 units wide, and 62.4 high.
+fn box_of(tab: BrowserTab, name: Str) -> BoundingBox {
+  map = tab.bounding_box(css(".layers"))
+  unit = map.width / 1000.0
+  corner = vec2(map.x, map.y) + (center_of(name) + vec2(500.0 - 27.0, 500.0 - 31.2)) * unit
+  BoundingBox { x: corner.x, y: corner.y, width: 54.0 * unit, height: 62.4 * unit }
+}
+
+fn is_in_sight(tab: BrowserTab, name: Str) -> Bool {
+  (plot, frame) = (box_of(tab, name), tab.bounding_box(css(".map")))
+  frame.x <= plot.x <= frame.x + frame.width - plot.width
+    and frame.y <= plot.y <= frame.y + frame.height - plot.height
+    and not tab.bounding_boxes(css(".map button")).any(button => button.overlaps(plot))
+}
+
+fn zoom_in(tab: BrowserTab, times: Int) {
+  for _ in 0..times {
+    tab.click("Zoom in")
+    wait(1s)
+  }
+}
+
+test "a zoomed map follows the arrow keys, at the same zoom" {
+  tab = open_tab("/")
+  pick(tab, "J8")
+  zoom_in(tab, 2)
+  for _ in 0..5 { tab.press_in(css(".layers"), "right") }
+  wait(1s)
+  expect tab.is_visible("Plot J13") and is_in_sight(tab, "J13")
+  expect tab.bounding_box(css(".layers")).width
+    .is_near(4.0 * tab.bounding_box(css(".map")).width, 0.01)
 }
 
 test "the waterfront is tinted, and the tint moves uphill with it" {
