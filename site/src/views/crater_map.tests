@@ -1,6 +1,7 @@
 import test_tabs { BoundingBox, BrowserTab, css, open_tab, wait }
 import ../colors { color_of }
 import ../land/crater { Crater }
+import ../rules/fixtures
 import ../rules/game { Game }
 import ./player {
   after_passing, border_of, center_of, click_map, color_at, paint_at, pass_years, pick,
@@ -70,6 +71,41 @@ test "a zoomed map follows the arrow keys, at the same zoom" {
   expect tab.is_visible("Plot J13") and is_in_sight(tab, "J13")
   expect tab.bounding_box(css(".layers")).width
     .is_near(4.0 * tab.bounding_box(css(".map")).width, 0.01)
+}
+
+// Takes a step that chooses this plot, and expects the map to move just if it was out of sight.
+fn expect_followed(tab: BrowserTab, name: Str, choose: fn()) {
+  (before, was_in_sight) = (tab.bounding_box(css(".layers")), is_in_sight(tab, name))
+  choose()
+  wait(1s)
+  after = tab.bounding_box(css(".layers"))
+  expect tab.is_visible("Plot {name}") and is_in_sight(tab, name)
+  expect (after == before) == was_in_sight and after.width.is_near(before.width, 0.01)
+}
+
+// This passes the zoom buttons' corner, and presses on at the crater's edge.
+const tour = [
+  ("right", 1.0, 0.0, 4), ("down", 0.0, 1.0, 6), ("left", -1.0, 0.0, 10), ("up", 0.0, -1.0, 12),
+]
+
+test "however a plot is chosen, the map pans just when that's needed to show all of it" {
+  set_time_limit(240s)
+  tab = open_tab("/")
+  tab.set_frame_rate(2)
+  pick(tab, "J8")
+  zoom_in(tab, each(1, 2))
+  var chosen = fixtures.plot("J8")
+  for (key, x, y, presses) in tour {
+    for _ in 0..presses {
+      chosen = plots.next_toward(chosen, vec2(x, y))
+      expect_followed(tab, plots.all[chosen].name, () => tab.press_in(css(".layers"), key))
+    }
+  }
+
+  for row, lot in Game(Crater(1)).board.lots {
+    button = css(".lots li:nth-child({row + 1}) button")
+    expect_followed(tab, plots.all[lot.plot].name, () => tab.click(button))
+  }
 }
 
 test "the waterfront is tinted, and the tint moves uphill with it" {
