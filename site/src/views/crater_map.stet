@@ -1,11 +1,12 @@
 // The map is a stack of canvases, so that each is painted only when what it shows has changed.
 import browser
 import vectors { vec2 }
-import extra/zoomable { Zoomable }
+import extra/zoomable { Zoom, Zoomable }
 import ../land/lattice { map_size }
 import ../land/plots
 import ../map/ending
 import ../map/flood
+import ../map/frame { Frame }
 import ../map/ink
 import ../map/labels
 import ../map/property
@@ -19,6 +20,10 @@ import ../words { money }
 const canvas_pixels = 1600
 
 var hovered: Size? = none
+var zoom = Zoom()
+
+// This stands in until the map has been measured.
+var map_frame = Frame { width: map_size, buttons: vec2(0.0, 0.0) }
 
 live outlet = session.game.revealed_outlet()
 live rainfall = session.storm?.rainfall else session.game.board.rainfall
@@ -79,12 +84,37 @@ task paint_pointer {
   if @hovered is some(plot) { property.draw_hover(pen, session.game.board, plot) }
 }
 
+fn measure(map: HTMLElement) {
+  ResizeObserver(_ => {
+    button = map.query_selector("button") else return
+    (whole, first) = (map.get_bounding_client_rect(), button.get_bounding_client_rect())
+    buttons = vec2(whole.right - first.left, whole.bottom - first.top)
+    @map_frame = Frame { width: whole.width, buttons }
+  }).observe(map)
+}
+
+fn show_selection() {
+  if session.selected is some(plot) { @zoom = @map_frame.showing(@zoom, plot) }
+}
+
+task follow_selection {
+  restart on session.selected
+
+  show_selection()
+}
+
 fn plot_under(event: PointerEvent) -> Size? {
   plots.at(vec2(event.x / event.width - 0.5, event.y / event.height - 0.5) * map_size)
 }
 
 pub view CraterMap() {
-  <Zoomable label="Map of the crater" most={4.0} class="map">
+  <Zoomable
+    label="Map of the crater"
+    zoom={edit @zoom}
+    most={4.0}
+    class="map"
+    on.mount={measure(element)}
+  >
     <div
       class="layers"
       class.over-plot={@hovered is not none}
@@ -102,6 +132,10 @@ pub view CraterMap() {
           "ArrowDown" => session.move_selection(vec2(0.0, 1.0))
           else => return
         }
+
+        // At the crater's edge the choice stays the same, but it may have been dragged out of
+        // sight.
+        show_selection()
         event.prevent_default()
         event.stop_propagation()
       }

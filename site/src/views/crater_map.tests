@@ -73,6 +73,21 @@ test "a zoomed map follows the arrow keys, at the same zoom" {
     .is_near(4.0 * tab.bounding_box(css(".map")).width, 0.01)
 }
 
+test "the chosen plot can be dragged out of sight, and a key brings it back, even at the edge" {
+  tab = open_tab("/")
+  pick(tab, "J15")
+  zoom_in(tab, 1)
+  expect not is_in_sight(tab, "J15")
+  expect_followed(tab, "J15", () => tab.press_in(css(".layers"), "right"))
+
+  tab.point_at(css(".map"), 100.0, 100.0)
+  tab.pointer_down()
+  tab.point_at(css(".map"), 400.0, 100.0)
+  tab.pointer_up()
+  wait(1s)
+  expect tab.is_visible("Plot J15") and not is_in_sight(tab, "J15")
+}
+
 // Takes a step that chooses this plot, and expects the map to move just if it was out of sight.
 fn expect_followed(tab: BrowserTab, name: Str, choose: fn()) {
   (before, was_in_sight) = (tab.bounding_box(css(".layers")), is_in_sight(tab, name))
