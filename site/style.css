@@ -92,7 +92,7 @@ h1, h2, h3, p, ul, ol { margin: 0 }
 .trade > small { flex-basis: 100%; font-size: 12px }
 
 .rows { padding: 0; list-style: none; font-size: 13px }
-.rows li > :is(button, div) { display: flex; align-items: center; gap: 9px; width: 100%; padding: 5px 4px; border-radius: 6px; text-align: left; line-height: 1.3 }
+.rows li > :is(button, div) { display: flex; justify-content: start; align-items: center; gap: 9px; width: 100%; padding: 5px 4px; border-radius: 6px; text-align: left; line-height: 1.3 }
 .rows li > button:hover { background: var(--table) }
 .rows b { font-weight: 600 }
 .rows small { display: block; color: var(--muted-foreground); font-size: 11.5px }
