@@ -1,10 +1,12 @@
 // Upright rectangles, in the map's units.
 import vectors { vec2 }
-import ../land/lattice { Position }
+import ../land/lattice { Position, map_size }
 import ../land/plots
 
 // `reach` is half of the width, and half of the height.
 pub data Area { center: Position, reach: Position }
+
+pub const whole_map = Area { center: vec2(0.0, 0.0), reach: vec2(0.5, 0.5) * map_size }
 
 pub fn Area.of_plot(plot: Size) -> Area {
   Area { center: plots.all[plot].center, reach: vec2(0.5, 0.5 / 0.75.sqrt()) * plots.width }

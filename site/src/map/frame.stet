@@ -1,8 +1,9 @@
 // The square frame that the map is seen through.
 import vectors { vec2 }
-import extra/zoomable/zoom { Extent, Zoom, point_at }
+import extra/zoomable/zoom { Zoom }
 import ../land/lattice { Position, map_size }
-import ./area { Area }
+import ../land/plots
+import ./area { Area, whole_map }
 
 // A pan leaves this much room around a plot, for its ring and its tag.
 const margin = 20.0
@@ -13,9 +14,8 @@ pub data Frame { width: F64, buttons: Position }
 
 // The part of the map that's in the frame.
 fn in_view(zoomed: Zoom) -> Area {
-  extent = Extent(map_size, map_size)
-  middle = vec2(zoomed.x, zoomed.y).map(it => point_at(map_size / 2.0, it, zoomed.scale, extent) - 0.5)
-  Area { center: middle * map_size, reach: vec2(0.5, 0.5) * (map_size / zoomed.scale) }
+  center = vec2(zoomed.x - 0.5, zoomed.y - 0.5) * map_size
+  Area { center, reach: whole_map.reach / zoomed.scale }
 }
 
 // What the zoom buttons hide, when this is in the frame.
@@ -31,7 +31,26 @@ pub fn Frame.showing(self, zoomed: Zoom, plot: Size) -> Zoom {
   if land.moved_inside(seen) == land and land.overlap(hidden) == 0.0 { return zoomed }
 
   var place = land.grown(margin).moved_inside(seen)
-  if place.overlap(hidden) > 0.0 { place.center.y = hidden.center.y - hidden.reach.y - place.reach.y }
-  middle = (seen.center + land.center - place.center) / map_size
+  if place.overlap(hidden) > 0.0 {
+    place.center.y = hidden.center.y - hidden.reach.y - place.reach.y
+  }
+
+  panned = Area { ..seen, center: seen.center + land.center - place.center }
+  middle = panned.moved_inside(whole_map).center / map_size
   Zoom(scale: zoomed.scale, x: middle.x + 0.5, y: middle.y + 0.5)
+}
+
+// A pinch can leave any scale, and large buttons on a small map reach nearly to the plots.
+test "at any scale, a pan shows the plot and keeps the frame full of map" (
+  steps: u8,
+  visits: List<u8>,
+) {
+  frame = Frame { width: 378.0, buttons: vec2(148.0, 52.0) }
+  var zoomed = Zoom(scale: 1.0 + F64(steps) / 85.0)
+  for visit in visits + [u8(plots.all.size - 1)] {
+    plot = visit % plots.all.size
+    zoomed = frame.showing(zoomed, plot)
+    (seen, land) = (in_view(zoomed), Area.of_plot(plot))
+    expect land.moved_inside(seen) == land and seen.moved_inside(whole_map.grown(0.001)) == seen
+  }
 }
