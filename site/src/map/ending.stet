@@ -1,11 +1,9 @@
 // Draws what's revealed when the clouds lift: the new river, and the permanent shore.
 import browser
-import vectors { vec2 }
 import ../land/crater { Outlet }
 import ../land/lattice
 import ../rules/board { Board }
 import ../rules/ledger { Developer }
-import ../words { meters }
 import ./ink { Pen }
 
 // The river is drawn from this many steps inside the gap, so that it joins the lake.
@@ -39,14 +37,6 @@ fn follow_valley(heights: [Int], start: Size, steps: Int, outward: F64) -> List<
   }
 
   course
-}
-
-// The name goes on the rim, to one side of the river, where it covers no plot.
-pub fn name_outlet(pen: Pen, board: Board, outlet: Outlet) {
-  gap = board.chart.gaps[outlet.gap]
-  spot = gap.center * 1.03 + gap.center.perpendicular() * 0.16
-  ink.at(pen, spot - vec2(0.0, 12.0), () => ink.tag(pen, gap.name, "#0b5a9c"))
-  ink.at(pen, spot + vec2(0.0, 12.0), () => ink.tag(pen, meters(outlet.height), "#0b5a9c"))
 }
 
 pub fn gild_shore(pen: Pen, board: Board) {

@@ -1,22 +1,29 @@
-// Names the hollows, and marks the passes and the gaps.
+// Writes the labels, and marks the passes and the gaps.
 import browser
 import ../land/chart { Chart, Gap }
 import ../land/drainage { Saddle }
 import ../land/lattice
-import ../words
 import ./ink { Pen }
+import ./lettering { Label }
 
-pub fn draw_hollows(pen: Pen, chart: Chart, levels: [Int]) {
+pub fn write(pen: Pen, labels: [Label]) {
+  for Label { kind, text, size, center } in labels {
+    (name, figure) = ("italic 700 {size}px {ink.serif}", "700 {size}px {ink.sans}")
+    ink.at(pen, center, () => match kind {
+      :hollow_name => ink.write(pen, text, name, "#fff", water_halo)
+      :lake_level => ink.write(pen, text, figure, "#fff", water_halo)
+      :gap_name => ink.write(pen, text, name)
+      :pass_height | :gap_range => ink.write(pen, text, figure)
+      :tag(color) => ink.tag(pen, text, color)
+    })
+  }
+}
+
+const water_halo = "rgb(25 85 125 / 0.55)"
+
+pub fn draw_passes(pen: Pen, chart: Chart, levels: [Int]) {
   for saddle in chart.joining_saddles() {
     if not saddle.pass.joins(levels) { draw_pass(pen, chart, saddle, levels) }
-  }
-
-  for number, hollow in chart.hollows {
-    ink.at(pen, hollow.center, () => {
-      halo = "rgb(25 85 125 / 0.55)"
-      ink.write(pen, hollow.name, "italic 700 20px {ink.serif}", "#fff", halo, y: -8.0)
-      ink.write(pen, words.meters(levels[number]), "600 14px {ink.sans}", "#fff", halo, y: 11.0)
-    })
   }
 }
 
@@ -26,7 +33,6 @@ fn draw_pass(pen: Pen, chart: Chart, saddle: Saddle, levels: [Int]) {
   from = spiller else saddle.pass.first
   heading = chart.hollows[saddle.pass.other_side(from)].center - chart.hollows[from].center
   ink.at(pen, lattice.position(saddle.point), () => {
-    ink.write(pen, words.meters(saddle.pass.height), "700 14px {ink.sans}", y: 22.0)
     pen.rotate(heading.y.atan2(heading.x))
     mark = Path2D(if spiller is none { "M-8-8Q0-1 8-8M-8 8Q0 1 8 8" } else { spill_arrows })
     ink.stroke(pen, mark, ink.paper, 7.0)
@@ -49,11 +55,5 @@ pub fn draw_cloud(pen: Pen, gap: Gap) {
     }
 
     for (x, y, radius) in puffs { ink.fill(pen, ink.circle(radius, x, y), "#fbfdff") }
-  })
-
-  // The words keep to the outer side of the cloud, clear of the plots that it overlaps.
-  ink.at(pen, gap.center * 1.03, () => {
-    ink.write(pen, gap.name, "italic 700 19px {ink.serif}", y: -10.0)
-    ink.write(pen, words.meters_between(gap.lowest, gap.highest), "600 14px {ink.sans}", y: 12.0)
   })
 }

@@ -3,7 +3,6 @@ import browser
 import vectors { vec2 }
 import ../colors { color_of, initial_of }
 import ../land/plots
-import ../rules/bidding { Envelope }
 import ../rules/board { Board }
 import ../rules/ledger { Deed }
 import ../rules/sites { Site }
@@ -70,18 +69,10 @@ fn draw_sprite(pen: Pen, shapes: [Shape]) {
   }
 }
 
-pub fn draw_lots(pen: Pen, board: Board, envelope: Envelope) {
+pub fn draw_lots(pen: Pen, board: Board) {
   for lot in board.lots {
     ink.stroke(pen, ink.hexagon(lot.plot), ink.paper, 6.0)
     ink.stroke(pen, ink.hexagon(lot.plot), color_of(lot.caller), 3.0, [5.0, 6.0])
-  }
-
-  for lot in board.lots {
-    plot = plots.all[lot.plot]
-    ink.at(pen, plot.center - vec2(0.0, 30.0), () => match envelope.amount(lot.plot) {
-      some(amount) => ink.tag(pen, words.money(amount), color_of(:you))
-      none => ink.tag(pen, plot.name, color_of(lot.caller))
-    })
   }
 }
 

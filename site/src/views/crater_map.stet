@@ -9,6 +9,7 @@ import ../map/flood
 import ../map/frame { Frame }
 import ../map/ink
 import ../map/labels
+import ../map/lettering
 import ../map/property
 import ../map/rain
 import ../map/terrain
@@ -30,6 +31,8 @@ live rainfall = session.storm?.rainfall else session.game.board.rainfall
 
 // The plots and the labels follow the forecast while one is showing.
 live labeled_rainfall = if outlook.years_ahead > 0 { outlook.rainfall } else { @rainfall }
+live labeled_levels = session.game.board.chart.levels_after(@labeled_rainfall)
+live map_labels = lettering.lay_out(session.game, @labeled_levels)
 
 task paint_ground {
   restart on session.game.crater_number
@@ -66,8 +69,8 @@ task paint_property {
   }
 
   property.draw(pen, board, sites_after(board.chart.value, @labeled_rainfall))
-  labels.draw_hollows(pen, board.chart.value, board.chart.levels_after(@labeled_rainfall))
-  if @outlet is some(outlet) { ending.name_outlet(pen, board, outlet) }
+  labels.write(pen, @map_labels.filter(it => it.kind is not :tag(_)))
+  labels.draw_passes(pen, board.chart.value, @labeled_levels)
 }
 
 task paint_pointer {
@@ -76,7 +79,8 @@ task paint_pointer {
   await next_draw()
   pen = ink.fresh_pen(document.element("canvas#pointer")) else return
   if session.selected is some(plot) { property.draw_selection(pen, plot) }
-  property.draw_lots(pen, session.game.board, session.game.envelope)
+  property.draw_lots(pen, session.game.board)
+  labels.write(pen, @map_labels.filter(it => it.kind is :tag(_)))
   if session.storm is some(storm) and not window.match_media("(prefers-reduced-motion)").matches {
     rain.draw(pen, storm.rain, storm.progress)
   }
