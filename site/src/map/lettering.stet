@@ -1,6 +1,7 @@
 // What's written on the map, and where.
 import vectors { vec2 }
 import ../colors { color_of }
+import ../land/lakes { lake_around }
 import ../land/lattice { Position }
 import ../land/plots
 import ../rules/game { Game }
@@ -59,6 +60,7 @@ pub fn lay_out(game: Game, levels: [Int]) -> List<Label> {
     labels.push(Label { kind: :pass_height, text: meters(saddle.pass.height), size: 14.0, center })
   }
 
+  passes = chart.saddles.map(it => it.pass)
   for number, hollow in chart.hollows {
     (spot, level) = (hollow.center, meters(levels[number]))
     labels.push(Label {
@@ -68,6 +70,8 @@ pub fn lay_out(game: Game, levels: [Int]) -> List<Label> {
       center: spot - vec2(0.0, 8.0),
     })
 
+    // A lake's level goes under the name of its first hollow.
+    if lake_around(number, passes, levels).covers.find(true) != number { continue }
     labels.push(Label {
       kind: :lake_level,
       text: level,
