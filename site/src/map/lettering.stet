@@ -6,11 +6,32 @@ import ../land/lattice { Position }
 import ../land/plots
 import ../rules/game { Game }
 import ../words { meters, meters_between, money }
+import ./area { Area }
 
 pub type Kind = hollow_name | lake_level | pass_height | gap_name | gap_range | tag(color: Text)
 
 // `size` is that of the type, in the map's units.
 pub data Label { kind: Kind, text: Text, size: F64, center: Position }
+
+// The room that a label takes in a wide font.
+pub fn Label.area(self) -> Area {
+  var ems = 0.0
+  for letter in @text.chars { ems += width_of(letter) }
+  width = match @kind {
+    :hollow_name | :gap_name => 0.8 * ems
+    :lake_level | :pass_height | :gap_range => ems + 0.2
+    :tag(_) => ems + 0.8
+  }
+
+  height = if @kind is :tag(_) { 1.4 } else { 1.1 }
+  Area { center: @center, reach: vec2(width, height) * (@size / 2.0) }
+}
+
+table width_of(letter: Char) -> F64 {
+  ' ' or '.' or ',' or '·' => 0.38
+  'm' or 'M'               => 1.0
+  else                     => 0.7
+}
 
 // `levels` may be those of a forecast, and not the board's own.
 pub fn lay_out(game: Game, levels: [Int]) -> List<Label> {

@@ -1,4 +1,5 @@
 import ../land/crater { Crater }
+import ../land/chart { Chart }
 import ../rules/fixtures { plot }
 import ../rules/game { Move }
 import ../rules/record { CraterNumber, replay }
@@ -31,4 +32,46 @@ test "each lake shows its level once, after any rain" (number: CraterNumber) {
     expected = [0, 1, 2, 3, 4].filter(it => lake_of.has(it)).map(it => meters(levels[it]))
     expect texts_of(lay_out(game, levels), :lake_level).sorted() == expected.sorted()
   }
+}
+
+// A game at the start of each year, and at its end, if you only pass.
+fn years_of(number: CraterNumber) -> List<Game> {
+  var game = Game(Crater(number))
+  var years: List<Game> = [game]
+  while game.phase != :over {
+    game.play(:open_bids)
+    game.play(:rain)
+    years.push(game)
+  }
+
+  years
+}
+
+// The ends of the strokes in each pass's mark.
+fn strokes_of_marks(chart: Chart, levels: [Int]) -> List<Area> {
+  chart.joining_saddles().filter(it => not it.pass.joins(levels)).flat_map(saddle => {
+    spiller = chart.spilling_side(saddle.pass, levels)
+    from = spiller else saddle.pass.first
+    to = saddle.pass.other_side(from)
+    ahead = (chart.hollows[to].center - chart.hollows[from].center).normalize_or_zero()
+    ends: List<(F64, F64)> = if spiller is none {
+      [(-8.0, 8.0), (8.0, 8.0)]
+    } else {
+      [(-6.0, 8.0), (6.0, 8.0), (18.0, 8.0), (26.0, 0.0)]
+    }
+
+    ends.flat_map(((x, y)) => [y, -y].map(aside => Area {
+      center: lattice.position(saddle.point) + ahead * x + ahead.perpendicular() * aside,
+      reach: vec2(1.5, 1.5),
+    }))
+  })
+}
+
+test "a pass's height is clear of the arrows and the lots around it" {
+  (crater, year) = each((124, 4), (124, 8), (1, 1))
+  game = years_of(crater)[year - 1]
+  (board, levels) = (game.board, game.board.levels())
+  others = strokes_of_marks(board.chart.value, levels) + board.lots.map(it => Area.of_plot(it.plot))
+  covered = lay_out(game, levels).filter(label => others.any(it => it.overlap(label.area()) > 0.0))
+  expect texts_of(covered, :pass_height) == []
 }
