@@ -3,6 +3,7 @@ import ../land/chart { Chart }
 import ../rules/fixtures { plot }
 import ../rules/game { Move }
 import ../rules/record { CraterNumber, replay }
+import ./area { whole_map }
 
 fn texts_of(labels: [Label], kind: Kind) -> List<Text> {
   labels.filter(it => it.kind == kind).map(it => it.text)
@@ -74,4 +75,37 @@ test "a pass's height is clear of the arrows and the lots around it" {
   others = strokes_of_marks(board.chart.value, levels) + board.lots.map(it => Area.of_plot(it.plot))
   covered = lay_out(game, levels).filter(label => others.any(it => it.overlap(label.area()) > 0.0))
   expect texts_of(covered, :pass_height) == []
+}
+
+// Bids for the three plots that are nearest to a pass or a gap.
+fn crowd(edit game: Game, choice: Int) {
+  board = copy game.board
+  spots = board.chart.gaps.map(it => it.center)
+    + board.chart.joining_saddles().map(it => lattice.position(it.point))
+  nearest = plots
+    .matching(it => not board.is_flooded(it) and board.ledger.owner(it) is none)
+    .sorted_by(it => (plots.all[it].center - spots[choice % spots.size]).length())
+  for wanted in nearest[..min(3, nearest.size)] { game.play(:bid(wanted, game.free_cash() / 2)) }
+}
+
+test "no label runs into another, a pass's mark or the map's edge, wherever you bid" (
+  number: CraterNumber,
+  choice: u8,
+) {
+  set_time_limit(120s)
+  var years = years_of(number)
+  for edit game in years {
+    if game.phase != :over { crowd(edit game, choice + game.year()) }
+    levels = game.board.levels()
+    labels = lay_out(game, levels)
+    marks = strokes_of_marks(game.board.chart.value, levels)
+    for at, label in labels {
+      room = label.area()
+      expect room.moved_inside(whole_map) == room
+      expect labels[..at].filter(it => it.area().overlap(room) > 0.01) == []
+
+      // A tag has to stay on its plot, even if there's a pass there.
+      expect label.kind is :tag(_) or marks.all(it => it.overlap(room) == 0.0)
+    }
+  }
 }

@@ -1,6 +1,7 @@
-import test_tabs { BoundingBox, BrowserTab, css, open_tab, wait }
+import test_tabs { BoundingBox, BrowserTab, TestColor, css, open_tab, wait }
 import ../colors { color_of }
 import ../land/crater { Crater }
+import ../map/lettering { Label }
 import ../rules/fixtures
 import ../rules/game { Game }
 import ./player {
@@ -169,6 +170,33 @@ test "a pass that takes no overflow has no arrows, today or under the slider" {
   })
 
   expect have_arrows == [true, false]
+}
+
+// The colors that are on top, along the middle of a label.
+fn colors_along(tab: BrowserTab, label: Label) -> List<TestColor> {
+  List.filled_by(13, step => {
+    spot = label.center + vec2(F64(step - 6) / 8.0 * label.area().reach.x, 0.0)
+    top = color_at(tab, "pointer", spot)
+    if top.a > 0 { top } else { color_at(tab, "property", spot) }
+  })
+}
+
+test "pass heights and gaps' words are drawn over whatever is under them" {
+  set_time_limit(240s)
+  tab = open_tab("/")
+  game = Game(Crater(1))
+  for label in lettering.lay_out(game, game.board.levels()) {
+    if label.kind is not :pass_height | :gap_name | :gap_range { continue }
+    before = colors_along(tab, label)
+    expect before.any(it => it.a == 255 and it.r < 120) and before.any(it => it.r > 200)
+
+    nearest = plots.all.min_by(it => (it.center - label.center).length()) else panic("no plots")
+    pick(tab, nearest.name)
+    tab.hover(css("h1"))
+    expect colors_along(tab, label) == before
+    tab.click("Close")
+    wait(1s)
+  }
 }
 
 // The ground is drawn at its true heights, so only the clouds keep the lowest gap a secret.
