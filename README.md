@@ -93,6 +93,9 @@ tests read back the main figures and lists, and sample the map's pixels.
 - A lake that reaches two passes of the same height fills one neighbor first, and then the other.
   Only the pass that takes the overflow is shown as spilling. The other reads "… has reached the
   pass", keeps the plain mark, and makes no news.
+- The map's labels are drawn over its plots and outlines. They move aside for each other and the
+  passes' marks, and a short way for lots and owned plots. A tag that's crowded off its lot is tied
+  to it by a line. A merged lake shows its level under its first hollow's name.
 - A bid for unowned land puts it up for auction. Rivals see those lots, as you see theirs.
 - Each year's news follows its rain, and the last year's is below the winner. A reload drops it.
 - A save is a crater's number and a list of moves. After a change to the rules or the terrain, an old

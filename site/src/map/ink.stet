@@ -47,25 +47,21 @@ pub fn stroke(pen: Pen, path: Path2D, color: Str, width: F64, dashes: [F64] = []
 }
 
 // Writes at (0, 0), with a halo that keeps the words clear of whatever is under them.
-pub fn write(pen: Pen, text: Str, font: Str, color: Str = dark, halo: Str = paper, y: F64 = 0.0) {
+pub fn write(
+  pen: Pen,
+  text: Str,
+  font: Str,
+  color: Str = dark,
+  halo: Str = paper,
+  y: F64 = 0.0,
+  widest: F64 = map_size,
+) {
   pen.font = font
   pen.line_width = 4
   pen.stroke_style = halo
-  pen.stroke_text(text, 0, y)
+  pen.stroke_text(text, 0, y, widest)
   pen.fill_style = color
-  pen.fill_text(text, 0, y)
-}
-
-// White words on a colored pill, at (0, 0).
-pub fn tag(pen: Pen, text: Str, color: Str) {
-  font = "700 16px {sans}"
-  pen.font = font
-  width = pen.measure_text(text).width + 16.0
-  pill = Path2D()
-  pill.round_rect(-width / 2.0, -12, width, 23, 11.5)
-  fill(pen, pill, color)
-  stroke(pen, pill, paper, 1.5)
-  write(pen, text, font, "#fff", halo: color)
+  pen.fill_text(text, 0, y, widest)
 }
 
 pub fn circle(radius: F64, x: F64 = 0.0, y: F64 = 0.0) -> Path2D {

@@ -1,46 +1,60 @@
 // Writes the labels, and marks the passes and the gaps.
 import browser
-import ../land/chart { Chart, Gap }
-import ../land/drainage { Saddle }
-import ../land/lattice
+import ../land/chart { Gap }
 import ./ink { Pen }
 import ./lettering { Label }
+import ./marks { Mark }
 
-pub fn write(pen: Pen, labels: [Label]) {
-  for Label { kind, text, size, center } in labels {
-    (name, figure) = ("italic 700 {size}px {ink.serif}", "700 {size}px {ink.sans}")
-    ink.at(pen, center, () => match kind {
-      :hollow_name => ink.write(pen, text, name, "#fff", water_halo)
-      :lake_level => ink.write(pen, text, figure, "#fff", water_halo)
-      :gap_name => ink.write(pen, text, name)
-      :pass_height | :gap_range => ink.write(pen, text, figure)
-      :tag(color) => ink.tag(pen, text, color)
-    })
-  }
-}
-
+const cloud_white = "#fbfdff"
 const water_halo = "rgb(25 85 125 / 0.55)"
 
-pub fn draw_passes(pen: Pen, chart: Chart, levels: [Int]) {
-  for saddle in chart.joining_saddles() {
-    if not saddle.pass.joins(levels) { draw_pass(pen, chart, saddle, levels) }
+// The stems go first, so that none crosses a label.
+pub fn write_all(pen: Pen, labels: [Label]) {
+  for label in labels {
+    (:tag(color), some(stem)) = (label.kind, label.stem) else continue
+    line = Path2D()
+    line.move_to(stem.x, stem.y)
+    line.line_to(label.center.x, label.center.y)
+    ink.stroke(pen, line, ink.paper, 7.0)
+    ink.stroke(pen, line, color, 4.0)
   }
+
+  for label in labels { write(pen, label) }
 }
 
-// A pass has the surveyor's mark of two facing brackets, or arrows while it's spilling.
-fn draw_pass(pen: Pen, chart: Chart, saddle: Saddle, levels: [Int]) {
-  spiller = chart.spilling_side(saddle.pass, levels)
-  from = spiller else saddle.pass.first
-  heading = chart.hollows[saddle.pass.other_side(from)].center - chart.hollows[from].center
-  ink.at(pen, lattice.position(saddle.point), () => {
-    pen.rotate(heading.y.atan2(heading.x))
-    mark = Path2D(if spiller is none { "M-8-8Q0-1 8-8M-8 8Q0 1 8 8" } else { spill_arrows })
-    ink.stroke(pen, mark, ink.paper, 7.0)
-    ink.stroke(pen, mark, if spiller is none { ink.dark } else { "#0b69b7" }, 3.0)
+pub fn write(pen: Pen, label: Label) {
+  is_name = label.kind is :hollow_name | :gap_name
+  font = if is_name {
+    "italic 700 {label.size}px {ink.serif}"
+  } else {
+    "700 {label.size}px {ink.sans}"
+  }
+
+  (color, backing): (Str, Str) = match label.kind {
+    :hollow_name | :lake_level => ("#fff", water_halo)
+    :gap_name | :gap_range => (ink.dark, cloud_white)
+    :pass_height => (ink.dark, ink.paper)
+    :tag(tint) => ("#fff", tint)
+  }
+
+  reach = label.area().reach
+  pill = Path2D()
+  pill.round_rect(-reach.x, -reach.y, 2.0 * reach.x, 2.0 * reach.y, reach.y)
+  ink.at(pen, label.center, () => {
+    if label.kind is not :hollow_name | :lake_level { ink.fill(pen, pill, backing) }
+    if label.kind is :tag(_) { ink.stroke(pen, pill, ink.paper, 1.5) }
+    ink.write(pen, label.text, font, color, backing, y: 1.0, widest: 2.0 * reach.x)
   })
 }
 
-const spill_arrows = "M-6-8L2 0-6 8M6-8L14 0 6 8M18-8L26 0 18 8"
+pub fn draw_pass(pen: Pen, mark: Mark) {
+  ink.at(pen, mark.center, () => {
+    pen.rotate(mark.heading.y.atan2(mark.heading.x))
+    path = Path2D(mark.path())
+    ink.stroke(pen, path, ink.paper, 7.0)
+    ink.stroke(pen, path, if mark.is_spilling { "#0b69b7" } else { ink.dark }, 3.0)
+  })
+}
 
 // Each puff of a cloud is an x, a y and a radius.
 const puffs = [

@@ -1,19 +1,27 @@
 // What's written on the map, and where.
 import vectors { vec2 }
 import ../colors { color_of }
+import ../land/chart { Chart }
+import ../land/crater { Outlet }
 import ../land/lakes { lake_around }
 import ../land/lattice { Position }
 import ../land/plots
+import ../rules/board { Board }
 import ../rules/game { Game }
+import ../rules/sites { is_flooded }
 import ../words { meters, meters_between, money }
 import ./area { Area }
+import ./marks { marks_on }
+import ./sheet { Sheet }
+import ../rules/ledger { Developer }
 
 pub type Kind = hollow_name | lake_level | pass_height | gap_name | gap_range | tag(color: Text)
 
-// `size` is that of the type, in the map's units.
-pub data Label { kind: Kind, text: Text, size: F64, center: Position }
+// `size` is that of the type, in the map's units. A lot's tag may be crowded off its plot, so it
+// has a `stem`, which is the spot that a line ties it to.
+pub data Label { kind: Kind, text: Text, size: F64, center: Position, stem: Position? = none }
 
-// The room that a label takes in a wide font.
+// The room that a label takes in a wide font. One that's wider still is squeezed to fit.
 pub fn Label.area(self) -> Area {
   var ems = 0.0
   for letter in @text.chars { ems += width_of(letter) }
@@ -33,73 +41,107 @@ table width_of(letter: Char) -> F64 {
   else                     => 0.7
 }
 
-// `levels` may be those of a forecast, and not the board's own.
+table size_of(kind: Kind) -> F64 {
+  :hollow_name => 20.0
+  :gap_name    => 19.0
+  :tag(_)      => 16.0
+  else         => 14.0
+}
+
+type Layout { sheet: Sheet = Sheet(), labels: List<Label> = [] }
+
+// Adds some lines, one below another, as near to a spot as there's room.
+fn Layout.add(edit self, lines: [(Kind, Text)], spot: Position, stem: Position? = none) {
+  var stack =
+    lines.map(((kind, text)) => Label { kind, text, size: size_of(kind), center: spot, stem })
+  var reach = vec2(0.0, 0.0)
+  for label in stack {
+    reach = vec2(max(reach.x, label.area().reach.x), reach.y + label.area().reach.y)
+  }
+
+  var top = @sheet.place(Area { center: spot, reach }) - vec2(0.0, reach.y)
+  for edit label in stack {
+    half = vec2(0.0, label.area().reach.y)
+    label.center = top + half
+    top = label.center + half
+  }
+
+  @labels.append(stack)
+}
+
+// The labels with the least choice of place go first. `levels` may be those of a forecast, and not
+// the board's own.
 pub fn lay_out(game: Game, levels: [Int]) -> List<Label> {
-  chart = game.board.chart
-  var labels = List<Label>()
+  (board, chart) = (game.board, game.board.chart.value)
+  passes = marks_on(chart, levels)
+  var layout = Layout {}
+  for mark in passes { layout.sheet.reserve(mark.area(), :pass_mark) }
+  layout.tag_lots(game)
+
+  // Only the tags belong on a plot.
+  for plot, _ in board.ledger.deeds {
+    if not is_flooded(chart.grounds[plot], levels) {
+      layout.sheet.reserve(Area.of_plot(plot), :owned_plot)
+    }
+  }
+
+  for lot in board.lots {
+    layout.sheet.reserve(Area.of_plot(lot.plot).grown(3.0), :lot)
+  }
+
+  layout.name_gaps(chart, game.revealed_outlet())
+  for mark in passes {
+    layout.add([(:pass_height, meters(mark.height))], mark.center + vec2(0.0, 6.0))
+  }
+
+  layout.name_hollows(chart, levels)
+  layout.labels
+}
+
+fn Layout.tag_lots(edit self, game: Game) {
   for lot in game.board.lots {
     plot = plots.all[lot.plot]
-    text = game.envelope.amount(lot.plot).map(money) else plot.name
-    center = plot.center - vec2(0.0, 30.0)
-    labels.push(Label {
-      kind: :tag(color_of(if game.envelope.amount(lot.plot) is none { lot.caller } else { :you })),
-      text,
-      size: 16.0,
-      center,
-    })
-  }
+    (developer, text) = match game.envelope.amount(lot.plot) {
+      some(amount) => (Developer.you, money(amount))
+      none => (lot.caller, plot.name)
+    }
 
-  if game.revealed_outlet() is some(outlet) {
-    // The name goes on the rim, to one side of the river, where it covers no plot.
-    gap = chart.gaps[outlet.gap]
+    top = plot.center - vec2(0.0, 30.0)
+    @add([(:tag(color_of(developer)), text)], top, stem: top + vec2(0.0, 8.0))
+  }
+}
+
+// The words keep to the outer side of a cloud, and to one side of the river, clear of the plots.
+fn Layout.name_gaps(edit self, chart: Chart, revealed: Outlet?) {
+  if revealed is some(outlet) {
+    (gap, blue) = (chart.gaps[outlet.gap], Kind.tag("#0b5a9c"))
     spot = gap.center * 1.03 + gap.center.perpendicular() * 0.16
-    for (text, y) in [(gap.name, -12.0), (meters(outlet.height), 12.0)] {
-      labels.push(Label { kind: :tag("#0b5a9c"), text, size: 16.0, center: spot + vec2(0.0, y) })
-    }
-  } else {
-    for gap in chart.gaps {
-      // The words keep to the outer side of the cloud, clear of the plots that it overlaps.
-      (spot, range) = (gap.center * 1.03, meters_between(gap.lowest, gap.highest))
-      labels.push(Label {
-        kind: :gap_name,
-        text: gap.name,
-        size: 19.0,
-        center: spot - vec2(0.0, 10.0),
-      })
-
-      labels.push(Label {
-        kind: :gap_range,
-        text: range,
-        size: 14.0,
-        center: spot + vec2(0.0, 12.0),
-      })
-    }
+    @add([(blue, gap.name), (blue, meters(outlet.height))], spot)
+    return
   }
 
-  for saddle in chart.joining_saddles().filter(it => not it.pass.joins(levels)) {
-    center = lattice.position(saddle.point) + vec2(0.0, 22.0)
-    labels.push(Label { kind: :pass_height, text: meters(saddle.pass.height), size: 14.0, center })
+  for gap in chart.gaps {
+    range = meters_between(gap.lowest, gap.highest)
+    @add([(:gap_name, gap.name), (:gap_range, range)], gap.center * 1.03)
   }
+}
 
+// A lake's level goes under the name of its first hollow.
+fn Layout.name_hollows(edit self, chart: Chart, levels: [Int]) {
   passes = chart.saddles.map(it => it.pass)
   for number, hollow in chart.hollows {
-    (spot, level) = (hollow.center, meters(levels[number]))
-    labels.push(Label {
-      kind: :hollow_name,
-      text: hollow.name,
-      size: 20.0,
-      center: spot - vec2(0.0, 8.0),
-    })
+    var lines: List<(Kind, Text)> = [(:hollow_name, hollow.name)]
+    if lake_around(number, passes, levels).covers.find(true) == number {
+      lines.push((:lake_level, meters(levels[number])))
+    }
 
-    // A lake's level goes under the name of its first hollow.
-    if lake_around(number, passes, levels).covers.find(true) != number { continue }
-    labels.push(Label {
-      kind: :lake_level,
-      text: level,
-      size: 14.0,
-      center: spot + vec2(0.0, 11.0),
-    })
+    @add(lines, hollow.center)
   }
+}
 
-  labels
+// This comes and goes with the pointer, so the other labels make no room for it.
+pub fn hover_tag(board: Board, plot: Size) -> Label {
+  kind = Kind.tag("#2b2a26")
+  text = "{plots.all[plot].name} · {meters(board.height(plot))}"
+  Label { kind, text, size: size_of(kind), center: plots.all[plot].center + vec2(0.0, 44.0) }
 }

@@ -103,9 +103,7 @@ test "no label runs into another, a pass's mark or the map's edge, wherever you 
       room = label.area()
       expect room.moved_inside(whole_map) == room
       expect labels[..at].filter(it => it.area().overlap(room) > 0.01) == []
-
-      // A tag has to stay on its plot, even if there's a pass there.
-      expect label.kind is :tag(_) or marks.all(it => it.overlap(room) == 0.0)
+      expect marks.all(it => it.overlap(room) == 0.0)
     }
   }
 }

@@ -1,13 +1,11 @@
 // Draws the plots, their owners and their buildings.
 import browser
-import vectors { vec2 }
 import ../colors { color_of, initial_of }
 import ../land/plots
 import ../rules/board { Board }
 import ../rules/ledger { Deed }
 import ../rules/sites { Site }
 import ../sprites { Shape }
-import ../words
 import ./ink { Pen }
 
 // `sites` may be those of a forecast, and not the board's own.
@@ -81,9 +79,4 @@ pub fn draw_selection(pen: Pen, plot: Size) {
   ink.stroke(pen, ink.hexagon(plot, inset: -2.0), ink.dark, 4.0)
 }
 
-pub fn draw_hover(pen: Pen, board: Board, plot: Size) {
-  ink.stroke(pen, ink.hexagon(plot), ink.dark, 2.0)
-  ink.at(pen, plots.all[plot].center + vec2(0.0, 44.0), () => {
-    ink.tag(pen, "{plots.all[plot].name} · {words.meters(board.height(plot))}", ink.dark)
-  })
-}
+pub fn draw_hover(pen: Pen, plot: Size) { ink.stroke(pen, ink.hexagon(plot), ink.dark, 2.0) }

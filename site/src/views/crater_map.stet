@@ -10,6 +10,7 @@ import ../map/frame { Frame }
 import ../map/ink
 import ../map/labels
 import ../map/lettering
+import ../map/marks { marks_on }
 import ../map/property
 import ../map/rain
 import ../map/terrain
@@ -69,23 +70,25 @@ task paint_property {
   }
 
   property.draw(pen, board, sites_after(board.chart.value, @labeled_rainfall))
-  labels.write(pen, @map_labels.filter(it => it.kind is not :tag(_)))
-  labels.draw_passes(pen, board.chart.value, @labeled_levels)
+  for mark in marks_on(board.chart.value, @labeled_levels) { labels.draw_pass(pen, mark) }
 }
 
 task paint_pointer {
-  restart on session.game, session.selected, session.storm, @hovered
+  restart on session.game, session.selected, session.storm, @hovered, @map_labels
 
   await next_draw()
   pen = ink.fresh_pen(document.element("canvas#pointer")) else return
   if session.selected is some(plot) { property.draw_selection(pen, plot) }
   property.draw_lots(pen, session.game.board)
-  labels.write(pen, @map_labels.filter(it => it.kind is :tag(_)))
+  if @hovered is some(plot) { property.draw_hover(pen, plot) }
+  labels.write_all(pen, @map_labels)
   if session.storm is some(storm) and not window.match_media("(prefers-reduced-motion)").matches {
     rain.draw(pen, storm.rain, storm.progress)
   }
 
-  if @hovered is some(plot) { property.draw_hover(pen, session.game.board, plot) }
+  if @hovered is some(plot) {
+    labels.write(pen, lettering.hover_tag(session.game.board, plot))
+  }
 }
 
 fn measure(map: HTMLElement) {

@@ -1,0 +1,45 @@
+// Finds room on the map for one label after another.
+import ../land/lattice { Position }
+import ./area { Area, whole_map }
+
+// `detour` is how far a label would move, in the map's units, rather than lie wholly on the thing.
+pub table Obstacle | detour: F64 {
+  words            | 1_000_000.0
+  pass_mark        | 10_000.0
+  lot              | 150.0
+  owned_plot       | 40.0
+}
+
+// A label tries rings of twelve spots, further and further out.
+const shifts: List<Position> =
+  List.filled_by(12 * 20, spot => { lattice.toward(F64(spot % 12) / 12.0, F64(spot / 12) * 8.0) })
+
+pub type Sheet { taken: List<(Area, Obstacle)> }
+
+pub fn Sheet.new() -> Sheet { Sheet { taken: [] } }
+
+pub fn Sheet.reserve(edit self, room: Area, obstacle: Obstacle) { @taken.push((room, obstacle)) }
+
+// Makes whichever shift best weighs what a label hides against how far it strays, and keeps it on
+// the map. Returns its new center.
+pub fn Sheet.place(edit self, wanted: Area) -> Position {
+  var best = wanted, least: F64? = none
+  for shift in shifts {
+    room = Area { ..wanted, center: wanted.center + shift }.moved_inside(whole_map)
+    distance = (room.center - wanted.center).length()
+    if least is some(known) and distance >= known { continue }
+    cost = distance + @cost_of(room)
+    if least is some(known) and cost >= known { continue }
+    (best, least) = (room, cost)
+  }
+
+  @reserve(best, :words)
+  best.center
+}
+
+fn Sheet.cost_of(self, room: Area) -> F64 {
+  var cost = 0.0
+  for (other, obstacle) in @taken { cost += obstacle.detour * room.overlap(other) }
+
+  cost / room.overlap(room)
+}
