@@ -199,6 +199,22 @@ test "pass heights and gaps' words are drawn over whatever is under them" {
   }
 }
 
+// A capital is about 0.7 of its type's size. The letters are white, and the tag's border is cream.
+test "on a phone, a lot's tag is drawn in type of 9 pixels" {
+  set_time_limit(120s)
+  tab = open_tab("/")
+  tab.resize(390, 800)
+  wait(1s)
+  pixel = 1000.0 / tab.bounding_box(css(".layers")).width
+  offsets = List.filled_by(13, step => F64(step - 6) * pixel)
+  rows_of_ink = offsets.count(y => offsets.any(x => {
+    color = color_at(tab, "pointer", center_of("H7") + vec2(x, y - 30.0))
+    color.b >= color.r > 240
+  }))
+
+  expect rows_of_ink >= 6
+}
+
 // The ground is drawn at its true heights, so only the clouds keep the lowest gap a secret.
 test "cloud covers every gap, and the spot where the water will leave" {
   tab = open_tab("/")
