@@ -107,3 +107,17 @@ test "no label runs into another, a pass's mark or the map's edge, wherever you 
     }
   }
 }
+
+// The map is 304 pixels wide on the smallest phone, and 374 on one of 390.
+type MapWidth = Int where 304 <= it <= 1000
+
+test "every label is in type of at least 9 pixels, on a map of any width" (
+  number: CraterNumber,
+  width: MapWidth,
+) {
+  set_time_limit(120s)
+  for game in years_of(number) {
+    labels = lay_out(game, game.board.levels()) + [hover_tag(game.board, 0)]
+    expect labels.filter(it => it.size * F64(width) / 1000.0 < 9.0).map(it => it.text) == []
+  }
+}
