@@ -96,6 +96,8 @@ tests read back the main figures and lists, and sample the map's pixels.
 - The map's labels are drawn over its plots and outlines. They move aside for each other and the
   passes' marks, and a short way for lots and owned plots. A tag that's crowded off its lot is tied
   to it by a line. A merged lake shows its level under its first hollow's name.
+- Those labels are in type of at least 9 pixels on any screen, so they hide more of a small map until
+  it's zoomed. The contours' heights and the owners' initials shrink with the map.
 - A bid for unowned land puts it up for auction. Rivals see those lots, as you see theirs.
 - Each year's news follows its rain, and the last year's is below the winner. A reload drops it.
 - A save is a crater's number and a list of moves. After a change to the rules or the terrain, an old

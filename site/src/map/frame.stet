@@ -19,7 +19,7 @@ fn in_view(zoomed: Zoom) -> Area {
 }
 
 // What the zoom buttons hide, when this is in the frame.
-fn Frame.under_buttons(self, seen: Area) -> Area {
+pub fn Frame.under_buttons(self, seen: Area) -> Area {
   reach = @buttons * (seen.reach.x / @width)
   Area { center: seen.center + seen.reach - reach, reach }
 }

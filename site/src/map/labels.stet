@@ -6,7 +6,7 @@ import ./lettering { Label }
 import ./marks { Mark }
 
 const cloud_white = "#fbfdff"
-const water_halo = "rgb(25 85 125 / 0.55)"
+const water_halo = "rgb(25 85 125 / 0.85)"
 
 // The stems go first, so that none crosses a label.
 pub fn write_all(pen: Pen, labels: [Label]) {

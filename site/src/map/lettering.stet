@@ -4,16 +4,17 @@ import ../colors { color_of }
 import ../land/chart { Chart }
 import ../land/crater { Outlet }
 import ../land/lakes { lake_around }
-import ../land/lattice { Position }
+import ../land/lattice { Position, map_size }
 import ../land/plots
 import ../rules/board { Board }
 import ../rules/game { Game }
+import ../rules/ledger { Developer }
 import ../rules/sites { is_flooded }
 import ../words { meters, meters_between, money }
-import ./area { Area }
+import ./area { Area, whole_map }
+import ./frame { Frame }
 import ./marks { marks_on }
 import ./sheet { Sheet }
-import ../rules/ledger { Developer }
 
 pub type Kind = hollow_name | lake_level | pass_height | gap_name | gap_range | tag(color: Text)
 
@@ -21,7 +22,7 @@ pub type Kind = hollow_name | lake_level | pass_height | gap_name | gap_range | 
 // has a `stem`, which is the spot that a line ties it to.
 pub data Label { kind: Kind, text: Text, size: F64, center: Position, stem: Position? = none }
 
-// The room that a label takes in a wide font. One that's wider still is squeezed to fit.
+// The room that a label takes in a wide font. In a wider one, it's squeezed to fit.
 pub fn Label.area(self) -> Area {
   var ems = 0.0
   for letter in @text.chars { ems += width_of(letter) }
@@ -41,19 +42,31 @@ table width_of(letter: Char) -> F64 {
   else                     => 0.7
 }
 
-table size_of(kind: Kind) -> F64 {
-  :hollow_name => 20.0
-  :gap_name    => 19.0
-  :tag(_)      => 16.0
-  else         => 14.0
+// The least size of each kind's type, in the map's units and in pixels.
+table least_size(kind: Kind) -> (F64, F64) {
+  :hollow_name => (20.0, 10.0)
+  :gap_name    => (19.0, 10.0)
+  :tag(_)      => (16.0, 9.0)
+  else         => (14.0, 9.0)
 }
 
-type Layout { sheet: Sheet = Sheet(), labels: List<Label> = [] }
+fn size_of(kind: Kind, frame: Frame) -> F64 {
+  (units, pixels) = least_size(kind)
+  max(units, (pixels * map_size / frame.width).ceil())
+}
+
+type Layout { frame: Frame, sheet: Sheet = Sheet(), labels: List<Label> = [] }
 
 // Adds some lines, one below another, as near to a spot as there's room.
 fn Layout.add(edit self, lines: [(Kind, Text)], spot: Position, stem: Position? = none) {
-  var stack =
-    lines.map(((kind, text)) => Label { kind, text, size: size_of(kind), center: spot, stem })
+  var stack = lines.map(((kind, text)) => Label {
+    kind,
+    text,
+    size: size_of(kind, @frame),
+    center: spot,
+    stem,
+  })
+
   var reach = vec2(0.0, 0.0)
   for label in stack {
     reach = vec2(max(reach.x, label.area().reach.x), reach.y + label.area().reach.y)
@@ -69,12 +82,13 @@ fn Layout.add(edit self, lines: [(Kind, Text)], spot: Position, stem: Position? 
   @labels.append(stack)
 }
 
-// The labels with the least choice of place go first. `levels` may be those of a forecast, and not
-// the board's own.
-pub fn lay_out(game: Game, levels: [Int]) -> List<Label> {
+// `frame` is one that the whole map fills. `levels` may be those of a forecast, and not the board's
+// own.
+pub fn lay_out(game: Game, levels: [Int], frame: Frame) -> List<Label> {
   (board, chart) = (game.board, game.board.chart.value)
   passes = marks_on(chart, levels)
-  var layout = Layout {}
+  var layout = Layout { frame }
+  layout.sheet.reserve(frame.under_buttons(whole_map), :buttons)
   for mark in passes { layout.sheet.reserve(mark.area(), :pass_mark) }
   layout.tag_lots(game)
 
@@ -140,8 +154,8 @@ fn Layout.name_hollows(edit self, chart: Chart, levels: [Int]) {
 }
 
 // This comes and goes with the pointer, so the other labels make no room for it.
-pub fn hover_tag(board: Board, plot: Size) -> Label {
+pub fn hover_tag(board: Board, plot: Size, frame: Frame) -> Label {
   kind = Kind.tag("#2b2a26")
   text = "{plots.all[plot].name} · {meters(board.height(plot))}"
-  Label { kind, text, size: size_of(kind), center: plots.all[plot].center + vec2(0.0, 44.0) }
+  Label { kind, text, size: size_of(kind, frame), center: plots.all[plot].center + vec2(0.0, 44.0) }
 }

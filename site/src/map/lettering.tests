@@ -5,6 +5,11 @@ import ../rules/game { Move }
 import ../rules/record { CraterNumber, replay }
 import ./area { whole_map }
 
+// The map is 304 pixels wide on the smallest phone, 374 on one of 390, and 624 on a laptop.
+type MapWidth = Int where 304 <= it <= 1000
+
+fn frame_of(width: MapWidth) -> Frame { Frame { width: F64(width), buttons: vec2(112.0, 40.0) } }
+
 fn texts_of(labels: [Label], kind: Kind) -> List<Text> {
   labels.filter(it => it.kind == kind).map(it => it.text)
 }
@@ -13,7 +18,7 @@ test "five hollows that have merged keep their names, and show one level" {
   var moves: List<Move> = [:bid(plot("Q2"), 100), :open_bids, :work(:build(plot("Q2"), :bathhouse))]
   for _ in 1..16 { moves += [:rain, :open_bids] }
   game = replay(Crater(1), moves)
-  labels = lay_out(game, game.board.levels())
+  labels = lay_out(game, game.board.levels(), frame_of(624))
   expect labels.count(it => it.text == "71.6 m") == 1 and texts_of(labels, :hollow_name).size == 5
 }
 
@@ -31,7 +36,7 @@ test "each lake shows its level once, after any rain" (number: CraterNumber) {
     }
 
     expected = [0, 1, 2, 3, 4].filter(it => lake_of.has(it)).map(it => meters(levels[it]))
-    expect texts_of(lay_out(game, levels), :lake_level).sorted() == expected.sorted()
+    expect texts_of(lay_out(game, levels, frame_of(624)), :lake_level).sorted() == expected.sorted()
   }
 }
 
@@ -73,7 +78,8 @@ test "a pass's height is clear of the arrows and the lots around it" {
   game = years_of(crater)[year - 1]
   (board, levels) = (game.board, game.board.levels())
   others = strokes_of_marks(board.chart.value, levels) + board.lots.map(it => Area.of_plot(it.plot))
-  covered = lay_out(game, levels).filter(label => others.any(it => it.overlap(label.area()) > 0.0))
+  covered = lay_out(game, levels, frame_of(624))
+    .filter(label => others.any(it => it.overlap(label.area()) > 0.0))
   expect texts_of(covered, :pass_height) == []
 }
 
@@ -88,36 +94,41 @@ fn crowd(edit game: Game, choice: Int) {
   for wanted in nearest[..min(3, nearest.size)] { game.play(:bid(wanted, game.free_cash() / 2)) }
 }
 
-test "no label runs into another, a pass's mark or the map's edge, wherever you bid" (
+fn expect_clear_labels(take game: Game, choice: Int, frame: Frame) {
+  if game.phase != :over { crowd(edit game, choice + game.year()) }
+  levels = game.board.levels()
+  labels = lay_out(game, levels, frame)
+  marks = strokes_of_marks(game.board.chart.value, levels)
+  for at, label in labels {
+    room = label.area()
+    expect room.moved_inside(whole_map) == room
+    expect room.overlap(frame.under_buttons(whole_map)) == 0.0
+    expect labels[..at].filter(it => it.area().overlap(room) > 0.01) == []
+    expect marks.all(it => it.overlap(room) == 0.0)
+  }
+}
+
+test "no label runs into another, a mark, the buttons or the edge, wherever you bid" (
   number: CraterNumber,
   choice: u8,
 ) {
   set_time_limit(120s)
-  var years = years_of(number)
-  for edit game in years {
-    if game.phase != :over { crowd(edit game, choice + game.year()) }
-    levels = game.board.levels()
-    labels = lay_out(game, levels)
-    marks = strokes_of_marks(game.board.chart.value, levels)
-    for at, label in labels {
-      room = label.area()
-      expect room.moved_inside(whole_map) == room
-      expect labels[..at].filter(it => it.area().overlap(room) > 0.01) == []
-      expect marks.all(it => it.overlap(room) == 0.0)
-    }
-  }
+  frame = frame_of(each(304, 374, 624))
+  for game in years_of(number) { expect_clear_labels(game, choice, frame) }
 }
-
-// The map is 304 pixels wide on the smallest phone, and 374 on one of 390.
-type MapWidth = Int where 304 <= it <= 1000
 
 test "every label is in type of at least 9 pixels, on a map of any width" (
   number: CraterNumber,
   width: MapWidth,
 ) {
   set_time_limit(120s)
+  frame = frame_of(width)
   for game in years_of(number) {
-    labels = lay_out(game, game.board.levels()) + [hover_tag(game.board, 0)]
+    labels = lay_out(game, game.board.levels(), frame) + [hover_tag(game.board, 0, frame)]
     expect labels.filter(it => it.size * F64(width) / 1000.0 < 9.0).map(it => it.text) == []
   }
+}
+
+test "three bids by the zoom buttons leave room for the gap's words, on the smallest phone" {
+  for game in years_of(86559) { expect_clear_labels(game, 0, frame_of(304)) }
 }

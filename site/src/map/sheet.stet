@@ -5,6 +5,7 @@ import ./area { Area, whole_map }
 // `detour` is how far a label would move, in the map's units, rather than lie wholly on the thing.
 pub table Obstacle | detour: F64 {
   words            | 1_000_000.0
+  buttons          | 1_000_000.0
   pass_mark        | 10_000.0
   lot              | 150.0
   owned_plot       | 40.0
@@ -12,7 +13,7 @@ pub table Obstacle | detour: F64 {
 
 // A label tries rings of twelve spots, further and further out.
 const shifts: List<Position> =
-  List.filled_by(12 * 20, spot => { lattice.toward(F64(spot % 12) / 12.0, F64(spot / 12) * 8.0) })
+  List.filled_by(12 * 60, spot => { lattice.toward(F64(spot % 12) / 12.0, F64(spot / 12) * 8.0) })
 
 pub type Sheet { taken: List<(Area, Obstacle)> }
 
@@ -25,10 +26,9 @@ pub fn Sheet.reserve(edit self, room: Area, obstacle: Obstacle) { @taken.push((r
 pub fn Sheet.place(edit self, wanted: Area) -> Position {
   var best = wanted, least: F64? = none
   for shift in shifts {
+    if least is some(known) and shift.length() >= known { break }
     room = Area { ..wanted, center: wanted.center + shift }.moved_inside(whole_map)
-    distance = (room.center - wanted.center).length()
-    if least is some(known) and distance >= known { continue }
-    cost = distance + @cost_of(room)
+    cost = shift.length() + @cost_of(room)
     if least is some(known) and cost >= known { continue }
     (best, least) = (room, cost)
   }
@@ -37,9 +37,15 @@ pub fn Sheet.place(edit self, wanted: Area) -> Position {
   best.center
 }
 
+// The least overlap counts as a tenth, so that a label doesn't settle for clipping a corner.
 fn Sheet.cost_of(self, room: Area) -> F64 {
   var cost = 0.0
-  for (other, obstacle) in @taken { cost += obstacle.detour * room.overlap(other) }
+  for (other, obstacle) in @taken {
+    shared = room.overlap(other)
+    if shared > 0.0 {
+      cost += obstacle.detour * max(0.1, shared / room.overlap(room))
+    }
+  }
 
-  cost / room.overlap(room)
+  cost
 }

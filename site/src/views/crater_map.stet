@@ -33,7 +33,10 @@ live rainfall = session.storm?.rainfall else session.game.board.rainfall
 // The plots and the labels follow the forecast while one is showing.
 live labeled_rainfall = if outlook.years_ahead > 0 { outlook.rainfall } else { @rainfall }
 live labeled_levels = session.game.board.chart.levels_after(@labeled_rainfall)
-live map_labels = lettering.lay_out(session.game, @labeled_levels)
+
+// Labels that have been enlarged for a small map take less of it as it's zoomed.
+live zoomed_frame = Frame { ..@map_frame, width: @map_frame.width * @zoom.scale }
+live map_labels = lettering.lay_out(session.game, @labeled_levels, @zoomed_frame)
 
 task paint_ground {
   restart on session.game.crater_number
@@ -87,7 +90,7 @@ task paint_pointer {
   }
 
   if @hovered is some(plot) {
-    labels.write(pen, lettering.hover_tag(session.game.board, plot))
+    labels.write(pen, lettering.hover_tag(session.game.board, plot, @zoomed_frame))
   }
 }
 
@@ -140,8 +143,7 @@ pub view CraterMap() {
           else => return
         }
 
-        // At the crater's edge the choice stays the same, but it may have been dragged out of
-        // sight.
+        // At the crater's edge the choice doesn't change, but it may be out of sight.
         show_selection()
         event.prevent_default()
         event.stop_propagation()

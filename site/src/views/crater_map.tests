@@ -185,7 +185,8 @@ test "pass heights and gaps' words are drawn over whatever is under them" {
   set_time_limit(240s)
   tab = open_tab("/")
   game = Game(Crater(1))
-  for label in lettering.lay_out(game, game.board.levels()) {
+  frame = Frame { width: tab.bounding_box(css(".map")).width, buttons: vec2(112.0, 40.0) }
+  for label in lettering.lay_out(game, game.board.levels(), frame) {
     if label.kind is not :pass_height | :gap_name | :gap_range { continue }
     before = colors_along(tab, label)
     expect before.any(it => it.a == 255 and it.r < 120) and before.any(it => it.r > 200)
