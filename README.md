@@ -52,7 +52,7 @@ as the game runs, as is the one that a buyer can pay.
 
 | Rule | Proved | Only tested |
 |-|-|-|
-| A hollow spills into its neighbor only after reaching the pass between them. | This holds for every row of the table of levels that the game reads. A hollow holds exactly its own rain and what has crossed its passes, and water crosses only from a side that has reached the pass. Until it reaches one, a hollow is at least as high as its own rain can fill it. Above a pass, both sides are level. No level falls. Each pass is the lowest step between its two hollows, and none is missed. | Which hollow each point of the map drains into, handing each hollow its points' heights, and that a lake which has reached a pass rises as far as its water allows. |
+| A hollow spills into its neighbor only after reaching the pass between them. | This holds for every row of the table of levels that the game reads. A hollow holds exactly its own rain and what has crossed its passes, and water crosses only from a side that has reached the pass. Until it reaches one, a hollow is at least as high as its own rain can fill it. Above a pass, both sides are level. No level falls. Each pass is the lowest step between its two hollows, and none is missed. | Which hollow each point of the map drains into, handing each hollow its points' heights, that a lake which has reached a pass rises as far as its water allows, and that a pass is shown as spilling just when it takes the overflow. |
 | The game ends when the water finds the lowest gap. | The outlet is the lowest step from any hollow to the land outside. It's within its gap's surveyed range, and no gap's range is wholly below it. Given the check below, every hollow is lower than the outlet until the game ends, and is then level with it. No move is taken afterward. | That the water could run from that step to the edge of the map, and which gap the step is in. |
 | Waterfront plots earn the highest rents. | On every board, a plot is waterfront just when it's dry, next to a flooded one, and at most 12 m above that water. A building earns more there than on any plot that isn't. | Which plots are neighbors, the figures in the table of rents, and the size of lake that a hotel is paid for. |
 
@@ -78,12 +78,14 @@ nothing, and that bidding, offering and withdrawing cost nothing.
 | Rule | Proved | Only tested |
 |-|-|-|
 | Rivals bid from the same rainfall history that you see. | Given the same board, rivals make the same bids, whatever the coming weather, the gap's height and your sealed bids. The board's record is just the rain that has fallen. The size of a bid leaves no mark on the board. Two games with the same chart and record start alike, and stay alike under the same moves, until different rain falls or one of them ends. | That the outlet may be anywhere in its surveyed range. The heights of the plots near a gap do hint at it, though no rival or advice reads them that way. |
-| Flood advice gives away no gap's true height, and no rain that's to come. | The board keeps those secrets, as above. No panel can look up the weather, play a copy of the game, or read the outlet before the end. The table of levels runs to the top of the survey's range, wherever the outlet is. | What the panels show, and that cloud covers the gaps. The map is drawn from the true heights, which any panel could read. |
+| Flood advice and rent estimates give away no gap's true height, and no rain that's to come. | Both are worked out from the board alone, which keeps those secrets, as above. No panel can look up the weather, play a copy of the game, or read the outlet before the end. The table of levels runs to the top of the survey's range, wherever the outlet is. | What the panels show, and that cloud covers the gaps. The map is drawn from the true heights, which any panel could read. |
 | A plot that's shown as "never" or "stays dry" never floods. | Given the check on each crater, such a plot is dry for the whole game, and one that's said for sure to flood is under water by the end. A firm date is given just when the plot is below every gap's range, or no higher than the lowest water. | The dates. |
+| If the rain falls just as the chosen outlook says, a building that's left standing earns within each range on its card. | Wherever the outlet is, as the board's years pass with that rain, the building's first rent, the sum of its rents, and three years of its last rent are each within their range. | That the ranges are no wider than they need to be, that an outlook expects some rain, and the card's words. |
 | No building of yours floods without a warning, unless more fell than the wet outlook said. | The warning's list has a dry building of yours just when some rain, up to the wet outlook's, would flood it by the table of levels. | The wet outlook's figure, and that the warning is on screen. |
 
 Nothing that's drawn is proved. Nor are saving and undo, except that a replay skips no move. Page
-tests read back the main figures and lists, and sample the map's pixels.
+tests read back the main figures and lists, and sample the map's pixels. The map's labels are
+listed before they're drawn, and tests check their sizes and places in random craters.
 
 ## Choices where the brief is silent
 

@@ -36,8 +36,24 @@ pub fn likely_final_level(board: Board) -> Int {
   (lowest + highest) / 2
 }
 
+// Each year adds the same rain, but for the last, which ends at the brim.
+pub spec fn rises_steadily(rainfalls: [Int], start: Int, rain: Int, brim: Int) -> Bool {
+  if rain <= 0 or start >= brim { return true }
+  rainfalls.last() == brim and every year, rainfall in rainfalls {
+    before = if year == 0 { start } else { rainfalls[year - 1] }
+    before < brim and rainfall == min(before + rain, brim)
+  }
+}
+
 // The rainfall so far at the end of each year, until the lake stops at this level.
 pub fn rainfalls_until(board: Board, outlook: Outlook, final_level: Int) -> List<Int> {
+  claim rises_steadily(
+    result,
+    board.rainfall,
+    outlook.yearly_rain(board.history),
+    board.chart.rainfall_to_reach(final_level),
+  )
+
   rain = outlook.yearly_rain(board.history)
   brim = board.chart.rainfall_to_reach(final_level)
   List.filled_by((brim - board.rainfall).ceil_div(rain), year => {
