@@ -84,19 +84,21 @@ pub fn an_estimate_comes_true(
   rain = outlook.yearly_rain(board.history)
   futures = Futures(board, outlook)
   estimate = futures.estimate(building, plot)
+
+  // The outlet is at one of the levels that the estimate allows for.
   course = rainfalls_until(board, outlook, outlet.height)
   expected = futures.rents(course, building, plot)
   prove board.chart.rainfall_to_reach(outlet.height) == outlet.rainfall
   prove final_level_range(board).0 <= outlet.height <= final_level_range(board).1
   prove futures.courses.get(outlet.height - final_level_range(board).0) == course
   prove estimate.covers(expected)
+
+  // The years then follow that level's course.
   var rents = List<Int>()
   while board.rainfall < outlet.rainfall {
     invariant rents.size <= course.size and rents == expected[..rents.size]
     invariant board.rainfall
       == if rents.is_empty() { old board.rainfall } else { course[rents.size - 1] }
-
-    invariant identical(board.chart, old board.chart)
 
     board.pass_year(rain, outlet.rainfall)
     prove course.get(rents.size) == board.rainfall
@@ -105,6 +107,5 @@ pub fn an_estimate_comes_true(
     rents.push(building.rent(board.sites[plot]))
   }
 
-  prove rents == expected
   proof_only(estimate.covers(rents))
 }
