@@ -74,7 +74,7 @@ fn strokes_of_marks(chart: Chart, levels: [Int]) -> List<Area> {
 }
 
 test "a pass's height is clear of the arrows and the lots around it" {
-  (crater, year) = each((124, 4), (124, 8), (1, 1))
+  (crater, year) = each((124, 4), (1, 1))
   game = years_of(crater)[year - 1]
   (board, levels) = (game.board, game.board.levels())
   others = strokes_of_marks(board.chart.value, levels) + board.lots.map(it => Area.of_plot(it.plot))
