@@ -7,13 +7,13 @@ pub table Obstacle | detour: F64 {
   words            | 1_000_000.0
   buttons          | 1_000_000.0
   pass_mark        | 10_000.0
-  lot              | 150.0
-  owned_plot       | 40.0
+  lot              | 200.0
+  owned_plot       | 120.0
 }
 
 // A label tries rings of twelve spots, further and further out.
 const shifts: List<Position> =
-  List.filled_by(12 * 60, spot => { lattice.toward(F64(spot % 12) / 12.0, F64(spot / 12) * 8.0) })
+  List.filled_by(12 * 60, spot => lattice.toward(F64(spot % 12) / 12.0, F64(spot / 12) * 8.0))
 
 pub type Sheet { taken: List<(Area, Obstacle)> }
 

@@ -12,7 +12,7 @@ canvas { position: absolute; inset: 0; width: 100%; height: 100% }
   100% { transform: translateY(-34px) }
 }
 
-/* On a small map, the zoom buttons at their usual size would cover a gap's name. */
+/* On a small map, the zoom buttons at their usual size would crowd out a gap's name. */
 @media (max-width: 759px) {
   .map :global(button) { width: 26px; height: 26px; min-width: 0; min-height: 0; padding: 0 }
 }
