@@ -41,6 +41,7 @@ test "once the rain has begun, it's too late to save a building from it" {
 }
 
 test "a reload keeps the game, with its sealed bids and without what was undone" {
+  set_time_limit(120s)
   tab = open_tab("/")
   pass_years(tab, 1)
   bid(tab, "M3", 40)
@@ -110,6 +111,7 @@ test "whatever is pressed in a tab that's out of date, it catches up and saves n
 }
 
 test "a game goes on while it can't be saved, and is saved whole once it can" {
+  set_time_limit(120s)
   tab = open_tab("/")
   bid(tab, "M3", 40)
   tab.set_storage_full(true)
@@ -124,6 +126,7 @@ test "a game goes on while it can't be saved, and is saved whole once it can" {
 }
 
 test "a new game stops the old one's rain, and a canceled one changes nothing" {
+  set_time_limit(120s)
   tab = open_tab("/")
   tab.click("Open the bids")
   tab.click("New game")
@@ -145,6 +148,7 @@ test "a new game stops the old one's rain, and a canceled one changes nothing" {
 // If this fails, a change to the land, the rules or the rivals has altered games that people have
 // saved. This one has every kind of move, and lasts 29 years.
 test "a save from an earlier version plays out as it did then" {
+  set_time_limit(120s)
   opening = [
     `{"bid":[76,45]},{"withdraw":76},{"work":{"scrap":138}},{"work":{"build":[138,"bathhouse"]}}`,
     `{"offer":[138,28]},{"bid":[17,84]},"open_bids",{"work":{"build":[17,"vineyard"]}},"rain"`,

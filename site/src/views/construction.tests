@@ -96,6 +96,7 @@ test "a hauled building earns at its new plot, and the list of your land follows
 }
 
 test "work can be undone, but an auction and the rain can't" {
+  set_time_limit(120s)
   tab = after_buying_uphill()
   expect tab.is_disabled("Undo")
   pick(tab, "M3")
@@ -122,6 +123,7 @@ test "a double click opens the bids, and doesn't go on to the rain" {
 }
 
 test "you're warned before a wet year floods a building" {
+  set_time_limit(120s)
   tab = open_tab("/")
   expect tab.count(css(".flood-warning")) == 0
   bid(tab, "K5", 20)

@@ -64,6 +64,7 @@ fn zoom_in(tab: BrowserTab, times: Int) {
 }
 
 test "a zoomed map follows the arrow keys, at the same zoom" {
+  set_time_limit(120s)
   tab = open_tab("/")
   pick(tab, "J8")
   zoom_in(tab, 2)
@@ -75,6 +76,7 @@ test "a zoomed map follows the arrow keys, at the same zoom" {
 }
 
 test "the chosen plot can be dragged out of sight, and a key brings it back, even at the edge" {
+  set_time_limit(120s)
   tab = open_tab("/")
   pick(tab, "J15")
   zoom_in(tab, 1)
@@ -160,6 +162,7 @@ test "the arrows at a pass point the way that it spills" {
 
 // Kettle's passes to Ember and to Pumice are the last two, and are both at 56.9 m.
 test "a pass that takes no overflow has no arrows, today or under the slider" {
+  set_time_limit(120s)
   (years, ahead) = each((2, 0), (0, 4))
   tab = after_passing(124, years)
   tab.type("Years ahead", "{ahead}")

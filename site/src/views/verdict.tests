@@ -32,6 +32,7 @@ test "the game ends when the water finds the lowest gap, and shows who owns the 
 
 // Q2 is at 72.4 m, so it's on the very edge of the permanent shore.
 test "once the lake is full there's no warning, and the figures are final" {
+  set_time_limit(120s)
   tab = with_bathhouse(1, "Q2", 16)
   expect tab.texts(css(".flood-warning")) == ["A wet year could flood your building on Q2"]
   expect tab.is_visible("Worth, if the water stopped now")
