@@ -24,8 +24,8 @@ three gaps in the rim are under cloud, so nobody knows just where the lake will 
 the lowest, the permanent shore is valued and the richest developer wins. "How to play" has the
 figures.
 
-A zoomed map pans to show the whole of a plot when you choose it, by a key, a click or a list. It
-stays still if the plot is already in sight and clear of the zoom buttons.
+A zoomed map pans to show the whole of the chosen plot, whenever the choice changes or an arrow key
+is pressed. It stays still if the plot is already in sight and clear of the zoom buttons.
 
 "Your land" and a plot's card take their dates from the outlooks, and say "maybe" or "may" of any
 plot whose fate depends on the lowest gap. Just above "Let it rain", a warning names each building of
