@@ -42,6 +42,26 @@ heights, and the key under the strips gives that guess.
 The game is saved in the browser after every move. A crater's number fixes its land and its weather,
 so you can play one again, or give it to a friend.
 
+### The bank
+
+Each developer has one debt, which comes off their worth. Their credit limit is half of their dry
+land and buildings, valued as if the water stopped now, and rounded down. While bidding or building,
+the Bank tab lets you borrow up to that limit, or repay from cash that isn't in bids. Once a rain's
+rents are paid:
+
+1. Interest of 30%, rounded up, is added to each debt.
+2. The bank calls in whatever is above the new limit, as far as the developer's cash goes.
+3. If they're still short, it seizes their dry plots for the coming auction, until the reserves cover
+   the shortfall. It takes the most valuable first, then the lowest, then the first by letter and
+   number. The last rain brings no seizures.
+
+A seized plot's reserve is the land office's price plus its building's scrap value. It's still its
+owner's, but they can do nothing with it until the bids are opened. Its price pays off their debt,
+and they get the rest. Rivals borrow just what they lack for each work, and then repay all they can.
+
+Beside the flood warning, another gives the most that a call could leave you short, over every rain
+from none to the wet outlook's. A game that was saved before there was a bank goes on without one.
+
 ## The rules that it keeps
 
 The proofs are about calls that return. That the water settles, that a game reaches its end and that
@@ -106,6 +126,12 @@ listed before they're drawn, and tests check their sizes and places in random cr
   save plays out differently, and stops at the first move that's no longer allowed. The page says so
   if a save stops short or can't be read, and the next move replaces it. A test replays an old save,
   to catch such a change.
+- A plot's value to the bank, when it picks what to seize, is what the plot adds to its owner's
+  property: its closing price and three years of its rent. A seized plot still counts toward the limit.
+- The bank's lots are listed before the rivals'. A rival whose doomed building has been seized offers
+  its next one, if it has another.
+- While you bid, the bank's warning counts the cash in your bids as yours, and no lot as sold. It's
+  worked out again when the bids are opened, which is always before the rain.
 - All tabs play one game. If a tab has missed another's save, its next press only catches it up.
 - A browser that's killed may lose its last minute of moves.
 
