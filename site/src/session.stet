@@ -14,7 +14,7 @@ const storm_milliseconds = 1700.0
 // `progress` runs from 0 to 1, and `rainfall` is the crater's total at that moment.
 pub data Storm { rain: Int, progress: F64, rainfall: Int }
 
-live saved = storage.slot("lakefront", Record {}, on.outside_change: follow_other_tab())
+live saved = storage.slot("lakefront", Record.of_new_game(1), on.outside_change: follow_other_tab())
 
 // This holds the true outlet, so the rest of the page gets only the ground that it has to draw.
 var crater = crater_of(@saved.value)
@@ -99,15 +99,20 @@ pub fn take_back() {
 }
 
 pub fn start(crater: CraterNumber) {
-  load(Record { crater })
+  load(Record.of_new_game(crater))
   _ = save(@game)
 }
 
 // If another tab has saved without this one hearing, this takes up that tab's game instead, and
 // returns false.
 fn save(latest: Game) -> Bool {
-  (known, record) =
-    (copy @saved.value, Record { crater: latest.crater_number, moves: latest.moves })
+  known = copy @saved.value
+  record = Record {
+    crater: latest.crater_number,
+    moves: latest.moves,
+    has_bank: latest.board.has_bank,
+  }
+
   is_up_to_date = @saved.change(newest => {
     if newest != known { return false }
     newest = record
@@ -135,4 +140,4 @@ fn load(record: Record) {
 // These two stay private, since the claims in app.stet let them at the secrets.
 fn crater_of(record: Record) -> Frozen<Crater> { Frozen.of(Crater(record.crater)) }
 
-fn game_of(record: Record) -> Game { replay(@crater.value, record.moves) }
+fn game_of(record: Record) -> Game { replay(@crater.value, record.moves, record.has_bank) }

@@ -164,6 +164,21 @@ test "a save from an earlier version plays out as it did then" {
     == "Noa Ark $24,113k Sunny Dunes $6,228k Max Lately $3,480k You $345k"
 }
 
+test "every new game has the bank, and a game that was saved without one never gets it" {
+  set_time_limit(120s)
+  (text, has_bank) = each(("", true), ("nonsense", true), (`{"crater":1,"moves":[]}`, false))
+  tab = open_tab("/")
+  if text != "" { tab.store(:local, "lakefront", text) }
+  tab.reload()
+  tab.click("Open the bids")
+  expect saved_record(tab) == Record { moves: [:open_bids], has_bank }
+
+  tab.click("New game")
+  tab.type("Crater number", "1")
+  tab.click("Start")
+  expect saved_record(tab) == Record { has_bank: true }
+}
+
 test "a save that can't be read gives a fresh game" {
   tab = open_tab("/")
   tab.store(:local, "lakefront", each("nonsense", `{"crater":-4,"moves":[]}`))

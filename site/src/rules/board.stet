@@ -12,6 +12,8 @@ pub type Board {
   // All the rain that the crater has kept since it stopped draining.
   pub readonly rainfall: Int,
   pub readonly sites: List<Site>,
+  // A game that was saved before there was a bank goes on without one.
+  pub readonly has_bank: Bool,
   pub ledger: Ledger,
   pub lots: List<Lot> = [],
 }
@@ -42,9 +44,10 @@ pub fn Board.new(
   take history: List<Int>,
   rainfall: Int,
   cash_each: Size,
+  has_bank: Bool = true,
 ) -> Board {
   sites = sites_after(chart.value, rainfall)
-  Board { chart, history, rainfall, sites, ledger: Ledger(cash_each) }
+  Board { chart, history, rainfall, sites, has_bank, ledger: Ledger(cash_each) }
 }
 
 pub fn Board.levels(self) -> List<Int> { @chart.levels_after(@rainfall) }
@@ -112,13 +115,19 @@ pub proof fn the_shore_pays_best(board: Board, building: Building, shore: Size, 
   }
 }
 
-pub data Fortune { cash: Int, land: Int, buildings: Int }
+pub data Fortune { cash: Int, land: Int, buildings: Int, debt: Int }
 
-pub fn Fortune.total(self) -> Int { @cash + @land + @buildings }
+pub fn Fortune.property(self) -> Int { @land + @buildings }
 
-// A developer's cash, their dry land at its closing price, and three years of their rents.
-spec fn Board.worth(self, developer: Developer) -> Int {
-  @ledger.cash(developer) + @land_worth(developer) + 3 * rents_due(@ledger.deeds, developer, @sites)
+pub fn Fortune.total(self) -> Int { @cash + @property() - @debt }
+
+pub spec fn Board.worth(self, developer: Developer) -> Int {
+  @ledger.cash(developer) + @property_worth(developer) - @ledger.debt(developer)
+}
+
+// A developer's dry land at its closing price, and three years of their rents.
+pub spec fn Board.property_worth(self, developer: Developer) -> Int {
+  @land_worth(developer) + 3 * rents_due(@ledger.deeds, developer, @sites)
 }
 
 spec fn Board.land_worth(self, developer: Developer) -> Int {
@@ -133,11 +142,13 @@ pub fn Board.fortune(self, developer: Developer) -> Fortune {
   // A flooded plot or building counts for nothing in the final accounts either.
   claim result.cash == @ledger.cash(developer) and result.land == @land_worth(developer)
   claim result.buildings == 3 * rents_due(@ledger.deeds, developer, @sites)
+  claim result.debt == @ledger.debt(developer)
 
   Fortune {
     cash: @ledger.cash(developer),
     land: @ledger.plots_of(developer).sum(plot => closing_price(@sites[plot].zone)),
     buildings: closing_years * @ledger.income(developer, @sites),
+    debt: @ledger.debt(developer),
   }
 }
 

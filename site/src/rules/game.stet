@@ -3,6 +3,7 @@ import json { Json }
 import ../land/crater { Crater, Outlet }
 import ../land/plots
 import ./auction { Bid, Lot }
+import ./bank { has_lent, may_borrow, may_repay }
 import ./bidding { Envelope, Outcome, are_fair, has_fair_lots, only_lots_change_hands }
 import ./board { Board }
 import ./forecast { Forecast }
@@ -27,6 +28,8 @@ pub type Move =
   | offer(plot: Size, reserve: Int)
   | withdraw(plot: Size)
   | work(Work)
+  | borrow(amount: Int)
+  | repay(amount: Int)
   | open_bids
   | rain
 
@@ -53,13 +56,15 @@ pub type Game {
   claim @phase == :bidding or (@board.lots.is_empty() and @envelope.count() == 0)
 
 // The crater stopped draining a year ago, so it has kept the last rain on record.
-pub fn Game.new(crater: Crater) -> Game {
+pub fn Game.new(crater: Crater, has_bank: Bool = true) -> Game {
   claim identical(result.board.chart, crater.chart) and result.outlet == crater.outlet
   claim result.crater_number == crater.number and result.board.history.size == 9
+  claim result.board.has_bank == has_bank
   claim every year, rain in result.board.history { rain == weather.rain_in(crater.number, year) }
 
   history = List.filled_by(weather.years_on_record, year => weather.rain_in(crater.number, year))
-  var board = Board(crater.chart, history, history[history.size - 1], starting_cash)
+  var board =
+    Board(crater.chart, history, history[history.size - 1], starting_cash, has_bank: has_bank)
   grant_first_plots(edit board)
   Game.starting_from(board, crater.outlet, crater.number)
 }
@@ -134,6 +139,8 @@ spec fn Game.allows(self, move: Move) -> Bool {
       @envelope.amount(plot) is not none or @board.lot(plot)?.caller == :you
     (:bidding | :building, :work(work)) =>
       work.is_allowed(@board, :you) and work.listed_price(@board) <= @free_cash()
+    (:bidding | :building, :borrow(amount)) => may_borrow(@board, :you, amount)
+    (:bidding | :building, :repay(amount)) => may_repay(@board, :you, amount, @envelope.total())
     (:bidding, :open_bids) | (:building, :rain) => true
     else => false
   }
@@ -178,6 +185,7 @@ pub fn Game.play(edit self, move: Move) {
   claim if fails { identical(self, old self) } else { @moves == old @moves + [move] }
   claim if old @phase == :over { fails }
   claim share_a_crater(self, old self) and @crater_number == old @crater_number
+  claim @board.has_bank == old @board.has_bank
   claim succeeds == (old self).allows(move)
 
   // Each year has one auction, and then one rain.
@@ -218,6 +226,14 @@ pub fn Game.play(edit self, move: Move) {
   }
 
   claim if succeeds and move is :work(work) { work.is_done(old @board, @board.ledger, :you) }
+  claim if succeeds and move is :borrow(amount) {
+    has_lent(old @board.ledger, @board.ledger, :you, amount)
+  }
+
+  claim if succeeds and move is :repay(amount) {
+    has_lent(old @board.ledger, @board.ledger, :you, -amount)
+  }
+
   claim if succeeds and move is :open_bids { @has_held_auction(old @board, old @envelope) }
   claim if succeeds and move is :rain { @board.has_paid_rents(old @board.ledger) }
 
@@ -226,6 +242,8 @@ pub fn Game.play(edit self, move: Move) {
   claim never uses Ledger.charge except [Work.carry_out]
   claim never uses Ledger.set_building except [Work.carry_out]
   claim never uses Ledger.collect_rents except [Board.pass_year]
+  claim never uses Ledger.lend except [bank.borrow]
+  claim never uses Ledger.pay_back except [bank.repay]
   claim never uses Ledger.new
 
   @check_turn(move)
@@ -234,6 +252,8 @@ pub fn Game.play(edit self, move: Move) {
     :offer(plot, reserve) => bidding.offer(edit @board, plot, reserve)
     :withdraw(plot) => @envelope.withdraw(edit @board, plot)
     :work(work) => work.carry_out(edit @board, :you, held_back: @envelope.total())
+    :borrow(amount) => bank.borrow(edit @board, :you, amount)
+    :repay(amount) => bank.repay(edit @board, :you, amount, @envelope.total())
     :open_bids => @open_bids()
     :rain => @rain()
   }
@@ -244,7 +264,10 @@ pub fn Game.play(edit self, move: Move) {
 fn Game.check_turn(self, move: Move) {
   if @phase == :over { fail Refusal.game_over }
   if move is :rain and @phase == :bidding { fail Refusal.bidding_open }
-  if move is not :rain | :work(_) and @phase == :building { fail Refusal.bidding_closed }
+  if move is not :rain | :work(_) | :borrow(_) | :repay(_) and @phase == :building {
+    fail Refusal.bidding_closed
+  }
+
   if move.plots().any(plot => plot >= @board.sites.size) { fail Refusal.no_such_plot }
 }
 
@@ -253,7 +276,7 @@ fn Move.plots(self) -> List<Size> {
     :bid(plot, _) | :offer(plot, _) | :withdraw(plot) => [plot]
     :work(:build(plot, _)) | :work(:scrap(plot)) => [plot]
     :work(:haul(from, to)) => [from, to]
-    :open_bids | :rain => []
+    :borrow(_) | :repay(_) | :open_bids | :rain => []
   }
 }
 

@@ -53,6 +53,23 @@ test "a move that breaks a rule is refused" {
   expect game.play(each(Move.open_bids, Move.bid(plot("R1"), 5))) fails Refusal.bidding_closed
 }
 
+test "loans are made and repaid while bidding or building, but not from cash that's in bids" {
+  var game = Game(Crater(1))
+  expect game.play(:borrow(90)) fails Refusal.over_limit
+  game.play(:borrow(89))
+  expect game.free_cash() == 339 and game.board.fortune(:you).total() == 428
+
+  game.play(:bid(plot("Q2"), 300))
+  expect game.play(:repay(40)) fails Refusal.too_dear
+  for move in [Move.repay(39), Move.open_bids, Move.repay(20), Move.borrow(5)] { game.play(move) }
+  expect game.board.ledger.debt(:you) == 35
+}
+
+test "a game without a bank makes no loans" {
+  var game = Game(Crater(1), has_bank: false)
+  expect game.play(each(Move.borrow(1), Move.repay(1))) fails Refusal.no_bank
+}
+
 test "an offered plot is sold with its building, but only if a bid meets the reserve" {
   var game = ramp_game()
   game.play(:work(:build(plot("E6"), :bathhouse)))
@@ -97,7 +114,7 @@ test "the rivals' bids don't depend on the size of yours" {
 fn random_move(game: Game, edit rng: random.Rng) -> Move {
   mine = game.board.ledger.plots_of(:you)
   (own, other) = (rng.choice(mine) else 0, rng.choice(mine) else 0)
-  match rng.below(10) {
+  match rng.below(12) {
     0 => :bid(rng.below(plots.all.size), rng.below(120))
     1 => :bid(rng.choice(game.board.lots)?.plot else 0, rng.below(200))
     2 => :offer(own, rng.below(60))
@@ -105,7 +122,9 @@ fn random_move(game: Game, edit rng: random.Rng) -> Move {
     4 | 5 => :work(:build(own, Building.all[rng.below(3)]))
     6 => :work(:haul(own, other))
     7 => :work(:scrap(own))
-    8 => :open_bids
+    8 => :borrow(bank.unused_credit(game.board, :you) - rng.below(3))
+    9 => :repay(rng.below(60))
+    10 => :open_bids
     else => :rain
   }
 }
@@ -204,10 +223,12 @@ test "in every year of a real game, no secret changes the rivals' bids" (
 fn reckless_move(game: Game, edit rng: random.Rng) -> Move {
   amounts = [Int.min_value(), -1, 0, 1, game.free_cash(), game.free_cash() + 1, Int.max_value()]
   amount = amounts[rng.below(amounts.size)]
-  match rng.below(6) {
+  match rng.below(8) {
     0 => :bid(rng.choice(game.board.lots)?.plot else plots.all.size, amount)
     1 => :offer(rng.choice(game.board.ledger.plots_of(:you)) else plots.all.size, amount)
     2 => :bid(rng.below(plots.all.size + 1), 20)
+    3 => :borrow(amount)
+    4 => :repay(amount)
     else => random_move(game, edit rng)
   }
 }
@@ -224,6 +245,7 @@ test "a reckless player's game reaches its end, and its save plays out the same"
     game.play(reckless_move(game, edit rng)) catch _ { continue }
   }
 
-  saved = json.decode<Record>(json.encode(Record { crater: number, moves: game.moves }))
-  expect saved.crater == number and replay(crater, saved.moves) == game
+  saved =
+    json.decode<Record>(json.encode(Record { crater: number, moves: game.moves, has_bank: true }))
+  expect saved.crater == number and replay(crater, saved.moves, saved.has_bank) == game
 }

@@ -1,4 +1,4 @@
-// Who owns what, and how much money each developer has.
+// Who owns what, and how much money each developer has and owes.
 import ./buildings { Building }
 import ./sites { Site }
 
@@ -12,19 +12,29 @@ pub table Developer | label: Str {
 pub data Deed { owner: Developer, building: Building? = none }
 
 // A plot has at most one deed, and a deed has one owner. A plot with no deed is the land office's.
-pub type Ledger { pub readonly deeds: Map<Size, Deed>, balances: List<Int> }
-  claim @balances.size == Developer.all.size
-  // Nobody is ever in debt.
+pub type Ledger { pub readonly deeds: Map<Size, Deed>, balances: List<Int>, debts: List<Int> }
+  claim @balances.size == Developer.all.size and @debts.size == Developer.all.size
+  // Nobody's cash is ever below zero, and the bank never owes anyone.
   claim every balance in @balances { balance >= 0 }
+  claim every debt in @debts { debt >= 0 }
   // There's no other way to move money or land, so Game.play can say who may use each.
-  claim every method except [sell, charge, collect_rents] { @balances == old @balances }
+  claim every method except [sell, charge, collect_rents, lend, pay_back] {
+    @balances == old @balances
+  }
+  claim every method except [lend, pay_back] { @debts == old @debts }
   claim every method except [sell, set_building] { identical(@deeds, old @deeds) }
 
 pub fn Ledger.new(cash_each: Size) -> Ledger {
-  Ledger { deeds: Map(), balances: List.filled(Developer.all.size, Int(cash_each)) }
+  Ledger {
+    deeds: Map(),
+    balances: List.filled(Developer.all.size, Int(cash_each)),
+    debts: List.filled(Developer.all.size, 0),
+  }
 }
 
 pub fn Ledger.cash(self, developer: Developer) -> Int { @balances[Int(developer)] }
+
+pub fn Ledger.debt(self, developer: Developer) -> Int { @debts[Int(developer)] }
 
 pub fn Ledger.owner(self, plot: Size) -> Developer? { @deeds.get(plot)?.owner }
 
@@ -64,6 +74,20 @@ pub fn Ledger.charge(edit self, developer: Developer, price: Int) {
   require price <= @cash(developer)
 
   @balances[Int(developer)] -= price
+}
+
+pub fn Ledger.lend(edit self, developer: Developer, amount: Int) {
+  require amount >= 0
+
+  @balances[Int(developer)] += amount
+  @debts[Int(developer)] += amount
+}
+
+pub fn Ledger.pay_back(edit self, developer: Developer, amount: Int) {
+  require 0 <= amount <= min(@cash(developer), @debt(developer))
+
+  @balances[Int(developer)] -= amount
+  @debts[Int(developer)] -= amount
 }
 
 pub fn Ledger.set_building(edit self, plot: Size, building: Building?) {

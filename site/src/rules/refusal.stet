@@ -17,4 +17,8 @@ pub table Refusal     | message: Str {
   occupied            | "That plot already has a building."
   vacant              | "That plot has no building."
   not_uphill          | "Buildings can only be hauled uphill."
+  no_bank             | "This game has no bank."
+  no_amount           | "The least is $1k."
+  over_limit          | "That would take you over your credit limit."
+  more_than_owed      | "That’s more than you owe."
 }

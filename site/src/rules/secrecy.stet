@@ -4,7 +4,7 @@
 part of game
 
 // Two craters with the same chart and the same rainfall record start with the same board.
-pub fn the_start_keeps_secrets(one: Crater, other: Crater) -> ProofOnly<Bool> {
+pub fn the_start_keeps_secrets(one: Crater, other: Crater, has_bank: Bool) -> ProofOnly<Bool> {
   proved require identical(one.chart, other.chart)
   proved require every year in 0..9 {
     weather.rain_in(one.number, year) == weather.rain_in(other.number, year)
@@ -12,7 +12,7 @@ pub fn the_start_keeps_secrets(one: Crater, other: Crater) -> ProofOnly<Bool> {
 
   claim result
 
-  (first, second) = (Game(one), Game(other))
+  (first, second) = (Game(one, has_bank: has_bank), Game(other, has_bank: has_bank))
   proof_only(look_alike(first, second))
 }
 

@@ -59,6 +59,7 @@ pub spec fn Work.is_done(self, before: Board, after: Ledger, developer: Develope
   (every payer: Developer {
     paid = if payer == developer { @listed_price(before) } else { 0 }
     after.cash(payer) == before.ledger.cash(payer) - paid
+      and after.debt(payer) == before.ledger.debt(payer)
   })
     and every plot: Size {
       after.building(plot) == @leaves_on(plot, before.ledger)

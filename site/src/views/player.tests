@@ -94,7 +94,7 @@ pub fn after_passing(crater: CraterNumber, years: Int) -> BrowserTab {
 
 pub fn with_save(crater: CraterNumber, take moves: List<Move>) -> BrowserTab {
   tab = open_tab("/")
-  tab.store(:local, "lakefront", json.encode(Record { crater, moves }))
+  tab.store(:local, "lakefront", json.encode(Record { crater, moves, has_bank: true }))
   tab.reload()
   tab
 }

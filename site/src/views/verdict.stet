@@ -62,7 +62,7 @@ fn account(board: Board, developer: Developer) -> Account {
   Account {
     name: developer.label,
     cash: fortune.cash,
-    property: fortune.land + fortune.buildings,
+    property: fortune.property(),
     total: fortune.total(),
   }
 }

@@ -99,7 +99,7 @@ test "a building's loss is in the news, whether the game goes on or ends" {
   crater = each(2, 3)
   end = finished_game(crater)
   year = end.year() - each(1, 0)
-  board = replay(Crater(crater), end.moves[..2 * year]).board
+  board = replay(Crater(crater), end.moves[..2 * year], true).board
   last_flooded = plots.matching(it => board.is_flooded(it)).max_by(it => board.height(it))
   name = plots.all[last_flooded else panic("there's no lake")].name
 

@@ -1,0 +1,46 @@
+import ./fixtures { plot, ramp_board }
+
+// You have two waterfront plots and an inland one, which come to $205k.
+test "the limit is half of your dry land and three years' rent, rounded down" {
+  var board = ramp_board()
+  expect credit_limit(board, :you) == 102 and credit_limit(board, :dunes) == 0
+
+  board.ledger.set_building(plot("C4"), :hotel)
+  expect credit_limit(board, :you) == (205 + 3 * 40) / 2
+
+  // Row C floods, which gives E6 a view.
+  board.pass_year(51, 700)
+  expect credit_limit(board, :you) == 10
+}
+
+test "you can borrow from $1k up to your limit, and are worth no more for it" {
+  var board = ramp_board()
+  expect borrow(edit board, :you, each(Int.min_value(), -1, 0)) fails Refusal.no_amount
+  expect borrow(edit board, :you, each(103, Int.max_value())) fails Refusal.over_limit
+
+  borrow(edit board, :you, 101)
+  borrow(edit board, :you, 1)
+  expect borrow(edit board, :you, 1) fails Refusal.over_limit
+  expect board.ledger.cash(:you) == 402 and board.ledger.debt(:you) == 102
+  expect board.fortune(:you).total() == 300 + 205
+}
+
+test "you can repay up to your debt, from cash that isn't in bids" {
+  var board = ramp_board()
+  borrow(edit board, :you, 100)
+  expect repay(edit board, :you, each(Int.min_value(), 0), 0) fails Refusal.no_amount
+  expect repay(edit board, :you, 101, 0) fails Refusal.more_than_owed
+  expect repay(edit board, :you, 41, 360) fails Refusal.too_dear
+
+  repay(edit board, :you, 40, 360)
+  repay(edit board, :you, 60, 0)
+  expect board == ramp_board()
+}
+
+test "losing a building can leave you over your limit, with nothing left to borrow" {
+  var board = ramp_board()
+  board.ledger.set_building(plot("C4"), :hotel)
+  borrow(edit board, :you, 162)
+  board.ledger.set_building(plot("C4"), none)
+  expect unused_credit(board, :you) == 0 and board.ledger.debt(:you) == 162
+}
