@@ -1,6 +1,7 @@
 // Tells the player what a year's rain did.
 import ./land/lakes { Pass }
 import ./land/plots
+import ./rules/bank { excess_debt, interest_on }
 import ./rules/board { Board }
 import ./rules/forecast { Outlook }
 import ./rules/ledger { Developer }
@@ -9,11 +10,12 @@ import ./words { listed, money }
 pub data News { headline: Text, lines: List<Text> }
 
 pub fn News.new(before: Board, after: Board) -> News {
-  rent = after.ledger.cash(:you) - before.ledger.cash(:you)
+  rent = after.ledger.income(:you, after.sites)
   var lines: List<Text> = [
     if rent > 0 { "You collected {money(rent)} in rent." } else { "You collected no rent." },
   ]
   lines += Developer.all.filter_map(developer => losses(developer, before, after))
+  lines += bank_statement(before, after)
   lines += after.chart.joining_saddles().filter_map(it => change_at(it.pass, before, after))
   if is_one_lake(after) and not is_one_lake(before) { lines.push("It’s all one lake now.") }
 
@@ -43,6 +45,23 @@ fn losses(developer: Developer, before: Board, after: Board) -> Text? {
     plot => "the {(try after.ledger.building(plot)).name} on {plots.all[plot].name}"
   )
   if lost.is_empty() { none } else { "{developer.label} lost {listed(lost)}." }
+}
+
+fn bank_statement(before: Board, after: Board) -> List<Text> {
+  interest = interest_on(before.ledger.debt(:you))
+  called = before.ledger.debt(:you) + interest - after.ledger.debt(:you)
+  shortfall = excess_debt(after, :you)
+  var lines = List<Text>()
+  if interest > 0 {
+    lines.push("The bank added {money(interest)} in interest to your debt.")
+  }
+
+  if called > 0 { lines.push("It called in {money(called)}.") }
+  if shortfall > 0 {
+    lines.push("With no cash left, you were {money(shortfall)} short.")
+  }
+
+  lines
 }
 
 fn is_one_lake(board: Board) -> Bool {

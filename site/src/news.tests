@@ -11,3 +11,27 @@ test "the last merge is announced once, in the year that all the levels first ag
     expect News(before, game.board).lines.has("It’s all one lake now.") == (year == 6)
   }
 }
+
+fn lines_of_next_year(edit game: Game) -> List<Text> {
+  game.play(:open_bids)
+  before = copy game.board
+  game.play(:rain)
+  News(before, game.board).lines
+}
+
+test "the news gives your whole rent, and then the bank's interest and its call" {
+  var game = Game(Crater(1))
+  game.play(:borrow(89))
+  expect lines_of_next_year(edit game) == [
+    "You collected $26k in rent.",
+    "The bank added $27k in interest to your debt.",
+    "It called in $27k.",
+  ]
+}
+
+test "the news mentions no call while you're within your limit" {
+  var game = Game(Crater(1))
+  game.play(:borrow(10))
+  expect lines_of_next_year(edit game)
+    == ["You collected $26k in rent.", "The bank added $3k in interest to your debt."]
+}

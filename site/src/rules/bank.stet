@@ -1,7 +1,9 @@
 // The bank lends against dry land and buildings, on the same terms to every developer.
 import ./board { Board }
-import ./ledger { Developer, Ledger }
+import ./ledger { Developer, Ledger, rents_due }
 import ./refusal { Refusal }
+
+pub const interest_percent = 30
 
 // The most that a developer may owe. A game without a bank gives nobody any credit.
 pub fn credit_limit(board: Board, developer: Developer) -> Int {
@@ -75,4 +77,46 @@ pub fn repay(edit board: Board, developer: Developer, amount: Int, held_back: In
 
   check_repayment(board, developer, amount, held_back)
   board.ledger.pay_back(developer, amount)
+}
+
+// A year's interest, rounded up.
+pub fn interest_on(debt: Int) -> Int {
+  claim 10 * (result - 1) < 3 * debt <= 10 * result
+
+  (debt * interest_percent).ceil_div(100)
+}
+
+// How far a developer's debt is above their limit.
+pub fn excess_debt(board: Board, developer: Developer) -> Int {
+  max(0, board.ledger.debt(developer) - credit_limit(board, developer))
+}
+
+// A developer had this cash and this debt once the rents were paid. Interest has been added, and
+// their cash has gone toward whatever that leaves above their limit.
+pub spec fn is_called_in(board: Board, developer: Developer, cash: Int, debt: Int) -> Bool {
+  owed = debt + (3 * debt + 9) / 10
+  called = min(cash, max(0, owed - limit_of(board, developer)))
+  board.ledger.cash(developer) == cash - called and board.ledger.debt(developer) == owed - called
+}
+
+// Each developer has been paid for the buildings that are now dry, and has then met the bank's
+// call.
+pub spec fn has_closed_the_year(board: Board, before: Ledger) -> Bool {
+  identical(board.ledger.deeds, before.deeds) and every developer: Developer {
+    cash = before.cash(developer) + rents_due(before.deeds, developer, board.sites)
+    is_called_in(board, developer, cash, before.debt(developer))
+  }
+}
+
+// Adds the year's interest to a developer's debt, and calls in what's above their limit.
+pub fn call_in(edit board: Board, developer: Developer) {
+  spec before = old board.ledger
+  claim is_called_in(board, developer, before.cash(developer), before.debt(developer))
+
+  // Only someone with no cash left is still short.
+  claim board.ledger.debt(developer) <= limit_of(board, developer)
+    or board.ledger.cash(developer) == 0
+
+  board.ledger.add_interest(developer, interest_on(board.ledger.debt(developer)))
+  board.ledger.pay_back(developer, min(excess_debt(board, developer), board.ledger.cash(developer)))
 }

@@ -44,3 +44,21 @@ test "losing a building can leave you over your limit, with nothing left to borr
   board.ledger.set_building(plot("C4"), none)
   expect unused_credit(board, :you) == 0 and board.ledger.debt(:you) == 162
 }
+
+expect [0, 1, 3, 4, 10, 11, 89].map(debt => interest_on(debt)) == [0, 1, 1, 2, 3, 4, 27]
+
+// Your limit is $102k, and a debt of $100k grows to $130k.
+test "the bank calls in just what's over the limit, or all your cash if that's less" {
+  (borrowed, cash, expected) = each(
+    (78, 50, (50, 102)),
+    (79, 50, (49, 102)),
+    (100, 28, (0, 102)),
+    (100, 27, (0, 103)),
+    (100, 0, (0, 130)),
+  )
+  var board = ramp_board()
+  borrow(edit board, :you, borrowed)
+  board.ledger.charge(:you, board.ledger.cash(:you) - cash)
+  call_in(edit board, :you)
+  expect (board.ledger.cash(:you), board.ledger.debt(:you)) == expected
+}

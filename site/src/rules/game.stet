@@ -3,7 +3,7 @@ import json { Json }
 import ../land/crater { Crater, Outlet }
 import ../land/plots
 import ./auction { Bid, Lot }
-import ./bank { has_lent, may_borrow, may_repay }
+import ./bank { has_closed_the_year, has_lent, may_borrow, may_repay }
 import ./bidding { Envelope, Outcome, are_fair, has_fair_lots, only_lots_change_hands }
 import ./board { Board }
 import ./forecast { Forecast }
@@ -235,7 +235,7 @@ pub fn Game.play(edit self, move: Move) {
   }
 
   claim if succeeds and move is :open_bids { @has_held_auction(old @board, old @envelope) }
-  claim if succeeds and move is :rain { @board.has_paid_rents(old @board.ledger) }
+  claim if succeeds and move is :rain { has_closed_the_year(@board, old @board.ledger) }
 
   // The rivals are held to the same rules, since these are the only ways to change the ledger.
   claim never uses Ledger.sell except [bidding.open_bids]
@@ -243,7 +243,8 @@ pub fn Game.play(edit self, move: Move) {
   claim never uses Ledger.set_building except [Work.carry_out]
   claim never uses Ledger.collect_rents except [Board.pass_year]
   claim never uses Ledger.lend except [bank.borrow]
-  claim never uses Ledger.pay_back except [bank.repay]
+  claim never uses Ledger.pay_back except [bank.repay, bank.call_in]
+  claim never uses Ledger.add_interest except [bank.call_in]
   claim never uses Ledger.new
 
   @check_turn(move)
@@ -308,9 +309,11 @@ spec fn leaves_you_alone(before: Ledger, after: Ledger) -> Bool {
 
 fn Game.rain(edit self) {
   proved require @phase == :building
-  claim @board.has_paid_rents(old @board.ledger)
+  claim has_closed_the_year(@board, old @board.ledger)
 
   @board.pass_year(weather.rain_in(@crater_number, @board.history.size), @outlet.rainfall)
+  for developer in Developer.all { bank.call_in(edit @board, developer) }
+
   @phase = if @board.rainfall == @outlet.rainfall { :over } else { :bidding }
   if @phase == :bidding { bidding.call_rivals_lots(edit @board) }
 }

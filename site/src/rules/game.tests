@@ -65,6 +65,15 @@ test "loans are made and repaid while bidding or building, but not from cash tha
   expect game.board.ledger.debt(:you) == 35
 }
 
+test "after each rain, the bank adds interest and calls in what's over the new limit" {
+  var game = Game(Crater(1))
+  game.play(:borrow(89))
+  for expected in [(338, 89), (222, 0)] {
+    for move in [Move.open_bids, Move.rain] { game.play(move) }
+    expect (game.free_cash(), game.board.ledger.debt(:you)) == expected
+  }
+}
+
 test "a game without a bank makes no loans" {
   var game = Game(Crater(1), has_bank: false)
   expect game.play(each(Move.borrow(1), Move.repay(1))) fails Refusal.no_bank

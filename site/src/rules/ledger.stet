@@ -21,7 +21,7 @@ pub type Ledger { pub readonly deeds: Map<Size, Deed>, balances: List<Int>, debt
   claim every method except [sell, charge, collect_rents, lend, pay_back] {
     @balances == old @balances
   }
-  claim every method except [lend, pay_back] { @debts == old @debts }
+  claim every method except [lend, pay_back, add_interest] { @debts == old @debts }
   claim every method except [sell, set_building] { identical(@deeds, old @deeds) }
 
 pub fn Ledger.new(cash_each: Size) -> Ledger {
@@ -88,6 +88,12 @@ pub fn Ledger.pay_back(edit self, developer: Developer, amount: Int) {
 
   @balances[Int(developer)] -= amount
   @debts[Int(developer)] -= amount
+}
+
+pub fn Ledger.add_interest(edit self, developer: Developer, amount: Int) {
+  require amount >= 0
+
+  @debts[Int(developer)] += amount
 }
 
 pub fn Ledger.set_building(edit self, plot: Size, building: Building?) {
