@@ -5,7 +5,7 @@ import ./rules/bank { excess_debt, interest_on }
 import ./rules/board { Board }
 import ./rules/forecast { Outlook }
 import ./rules/ledger { Developer }
-import ./words { listed, money }
+import ./words { listed, money, whom }
 
 pub data News { headline: Text, lines: List<Text> }
 
@@ -16,6 +16,7 @@ pub fn News.new(before: Board, after: Board) -> News {
   ]
   lines += Developer.all.filter_map(developer => losses(developer, before, after))
   lines += bank_statement(before, after)
+  lines += Developer.all.filter_map(developer => seized_from(developer, after))
   lines += after.chart.joining_saddles().filter_map(it => change_at(it.pass, before, after))
   if is_one_lake(after) and not is_one_lake(before) { lines.push("It’s all one lake now.") }
 
@@ -62,6 +63,12 @@ fn bank_statement(before: Board, after: Board) -> List<Text> {
   }
 
   lines
+}
+
+fn seized_from(developer: Developer, board: Board) -> Text? {
+  seized = board.lots.filter(lot => lot.is_seized() and board.ledger.owner(lot.plot) == developer)
+  if seized.is_empty() { return none }
+  "The bank seized {listed(seized.map(lot => plots.all[lot.plot].name))} from {whom(developer)}."
 }
 
 fn is_one_lake(board: Board) -> Bool {

@@ -3,8 +3,11 @@ import ./ledger { Developer }
 
 pub const bids_a_year = 3
 
-// `caller` put the plot up for auction, either to buy it or to sell it.
-pub data Lot { key plot: Size, reserve: Int, caller: Developer }
+// `caller` put the plot up for auction, either to buy it or to sell it. If no developer did, the
+// bank has seized it.
+pub data Lot { key plot: Size, reserve: Int, caller: Developer? }
+
+pub fn Lot.is_seized(self) -> Bool { @caller is none }
 
 pub data Bid { bidder: Developer, plot: Size, amount: Int }
 

@@ -120,3 +120,8 @@ pub fn call_in(edit board: Board, developer: Developer) {
   board.ledger.add_interest(developer, interest_on(board.ledger.debt(developer)))
   board.ledger.pay_back(developer, min(excess_debt(board, developer), board.ledger.cash(developer)))
 }
+
+// The price of a seized plot, which its owner has just been paid, goes toward their debt.
+pub fn take_proceeds(edit board: Board, owner: Developer, price: Int) {
+  board.ledger.pay_back(owner, min(price, board.ledger.debt(owner)))
+}

@@ -1,9 +1,11 @@
 // A year's auction, from the player's first bid to the last sale.
 import ./auction { Bid, Lot, Sale, bids_a_year, decide }
+import ./bank { limit_of }
 import ./board { Board }
 import ./ledger { Developer, Ledger }
 import ./refusal { Refusal }
 import ./rivals { Rival }
+import ./seizure { is_seized_from, seizures }
 import ./works { check_usable }
 
 // The player's sealed bids. They're kept off the board, so that no rival can read them.
@@ -17,7 +19,8 @@ pub fn Envelope.count(self) -> Int { @amounts.size }
 
 pub fn Envelope.total(self) -> Int { @amounts.values().sum() }
 
-// No plot is up for auction twice, under water, for nothing, or against its owner's will.
+// No plot is up for auction twice, under water or for nothing. Only the bank can put one there
+// against its owner's will.
 pub spec fn has_fair_lots(board: Board) -> Bool {
   (every lot in board.lots { is_fair_lot(lot, board) }) and every later, lot in board.lots {
     every earlier in 0..later { board.lots[earlier].plot != lot.plot }
@@ -28,7 +31,7 @@ spec fn is_fair_lot(lot: Lot, board: Board) -> Bool {
   owner = board.ledger.owner(lot.plot)
   lot.reserve > 0
     and board.sites.get(lot.plot)?.zone != :flooded
-    and (owner is none or owner == lot.caller)
+    and if lot.is_seized() { owner is not none } else { owner is none or owner == lot.caller }
 }
 
 // The player has at most three bids, and can pay for them all. Each is for a plot that's up for
@@ -86,7 +89,10 @@ pub fn Envelope.withdraw(edit self, edit board: Board, plot: Size) {
   proved require has_fair_lots(board) and @is_valid(board)
   claim has_fair_lots(board) and @is_valid(board)
 
-  if not @amounts.has(plot) and board.lot(plot)?.caller != :you { fail Refusal.nothing_to_withdraw }
+  if not @amounts.has(plot) and board.lot(plot)?.caller != :you {
+    fail if board.is_seized(plot) { Refusal.seized } else { Refusal.nothing_to_withdraw }
+  }
+
   @amounts.retain((other, _) => other != plot)
   board.lots.retain(lot => lot.plot != plot or lot.caller != :you)
 }
@@ -97,11 +103,23 @@ pub fn offer(edit board: Board, plot: Size, reserve: Int) {
   board.lots.push(Lot { plot, reserve, caller: :you })
 }
 
-pub fn call_rivals_lots(edit board: Board) {
+// Each seized lot is from a developer who owes more than their limit.
+pub spec fn seizes_only_from_the_short(board: Board) -> Bool {
+  every lot in board.lots {
+    not lot.is_seized()
+      or (board.ledger.owner(lot.plot) is some(owner)
+        and is_seized_from(lot, board, owner)
+        and board.ledger.debt(owner) > limit_of(board, owner))
+  }
+}
+
+// A year's auction begins with what the bank has seized, and then the rivals' lots.
+pub fn call_lots(edit board: Board) {
   proved require board.lots.is_empty()
-  claim has_fair_lots(board)
+  claim has_fair_lots(board) and seizes_only_from_the_short(board)
   claim every lot in board.lots { lot.caller != :you }
 
+  for developer in Developer.all { board.lots += seizures(board, developer) }
   for rival in Rival.all {
     if rival.nomination(board) is some(lot) { board.lots.push(lot) }
     if rival.offer(board) is some(lot) { board.lots.push(lot) }
@@ -140,8 +158,27 @@ pub spec fn Outcome.proceeds(self, developer: Developer) -> Int {
   if developer == sale.buyer { -sale.price } else if @seller == developer { sale.price } else { 0 }
 }
 
-// Each plot that was sold has gone to its buyer, and its price to its seller. No other plot or
-// money has changed hands.
+// What this lot fetched, if the bank had seized it from this developer.
+spec fn Outcome.forced_price(self, developer: Developer) -> Int {
+  if @lot.is_seized() and @seller == developer { @sale?.price else 0 } else { 0 }
+}
+
+// The developer has paid for what they bought and been paid for what they sold, except that the
+// price of a seized plot has gone toward their debt first.
+pub spec fn has_settled_up(
+  developer: Developer,
+  outcomes: [Outcome],
+  before: Ledger,
+  after: Ledger,
+) -> Bool {
+  paid_off = min(before.debt(developer), outcomes.sum(it => it.forced_price(developer)))
+  after.debt(developer) == before.debt(developer) - paid_off
+    and after.cash(developer)
+      == before.cash(developer) + outcomes.sum(it => it.proceeds(developer)) - paid_off
+}
+
+// Each plot that was sold has gone to its buyer, and its price to its seller or their debt. No
+// other plot or money has changed hands.
 pub spec fn is_settled(outcomes: [Outcome], before: Ledger, after: Ledger) -> Bool {
   (every outcome in outcomes {
     after.owner(outcome.lot.plot) == (outcome.sale?.buyer else outcome.seller)
@@ -151,18 +188,18 @@ pub spec fn is_settled(outcomes: [Outcome], before: Ledger, after: Ledger) -> Bo
         or any outcome in outcomes { outcome.lot.plot == plot }
     })
     and (every plot: Size { after.building(plot) == before.building(plot) })
-    and every developer: Developer {
-      after.cash(developer) == before.cash(developer) + outcomes.sum(it => it.proceeds(developer))
-    }
+    and every developer: Developer { has_settled_up(developer, outcomes, before, after) }
 }
 
-// A plot changes hands only if it's dry and up for auction, and any owner put it there.
+// A plot changes hands only if it's dry and up for auction, and any owner put it there or had it
+// seized.
 pub spec fn only_lots_change_hands(before: Board, after: Ledger) -> Bool {
   every plot: Size {
     owner = before.ledger.owner(plot)
     after.owner(plot) == owner
-      or (before.sites.get(plot)?.zone != :flooded
-        and any lot in before.lots { lot.plot == plot and (owner is none or owner == lot.caller) })
+      or (before.sites.get(plot)?.zone != :flooded and any lot in before.lots {
+        lot.plot == plot and (owner is none or owner == lot.caller or lot.is_seized())
+      })
   }
 }
 
@@ -189,8 +226,14 @@ pub fn open_bids(edit board: Board, envelope: Envelope) -> List<Outcome> {
 
     bids += theirs.filter(bid => bid.plot == lot.plot)
     sale = decide(lot.reserve, bids)
-    outcomes.push(Outcome { lot, seller: board.ledger.owner(lot.plot), bids, sale })
-    if sale is some(sold) { board.ledger.sell(lot.plot, sold.buyer, sold.price) }
+    seller = board.ledger.owner(lot.plot)
+    outcomes.push(Outcome { lot, seller, bids, sale })
+    if sale is some(sold) {
+      board.ledger.sell(lot.plot, sold.buyer, sold.price)
+      if lot.is_seized() and seller is some(owner) {
+        bank.take_proceeds(edit board, owner, sold.price)
+      }
+    }
   }
 
   outcomes

@@ -58,6 +58,8 @@ pub fn Board.height(self, plot: Size) -> Int { @chart.grounds[plot].height }
 
 pub fn Board.lot(self, plot: Size) -> Lot? { @lots.first_where(lot => lot.plot == plot) }
 
+pub fn Board.is_seized(self, plot: Size) -> Bool { @lot(plot) is some(lot) and lot.is_seized() }
+
 pub fn Board.rent(self, plot: Size) -> Int { @ledger.rent(plot, @sites) }
 
 pub fn Board.dry_plots_of(self, developer: Developer) -> List<Size> {

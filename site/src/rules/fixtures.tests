@@ -5,6 +5,7 @@ import ../land/lakes { Pass }
 import ../land/lattice { Position }
 import ../land/plots
 import ./board { Board }
+import ./game { Move }
 
 pub fn plot(name: Str) -> Size { plots.named(name) else panic("there's no such plot") }
 
@@ -31,4 +32,13 @@ pub fn ramp_board() -> Board {
   for name in ["C4", "C5", "E6"] { board.ledger.sell(plot(name), :you, 0) }
   board.ledger.sell(plot("D5"), :ark, 0)
   board
+}
+
+// In crater 1, you buy three plots, and borrow all you can to build on them. It's just before the
+// first rain.
+pub fn overbuilding() -> List<Move> {
+  ["D4", "J13", "Q2"].map(name => Move.bid(plot(name), 50)) + [
+    :open_bids, :work(:build(plot("D4"), :hotel)), :borrow(211), :work(:build(plot("J13"), :hotel)),
+    :work(:build(plot("Q2"), :bathhouse)),
+  ]
 }

@@ -4,7 +4,10 @@ import ../land/crater { Crater, Outlet }
 import ../land/plots
 import ./auction { Bid, Lot }
 import ./bank { has_closed_the_year, has_lent, may_borrow, may_repay }
-import ./bidding { Envelope, Outcome, are_fair, has_fair_lots, only_lots_change_hands }
+import ./bidding {
+  Envelope, Outcome, are_fair, has_fair_lots, has_settled_up, only_lots_change_hands,
+  seizes_only_from_the_short,
+}
 import ./board { Board }
 import ./forecast { Forecast }
 import ./ledger { Developer, Ledger }
@@ -73,7 +76,7 @@ fn Game.starting_from(take board: Board, outlet: Outlet, crater_number: Int) -> 
   require board.rainfall < outlet.rainfall
   proved require board.lots.is_empty() and outlet.drains(board.chart.value)
 
-  bidding.call_rivals_lots(edit board)
+  bidding.call_lots(edit board)
   Game { crater_number, board, outlet }
 }
 
@@ -156,7 +159,7 @@ spec fn Move.bid_after(self, plot: Size, before: Envelope) -> Int? {
   }
 }
 
-// A plot's lot, after any move but the rain, which has the rivals call new ones.
+// A plot's lot, after any move but the rain, after which new ones are called.
 spec fn Move.lot_after(self, plot: Size, before: Board) -> Lot? {
   match self {
     :bid(wanted, _) if wanted == plot => before.lot(plot)
@@ -169,13 +172,13 @@ spec fn Move.lot_after(self, plot: Size, before: Board) -> Lot? {
 }
 
 // The bids have been opened, and the rivals have then done their building, which changes no owner
-// and leaves your cash and your buildings alone.
+// and leaves your money and your buildings alone.
 spec fn Game.has_held_auction(self, before: Board, envelope: Envelope) -> Bool {
   ledger = @board.ledger
   are_fair(@outcomes, before, envelope)
     and only_lots_change_hands(before, ledger)
     and (every it in @outcomes { ledger.owner(it.lot.plot) == (it.sale?.buyer else it.seller) })
-    and ledger.cash(:you) == before.ledger.cash(:you) + @outcomes.sum(it => it.proceeds(:you))
+    and has_settled_up(:you, @outcomes, before.ledger, ledger)
     and every plot: Size {
       ledger.owner(plot) != :you or ledger.building(plot) == before.ledger.building(plot)
     }
@@ -225,6 +228,10 @@ pub fn Game.play(edit self, move: Move) {
     every lot in @board.lots { lot.caller != :you }
   }
 
+  // No other move adds a seized lot, so a plot is auctioned against its owner's will only if that
+  // year's call left them short.
+  claim if succeeds and move is :rain { seizes_only_from_the_short(@board) }
+
   claim if succeeds and move is :work(work) { work.is_done(old @board, @board.ledger, :you) }
   claim if succeeds and move is :borrow(amount) {
     has_lent(old @board.ledger, @board.ledger, :you, amount)
@@ -243,7 +250,7 @@ pub fn Game.play(edit self, move: Move) {
   claim never uses Ledger.set_building except [Work.carry_out]
   claim never uses Ledger.collect_rents except [Board.pass_year]
   claim never uses Ledger.lend except [bank.borrow]
-  claim never uses Ledger.pay_back except [bank.repay, bank.call_in]
+  claim never uses Ledger.pay_back except [bank.repay, bank.call_in, bank.take_proceeds]
   claim never uses Ledger.add_interest except [bank.call_in]
   claim never uses Ledger.new
 
@@ -301,10 +308,12 @@ fn do_rivals_work(edit board: Board) {
 }
 
 spec fn leaves_you_alone(before: Ledger, after: Ledger) -> Bool {
-  after.cash(:you) == before.cash(:you) and every plot: Size {
-    after.owner(plot) == before.owner(plot)
-      and (before.owner(plot) != :you or after.building(plot) == before.building(plot))
-  }
+  after.cash(:you) == before.cash(:you)
+    and after.debt(:you) == before.debt(:you)
+    and every plot: Size {
+      after.owner(plot) == before.owner(plot)
+        and (before.owner(plot) != :you or after.building(plot) == before.building(plot))
+    }
 }
 
 fn Game.rain(edit self) {
@@ -315,5 +324,5 @@ fn Game.rain(edit self) {
   for developer in Developer.all { bank.call_in(edit @board, developer) }
 
   @phase = if @board.rainfall == @outlet.rainfall { :over } else { :bidding }
-  if @phase == :bidding { bidding.call_rivals_lots(edit @board) }
+  if @phase == :bidding { bidding.call_lots(edit @board) }
 }

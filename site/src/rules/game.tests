@@ -1,7 +1,7 @@
 import random
 import ../land/chart { highest_possible }
 import ./buildings { Building }
-import ./fixtures { plot, ramp_board }
+import ./fixtures { overbuilding, plot, ramp_board }
 import ./record { CraterNumber, Record, replay }
 
 fn ramp_game(brim: Int = 700, crater_number: Int = 1) -> Game {
@@ -72,6 +72,47 @@ test "after each rain, the bank adds interest and calls in what's over the new l
     for move in [Move.open_bids, Move.rain] { game.play(move) }
     expect (game.free_cash(), game.board.ledger.debt(:you)) == expected
   }
+}
+
+fn cash_and_debt(game: Game, developer: Developer) -> (Int, Int) {
+  (game.board.ledger.cash(developer), game.board.ledger.debt(developer))
+}
+
+test "a seized plot is still yours, but you can do nothing with it until it goes unsold" {
+  var game = replay(Crater(1), overbuilding() + [:rain, :open_bids, :rain], true)
+  (hotel, bathhouse) = (plot("J13"), plot("Q2"))
+  expect cash_and_debt(game, :you) == (0, 199) and game.board.ledger.owner(hotel) == :you
+  expect game.board.lots.filter(it => it.is_seized()).map(it => (it.plot, it.reserve))
+    == [(hotel, 74), (bathhouse, 29)]
+  for move in [Move.withdraw(hotel), Move.offer(hotel, 500), Move.work(:scrap(hotel))] {
+    expect game.play(move) fails Refusal.seized
+  }
+
+  expect game.play(:bid(hotel, 74)) fails Refusal.already_yours
+  expect game.play(:borrow(1)) fails Refusal.over_limit
+
+  game.play(:open_bids)
+  expect game.board.ledger.owner(hotel) == :ark and cash_and_debt(game, :you) == (0, 104)
+  game.play(:work(:scrap(bathhouse)))
+}
+
+test "you can bid for a rival's seized plot, and its price pays their debt before it pays them" {
+  (debt, expected) = each((11, (6, 0)), (17, (0, 0)), (40, (0, 23)))
+  var board = ramp_board()
+  board.ledger.sell(plot("D5"), :you, 0)
+  board.ledger.sell(plot("S1"), :ark, 0)
+  board.ledger.set_building(plot("S1"), :vineyard)
+  board.ledger.charge(:ark, 300)
+  board.ledger.add_interest(:ark, debt)
+  var game = Game.starting_from(board, Outlet { gap: 0, point: 0, height: 700, rainfall: 700 }, 1)
+  game.play(:bid(plot("S1"), 30))
+  game.play(:withdraw(plot("S1")))
+  expect game.board.is_seized(plot("S1"))
+
+  game.play(:bid(plot("S1"), 30))
+  game.play(:open_bids)
+  expect game.board.ledger.owner(plot("S1")) == :you and game.free_cash() == 300 - 17
+  expect cash_and_debt(game, :ark) == expected
 }
 
 test "a game without a bank makes no loans" {
@@ -149,7 +190,8 @@ test "in a whole game, land changes hands only at auction, and only dry building
     game.play(move) catch _ { continue }
     expect game.free_cash() >= 0
     for owned, deed in before.ledger.deeds {
-      was_auctioned = move is :open_bids and before.lot(owned)?.caller == deed.owner
+      was_auctioned =
+        move is :open_bids and (before.lot(owned)?.caller == deed.owner or before.is_seized(owned))
       expect was_auctioned or game.board.ledger.owner(owned) == deed.owner
 
       stake = plots.all[owned].stake

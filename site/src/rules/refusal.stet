@@ -20,5 +20,6 @@ pub table Refusal     | message: Str {
   no_bank             | "This game has no bank."
   no_amount           | "The least is $1k."
   over_limit          | "That would take you over your credit limit."
+  seized              | "The bank has seized that plot."
   more_than_owed      | "That’s more than you owe."
 }

@@ -49,11 +49,14 @@ pub fn Rival.offer(self, board: Board) -> Lot? {
       and lot.reserve > 0
       and board.ledger.owner(lot.plot) == @developer
       and not board.is_flooded(lot.plot)
+      and board.lot(lot.plot) is none
   }
 
   forecast = Forecast(board, @outlook)
   doomed = try board.dry_plots_of(@developer).first_where(plot => {
-    board.ledger.building(plot) is not none and forecast.years_until(plot, :flooded) == 2
+    board.ledger.building(plot) is not none
+      and board.lot(plot) is none
+      and forecast.years_until(plot, :flooded) == 2
   })
 
   Lot { plot: doomed, reserve: value_of(doomed, board, forecast) + 1, caller: @developer }

@@ -29,3 +29,15 @@ test "a rival keeps to three bids, and to its cash" {
   bids = Rival.dunes.bids(board)
   expect bids.size <= 3 and bids.sum(it => it.amount) <= board.ledger.cash(:dunes)
 }
+
+test "a rival doesn't offer a plot that the bank has seized" {
+  var board = ramp_board()
+  for name in ["C6", "C7"] {
+    board.ledger.sell(plot(name), :lately, 0)
+    board.ledger.set_building(plot(name), :bathhouse)
+  }
+
+  expect Rival.lately.offer(board)?.plot == plot("C6")
+  board.lots = [Lot { plot: plot("C6"), reserve: 44, caller: none }]
+  expect Rival.lately.offer(board)?.plot == plot("C7")
+}

@@ -136,6 +136,7 @@ pub proof fn work_never_pays(work: Work, board: Board, developer: Developer) {
 pub fn check_usable(board: Board, developer: Developer, plot: Size) {
   if board.ledger.owner(plot) != developer { fail Refusal.not_yours }
   if board.is_flooded(plot) { fail Refusal.flooded }
+  if board.is_seized(plot) { fail Refusal.seized }
   if board.lot(plot) is not none { fail Refusal.at_auction }
 }
 

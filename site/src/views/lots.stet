@@ -2,14 +2,15 @@
 import ../land/plots
 import ../rules/auction { Lot }
 import ../rules/bidding { Outcome }
+import ../rules/ledger { Developer }
 import ../session
-import ../words { money }
+import ../words { money, whom }
 import ./parts { Badge }
 
-fn origin(lot: Lot) -> Text {
-  is_sale = session.game.board.ledger.owner(lot.plot) is not none
-  who = if lot.caller == :you { "you" } else { lot.caller.label }
-  "{if is_sale { "Offered" } else { "Wanted" }} by {who}"
+fn origin(lot: Lot, owner: Developer?) -> Text {
+  caller = lot.caller
+    else return "Seized by the bank from {whom(owner else panic("the bank seizes only owned land"))}"
+  "{if owner is none { "Wanted" } else { "Offered" }} by {whom(caller)}"
 }
 
 pub view Lots() {
@@ -20,7 +21,7 @@ pub view Lots() {
           <Badge developer={lot.caller}/>
           <span>
             <b>"{plots.all[lot.plot].name} · {session.game.board.sites[lot.plot].zone.label}"</b>
-            <small>{origin(lot)}</small>
+            <small>{origin(lot, session.game.board.ledger.owner(lot.plot))}</small>
           </span>
           if session.game.envelope.amount(lot.plot) is some(amount) {
             <strong class="figure yours">"You bid {money(amount)}"</strong>
@@ -38,7 +39,7 @@ fn headline(outcome: Outcome) -> Text {
   name = plots.all[outcome.lot.plot].name
   sale = outcome.sale else return "{name} went unsold"
   seller = outcome.seller else return "{sale.buyer.label} bought {name}"
-  "{sale.buyer.label} bought {name} from {if seller == :you { "you" } else { seller.label }}"
+  "{sale.buyer.label} bought {name} from {whom(seller)}"
 }
 
 fn list_bids(outcome: Outcome) -> Text {
@@ -55,7 +56,11 @@ pub view Results() {
       <li>
         <button class="plain" on.click={session.select(outcome.lot.plot)}>
           <Badge developer={outcome.sale?.buyer else outcome.lot.caller}/>
-          <span><b>{headline(outcome)}</b><small>{list_bids(outcome)}</small></span>
+          <span>
+            <b>{headline(outcome)}</b>
+            if outcome.lot.is_seized() { <small>{origin(outcome.lot, outcome.seller)}</small> }
+            <small>{list_bids(outcome)}</small>
+          </span>
           if outcome.sale is some(sale) { <strong class="figure">{money(sale.price)}</strong> }
         </button>
       </li>

@@ -1,5 +1,6 @@
 import test_tabs { css }
-import ./player { after_passing, with_bathhouse }
+import ../rules/fixtures { overbuilding }
+import ./player { after_passing, cash, pick, rain, with_bathhouse, with_save }
 
 with test_tabs
 
@@ -23,4 +24,31 @@ test "every row of every list starts at its left edge, on any screen" {
 
     tab.click(step)
   }
+}
+
+test "the news, the lots, a card and the results all tell of a seizure" {
+  set_time_limit(120s)
+  tab = with_save(1, overbuilding() + [:rain, :open_bids])
+  rain(tab)
+  expect tab.has_text(
+    css(".news"),
+    "The bank added $72k in interest to your debt. It called in $111k. With no cash left, you were $160k short. The bank seized J13 and Q2 from you.",
+  )
+  expect cash(tab) == "$0k" and tab.texts(css(".standings .figure"))[3] == "−$120k"
+  expect tab.texts(css(".lots b"))[..2] == ["J13 · Lake view", "Q2 · Inland"]
+  expect tab.texts(css(".lots small"))[..2] == ["Seized by the bank from you"; 2]
+  expect tab.texts(css(".lots .figure"))[..2] == ["from $74k", "from $29k"]
+
+  pick(tab, "J13")
+  expect tab.has_text(css(".plot-card"), "Seized by the bank. It’s up for auction from $74k")
+  expect tab.count(css(".plot-card button")) == 1 and tab.is_visible("Close")
+
+  tab.click("Open the bids")
+  expect tab.texts(css(".results b"))[..2] == ["Noa Ark bought J13 from you", "Q2 went unsold"]
+  expect tab.texts(css(".results b + small"))[..2] == ["Seized by the bank from you"; 2]
+  expect tab.texts(css(".results .figure"))[0] == "$95k" and cash(tab) == "$0k"
+
+  pick(tab, "Q2")
+  tab.click("Scrap Bathhouse for $24k")
+  expect cash(tab) == "$24k"
 }

@@ -4,7 +4,7 @@ import ../news { News }
 import ../rules/ledger { Developer }
 import ../sprites { Shape }
 
-pub view Badge(developer: Developer) {
+pub view Badge(developer: Developer?) {
   <span class="initial" style.background-color={color_of(developer)} aria-hidden="true">
     {initial_of(developer)}
   </span>

@@ -11,6 +11,11 @@ pub view Trade(plot: Size) {
     if @owner is none {
       <p class="muted">"You can bid for it next year, if it’s still dry."</p>
     }
+  } else if @owner == :you and session.game.board.is_seized(plot) {
+    <p class="seized">
+      <b class="danger">"Seized by the bank. "</b>
+      "It’s up for auction from {money(session.game.board.reserve(plot))}, and is yours to use again if it goes unsold."
+    </p>
   } else if @owner == :you {
     <OfferForm plot={plot}/>
   } else if @owner is none or session.game.board.lot(plot) is not none {
