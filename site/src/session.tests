@@ -1,5 +1,6 @@
 import json
 import test_tabs { css, open_tab, wait }
+import ./rules/fixtures { plot }
 import ./views/player {
   bid, cash, center_of, color_at, pass_years, pick, rain, saved_record, with_save,
 }
@@ -162,6 +163,25 @@ test "a save from an earlier version plays out as it did then" {
   expect tab.texts(css(".desk h2")) == ["Year 29 The lake is full"]
   expect tab.texts(css(".standings :is(b, .figure)")).join(" ")
     == "Noa Ark $24,113k Sunny Dunes $6,228k Max Lately $3,480k You $345k"
+}
+
+test "a game that was saved before the bank plays on without it, for the rivals too" {
+  set_time_limit(180s)
+  opening = `{"bid":[`
+    + "{plot("Q2")}"
+    + `,100]},"open_bids",{"work":{"build":[`
+    + "{plot("Q2")}"
+    + `,"bathhouse"]}}`
+  tab = open_tab("/")
+  tab.store(:local, "lakefront", `{"crater":1,"moves":[` + opening + `,"rain","open_bids","rain"]}`)
+  tab.reload()
+  expect tab.texts(css(".desk h2")) == ["Year 3 Bid for land"]
+
+  pass_years(tab, 7)
+  tab.reload()
+  pass_years(tab, 7)
+  standings = tab.texts(css(".standings :is(b, .figure)"))
+  expect standings[..2] == ["Max Lately", "$4,371k"] and standings[6..] == ["You", "$680k"]
 }
 
 test "every new game has the bank, and a game that was saved without one never gets it" {

@@ -301,10 +301,24 @@ fn do_rivals_work(edit board: Board) {
   claim leaves_you_alone(old board.ledger, board.ledger)
 
   for rival in Rival.all {
-    while rival.next_work(board) is some(work) {
-      work.carry_out(edit board, rival.developer) catch _ { panic("a rival broke a rule") }
-    }
+    work_on_credit(edit board, rival) catch _ { panic("a rival broke a rule") }
   }
+}
+
+// A rival borrows just what it lacks for each work, and afterward repays all that it can.
+fn work_on_credit(edit board: Board, rival: Rival) {
+  claim leaves_you_alone(old board.ledger, board.ledger)
+  claim fails or board.ledger.cash(rival.developer) == 0 or board.ledger.debt(rival.developer) == 0
+
+  developer = rival.developer
+  while rival.next_work(board) is some(work) {
+    lacking = work.price(board, developer) - board.ledger.cash(developer)
+    if lacking > 0 { bank.borrow(edit board, developer, lacking) }
+    work.carry_out(edit board, developer)
+  }
+
+  spare = min(board.ledger.cash(developer), board.ledger.debt(developer))
+  if spare > 0 { bank.repay(edit board, developer, spare, 0) }
 }
 
 spec fn leaves_you_alone(before: Ledger, after: Ledger) -> Bool {

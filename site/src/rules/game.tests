@@ -115,6 +115,41 @@ test "you can bid for a rival's seized plot, and its price pays their debt befor
   expect cash_and_debt(game, :ark) == expected
 }
 
+test "rivals borrow only once their cash runs out, and pay the same interest" {
+  var game = Game(Crater(1))
+  for _ in 0..8 {
+    game.play(if game.phase == :bidding { :open_bids } else { :rain })
+    expect Developer.all.all(it => game.board.ledger.debt(it) == 0)
+  }
+
+  game.play(:open_bids)
+  expect cash_and_debt(game, :dunes) == (0, 234) and cash_and_debt(game, :lately) == (0, 85)
+
+  game.play(:rain)
+  expect Developer.all.map(it => game.board.ledger.debt(it)) == [0, 0, 305, 111]
+}
+
+test "a loan just before the last rain costs its interest, and every debt comes off at the end" {
+  var game = Game(Crater(1))
+  for move in [
+    Move.bid(plot("Q2"), 100),
+    Move.open_bids,
+    Move.work(:build(plot("Q2"), :bathhouse)),
+  ] {
+    game.play(move)
+  }
+
+  for _ in 1..16 {
+    for move in [Move.rain, Move.open_bids] { game.play(move) }
+  }
+
+  for move in [Move.borrow(100), Move.rain] { game.play(move) }
+
+  expect game.phase == :over and cash_and_debt(game, :you) == (541, 108)
+  expect Developer.all.map(it => game.board.fortune(it).total()) == [650, 3384, 4074, 5694]
+  expect game.board.ledger.debt(:ark) == 232
+}
+
 test "a game without a bank makes no loans" {
   var game = Game(Crater(1), has_bank: false)
   expect game.play(each(Move.borrow(1), Move.repay(1))) fails Refusal.no_bank

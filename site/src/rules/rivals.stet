@@ -3,6 +3,7 @@
 import ../land/plots
 import ./appraisal { is_time_to_build, plot_value, profit_now, worth_owning, worth_standing }
 import ./auction { Bid, Lot, bids_a_year }
+import ./bank { unused_credit }
 import ./board { Board }
 import ./buildings { Building }
 import ./forecast { Forecast, Outlook }
@@ -100,12 +101,12 @@ pub fn Rival.bids(self, board: Board) -> List<Bid> {
 }
 
 // The next thing that this rival wants done before the rain. It hauls what it can, scraps what it
-// can't, and then builds.
+// can't, and then builds. It counts its unused credit as cash.
 pub fn Rival.next_work(self, board: Board) -> Work? {
   forecast = Forecast(board, @outlook)
   plans = board.dry_plots_of(@developer).flat_map(plot => @plans_for(plot, board, forecast))
-  cash = board.ledger.cash(@developer)
-  worthwhile = plans.filter(plan => plan.gain > 0.0 and plan.price <= cash)
+  means = board.ledger.cash(@developer) + unused_credit(board, @developer)
+  worthwhile = plans.filter(plan => plan.gain > 0.0 and plan.price <= means)
   worthwhile.max_by(plan => (urgency(plan.work), plan.gain.to_int_clamped()))?.work
 }
 

@@ -46,7 +46,7 @@ test "once the lake is full there's no warning, and the figures are final" {
   expect tab.texts(css(".cash > *")) == ["${424 + 39}k", "in cash"]
   expect tab.texts(css(".almanac h4"))[0] == "Final worth"
   standings = tab.texts(css(".standings :is(b, .figure)"))
-  expect standings[..2] == ["Max Lately", "$4,371k"] and standings[6..] == ["You", "$680k"]
+  expect standings[..2] == ["Max Lately", "$5,694k"] and standings[6..] == ["You", "$680k"]
 }
 
 // No move changes the water, so this says how long any game in the crater lasts and what it floods.
@@ -87,7 +87,7 @@ test "the last year's news is below the winner" {
   tab = with_bathhouse(8, "D4", 16)
   rain(tab)
   expect tab.is_visible("The water found Raven Gap at 70.0 m, and will rise no further.")
-  expect tab.texts(css(".news h3")) == ["Sunny Dunes wins", "An ordinary year: 81 cm"]
+  expect tab.texts(css(".news h3")) == ["Noa Ark wins", "An ordinary year: 81 cm"]
   expect tab.has_text(
     css(".verdict + .news"),
     "You collected no rent. You lost the bathhouse on D4.",
