@@ -176,12 +176,19 @@ test "a game that was saved before the bank plays on without it, for the rivals 
   tab.store(:local, "lakefront", `{"crater":1,"moves":[` + opening + `,"rain","open_bids","rain"]}`)
   tab.reload()
   expect tab.texts(css(".desk h2")) == ["Year 3 Bid for land"]
+  note = "This game was saved before the bank opened. A new game has a bank."
+  expect tab.is_visible(note) and not tab.is_visible("Bank")
 
   pass_years(tab, 7)
   tab.reload()
   pass_years(tab, 7)
   standings = tab.texts(css(".standings :is(b, .figure)"))
   expect standings[..2] == ["Max Lately", "$4,371k"] and standings[6..] == ["You", "$680k"]
+
+  tab.click("New game")
+  tab.type("Crater number", "1")
+  tab.click("Start")
+  expect tab.is_visible("Bank") and not tab.is_visible(note)
 }
 
 test "every new game has the bank, and a game that was saved without one never gets it" {

@@ -6,6 +6,7 @@ import ../rules/auction { bids_a_year }
 import ../session
 import ../words { money }
 import ./holdings { FloodWarning, Holdings }
+import ./loans { Loans }
 import ./lots { Lots, Results }
 import ./new_game
 import ./parts { Bulletin }
@@ -15,6 +16,7 @@ import ./verdict { Verdict }
 table Listing | label: Str {
   auction     | "Auction"
   land        | "Your land"
+  bank        | "Bank"
 }
 
 var listing = Listing.auction
@@ -29,7 +31,7 @@ fn measure(footer: HTMLElement) {
 
 // Each step begins with the auction's lots or its results in view.
 task show_auction {
-  restart on session.game.phase
+  restart on session.game.phase, session.game.board.has_bank
 
   @listing = :auction
 }
@@ -63,6 +65,11 @@ pub view Desk() {
     </header>
     <div class="papers" id="papers">
       if session.selected is some(plot) { <PlotCard key={plot} plot={plot}/> }
+      if not session.game.board.has_bank {
+        <small class="muted">
+          "This game was saved before the bank opened. A new game has a bank."
+        </small>
+      }
       if session.game.revealed_outlet() is some(outlet) {
         <Verdict board={session.game.board} outlet={outlet} news={session.news}/>
       } else {
@@ -122,7 +129,7 @@ view Lists() {
   <tabs.Tabs
     id="lists"
     aria-label="Lists"
-    items={Listing.all}
+    items={Listing.all.filter(it => it != :bank or session.game.board.has_bank)}
     selected={@listing}
     on.select={@listing = value}
   >
@@ -132,6 +139,7 @@ view Lists() {
     match @listing {
       :auction => if session.game.phase == :bidding { <Lots/> } else { <Results/> }
       :land => <Holdings/>
+      :bank => <Loans/>
     }
   </tabs.Panel>
 }

@@ -40,6 +40,14 @@ test "a press that bounces makes just one move, on every button that makes any" 
   pick(tab, "N4")
   expect fumble(tab, "Bid", slip) == 1
 
+  tab.click("Bank")
+  for (field, amount, button) in [
+    ("Amount to borrow", 20, "Borrow"), ("Amount to repay", 5, "Repay"),
+  ] {
+    tab.type(field, "{amount}")
+    expect (button, fumble(tab, button, slip)) == (button, 1)
+  }
+
   pick(tab, "P6")
   for button in [
     "Scrap Bathhouse for $24k", "Build Bathhouse for $60k", "Haul To M3 for $18k",

@@ -60,6 +60,18 @@ pub fn bid(tab: BrowserTab, name: Str, amount: Int) {
   tab.click("Bid")
 }
 
+pub fn borrow(tab: BrowserTab, amount: Int) {
+  tab.click("Bank")
+  tab.type("Amount to borrow", "{amount}")
+  tab.click("Borrow")
+}
+
+pub fn repay(tab: BrowserTab, amount: Int) {
+  tab.click("Bank")
+  tab.type("Amount to repay", "{amount}")
+  tab.click("Repay")
+}
+
 pub fn cash(tab: BrowserTab) -> Text { tab.texts(css(".cash strong")).join("") }
 
 pub fn rain(tab: BrowserTab) {

@@ -84,7 +84,7 @@ view OfferForm(plot: Size) {
   }
 }
 
-view MoneyField(label: Str, edit amount: Int?) {
+pub view MoneyField(label: Str, edit amount: Int?) {
   <label>
     {label}
     <span class="input">
