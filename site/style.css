@@ -104,10 +104,13 @@ h1, h2, h3, p, ul, ol { margin: 0 }
 .earnings span { white-space: nowrap }
 h4 { margin: 0; color: var(--muted-foreground); font: 600 11px var(--font-sans); letter-spacing: 0.05em; text-transform: uppercase }
 .holdings { max-height: 420px }
-.holdings table, .accounts table { font-size: 13px }
-/* The columns fit a phone that's 320px wide, where a long date takes two lines of its row. */
-.holdings :is(th, td) { padding-inline: 2px }
-.holdings th button { margin-inline: -2px; padding-inline: 2px }
+.holdings table { font-size: 13px }
+.accounts table, .accounts th { font-size: 12px }
+/* The columns fit a phone that's 320px wide, where a long date or name takes two lines of its row. */
+:is(.holdings, .accounts) :is(th, td) { padding-inline: 2px }
+:is(.holdings, .accounts) th button { margin-inline: -2px; padding-inline: 2px }
+.accounts th button { gap: 0 }
+.accounts td:first-child { line-height: 1.15; white-space: normal }
 .holdings td:last-child { padding: 0 2px 0 6px; line-height: 1.15; white-space: normal }
 .flood-warning, .save-warning { padding: 7px 14px; background: #fde5c0; color: #6b3d00; font-size: 13px }
 

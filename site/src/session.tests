@@ -184,6 +184,7 @@ test "a game that was saved before the bank plays on without it, for the rivals 
   pass_years(tab, 7)
   standings = tab.texts(css(".standings :is(b, .figure)"))
   expect standings[..2] == ["Max Lately", "$4,371k"] and standings[6..] == ["You", "$680k"]
+  expect not tab.screen().lower_ascii().contains("debt")
 
   tab.click("New game")
   tab.type("Crater number", "1")

@@ -111,6 +111,17 @@ test "your worth is your cash, your land and three years' rent, until the land f
   expect tab.texts(css(".standings .figure"))[place] == "${250 + 26}k"
 }
 
+test "the standings show everyone's debt" {
+  set_time_limit(120s)
+  tab = after_passing(1, 4)
+  expect tab.texts(css(".standings .debt")) == ["$0k debt"; 4]
+
+  tab.click("Open the bids")
+  for (name, debt) in [("You", 0), ("Noa Ark", 0), ("Sunny Dunes", 234), ("Max Lately", 85)] {
+    expect tab.texts(in_row(name, css(".debt"))) == ["${debt}k debt"]
+  }
+}
+
 // M3 needs 298 cm more, which is five average years or four wet ones.
 test "looking ahead floods the map by the chosen outlook, until the next step" {
   tab = open_tab("/")

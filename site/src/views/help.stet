@@ -1,6 +1,7 @@
 // The rules, as the player reads them.
 import widgets/dialog
 import ../rules/auction { bids_a_year }
+import ../rules/bank { interest_percent }
 import ../rules/buildings { Building, closing_price, closing_years }
 import ../rules/sites { Site, Zone, highest_bank }
 import ../sprites
@@ -49,6 +50,18 @@ pub view Help(on.close) {
       for building in Building.all { <Terms building={building}/> }
     </ul>
     <p>
+      <b>"The bank "</b>
+      "lends up to half of what your dry land and buildings would count for if the water stopped "
+      "now. Borrow or repay in the Bank tab. After each rain it adds {interest_percent}% interest, "
+      "and calls in from your cash whatever you owe above your new limit."
+    </p>
+    <p>
+      <b>"If you’re still short, "</b>
+      "the bank seizes your most valuable plots for the next auction, each at the land office’s "
+      "price plus its building’s scrap value. You can’t use a seized plot unless it goes unsold. "
+      "Its price pays off your debt, and you get the rest. Your rivals borrow on the same terms."
+    </p>
+    <p>
       <b>"Your rivals "</b>
       "see only what you see. Noa Ark expects the wettest years to come again, "
       "Sunny Dunes the driest, and Max Lately the last three."
@@ -57,7 +70,8 @@ pub view Help(on.close) {
       <b>"The game ends "</b>
       "when the lake reaches the lowest of three gaps, whose true heights are hidden by cloud. "
       "Each plot on that shore then counts for {money(closing_price(:waterfront))}, "
-      "and each dry building for {closing_years} years of rent. The richest developer wins."
+      "and each dry building for {closing_years} years of rent. Debts come off, "
+      "and the richest developer wins."
     </p>
     <footer><button class="primary" on.click={on.close()}>"Back to the crater"</button></footer>
   </dialog.Dialog>

@@ -54,7 +54,7 @@ view Shore(board: Board) {
   </ul>
 }
 
-data Account { name: Text, cash: Int, property: Int, total: Int }
+data Account { name: Text, cash: Int, property: Int, debt: Int, total: Int }
 Account is fields.Fields
 
 fn account(board: Board, developer: Developer) -> Account {
@@ -63,6 +63,7 @@ fn account(board: Board, developer: Developer) -> Account {
     name: developer.label,
     cash: fortune.cash,
     property: fortune.property(),
+    debt: fortune.debt,
     total: fortune.total(),
   }
 }
@@ -73,8 +74,9 @@ view Accounts(board: Board) {
     column("name", "Name"),
     column("cash", "Cash", numeric: true),
     column("property", "Property", numeric: true),
+    column("debt", "Debt", numeric: true),
     column("total", "Total", numeric: true),
-  ]
+  ].filter(it => board.has_bank or it.field != "debt")
   live table = data_table.table(@rows, it => it.name, @columns, default_sort: "-total")
 
   <data_table.Table table={@table} label="Final accounts" cards={false} class="accounts">
@@ -83,6 +85,7 @@ view Accounts(board: Board) {
         "name" => "{row.name}"
         "cash" => "{money(row.cash)}"
         "property" => "{money(row.property)}"
+        "debt" => "{money(row.debt)}"
         else => <b>{money(row.total)}</b>
       }
     }

@@ -4,7 +4,7 @@ import ../land/lattice
 import ../land/plots
 import ../rules/game { Game }
 import ../rules/record { replay }
-import ./player { bid, color_at, pass_years, pick, rain, with_bathhouse }
+import ./player { bid, borrow, color_at, pass_years, pick, rain, with_bathhouse }
 
 with test_tabs
 
@@ -26,7 +26,7 @@ test "the game ends when the water finds the lowest gap, and shows who owns the 
   expect tab.texts(css(".shore .figure"))[place] == "1 plot"
 
   cells = tab.texts(css(".accounts td"))
-  expect cells[12..] == ["You", "${250 - 19 + 26}k", "$100k", "${250 - 19 + 26 + 100}k"]
+  expect cells[15..] == ["You", "${250 - 19 + 26}k", "$100k", "$0k", "${250 - 19 + 26 + 100}k"]
   expect tab.is_visible("{cells[0]} wins") and tab.texts(css(".standings b"))[0] == cells[0]
 }
 
@@ -47,6 +47,24 @@ test "once the lake is full there's no warning, and the figures are final" {
   expect tab.texts(css(".almanac h4"))[0] == "Final worth"
   standings = tab.texts(css(".standings :is(b, .figure)"))
   expect standings[..2] == ["Max Lately", "$5,694k"] and standings[6..] == ["You", "$680k"]
+}
+
+test "the final accounts take off everyone's debt, and fit any screen" {
+  set_time_limit(120s)
+  tab = with_bathhouse(1, "Q2", 16)
+  borrow(tab, 100)
+  rain(tab)
+  cells = tab.texts(css(".accounts td"))
+  rows = cells.chunks(5).list()
+  expect rows.map(row => "{row[0]} {row[4]}")
+    == ["Max Lately $5,694k", "Sunny Dunes $4,074k", "Noa Ark $3,384k", "You $650k"]
+  expect rows[2][3] == "$232k" and rows[3] == ["You", "$541k", "$217k", "$108k", "$650k"]
+  for width in [1280, 800, 390, 320] {
+    tab.resize(width, 800)
+    (table, desk) = (tab.bounding_box(css(".accounts table")), tab.bounding_box(css(".desk")))
+    expect table.x + table.width <= desk.x + desk.width
+    expect not tab.overflows_horizontally(css("html, .accounts :is(th, td)"))
+  }
 }
 
 // No move changes the water, so this says how long any game in the crater lasts and what it floods.
