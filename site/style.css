@@ -112,7 +112,8 @@ h4 { margin: 0; color: var(--muted-foreground); font: 600 11px var(--font-sans);
 .accounts th button { gap: 0 }
 .accounts td:first-child { line-height: 1.15; white-space: normal }
 .holdings td:last-child { padding: 0 2px 0 6px; line-height: 1.15; white-space: normal }
-.flood-warning, .save-warning { padding: 7px 14px; background: #fde5c0; color: #6b3d00; font-size: 13px }
+.flood-warning, .bank-warning, .save-warning { padding: 7px 14px; background: #fde5c0; color: #6b3d00; font-size: 13px }
+.bank-warning { background: #fbd9d3; color: #7d1a12 }
 
 .bid-count { padding: 4px 14px; color: var(--muted-foreground); font-size: 12px; text-align: right }
 

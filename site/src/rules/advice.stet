@@ -1,10 +1,12 @@
-// What the player is told about floods. It's worked out from a Board, so it can't give away a gap's
-// true height or the coming rain.
+// What the player is told about floods and seizures. It's worked out from a Board, so it can't give
+// away a gap's true height or the coming rain.
 import ../land/chart { only_rises }
-import ./board { Board, is_under_water }
+import ./bank { call_in, excess_debt }
+import ./board { Board, is_under_water, property_worth }
 import ./forecast { Forecast, Outlook, fate }
 import ./game { Game, share_a_crater, the_lake_stops_at_the_outlet }
-import ./sites { is_flooded }
+import ./ledger { rents_due }
+import ./sites { is_flooded, sites_after }
 
 // `years` counts rains from now, and the coming rain is 1.
 pub type Flooding = floods(years: Int) | may_flood(years: Int) | may_stay_dry | stays_dry
@@ -72,4 +74,44 @@ spec fn has_your_dry_building(board: Board, plot: Size) -> Bool {
   board.ledger.owner(plot) == :you
     and board.ledger.building(plot) is not none
     and not board.is_flooded(plot)
+}
+
+// The most that the bank's call could leave the player short, or none if it could seize nothing of
+// theirs. More rain may bring a plot to the waterfront, so the wettest year isn't always the worst.
+pub fn seizure_risk(board: Board) -> Int? {
+  spec wet = Outlook.wet.yearly_rain(board.history)
+  spec has_dry_land = any plot: Size {
+    board.ledger.owner(plot) == :you and not board.is_flooded(plot)
+  }
+
+  claim (result is not none) == (has_dry_land and any rain in 0..=wet { short_by(board, rain) > 0 })
+  claim if result is some(worst) {
+    (every rain in 0..=wet { short_by(board, rain) <= worst })
+      and any rain in 0..=wet { short_by(board, rain) == worst }
+  }
+
+  if board.ledger.debt(:you) == 0 or board.dry_plots_of(:you).is_empty() { return none }
+  var worst = 0
+  for rain in 0..=Outlook.wet.yearly_rain(board.history) {
+    worst = max(worst, shortfall_after(copy board, rain))
+  }
+
+  if worst > 0 { worst } else { none }
+}
+
+// How far your debt and its interest would be above your limit and your cash, after this much rain.
+spec fn short_by(board: Board, rain: Int) -> Int {
+  (ledger, sites) = (board.ledger, sites_after(board.chart.value, board.rainfall + rain))
+  owed = ledger.debt(:you) + (3 * ledger.debt(:you) + 9) / 10
+  limit = if board.has_bank { property_worth(ledger.deeds, :you, sites) / 2 } else { 0 }
+  owed - limit - ledger.cash(:you) - rents_due(ledger.deeds, :you, sites)
+}
+
+// No outlet stops this rain, so the water can rise to where the chart's stages end.
+fn shortfall_after(take board: Board, rain: Int) -> Int {
+  claim result == max(0, short_by(old board, rain))
+
+  board.pass_year(rain, board.rainfall + rain)
+  call_in(edit board, :you)
+  excess_debt(board, :you)
 }

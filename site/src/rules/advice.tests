@@ -63,3 +63,26 @@ test "the warning names just your dry buildings that a wet year could reach" {
 
   expect buildings_at_risk(board).map(it => plots.all[it].name).join(" ") == expected
 }
+
+// Your hotel on E6 is inland until row C floods, after 51 cm, and the wet outlook is 90 cm. So the
+// worst is a dry year, when you'd owe $130k with a limit of $8k and $4k of rent.
+test "the bank's warning gives the worst of every rain, which may be a light one" {
+  var board = Board(Frozen.of(ramp()), [10, 50, 90], 150, 0)
+  board.ledger.sell(fixtures.plot("E6"), :you, 0)
+  board.ledger.set_building(fixtures.plot("E6"), :hotel)
+  board.ledger.add_interest(:you, 100)
+  expect seizure_risk(board) == 118
+
+  (cash, expected) = each((117, some(1)), (118, none))
+  board.ledger.charge(:you, -cash)
+  expect seizure_risk(board) == expected
+}
+
+// Row H is at 70 m, and row J is above the top of the survey's range.
+test "the bank's warning takes the gap to be as high as can be, and needs dry land to seize" {
+  (name, expected) = each(("G1", none), ("H1", some(130)), ("J1", some(120)))
+  var board = Board(Frozen.of(ramp()), [10, 50, 300], 700, 0)
+  board.ledger.sell(fixtures.plot(name), :you, 0)
+  board.ledger.add_interest(:you, 100)
+  expect seizure_risk(board) == expected
+}

@@ -1,5 +1,5 @@
 // The bank lends against dry land and buildings, on the same terms to every developer.
-import ./board { Board }
+import ./board { Board, property_worth }
 import ./ledger { Developer, Ledger, rents_due }
 import ./refusal { Refusal }
 
@@ -13,7 +13,11 @@ pub fn credit_limit(board: Board, developer: Developer) -> Int {
 }
 
 pub spec fn limit_of(board: Board, developer: Developer) -> Int {
-  if board.has_bank { board.property_worth(developer) / 2 } else { 0 }
+  if board.has_bank {
+    property_worth(board.ledger.deeds, developer, board.sites) / 2
+  } else {
+    0
+  }
 }
 
 pub fn unused_credit(board: Board, developer: Developer) -> Int {

@@ -2,7 +2,7 @@
 import ../land/chart { Chart }
 import ./auction { Lot }
 import ./buildings { Building, closing_price, closing_years, list_price }
-import ./ledger { Developer, Ledger, rents_due }
+import ./ledger { Deed, Developer, Ledger, rents_due }
 import ./sites { Site, sites_after, zone_of }
 
 pub type Board {
@@ -124,25 +124,32 @@ pub fn Fortune.property(self) -> Int { @land + @buildings }
 pub fn Fortune.total(self) -> Int { @cash + @property() - @debt }
 
 pub spec fn Board.worth(self, developer: Developer) -> Int {
-  @ledger.cash(developer) + @property_worth(developer) - @ledger.debt(developer)
+  @ledger.cash(developer)
+    + property_worth(@ledger.deeds, developer, @sites)
+    - @ledger.debt(developer)
 }
 
 // A developer's dry land at its closing price, and three years of their rents.
-pub spec fn Board.property_worth(self, developer: Developer) -> Int {
-  @land_worth(developer) + 3 * rents_due(@ledger.deeds, developer, @sites)
+pub spec fn property_worth(deeds: Map<Size, Deed>, developer: Developer, sites: [Site]) -> Int {
+  land_worth(deeds, developer, sites) + 3 * rents_due(deeds, developer, sites)
 }
 
-spec fn Board.land_worth(self, developer: Developer) -> Int {
-  @ledger.deeds.keys().sum(plot => {
-    zone = @sites.get(plot)?.zone else :flooded
-    if @ledger.owner(plot) == developer and zone != :flooded { Int(closing_price(zone)) } else { 0 }
+spec fn land_worth(deeds: Map<Size, Deed>, developer: Developer, sites: [Site]) -> Int {
+  deeds.keys().sum(plot => {
+    zone = sites.get(plot)?.zone else :flooded
+    if deeds.get(plot)?.owner == developer and zone != :flooded {
+      Int(closing_price(zone))
+    } else {
+      0
+    }
   })
 }
 
 // What a developer would finish with if the water stayed where it is.
 pub fn Board.fortune(self, developer: Developer) -> Fortune {
   // A flooded plot or building counts for nothing in the final accounts either.
-  claim result.cash == @ledger.cash(developer) and result.land == @land_worth(developer)
+  claim result.cash == @ledger.cash(developer)
+    and result.land == land_worth(@ledger.deeds, developer, @sites)
   claim result.buildings == 3 * rents_due(@ledger.deeds, developer, @sites)
   claim result.debt == @ledger.debt(developer)
 

@@ -1,7 +1,9 @@
 import random
 import ../land/chart { highest_possible }
+import ./advice { seizure_risk }
 import ./buildings { Building }
 import ./fixtures { overbuilding, plot, ramp_board }
+import ./forecast { Outlook }
 import ./record { CraterNumber, Record, replay }
 
 fn ramp_game(brim: Int = 700, crater_number: Int = 1) -> Game {
@@ -334,4 +336,44 @@ test "a reckless player's game reaches its end, and its save plays out the same"
   saved =
     json.decode<Record>(json.encode(Record { crater: number, moves: game.moves, has_bank: true }))
   expect saved.crater == number and replay(crater, saved.moves, saved.has_bank) == game
+}
+
+// Buys a plot each year, and borrows all that it can to put up the dearest building that it can.
+fn overreach(edit game: Game, edit rng: random.Rng) {
+  _ = game.play(:bid(rng.below(plots.all.size), 20)) catch _ {}
+  game.play(:open_bids)
+  for owned in game.board.dry_plots_of(:you) {
+    _ = game.play(:borrow(bank.unused_credit(game.board, :you))) catch _ {}
+    for building in reverse Building.all {
+      _ = game.play(:work(:build(owned, building))) catch _ {}
+    }
+  }
+}
+
+test "in whole games on credit, land is seized only from the short, and yours only after a warning" {
+  set_time_limit(120s)
+  var seized_from = Set<Developer>()
+
+  // Rivals are seldom left short, but it happens in the last six of these.
+  for number in [1, 2, 3, 4, 5, 6, 7, 8, 9, 10, 163, 336, 365, 403, 441, 494] {
+    var game = Game(Crater(number)), rng = random.new(number)
+    while game.phase != :over {
+      overreach(edit game, edit rng)
+      (risk, wet) = (seizure_risk(game.board), Outlook.wet.yearly_rain(game.board.history))
+      game.play(:rain)
+      board = game.board
+      for lot in board.lots.filter(it => it.is_seized()) {
+        owner = board.ledger.owner(lot.plot) else panic("nobody owns a seized plot")
+        shortfall = board.ledger.debt(owner) - board.fortune(owner).property() / 2
+        expect shortfall > 0 and board.ledger.cash(owner) == 0
+        if owner == :you and board.history[board.history.size - 1] <= wet {
+          expect (risk else 0) >= shortfall
+        }
+
+        seized_from.add(owner)
+      }
+    }
+  }
+
+  expect seized_from.has(:you) and seized_from.size > 1
 }

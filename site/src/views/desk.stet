@@ -6,7 +6,7 @@ import ../rules/auction { bids_a_year }
 import ../session
 import ../words { money }
 import ./holdings { FloodWarning, Holdings }
-import ./loans { Loans }
+import ./loans { BankWarning, Loans }
 import ./lots { Lots, Results }
 import ./new_game
 import ./parts { Bulletin }
@@ -87,7 +87,10 @@ pub view Desk() {
       if session.save_problem is some(problem) {
         <p class="save-warning" role="alert">"{problem} Your next move will replace it."</p>
       }
-      if session.game.phase != :over { <FloodWarning/> }
+      if session.game.phase != :over {
+        <FloodWarning/>
+        <BankWarning/>
+      }
       <div class="turn-buttons">
         <button disabled={not session.can_undo} on.click={session.take_back()}>
           <Icon name={icons.undo_2}/>"Undo"

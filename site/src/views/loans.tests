@@ -1,6 +1,6 @@
 import test_tabs { BrowserTab, css, open_tab, wait }
 import ../rules/fixtures { overbuilding }
-import ./player { bid, borrow, cash, pass_years, repay, with_save }
+import ./player { bid, borrow, cash, pass_years, pick, rain, repay, with_save }
 
 with test_tabs
 
@@ -79,4 +79,53 @@ test "once the rain has begun, it's too late to repay" {
   tab.click("Let it rain")
   wait(300ms)
   expect tab.is_disabled("Repay")
+}
+
+fn expect_warning(tab: BrowserTab, shortfall: Int) {
+  expect tab.texts(css(".bank-warning"))
+    == ["The bank could seize your land after this rain. You could be ${shortfall}k short."]
+}
+
+fn work(tab: BrowserTab, name: Str, button: Str) {
+  pick(tab, name)
+  tab.click(button)
+  wait(1s)
+}
+
+test "the bank's warning comes as you overbuild, and follows each move" {
+  set_time_limit(120s)
+  tab = open_tab("/")
+  for name in ["D4", "J13", "Q2"] { bid(tab, name, 50) }
+  tab.click("Open the bids")
+  work(tab, "D4", "Build Hotel for $160k")
+  borrow(tab, 211)
+  expect account(tab) == "$211k $211k $0k $64k" and tab.count(css(".bank-warning")) == 0
+
+  work(tab, "J13", "Build Hotel for $160k")
+  expect_warning(tab, 4)
+  work(tab, "Q2", "Build Bathhouse for $60k")
+  expect_warning(tab, 57)
+
+  rain(tab)
+  expect cash(tab) == "$93k" and not tab.has_text(css(".lots"), "Seized")
+  expect account(tab).starts_with("$238k ")
+  expect_warning(tab, 160)
+}
+
+test "scrapping and repaying leave less to seize, and what its sale leaves over is yours" {
+  set_time_limit(120s)
+  tab = with_save(1, overbuilding() + [:rain, :open_bids])
+  work(tab, "D4", "Scrap Hotel for $64k")
+  work(tab, "P6", "Scrap Bathhouse for $24k")
+  repay(tab, 181)
+  expect_warning(tab, 18)
+
+  rain(tab)
+  expect tab.has_text(css(".news"), "you were $18k short. The bank seized J13 from you.")
+  expect cash(tab) == "$0k" and account(tab).starts_with("$57k ")
+
+  tab.click("Open the bids")
+  expect tab.is_visible("Noa Ark bought J13 from you")
+    and tab.texts(css(".results .figure"))[0] == "$95k"
+  expect cash(tab) == "$38k" and account(tab).starts_with("$0k ")
 }

@@ -1,6 +1,6 @@
 import test_tabs { css }
 import ../rules/fixtures { overbuilding }
-import ./player { after_passing, cash, pick, rain, with_bathhouse, with_save }
+import ./player { after_passing, bid, cash, pass_years, pick, rain, with_bathhouse, with_save }
 
 with test_tabs
 
@@ -51,4 +51,17 @@ test "the news, the lots, a card and the results all tell of a seizure" {
   pick(tab, "Q2")
   tab.click("Scrap Bathhouse for $24k")
   expect cash(tab) == "$24k"
+}
+
+test "a rival's seizure is in the news too, and you can buy the plot" {
+  set_time_limit(120s)
+  tab = after_passing(163, 7)
+  pass_years(tab, 1)
+  expect tab.has_text(css(".news"), "The bank seized D12 from Noa Ark.")
+  expect tab.texts(css(".lots small"))[0] == "Seized by the bank from Noa Ark"
+
+  bid(tab, "D12", 250)
+  tab.click("Open the bids")
+  expect tab.texts(css(".results b"))[0] == "You bought D12 from Noa Ark"
+  expect tab.texts(css(".results small"))[0] == "Seized by the bank from Noa Ark"
 }
