@@ -66,6 +66,7 @@ h1, h2, h3, p, ul, ol { margin: 0 }
 .plot-card > header { display: flex; align-items: center; gap: 8px }
 .plot-card h3 { font: 700 21px var(--font-heading) }
 .plot-card .end { margin-left: auto }
+.card-cash { display: none }
 .zone { padding: 1px 9px; border-radius: 10px; font-size: 12px; font-weight: 600 }
 .zone-inland { background: #ddd5c2 }
 .zone-lake_view { background: #bfd69a }
@@ -138,7 +139,7 @@ h4 { margin: 0; color: var(--muted-foreground); font: 600 11px var(--font-sans);
   .desk { position: sticky; top: 14px; height: calc(100dvh - 76px) }
 }
 
-/* On a phone it's one column, and the chosen plot, the warning and the next step stay in sight. */
+/* On a phone it's one column, and the chosen plot, your cash, the warnings and the next step stay in sight. */
 @media (max-width: 759px) {
   .game { grid-template: "masthead" "stage" "desk" "almanac" / 100%; padding: 8px 8px calc(var(--footer-height) + 13px) }
   .masthead h1 { font-size: 22px }
@@ -149,11 +150,19 @@ h4 { margin: 0; color: var(--muted-foreground); font: 600 11px var(--font-sans);
     position: fixed;
     inset: auto 0 var(--footer-height);
     z-index: 2;
-    max-height: 62dvh;
+    max-height: min(62svh, 100svh - var(--footer-height) - 120px);
     overflow-y: auto;
-    padding: 10px 14px;
+    overscroll-behavior: contain;
+    scroll-padding-top: 48px;
+    padding: 0 14px 10px;
     border-radius: 14px 14px 0 0;
     background: var(--paper);
     box-shadow: 0 -4px 18px rgb(70 50 20 / 0.35);
   }
+
+  .plot-card > header { position: sticky; top: 0; z-index: 1; padding: 8px 0 2px; background: var(--paper); white-space: nowrap }
+  .plot-card .end { margin-left: 0 }
+  .card-cash { display: grid; margin-left: auto; text-align: right; line-height: 1.1 }
+  .card-cash strong { font: 700 17px/1.1 var(--font-heading) }
+  .card-cash small { color: var(--muted-foreground); font-size: 11px }
 }

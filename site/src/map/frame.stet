@@ -40,6 +40,14 @@ pub fn Frame.showing(self, zoomed: Zoom, plot: Size) -> Zoom {
   Zoom(scale: zoomed.scale, x: middle.x + 0.5, y: middle.y + 0.5)
 }
 
+// How many pixels below the top of the frame a plot begins and ends.
+pub fn Frame.span_of(self, zoomed: Zoom, plot: Size) -> (F64, F64) {
+  (seen, land) = (in_view(zoomed), Area.of_plot(plot))
+  unit = @width / (2.0 * seen.reach.y)
+  middle = @width / 2.0 + (land.center.y - seen.center.y) * unit
+  (middle - land.reach.y * unit, middle + land.reach.y * unit)
+}
+
 // A pinch can leave any scale, and large buttons on a small map reach nearly to the plots.
 test "at any scale, a pan shows the plot and keeps the frame full of map" (
   steps: u8,

@@ -18,8 +18,13 @@ import ../outlook
 import ../rules/sites { sites_after }
 import ../session
 import ../words { money }
+import ./desk
+import ./plot_card
 
 const canvas_pixels = 1600
+
+// The page scrolls to leave this many pixels above and below the chosen plot.
+const breathing_room = 14.0
 
 var hovered: Size? = none
 var zoom = Zoom()
@@ -103,14 +108,40 @@ fn measure(map: HTMLElement) {
   }).observe(map)
 }
 
-fn show_selection() {
-  if session.selected is some(plot) { @zoom = @map_frame.showing(@zoom, plot) }
+// How far down the page has to scroll to show the chosen plot, which is less than zero for up. On a
+// phone, the plot's card hides the bottom of the window.
+fn distance_to_selection() -> F64? {
+  (top, bottom) = @map_frame.span_of(@zoom, try session.selected)
+  map = document.element(".map").get_bounding_client_rect()
+  card = document.element(".plot-card").get_bounding_client_rect()
+  floor = if card.left < map.right { card.top } else { F64(Window.size().1) }
+  min(map.top + top - breathing_room, max(0.0, map.top + bottom + breathing_room - floor))
+}
+
+action show_selection() {
+  restart if running
+
+  plot = session.selected else return
+  @zoom = @map_frame.showing(@zoom, plot)
+  await next_draw()
+  if distance_to_selection() is some(distance) { window.scroll_by(0.0, distance) }
 }
 
 task follow_selection {
   restart on session.selected
 
   show_selection()
+}
+
+// The card can grow over the plot, or be pushed over it by a warning. This never scrolls up, since
+// the player may have gone down the page to the forecast or the bank.
+task keep_clear_of_card {
+  restart on plot_card.card_height, desk.footer_height, @map_frame
+
+  await next_draw()
+  if distance_to_selection() is some(distance) and distance > 0.0 {
+    window.scroll_by(0.0, distance)
+  }
 }
 
 fn plot_under(event: PointerEvent) -> Size? {

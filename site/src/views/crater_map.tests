@@ -2,10 +2,10 @@ import test_tabs { BoundingBox, BrowserTab, TestColor, css, open_tab, wait }
 import ../colors { color_of }
 import ../land/crater { Crater }
 import ../map/lettering { Label }
-import ../rules/fixtures
+import ../rules/fixtures { overbuilding }
 import ../rules/game { Game }
 import ./player {
-  after_passing, border_of, center_of, click_map, color_at, paint_at, pass_years, pick,
+  after_passing, border_of, center_of, click_map, color_at, paint_at, pass_years, pick, with_save,
 }
 
 with test_tabs
@@ -124,6 +124,77 @@ test "however a plot is chosen, the map pans just when that's needed to show all
     button = css(".lots li:nth-child({row + 1}) button")
     expect_followed(tab, plots.all[lot.plot].name, () => tab.click(button))
   }
+}
+
+// The whole plot is in the window and clear of its card, and your cash is there to be read.
+fn expect_plot_and_cash(tab: BrowserTab, name: Str, cash: Str, window_height: Int) {
+  wait(1s)
+  (plot, card) = (box_of(tab, name), tab.bounding_box(css(".plot-card")))
+  expect tab.is_visible("Plot {name}") and is_in_sight(tab, name) and not plot.overlaps(card)
+  expect 0.0 <= plot.y and plot.y + plot.height <= F64(window_height)
+
+  is_phone = tab.is_visible(css(".card-cash"))
+  figure = css(if is_phone { ".card-cash strong" } else { ".cash strong" })
+  box = tab.bounding_box(figure)
+  expect tab.texts(figure) == [cash] and 0.0 <= box.y <= F64(window_height) - box.height
+  if is_phone { expect card.y <= box.y <= card.y + card.height - box.height }
+  expect not tab.overflows_horizontally(css(".plot-card"))
+}
+
+test "on a phone, Q2 and your cash stay in sight while its card is open" {
+  set_time_limit(120s)
+  tab = open_tab("/")
+  tab.resize(390, 844)
+  pick(tab, "Q2")
+  expect_plot_and_cash(tab, "Q2", "$250k", 844)
+
+  tab.type("Your limit", "100")
+  tab.click("Bid")
+  expect_plot_and_cash(tab, "Q2", "$150k", 844)
+}
+
+test "in any window, a plot and your cash are in sight however it's chosen, under both warnings" {
+  set_time_limit(240s)
+  (width, height) = each((390, 844), (320, 568), (667, 375), (844, 390))
+  tab = with_save(1, overbuilding() + [:rain])
+  tab.set_frame_rate(2)
+  tab.resize(width, height)
+  expect tab.count(css(".flood-warning, .bank-warning")) == 2
+
+  // The list is far down the page, and a long card scrolls.
+  tab.click("Your land")
+  tab.click(css(".holdings button", text: "Q2"))
+  tab.scroll_by(css(".plot-card"), 0.0, 40.0)
+  expect_plot_and_cash(tab, "Q2", "$93k", height)
+
+  // The keys go to the southern edge and then the northern, on the whole map and on a zoomed one.
+  for zooms in [0, 1] {
+    tab.click("Close")
+    zoom_in(tab, zooms)
+    tab.press_in(css(".layers"), "down")
+    var chosen = fixtures.plot("J8")
+    for (key, y, presses) in [("down", 1.0, 8), ("up", -1.0, 16)] {
+      for _ in 0..presses {
+        chosen = plots.next_toward(chosen, vec2(0.0, y))
+        tab.press(key)
+      }
+
+      expect_plot_and_cash(tab, plots.all[chosen].name, "$93k", height)
+    }
+  }
+}
+
+test "on a phone, a card that grows doesn't cover its plot" {
+  set_time_limit(120s)
+  tab = with_save(1, overbuilding())
+  tab.resize(390, 844)
+  pick(tab, "Q2")
+  expect_plot_and_cash(tab, "Q2", "$46k", 844)
+  before = tab.bounding_box(css(".plot-card"))
+
+  tab.click("Scrap Bathhouse for $24k")
+  expect_plot_and_cash(tab, "Q2", "${46 + 24}k", 844)
+  expect tab.bounding_box(css(".plot-card")).y < before.y
 }
 
 test "the waterfront is tinted, and the tint moves uphill with it" {

@@ -1,5 +1,5 @@
 import test_tabs { BrowserTab, css, open_tab }
-import ../rules/fixtures { plot }
+import ../rules/fixtures { overbuilding, plot }
 import ../rules/game { Move }
 import ./player { bid, pass_years, with_bathhouse, with_save }
 
@@ -57,6 +57,21 @@ test "the whole warning is in sight in any window, however it's scrolled and wit
     tab.click(css(".flood-warning button", text: "L10"))
     expect_warning_in_sight(tab, height)
     tab.click("Close")
+  }
+}
+
+test "the bank's warning is in sight in any window too, between the flood's and the next step" {
+  set_time_limit(120s)
+  tab = with_save(1, overbuilding() + [:rain, :open_bids])
+  tab.click(css(".flood-warning button", text: "D4"))
+  for (width, height) in windows {
+    tab.resize(width, height)
+    expect_warning_in_sight(tab, height)
+    (flood, bank) =
+      (tab.bounding_box(css(".flood-warning")), tab.bounding_box(css(".bank-warning")))
+    expect flood.y < bank.y
+      and bank.y + bank.height <= min(tab.bounding_box("Let it rain").y, F64(height))
+    tab.point_at(css(".bank-warning"), 20.0, bank.height - 2.0)
   }
 }
 

@@ -1,10 +1,11 @@
 // Everything about the chosen plot, and what the player can do with it.
+import browser
 import icons { Icon }
 import ../land/chart { Feature }
 import ../land/plots
 import ../rules/board { Board }
 import ../session
-import ../words { meters }
+import ../words { meters, money }
 import ./construction { Construction }
 import ./prospects { Prospects }
 import ./trade { Trade }
@@ -21,13 +22,27 @@ fn ownership(board: Board, plot: Size) -> Text {
   if deed.owner == :you { "Your {thing}" } else { "{deed.owner.label}’s {thing}" }
 }
 
+// On a phone the card is fixed to the window, and the chosen plot has to keep clear of it.
+pub var card_height = 0.0
+
+fn measure(card: HTMLElement) {
+  ResizeObserver(_ => @card_height = card.get_bounding_client_rect().height).observe(card)
+}
+
 pub view PlotCard(plot: Size) {
   live site = session.game.board.sites[plot]
 
-  <section class="plot-card" aria-label="Chosen plot" tabindex="-1">
+  <section class="plot-card" aria-label="Chosen plot" tabindex="-1" on.mount={measure(element)}>
     <header>
       <h3 aria-live="polite">"Plot {plots.all[plot].name}"</h3>
       <span class="zone zone-{@site.zone.name}">{@site.zone.label}</span>
+      // This shows only on a phone, where the card hides the desk's own figure.
+      <p class="card-cash">
+        <strong>{money(session.game.free_cash())}</strong>
+        <small>
+          if session.game.phase == :over { "in cash" } else { "to spend" }
+        </small>
+      </p>
       <button class="ghost icon small end" aria-label="Close" on.click={session.select(none)}>
         <Icon name={icons.x}/>
       </button>
