@@ -36,9 +36,7 @@ view Standings() {
           <span>
             <b>{developer.label}</b><small>"{money(fortune.cash)} cash{habit(developer)}"</small>
             if session.game.board.has_bank {
-              <small class="debt" class.danger={fortune.debt > 0}>
-                "{money(fortune.debt)} debt"
-              </small>
+              <small class="debt">"{money(fortune.debt)} debt"</small>
             }
           </span>
           <strong class="figure">{money(fortune.total())}</strong>
