@@ -99,9 +99,26 @@ pub fn seizure_risk(board: Board) -> Int? {
   if worst > 0 { worst } else { none }
 }
 
+// None of your land is seized unwarned, unless more fell than the wet outlook said. Nothing calls
+// this. It's proved to return true.
+pub fn no_seizure_comes_unwarned(take game: Game) -> ProofOnly<Bool> {
+  claim result
+
+  (risk, wet) = (seizure_risk(game.board), Outlook.wet.yearly_rain(game.board.history))
+  game.play(:rain) catch _ { return proof_only(true) }
+  board = game.board
+  proof_only(
+    board.history[board.history.size - 1] > wet
+      or risk is not none
+      or every lot in board.lots { board.ledger.owner(lot.plot) != :you }
+  )
+}
+
 // How far your debt and its interest would be above your limit and your cash, after this much rain.
 spec fn short_by(board: Board, rain: Int) -> Int {
-  (ledger, sites) = (board.ledger, sites_after(board.chart.value, board.rainfall + rain))
+  rainfall = board.rainfall + rain
+  if not (0 <= rainfall <= Int.max_value()) { return 0 }
+  (ledger, sites) = (board.ledger, sites_after(board.chart.value, rainfall))
   owed = ledger.debt(:you) + (3 * ledger.debt(:you) + 9) / 10
   limit = if board.has_bank { property_worth(ledger.deeds, :you, sites) / 2 } else { 0 }
   owed - limit - ledger.cash(:you) - rents_due(ledger.deeds, :you, sites)

@@ -125,6 +125,29 @@ pub fn call_in(edit board: Board, developer: Developer) {
   board.ledger.pay_back(developer, min(excess_debt(board, developer), board.ledger.cash(developer)))
 }
 
+// Once a rain's rents are paid, the bank goes through every developer's account.
+pub fn call_in_all(edit board: Board) {
+  spec before = old board.ledger
+  claim identical(board.ledger.deeds, before.deeds)
+  claim every developer: Developer {
+    is_called_in(board, developer, before.cash(developer), before.debt(developer))
+  }
+
+  for done, developer in Developer.all {
+    invariant identical(board.ledger.deeds, before.deeds)
+    invariant every other: Developer {
+      if Int(other) < done {
+        is_called_in(board, other, before.cash(other), before.debt(other))
+      } else {
+        board.ledger.cash(other) == before.cash(other)
+          and board.ledger.debt(other) == before.debt(other)
+      }
+    }
+
+    call_in(edit board, developer)
+  }
+}
+
 // The price of a seized plot, which its owner has just been paid, goes toward their debt.
 pub fn take_proceeds(edit board: Board, owner: Developer, price: Int) {
   board.ledger.pay_back(owner, min(price, board.ledger.debt(owner)))

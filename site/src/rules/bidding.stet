@@ -118,9 +118,31 @@ pub fn call_lots(edit board: Board) {
   proved require board.lots.is_empty()
   claim has_fair_lots(board) and seizes_only_from_the_short(board)
   claim every lot in board.lots { lot.caller != :you }
+  claim every developer: Developer {
+    every lot in seizures(old board, developer) { board.lots.has(lot) }
+  }
 
-  for developer in Developer.all { board.lots += seizures(board, developer) }
+  seized = Developer.all.map(developer => seizures(board, developer))
+  for done, lots in seized {
+    invariant has_fair_lots(board) and seizes_only_from_the_short(board)
+    invariant every lot in board.lots {
+      lot.is_seized() and board.ledger.owner(lot.plot) is some(owner) and Int(owner) < done
+    }
+
+    invariant every at in 0..done {
+      every lot in seized[at] { board.lots.has(lot) }
+    }
+
+    board.lots += lots
+  }
+
   for rival in Rival.all {
+    invariant has_fair_lots(board) and seizes_only_from_the_short(board)
+    invariant every lot in board.lots { lot.caller != :you }
+    invariant every lots in seized {
+      every lot in lots { board.lots.has(lot) }
+    }
+
     if rival.nomination(board) is some(lot) { board.lots.push(lot) }
     if rival.offer(board) is some(lot) { board.lots.push(lot) }
   }
@@ -226,17 +248,57 @@ pub fn open_bids(edit board: Board, envelope: Envelope) -> List<Outcome> {
 
     bids += theirs.filter(bid => bid.plot == lot.plot)
     sale = decide(lot.reserve, bids)
-    seller = board.ledger.owner(lot.plot)
-    outcomes.push(Outcome { lot, seller, bids, sale })
-    if sale is some(sold) {
-      board.ledger.sell(lot.plot, sold.buyer, sold.price)
-      if lot.is_seized() and seller is some(owner) {
-        bank.take_proceeds(edit board, owner, sold.price)
-      }
+    outcome = Outcome { lot, seller: board.ledger.owner(lot.plot), bids, sale }
+    spec (earlier, last, midway) = (outcomes, outcome, board.ledger)
+    outcome.settle(edit board)
+    outcomes.push(outcome)
+    prove every developer: Developer {
+      has_settled_up(developer, outcomes, old board.ledger, board.ledger)
+    } by {
+      sales_add_up(developer, earlier, last, old board.ledger, midway, board.ledger)
     }
   }
 
   outcomes
+}
+
+fn Outcome.settle(self, edit board: Board) {
+  proved require @seller == board.ledger.owner(@lot.plot)
+  claim every plot: Size {
+    owner = if plot == @lot.plot {
+      @sale?.buyer else @seller
+    } else {
+      (old board).ledger.owner(plot)
+    }
+
+    board.ledger.owner(plot) == owner
+      and board.ledger.building(plot) == (old board).ledger.building(plot)
+  }
+
+  claim every developer: Developer {
+    @forced_price(developer) >= 0
+      and has_settled_up(developer, [self], old board.ledger, board.ledger)
+  }
+
+  sale = @sale else return
+  board.ledger.sell(@lot.plot, sale.buyer, sale.price)
+  if @lot.is_seized() and @seller is some(owner) {
+    bank.take_proceeds(edit board, owner, sale.price)
+  }
+}
+
+// Paying off a debt one sale at a time comes to the same as paying it from all of them at once.
+proof fn sales_add_up(
+  developer: Developer,
+  earlier: [Outcome],
+  last: Outcome,
+  before: Ledger,
+  midway: Ledger,
+  after: Ledger,
+) {
+  require has_settled_up(developer, earlier, before, midway)
+  require has_settled_up(developer, [last], midway, after) and last.forced_price(developer) >= 0
+  claim has_settled_up(developer, earlier + [last], before, after)
 }
 
 // You win a lot just when no rival bids more, so you win ties. You never pay more than you bid.

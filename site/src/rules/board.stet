@@ -131,6 +131,8 @@ pub spec fn Board.worth(self, developer: Developer) -> Int {
 
 // A developer's dry land at its closing price, and three years of their rents.
 pub spec fn property_worth(deeds: Map<Size, Deed>, developer: Developer, sites: [Site]) -> Int {
+  claim result >= 0
+
   land_worth(deeds, developer, sites) + 3 * rents_due(deeds, developer, sites)
 }
 

@@ -13,6 +13,7 @@ import ./forecast { Forecast }
 import ./ledger { Developer, Ledger }
 import ./refusal { Refusal }
 import ./rivals { Rival }
+import ./sites { sites_after }
 import ./weather
 import ./works { Work, is_usable }
 
@@ -203,6 +204,7 @@ pub fn Game.play(edit self, move: Move) {
     rain = weather.rain_in(@crater_number, old @board.history.size)
     @board.history == old @board.history + [rain]
       and @board.rainfall == min(old @board.rainfall + rain, @outlet.rainfall)
+      and @board.sites == sites_after(@board.chart.value, @board.rainfall)
   } else {
     @board.history == old @board.history and @board.rainfall == old @board.rainfall
   }
@@ -335,8 +337,7 @@ fn Game.rain(edit self) {
   claim has_closed_the_year(@board, old @board.ledger)
 
   @board.pass_year(weather.rain_in(@crater_number, @board.history.size), @outlet.rainfall)
-  for developer in Developer.all { bank.call_in(edit @board, developer) }
-
+  bank.call_in_all(edit @board)
   @phase = if @board.rainfall == @outlet.rainfall { :over } else { :bidding }
   if @phase == :bidding { bidding.call_lots(edit @board) }
 }

@@ -42,6 +42,7 @@ pub fn Ledger.building(self, plot: Size) -> Building? { (try @deeds.get(plot)).b
 
 pub fn Ledger.plots_of(self, developer: Developer) -> List<Size> {
   claim every plot: Size { result.has(plot) == (@owner(plot) == developer) }
+  claim result.all_distinct(plot => plot)
 
   @deeds.keys().filter(plot => @owner(plot) == developer)
 }
