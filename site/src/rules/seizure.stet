@@ -48,7 +48,6 @@ fn line_up(board: Board, developer: Developer) -> List<Size> {
   }
 
   dry = board.dry_plots_of(developer)
-  prove dry.all_distinct(plot => plot)
   line = dry.sorted_by(plot => place_in_line(board, plot))
   prove line.all_distinct(plot => plot)
   line
