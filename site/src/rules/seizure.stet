@@ -49,6 +49,8 @@ fn line_up(board: Board, developer: Developer) -> List<Size> {
 
   dry = board.dry_plots_of(developer)
   line = dry.sorted_by(plot => place_in_line(board, plot))
+
+  // No plot is listed twice, so its number breaks every tie.
   prove line.all_distinct(plot => plot)
   line
 }

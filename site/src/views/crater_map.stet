@@ -114,7 +114,7 @@ fn distance_to_selection() -> F64? {
   (top, bottom) = @map_frame.span_of(@zoom, try session.selected)
   map = document.element(".map").get_bounding_client_rect()
   card = document.element(".plot-card").get_bounding_client_rect()
-  floor = if card.left < map.right { card.top } else { F64(Window.size().1) }
+  floor = if card.left < map.right { card.top } else { F64(window.inner_height) }
   min(map.top + top - breathing_room, max(0.0, map.top + bottom + breathing_room - floor))
 }
 

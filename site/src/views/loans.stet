@@ -1,8 +1,8 @@
-// The Bank tab: what the player owes, and the forms for borrowing and repaying. The
-// bank's warning is here too.
+// The Bank tab: what the player owes, and the forms for borrowing and repaying. The bank's warning
+// is here too.
 import ../rules/advice { seizure_risk }
 import ../rules/bank { credit_limit, interest_on, interest_percent, unused_credit }
-import ../rules/game { Move }
+import ../rules/game { Game, Move }
 import ../session
 import ../words { money }
 import ./trade { MoneyField }
@@ -20,7 +20,8 @@ pub view Loans() {
   <LoanForm dealing={:borrow}/>
   <LoanForm dealing={:repay}/>
   <small class="muted">
-    "Your limit is half of your dry property. After each rain, the bank calls in what you owe above it."
+    "Your limit is half of your dry property. "
+    "After each rain, the bank calls in what you owe above it."
   </small>
 }
 
@@ -40,18 +41,16 @@ fn Dealing.move(self, amount: Int) -> Move {
   }
 }
 
+fn Dealing.check(self, game: Game, amount: Int) {
+  match self {
+    :borrow => bank.check_loan(game.board, :you, amount)
+    :repay => bank.check_repayment(game.board, :you, amount, game.envelope.total())
+  }
+}
+
 fn problem_with(dealing: Dealing, amount: Int?) -> Text? {
   whole = amount else return "Enter a whole number of thousands."
-  board = session.game.board
-  {
-    match dealing {
-      :borrow => bank.check_loan(board, :you, whole)
-      :repay => bank.check_repayment(board, :you, whole, session.game.envelope.total())
-    }
-  } catch refusal {
-    return refusal.message
-  }
-
+  dealing.check(session.game, whole) catch refusal { return refusal.message }
   none
 }
 

@@ -14,7 +14,8 @@ pub view Trade(plot: Size) {
   } else if @owner == :you and session.game.board.is_seized(plot) {
     <p class="seized">
       <b class="danger">"Seized by the bank. "</b>
-      "It’s up for auction from {money(session.game.board.reserve(plot))}, and is yours to use again if it goes unsold."
+      "It’s up for auction from {money(session.game.board.reserve(plot))}, "
+      "and is yours to use again if it goes unsold."
     </p>
   } else if @owner == :you {
     <OfferForm plot={plot}/>
