@@ -25,7 +25,9 @@ the lowest, the permanent shore is valued and the richest developer wins. "How t
 figures.
 
 A zoomed map pans to show the whole of the chosen plot, whenever the choice changes or an arrow key
-is pressed. It stays still if the plot is already in sight and clear of the zoom buttons.
+is pressed. It stays still if the plot is already in sight and clear of the zoom buttons. The page
+scrolls to it too. On a phone it's kept above its card, which has your cash in its heading. You can
+still scroll or zoom away from it.
 
 "Your land" and a plot's card take their dates from the outlooks, and say "maybe" or "may" of any
 plot whose fate depends on the lowest gap. Just above "Let it rain", a warning names each building of
@@ -84,14 +86,22 @@ would be thrown away and made again. In one run over all 99,999 craters, none fa
 
 | Rule | Proved | Only tested |
 |-|-|-|
-| Each plot has one owner at most. | No plot is in two developers' hands, or up for auction twice. A plot changes hands only when the bids are opened, and only if it's dry, it's up for auction, and any owner put it there. | The plots and cash that a game starts with. |
-| A flooded building earns exactly nothing. | A building's rent is 0 if its hollow's level is above the middle of its plot, and more than 0 if not. The rain adds to each developer's cash just the rents of their own buildings that it leaves dry. Only those count in the final accounts. | The figures in the table of rents. |
-| Auctions are fair. | Each lot gets all the bids for its plot, and no others. It sells just when one meets its reserve. The highest bidder wins, you win ties, and the price is the next bid or the reserve. The plot goes to the buyer with its building, the price goes from the buyer to any seller, and nothing else moves. Nobody makes over three bids, bids twice for a lot, or bids more in all than they have. Nobody is ever in debt. | The land office's prices, and what a rival thinks a plot is worth. |
-| Buildings can be hauled uphill, at a price. | Building, hauling and scrapping cost what the price list says, and change only their own plots. A haul goes uphill to a vacant plot, and keeps its building. Nobody can work on a plot that's flooded, up for auction or not theirs, and you can't spend what you've bid. Rivals build by the same code, and never touch your cash or your buildings. | Each building's cost and fee, and the distance between two plots. |
-| The richest developer wins. | A developer wins just when nobody's worth is higher. That's their cash, the closing prices of their dry plots, and three years of their rents. | The figures in the table of closing prices. |
+| Each plot has one owner at most. | No plot is in two developers' hands, or up for auction twice. A plot changes hands only when the bids are opened, and only if it's dry, it's up for auction, and any owner put it there or had it seized. | The plots and cash that a game starts with. |
+| A flooded building earns exactly nothing. | A building's rent is 0 if its hollow's level is above the middle of its plot, and more than 0 if not. Before the bank's call, the rain adds to each developer's cash just the rents of their own buildings that it leaves dry. Only those count in the final accounts. | The figures in the table of rents. |
+| Auctions are fair. | Each lot gets all the bids for its plot, and no others. It sells just when one meets its reserve. The highest bidder wins, you win ties, and the price is the next bid or the reserve. The plot goes to the buyer with its building, the price goes from the buyer to any seller, or first to their debt if the plot was seized, and nothing else moves. Nobody makes over three bids, bids twice for a lot, or bids more in all than they have. Nobody's cash is ever below zero. | The land office's prices, and what a rival thinks a plot is worth. |
+| Buildings can be hauled uphill, at a price. | Building, hauling and scrapping cost what the price list says, and change only their own plots. A haul goes uphill to a vacant plot, and keeps its building. Nobody can work on a plot that's flooded, up for auction or not theirs, and you can't spend what you've bid. Rivals build by the same code, and never touch your cash, your debt or your buildings. | Each building's cost and fee, and the distance between two plots. |
+| The richest developer wins. | A developer wins just when nobody's worth is higher. That's their cash, the closing prices of their dry plots and three years of their rents, less their debt. | The figures in the table of closing prices. |
 
 It's also proved that a move is accepted just when the rules allow it, that a refused one changes
 nothing, and that bidding, offering and withdrawing cost nothing.
+
+### The bank
+
+| Rule | Proved | Only tested |
+|-|-|-|
+| Nobody borrows past their limit, and borrowing or repaying changes nobody's worth. | A loan is made just when the game has a bank, it's at least $1k, and it leaves the debt within half of the developer's property. A repayment is taken just when it's at least $1k, and within the debt and the cash that isn't in bids. Each moves that developer's cash and debt by its amount, and nothing else. Rivals borrow by the same code, and end their works with no debt or no cash. | What a rival builds on credit, that it borrows just what it lacks, and that a game with no bank plays as it used to. |
+| Each rain brings interest and a call. | Every debt grows by 30%, rounded up. Each developer then pays whatever is above their new limit, or all their cash if that's less. | The news of it. |
+| A plot is auctioned against its owner's will only if that year's call left them short. | Only a rain that doesn't end the game adds a seized lot, and only for a dry plot whose owner is still above their limit. Its reserve is the land office's price plus the scrap value. The bank takes plots in the order given above, until the reserves cover the shortfall or none is left. Its owner can't withdraw, offer, bid for or work on one, and no lot outlasts its auction. | That plots are numbered in order of letter and number, and the words on the lots and results. |
 
 ### Secrets and advice
 
@@ -102,6 +112,7 @@ nothing, and that bidding, offering and withdrawing cost nothing.
 | A plot that's shown as "never" or "stays dry" never floods. | Given the check on each crater, such a plot is dry for the whole game, and one that's said for sure to flood is under water by the end. A firm date is given just when the plot is below every gap's range, or no higher than the lowest water. | The dates. |
 | If the rain falls just as the chosen outlook says, a building that's left standing earns within each range on its card. | Wherever the outlet is, as the board's years pass with that rain, the building's first rent, the sum of its rents, and three years of its last rent are each within their range. | That the ranges are no wider than they need to be, that an outlook expects some rain, and the card's words. |
 | No building of yours floods without a warning, unless more fell than the wet outlook said. | The warning's list has a dry building of yours just when some rain, up to the wet outlook's, would flood it by the table of levels. | The wet outlook's figure, and that the warning is on screen. |
+| None of your land is seized unwarned, unless more fell than the wet outlook said. | If a rain of no more than the wet outlook's brings a seizure of yours, there was a warning just before it. There's one just when you own dry land, and some such rain would leave you short by the table of levels. Its figure is the largest such shortfall. | The wet outlook's figure, and that the warning is on screen. |
 
 Nothing that's drawn is proved. Nor are saving and undo, except that a replay skips no move. Page
 tests read back the main figures and lists, and sample the map's pixels. The map's labels are
@@ -122,10 +133,12 @@ listed before they're drawn, and tests check their sizes and places in random cr
   it's zoomed. The contours' heights and the owners' initials shrink with the map.
 - A bid for unowned land puts it up for auction. Rivals see those lots, as you see theirs.
 - Each year's news follows its rain, and the last year's is below the winner. A reload drops it.
-- A save is a crater's number and a list of moves. After a change to the rules or the terrain, an old
-  save plays out differently, and stops at the first move that's no longer allowed. The page says so
-  if a save stops short or can't be read, and the next move replaces it. A test replays an old save,
-  to catch such a change.
+- A save is a crater's number, a list of moves, and whether the game has a bank. After a change to the
+  rules or the terrain, an old save plays out differently, and stops at the first move that's no
+  longer allowed. The page says so if a save stops short or can't be read, and the next move replaces
+  it. A test replays an old save, to catch such a change.
+- A save from before the bank has none even if no move was made in it. Such a game shows no Bank tab
+  and no debts.
 - A plot's value to the bank, when it picks what to seize, is what the plot adds to its owner's
   property: its closing price and three years of its rent. A seized plot still counts toward the limit.
 - The bank's lots are listed before the rivals'. A rival whose doomed building has been seized offers
@@ -143,5 +156,5 @@ read the claims, start at `Game.play` and `Crater.new`, and for secrets, rules/s
 
 The page uses Stet's look, zoomable, data_table, undo, dialog, tabs, toasts, tooltips and icons. It
 leaves out widgets/shortcuts, since its only keys are Escape and the arrows on the map. The lots,
-standings, passes and years of rain are short lists with no column headings, so they aren't data
-tables.
+standings, passes, years of rain and the bank's figures are short lists with no column headings, so
+they aren't data tables.
