@@ -78,8 +78,8 @@ test "the bank's warning is in sight in any window too, between the flood's and 
 test "on a phone, a long warning covers neither a card nor the end of the page" {
   tab = with_vineyards(["L10", "D10", "L12"])
   tab.resize(320, 568)
-  tab.scroll_by("Let it rain", 0.0, 5000.0)
   tab.click(css(".flood-warning button", text: "L10"))
+  tab.scroll_by("Let it rain", 0.0, 5000.0)
   warning = tab.bounding_box(css(".flood-warning"))
   expect warning.height > 40.0
   for box in tab.bounding_boxes(css(".plot-card, .almanac")) {
