@@ -101,7 +101,7 @@ nothing, and that bidding, offering and withdrawing cost nothing.
 |-|-|-|
 | Nobody borrows past their limit, and borrowing or repaying changes nobody's worth. | A loan is made just when the game has a bank, it's at least $1k, and it leaves the debt within half of the developer's property. A repayment is taken just when it's at least $1k, and within the debt and the cash that isn't in bids. Each moves that developer's cash and debt by its amount, and nothing else. Rivals borrow by the same code, and end their works with no debt or no cash. | What a rival builds on credit, that it borrows just what it lacks, and that a game with no bank plays as it used to. |
 | Each rain brings interest and a call. | Every debt grows by 30%, rounded up. Each developer then pays whatever is above their new limit, or all their cash if that's less. | The news of it. |
-| A plot is auctioned against its owner's will only if that year's call left them short. | Only a rain that doesn't end the game adds a seized lot, and only for a dry plot whose owner is still above their limit. Its reserve is the land office's price plus the scrap value. The bank takes plots in the order given above, until the reserves cover the shortfall or none is left. Its owner can't withdraw, offer, bid for or work on one, and no lot outlasts its auction. | That plots are numbered in order of letter and number, and the words on the lots and results. |
+| A plot is auctioned against its owner's will only if that year's call left them short. | Only a rain that doesn't end the game adds a seized lot, and only for a dry plot whose owner is still above their limit. Its reserve is the land office's price plus the scrap value. The bank takes plots in the order given above, until the reserves cover the shortfall or none is left. Its owner can't withdraw, offer, bid for or work on one, and no lot outlasts its auction. | That the bank goes on to seize after every such rain, that plots are numbered in order of letter and number, and the words on the lots and results. |
 
 ### Secrets and advice
 
