@@ -64,6 +64,19 @@ and they get the rest. Rivals borrow just what they lack for each work, and then
 Beside the flood warning, another gives the most that a call could leave you short, over every rain
 from none to the wet outlook's. A game that was saved before there was a bank goes on without one.
 
+### Waiting
+
+While bidding or building, "Wait" passes up to 2, 3, 4 or 5 years. Each year the bids are opened and
+it rains, with no move of yours, and if this year's bids are already open, its rain is the first.
+The water rises in one storm, and the news then gives each year in turn. Undo can't go back into a
+wait. You can't start one in a storm, or while you have a bid in or a plot up for auction, which
+includes one that the bank has seized.
+
+A wait ends early if the lake fills. **It also stops at the start of any later year that has a flood
+warning or the bank's warning, or in which a plot of yours has been seized,** and the news says
+which. Otherwise a building could flood, or land be seized, with no warning that you could have seen.
+A warning that's already up doesn't keep you from waiting, but it counts for that year's rain alone.
+
 ## The rules that it keeps
 
 The proofs are about calls that return. That the water settles, that a game reaches its end and that
