@@ -33,7 +33,7 @@ test "on a zoomed map, a click picks the plot under it, and a drag picks none" {
 test "a limit that's typed but never bid costs nothing" {
   tab = open_tab("/")
   pick(tab, "M3")
-  tab.type("Your limit", "90")
+  tab.type("Bid up to", "90")
   expect tab.is_visible("You’ve made 0 of your 3 bids.")
   tab.click("Open the bids")
   expect cash(tab) == "$250k"

@@ -148,7 +148,7 @@ test "on a phone, Q2 and your cash stay in sight while its card is open" {
   pick(tab, "Q2")
   expect_plot_and_cash(tab, "Q2", "$250k", 844)
 
-  tab.type("Your limit", "100")
+  tab.type("Bid up to", "100")
   tab.click("Bid")
   expect_plot_and_cash(tab, "Q2", "$150k", 844)
 }

@@ -56,7 +56,7 @@ pub fn paint_at(tab: BrowserTab, position: Position) -> Text {
 
 pub fn bid(tab: BrowserTab, name: Str, amount: Int) {
   pick(tab, name)
-  tab.type("Your limit", "{amount}")
+  tab.type("Bid up to", "{amount}")
   tab.click("Bid")
 }
 

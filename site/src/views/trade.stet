@@ -49,7 +49,7 @@ view BidForm(plot: Size) {
   }
 
   <form class="trade" on.submit={session.play(:bid(plot, @amount else return))}>
-    <MoneyField label="Your limit" amount={edit @amount}/>
+    <MoneyField label="Bid up to" amount={edit @amount}/>
     <button class="primary" disabled={@problem is not none or @amount == @placed}>
       if @placed is none { "Bid" } else { "Change" }
     </button>

@@ -23,14 +23,14 @@ test "the winner of a contested plot pays the runner-up's bid, and a loser pays 
 test "a bid can be changed or withdrawn, and a half-typed one isn't carried to another plot" {
   tab = open_tab("/")
   bid(tab, "M3", 40)
-  tab.type("Your limit", "250")
+  tab.type("Bid up to", "250")
   tab.click("Change")
   expect cash(tab) == "$0k" and tab.is_visible("Wanted by you")
 
   tab.click("Withdraw")
   expect cash(tab) == "$250k" and not tab.is_visible("Wanted by you")
   pick(tab, "J4")
-  expect tab.value("Your limit") == "20"
+  expect tab.value("Bid up to") == "20"
 }
 
 test "a bid that can't be made says why" {
@@ -42,7 +42,7 @@ test "a bid that can't be made says why" {
     ("12.5", "Enter a whole number of thousands."),
     ("", "Enter a whole number of thousands."),
   ] {
-    tab.type("Your limit", typed)
+    tab.type("Bid up to", typed)
     expect tab.is_disabled("Bid") and tab.is_visible(reason)
   }
 
@@ -65,13 +65,13 @@ test "selling a plot pays you, and hands it over" {
   expect border_of(tab, "P6") == color_of(:dunes)
 }
 
-test "after Undo, your limit is the bid that stands" {
+test "after Undo, the field has the bid that stands" {
   tab = open_tab("/")
   bid(tab, "J11", 90)
-  tab.type("Your limit", "15")
+  tab.type("Bid up to", "15")
   tab.click("Change")
   tab.click("Undo")
-  expect tab.value("Your limit") == "90"
+  expect tab.value("Bid up to") == "90"
 }
 
 test "the asking price counts a building that you've just put up" {
