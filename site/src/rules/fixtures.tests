@@ -42,3 +42,19 @@ pub fn overbuilding() -> List<Move> {
     :work(:build(plot("Q2"), :bathhouse)),
   ]
 }
+
+// In crater 1, you scrap P6 and build a hotel on J13, which is on the waterfront from year 14. It's
+// just before the first rain.
+pub fn hotel_game() -> List<Move> {
+  [
+    :work(:scrap(plot("P6"))), :bid(plot("J13"), 100), :open_bids, :work(:build(plot("J13"), :hotel)),
+  ]
+}
+
+// In crater 1, you build two hotels far from the water, with a loan that outgrows their rent. It's
+// just before the first rain, and the bank's warning comes in year 3.
+pub fn creeping_debt() -> List<Move> {
+  [Move.work(:scrap(plot("P6")))] + ["L13", "A2", "M6"].map(name => Move.bid(plot(name), 50)) + [
+    :open_bids, :work(:build(plot("L13"), :hotel)), :borrow(75), :work(:build(plot("A2"), :hotel)),
+  ]
+}

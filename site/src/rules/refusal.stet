@@ -22,4 +22,6 @@ pub table Refusal     | message: Str {
   over_limit          | "That would take you over your credit limit."
   seized              | "The bank has seized that plot."
   more_than_owed      | "That’s more than you owe."
+  wait_with_bid       | "You can’t wait while you have a bid in."
+  wait_with_lot       | "You can’t wait while a plot of yours is up for auction."
 }
