@@ -61,6 +61,7 @@ h1, h2, h3, p, ul, ol { margin: 0 }
 
 .news { display: grid; gap: 4px; padding: 10px 12px; border-radius: 8px; background: #e1f0f5; font-size: 13px }
 .news h3 { color: #174f70; font: 700 18px var(--font-heading) }
+.news h4 { margin-top: 6px; color: #174f70 }
 
 .plot-card { display: grid; gap: 7px; padding-bottom: 12px; border-bottom: 1px solid var(--rule); font-size: 13px; outline: none }
 .plot-card > header { display: flex; align-items: center; gap: 8px }

@@ -12,12 +12,13 @@ import ./views/desk { Desk }
 import ./views/help { Help }
 import ./views/look_ahead { Legend, LookAhead }
 import ./views/new_game { NewGame }
+import ./views/waits { WaitQuestion }
 
 // No panel, forecast or piece of advice can look up the weather. Only the game itself does.
 claim never uses weather.rain_in except [Game.new, Game.play]
 
 // Nor can any find out a secret by playing a copy of the game, or by surveying the rim again.
-claim never uses Game.play except [session.play, session.game_of]
+claim never uses Game.play except [session.play, session.wait_years, session.game_of]
 claim never uses Crater.new except [session.crater_of]
 claim never uses Drainage.saddles except [Crater.new]
 
@@ -46,6 +47,7 @@ view Page() {
     <Almanac/>
     if @shows_help { <Help on.close={@shows_help = false}/> }
     <NewGame/>
+    <WaitQuestion/>
     <tooltips.Tooltips/>
     <toasts.ToastList/>
   </main>

@@ -1,13 +1,17 @@
-// Tells the player what a year's rain did.
+// Tells the player what a year's rain did, or a wait's.
 import ./land/lakes { Pass }
 import ./land/plots
 import ./rules/bank { excess_debt, interest_on }
 import ./rules/board { Board }
 import ./rules/forecast { Outlook }
 import ./rules/ledger { Developer }
+import ./rules/waiting { Interruption, Wait }
 import ./words { listed, money, whom }
 
-pub data News { headline: Text, lines: List<Text> }
+// The news of a wait has each of its years' own, oldest first.
+pub data News { headline: Text, lines: List<Text>, years: List<PastYear> = [] }
+
+pub data PastYear { key number: Int, news: News }
 
 pub fn News.new(before: Board, after: Board) -> News {
   rent = after.ledger.income(:you, after.sites)
@@ -21,6 +25,24 @@ pub fn News.new(before: Board, after: Board) -> News {
   if is_one_lake(after) and not is_one_lake(before) { lines.push("It’s all one lake now.") }
 
   News { headline: headline(after.history[after.history.size - 1], before.history), lines }
+}
+
+pub fn News.of_wait(wait: Wait) -> News {
+  News {
+    headline: "You waited {wait.years.size.with_noun("year", "years")}.",
+    lines: if wait.interruption is some(it) {
+      ["The wait stopped early, {reason(it)}."]
+    } else {
+      []
+    },
+    years: wait.years.map(it => PastYear { number: it.number, news: News(it.before, it.after) }),
+  }
+}
+
+table reason(interruption: Interruption) -> Str {
+  :seizure       => "because land of yours is up for auction"
+  :flood_warning => "because a wet year could flood a building of yours"
+  :bank_warning  => "because the bank could seize your land"
 }
 
 fn headline(rain: Int, earlier: [Int]) -> Text {

@@ -8,6 +8,7 @@ import ./land/plots
 import ./news { News }
 import ./rules/game { Game, Move }
 import ./rules/record { CraterNumber, Record, replay }
+import ./rules/waiting
 
 const storm_milliseconds = 1700.0
 
@@ -28,7 +29,7 @@ var history = undo.History<Game>.new()
 
 pub live can_undo = @history.can_undo()
 
-// Why the game in hand isn't all of the saved one. In a storm, it's rightly a move behind.
+// Why the game in hand isn't all of the saved one. In a storm, it's rightly behind.
 pub live save_problem: Text? = if @saved.is_unreadable {
   "Your saved game couldn’t be read."
 } else if @storm is none and @game.moves.size < @saved.value.moves.size {
@@ -58,24 +59,42 @@ pub fn play(move: Move) {
 
   if not save(next) { return }
 
-  // Opening the bids and the rain both reveal something, so there's no going back past them.
-  if move is :open_bids | :rain {
-    @history.clear()
-    @selected = none
-    @news = none
-  } else {
-    @history.record(@game)
+  if move is :open_bids | :rain { begin_step() } else { @history.record(@game) }
+  if move is :work(:haul(_, to)) { @selected = to }
+  if move is :rain { show_storm(next, News(@game.board, next.board)) } else { @game = next }
+}
+
+pub fn wait_years(most: Int) {
+  if @storm is not none { return }
+  var next = copy @game
+  passed = waiting.pass_years(edit next, most) catch refusal {
+    toasts.show(refusal.message, kind: :warning)
+    return
   }
 
-  if move is :work(:haul(_, to)) { @selected = to }
-  if move is :rain { show_storm(next) } else { @game = next }
+  if not save(next) { return }
+  begin_step()
+
+  // As in any storm, the page shows the year with its bids open, so it offers no bid or sale.
+  if @game.phase == :bidding {
+    @game.play(:open_bids) catch _ { panic("the wait has just opened these bids") }
+  }
+
+  show_storm(next, News.of_wait(passed))
+}
+
+// Opening the bids and the rain both reveal something, so there's no going back past them.
+fn begin_step() {
+  @history.clear()
+  @selected = none
+  @news = none
 }
 
 // The page goes on showing the old year until the water has finished rising.
-action show_storm(next: Game) {
+action show_storm(next: Game, report: News) {
   skip if running
 
-  rain = next.board.history[next.board.history.size - 1]
+  rain = next.board.history[@game.board.history.size..].sum()
   @storm = Storm { rain, progress: 0.0, rainfall: @game.board.rainfall }
   start = await Window.next_frame()
   loop {
@@ -89,7 +108,7 @@ action show_storm(next: Game) {
     }
   }
 
-  @news = News(@game.board, next.board)
+  @news = report
   @game = next
   @storm = none
 }

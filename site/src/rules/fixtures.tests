@@ -47,7 +47,8 @@ pub fn overbuilding() -> List<Move> {
 // just before the first rain.
 pub fn hotel_game() -> List<Move> {
   [
-    :work(:scrap(plot("P6"))), :bid(plot("J13"), 100), :open_bids, :work(:build(plot("J13"), :hotel)),
+    :work(:scrap(plot("P6"))), :bid(plot("J13"), 100), :open_bids,
+    :work(:build(plot("J13"), :hotel)),
   ]
 }
 

@@ -12,6 +12,7 @@ import ./new_game
 import ./parts { Bulletin }
 import ./plot_card { PlotCard }
 import ./verdict { Verdict }
+import ./waits { WaitButton, WhyNotWait }
 
 table Listing | label: Str {
   auction     | "Auction"
@@ -90,11 +91,13 @@ pub view Desk() {
       if session.game.phase != :over {
         <FloodWarning/>
         <BankWarning/>
+        <WhyNotWait/>
       }
       <div class="turn-buttons">
         <button disabled={not session.can_undo} on.click={session.take_back()}>
           <Icon name={icons.undo_2}/>"Undo"
         </button>
+        if session.game.phase != :over { <WaitButton/> }
         <NextStep/>
       </div>
     </footer>

@@ -1,5 +1,6 @@
 import test_tabs { BrowserTab, css, open_tab, wait }
-import ./player { bid, double_tap, pass_years, pick, saved_record }
+import ../rules/fixtures { hotel_game }
+import ./player { bid, double_tap, pass_years, pick, saved_record, with_save }
 
 with test_tabs
 
@@ -55,6 +56,15 @@ test "a press that bounces makes just one move, on every button that makes any" 
   ] {
     expect (button, fumble(tab, button, slip)) == (button, 1)
   }
+}
+
+test "a press that bounces neither answers the question of how long to wait, nor waits twice" {
+  set_time_limit(120s)
+  slip = each(Slip.all)
+  tab = with_save(1, hotel_game() + [:rain])
+  tab.set_frame_rate(2)
+  expect fumble(tab, "Wait", slip) == 0 and tab.count(css("dialog")) == 1
+  expect fumble(tab, "2 years", slip) == 4 and tab.count(css("dialog")) == 0
 }
 
 test "tapping to hurry the rain doesn't open next year's bids" {

@@ -11,7 +11,14 @@ pub view Badge(developer: Developer?) {
 }
 
 pub view Bulletin(news: News) {
-  <div class="news" role="status"><h3>{news.headline}</h3><p>{news.lines.join(" ")}</p></div>
+  <div class="news" role="status">
+    <h3>{news.headline}</h3>
+    if not news.lines.is_empty() { <p>{news.lines.join(" ")}</p> }
+    for year in news.years {
+      <h4>"Year {year.number}"</h4>
+      <p><b>"{year.news.headline}."</b>" {year.news.lines.join(" ")}"</p>
+    }
+  </div>
 }
 
 pub view Sprite(shapes: [Shape], half_width: Int = 21) {

@@ -28,13 +28,11 @@ pub fn pick(tab: BrowserTab, name: Str) { click_map(tab, center_of(name)) }
 
 // The second tap lands on whatever the first has left at that spot.
 pub fn double_tap(tab: BrowserTab, target: Str) {
-  (box, page) = (tab.bounding_box(target), tab.bounding_box(css("main")))
+  box = tab.bounding_box(target)
   for _ in 0..2 {
-    tab.finger_down(
-      css("main"),
-      box.x + box.width - 20.0 - page.x,
-      box.y + box.height / 2.0 - page.y,
-    )
+    top = css(if tab.count(css("dialog")) > 0 { "dialog" } else { "main" })
+    page = tab.bounding_box(top)
+    tab.finger_down(top, box.x + box.width - 20.0 - page.x, box.y + box.height / 2.0 - page.y)
     tab.finger_up()
   }
 }
@@ -85,6 +83,13 @@ pub fn pass_years(tab: BrowserTab, count: Int) {
     tab.click("Open the bids")
     rain(tab)
   }
+}
+
+pub fn wait_years(tab: BrowserTab, count: Int) {
+  tab.set_frame_rate(2)
+  tab.click("Wait")
+  tab.click("{count} years")
+  wait(3s)
 }
 
 // Opens a game in which you bid $100k for a plot in year 1, built a bathhouse there, and have only

@@ -1,0 +1,3 @@
+.why-not-wait { padding: 4px 14px; color: var(--muted-foreground); font-size: 12px }
+.choices { display: grid; grid-template-columns: repeat(4, 1fr); gap: 8px; margin-top: 14px }
+.choices button { height: 42px; padding-inline: 0 }
