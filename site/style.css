@@ -167,3 +167,8 @@ h4 { margin: 0; color: var(--muted-foreground); font: 600 11px var(--font-sans);
   .card-cash strong { font: 700 17px/1.1 var(--font-heading) }
   .card-cash small { color: var(--muted-foreground); font-size: 11px }
 }
+
+/* The narrowest phones have room for the three buttons' words, but not their icons. */
+@media (max-width: 359px) {
+  .turn-buttons svg { display: none }
+}
