@@ -4,6 +4,7 @@ import ../rules/auction { bids_a_year }
 import ../rules/bank { interest_percent }
 import ../rules/buildings { Building, closing_price, closing_years }
 import ../rules/sites { Site, Zone, highest_bank }
+import ../rules/waiting { longest_wait, shortest_wait }
 import ../sprites
 import ../words { money }
 import ./parts { Sprite }
@@ -39,6 +40,12 @@ pub view Help(on.close) {
         "A plot is lost once the water covers its middle. Then the dry buildings pay rent."
       </li>
     </ol>
+    <p>
+      <b>"Wait "</b>
+      "passes {shortest_wait} to {longest_wait} years at once, with no move of yours. "
+      "It stops early if a later year brings a warning, or the bank seizes your land. "
+      "You can’t wait while you have a bid in or a plot up for auction."
+    </p>
     <p>
       "A "<span class="zone zone-waterfront">"Waterfront"</span>
       " plot is next to a flooded one, and at most {highest_bank / 10} m above the water. "
