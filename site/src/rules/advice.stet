@@ -2,10 +2,10 @@
 // away a gap's true height or the coming rain.
 import ../land/chart { only_rises }
 import ./bank { call_in, excess_debt }
-import ./board { Board, is_under_water, property_worth }
+import ./board { Board, is_under_water, property_worth, same_land_same_worth }
 import ./forecast { Forecast, Outlook, fate }
 import ./game { Game, share_a_crater, the_lake_stops_at_the_outlet }
-import ./ledger { rents_due }
+import ./ledger { has_same_land, rents_due }
 import ./sites { is_flooded, sites_after }
 
 // `years` counts rains from now, and the coming rain is 1.
@@ -71,18 +71,18 @@ pub fn buildings_at_risk(board: Board) -> List<Size> {
 }
 
 spec fn has_your_dry_building(board: Board, plot: Size) -> Bool {
-  board.ledger.owner(plot) == :you
-    and board.ledger.building(plot) is not none
-    and not board.is_flooded(plot)
+  is_your_dry_land(board, plot) and board.ledger.building(plot) is not none
+}
+
+spec fn is_your_dry_land(board: Board, plot: Size) -> Bool {
+  board.ledger.owner(plot) == :you and board.sites.get(plot)?.zone != :flooded
 }
 
 // The most that the bank's call could leave the player short, or none if it could seize nothing of
 // theirs. More rain may bring a plot to the waterfront, so the wettest year isn't always the worst.
 pub fn seizure_risk(board: Board) -> Int? {
   spec wet = Outlook.wet.yearly_rain(board.history)
-  spec has_dry_land = any plot: Size {
-    board.ledger.owner(plot) == :you and not board.is_flooded(plot)
-  }
+  spec has_dry_land = any plot: Size { is_your_dry_land(board, plot) }
 
   claim (result is not none) == (has_dry_land and any rain in 0..=wet { short_by(board, rain) > 0 })
   claim if result is some(worst) {
@@ -112,6 +112,35 @@ pub fn no_seizure_comes_unwarned(take game: Game) -> ProofOnly<Bool> {
       or risk is not none
       or every lot in board.lots { board.ledger.owner(lot.plot) != :you }
   )
+}
+
+// The warnings depend on the water and on what's yours, and not on what the rivals do.
+pub proof fn warnings_ignore_rivals(one: Board, other: Board) {
+  require identical(one.chart, other.chart) and one.has_bank == other.has_bank
+  require identical(one.history, other.history) and one.rainfall == other.rainfall
+  require one.sites == other.sites
+  require has_same_land(one.ledger, other.ledger, :you)
+  require one.ledger.cash(:you) == other.ledger.cash(:you)
+  require one.ledger.debt(:you) == other.ledger.debt(:you)
+  claim have_same_warnings(one, other)
+
+  prove every rain: Int { short_by(one, rain) == short_by(other, rain) } by {
+    if 0 <= one.rainfall + rain <= Int.max_value() {
+      same_land_same_worth(
+        one.ledger,
+        other.ledger,
+        :you,
+        sites_after(one.chart.value, one.rainfall + rain),
+      )
+    }
+  }
+}
+
+pub spec fn have_same_warnings(one: Board, other: Board) -> Bool {
+  (if seizure_risk(one) returns first and seizure_risk(other) returns second { first == second })
+    and if buildings_at_risk(one) returns first and buildings_at_risk(other) returns second {
+      every plot: Size { first.has(plot) == second.has(plot) }
+    }
 }
 
 // How far your debt and its interest would be above your limit and your cash, after this much rain.

@@ -314,3 +314,13 @@ pub proof fn you_win_unless_outbid(board: Board, envelope: Envelope, lot: Lot, o
     yours is some(amount) and sale.price <= amount
   }
 }
+
+// If you've made no bid, you buy nothing.
+pub proof fn only_a_bidder_buys(outcomes: [Outcome], board: Board, envelope: Envelope) {
+  require are_fair(outcomes, board, envelope) and envelope.count() == 0
+  claim every outcome in outcomes { outcome.sale?.buyer != :you }
+
+  prove every at, outcome in outcomes { outcome.sale?.buyer != :you } by {
+    you_win_unless_outbid(board, envelope, board.lots[at], outcome)
+  }
+}

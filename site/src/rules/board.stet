@@ -2,7 +2,7 @@
 import ../land/chart { Chart }
 import ./auction { Lot }
 import ./buildings { Building, closing_price, closing_years, list_price }
-import ./ledger { Deed, Developer, Ledger, rents_due }
+import ./ledger { Deed, Developer, Ledger, has_same_land, rent_due, rents_due, same_land_same_sum }
 import ./sites { Site, sites_after, zone_of }
 
 pub type Board {
@@ -137,14 +137,38 @@ pub spec fn property_worth(deeds: Map<Size, Deed>, developer: Developer, sites: 
 }
 
 spec fn land_worth(deeds: Map<Size, Deed>, developer: Developer, sites: [Site]) -> Int {
-  deeds.keys().sum(plot => {
-    zone = sites.get(plot)?.zone else :flooded
-    if deeds.get(plot)?.owner == developer and zone != :flooded {
-      Int(closing_price(zone))
-    } else {
-      0
-    }
-  })
+  deeds.keys().sum(plot => plot_worth(deeds, developer, sites, plot))
+}
+
+spec fn plot_worth(deeds: Map<Size, Deed>, developer: Developer, sites: [Site], plot: Size) -> Int {
+  zone = sites.get(plot)?.zone else :flooded
+  if deeds.get(plot)?.owner == developer and zone != :flooded {
+    Int(closing_price(zone))
+  } else {
+    0
+  }
+}
+
+// What others buy and build makes no difference to a developer's rents or property.
+pub proof fn same_land_same_worth(one: Ledger, other: Ledger, developer: Developer, sites: [Site]) {
+  require has_same_land(one, other, developer)
+  claim rents_due(one.deeds, developer, sites) == rents_due(other.deeds, developer, sites)
+  claim property_worth(one.deeds, developer, sites) == property_worth(other.deeds, developer, sites)
+
+  same_land_same_sum(
+    one,
+    other,
+    developer,
+    plot => rent_due(one.deeds.get(plot), developer, sites.get(plot)),
+    plot => rent_due(other.deeds.get(plot), developer, sites.get(plot)),
+  )
+  same_land_same_sum(
+    one,
+    other,
+    developer,
+    plot => plot_worth(one.deeds, developer, sites, plot),
+    plot => plot_worth(other.deeds, developer, sites, plot),
+  )
 }
 
 // What a developer would finish with if the water stayed where it is.

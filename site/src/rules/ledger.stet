@@ -109,9 +109,52 @@ pub spec fn rents_due(deeds: Map<Size, Deed>, developer: Developer, sites: [Site
   deeds.keys().sum(plot => rent_due(deeds.get(plot), developer, sites.get(plot)))
 }
 
-spec fn rent_due(deed: Deed?, developer: Developer, site: Site?) -> Int {
+pub spec fn rent_due(deed: Deed?, developer: Developer, site: Site?) -> Int {
   (some(Deed { owner, building: some(building) }), some(place)) = (deed, site) else return 0
   if owner == developer and place.zone != :flooded { building.rent(place) } else { 0 }
+}
+
+// The developer has the same plots in both, with the same buildings on them.
+pub spec fn has_same_land(one: Ledger, other: Ledger, developer: Developer) -> Bool {
+  every plot: Size {
+    (one.owner(plot) == developer) == (other.owner(plot) == developer)
+      and (one.owner(plot) != developer or one.building(plot) == other.building(plot))
+  }
+}
+
+// A sum to which only the developer's plots add doesn't depend on the other deeds, or on their
+// order.
+pub proof fn same_land_same_sum(
+  one: Ledger,
+  other: Ledger,
+  developer: Developer,
+  in_one: fn(Size) -> Int,
+  in_other: fn(Size) -> Int,
+) {
+  require has_same_land(one, other, developer)
+  require every plot: Size {
+    in_one(plot) == in_other(plot) and (one.owner(plot) == developer or in_one(plot) == 0)
+  }
+
+  claim one.deeds.keys().sum(in_one) == other.deeds.keys().sum(in_other)
+
+  spec first = one.deeds.keys().filter(plot => one.owner(plot) == developer)
+  spec second = other.deeds.keys().filter(plot => other.owner(plot) == developer)
+  prove every plot: Size { first.count_of(plot) == second.count_of(plot) } by {
+    counted_once(first, plot)
+    counted_once(second, plot)
+  }
+
+  prove one.deeds.keys().sum(in_one) == first.sum(in_one)
+  prove other.deeds.keys().sum(in_other) == second.sum(in_one)
+  permutation_sum(first, second, in_one)
+}
+
+proof fn counted_once(plots: [Size], plot: Size) {
+  require plots.all_distinct(it => it)
+  claim plots.count_of(plot) == Int(plots.has(plot))
+
+  if plots.size > 0 { counted_once(plots[..plots.size - 1], plot) }
 }
 
 // A year's rent from all of a developer's plots.
