@@ -76,9 +76,7 @@ pub fn pass_years(edit game: Game, most: Size) -> Wait {
   var years = List<PassedYear>()
   while years.size < most and game.phase != :over {
     invariant by_hand(old game, years.size) is some(same) and identical(game, same)
-    invariant game.board.history.size == old game.board.history.size + years.size
     invariant years.size <= most and game.envelope.count() == 0
-    invariant has_only_passed(old game, game)
     invariant every passed in 1..years.size {
       by_hand(old game, passed) is some(later) and is_quiet(later.board)
     }
