@@ -116,6 +116,14 @@ nothing, and that bidding, offering and withdrawing cost nothing.
 | Each rain brings interest and a call. | Every debt grows by 30%, rounded up. Each developer then pays whatever is above their new limit, or all their cash if that's less. | The news of it. |
 | A plot is auctioned against its owner's will only if that year's call left them short. | Only a rain that doesn't end the game adds a seized lot, and only for a dry plot whose owner is still above their limit. Its reserve is the land office's price plus the scrap value. The bank takes plots in the order given above, until the reserves cover the shortfall or none is left. Its owner can't withdraw, offer, bid for or work on one, and no lot outlasts its auction. | That the bank goes on to seize after every such rain, that plots are numbered in order of letter and number, and the words on the lots and results. |
 
+### A wait
+
+| Rule | Proved | Only tested |
+|-|-|-|
+| After a wait, the game is just as if you had got there by hand. | It's the very game that opening the bids and letting it rain gives, for the same number of years. | That the page saves it and shows it, so that a reload keeps it. The storm, the news, and that Undo can't go back. |
+| A wait never passes more years than you chose, and never bids, builds, sells or borrows for you. | No more rains fall than you chose, and fewer only if the lake is full, a warning is up, or a plot of yours is up for auction. The only moves are opening the bids and the rain, and you keep the same plots and buildings. A wait is refused, and changes nothing, just when the game is over, or you have a bid in or a plot up for auction. | That each button asks for the years that it says, and the reasons that the page gives. |
+| A wait skips no warning. | No year of a wait but the first begins with either warning, or with a plot of yours up for auction. Opening the bids in a wait changes neither warning, so the first year's are the ones that were up when you chose to wait. | That the warnings are on screen. |
+
 ### Secrets and advice
 
 | Rule | Proved | Only tested |
@@ -146,6 +154,8 @@ listed before they're drawn, and tests check their sizes and places in random cr
   it's zoomed. The contours' heights and the owners' initials shrink with the map.
 - A bid for unowned land puts it up for auction. Rivals see those lots, as you see theirs.
 - Each year's news follows its rain, and the last year's is below the winner. A reload drops it.
+- A wait's storm is shown over its first year, with the bids open, and its gauge counts all of the
+  rain. The rents that then float up from the map are the last year's.
 - A save is a crater's number, a list of moves, and whether the game has a bank. After a change to the
   rules or the terrain, an old save plays out differently, and stops at the first move that's no
   longer allowed. The page says so if a save stops short or can't be read, and the next move replaces
@@ -165,9 +175,11 @@ listed before they're drawn, and tests check their sizes and places in random cr
 
 In site/src, land/ makes the crater and fills it, and rules/ is the game. Neither has a var or a
 view. map/ paints the canvases, views/ has the panels, and session.stet holds the game in hand. To
-read the claims, start at `Game.play` and `Crater.new`, and for secrets, rules/secrecy.stet.
+read the claims, start at `Game.play` and `Crater.new`. For secrets, read rules/secrecy.stet, and for
+a wait, `pass_years`.
 
 The page uses Stet's look, zoomable, data_table, undo, dialog, tabs, toasts, tooltips and icons. It
 leaves out widgets/shortcuts, since its only keys are Escape and the arrows on the map. The lots,
 standings, passes, years of rain and the bank's figures are short lists with no column headings, so
-they aren't data tables.
+they aren't data tables. The reason that "Wait" is disabled is a line above it, and not a tooltip,
+so that it shows on a phone.
