@@ -74,36 +74,46 @@ includes one that the bank has seized.
 
 A wait ends early if the lake fills. **It also stops at the start of any later year that has a flood
 warning or the bank's warning, or in which a plot of yours has been seized,** and the news says
-which. Otherwise a building could flood, or land be seized, with no warning that you could have seen.
-A warning that's already up doesn't keep you from waiting, but it counts for that year's rain alone.
+which. A year that's wetter than the wet outlook can still flood a building unwarned, and the wait
+then goes on. A warning that's already up doesn't keep you from waiting, but it counts for that
+year's rain alone.
 
 ## The rules that it keeps
 
-The proofs are about calls that return. That the water settles, that a game reaches its end and that
-nothing panics is only tested, in whole games of random and reckless moves. A `require` is checked
-as the game runs, as is the one that a buyer can pay.
+These gaps apply to all of the rules below.
+
+- **Nothing on screen is proved,** including the warnings, the news and what each button does. Page
+  tests read back the main figures and lists, sample the map's pixels, and check its labels' sizes
+  and places.
+- **Saving and Undo are only tested,** except that loading a save is proved to skip no move.
+- **The figures are only tested:** the tables of rents, costs and land prices, and the rain that each
+  outlook expects.
+- **That the game never crashes or hangs, and always ends, is only tested,** in whole games of random
+  and reckless moves. A few conditions, such as that a buyer can pay, are checked as the game runs.
 
 ### The water
 
+The game works out each hollow's level for every centimeter of rain when a crater is made.
+
 | Rule | Proved | Only tested |
 |-|-|-|
-| A hollow spills into its neighbor only after reaching the pass between them. | This holds for every row of the table of levels that the game reads. A hollow holds exactly its own rain and what has crossed its passes, and water crosses only from a side that has reached the pass. Until it reaches one, a hollow is at least as high as its own rain can fill it. Above a pass, both sides are level. No level falls. Each pass is the lowest step between its two hollows, and none is missed. | Which hollow each point of the map drains into, handing each hollow its points' heights, that a lake which has reached a pass rises as far as its water allows, and that a pass is shown as spilling just when it takes the overflow. |
-| The game ends when the water finds the lowest gap. | The outlet is the lowest step from any hollow to the land outside. It's within its gap's surveyed range, and no gap's range is wholly below it. Given the check below, every hollow is lower than the outlet until the game ends, and is then level with it. No move is taken afterward. | That the water could run from that step to the edge of the map, and which gap the step is in. |
-| Waterfront plots earn the highest rents. | On every board, a plot is waterfront just when it's dry, next to a flooded one, and at most 12 m above that water. A building earns more there than on any plot that isn't. | Which plots are neighbors, the figures in the table of rents, and the size of lake that a hotel is paid for. |
+| A hollow spills into its neighbor only after reaching the pass between them. | A hollow holds just its own rain and what has crossed its passes. Water crosses only from a side that has reached the pass. Until it reaches one, a hollow is as high as its water can fill it. Above a pass, both sides are level. No level falls. Each pass is the lowest way between its two hollows, and none is missed. | Which ground belongs to each hollow. That a lake which has reached a pass rises as far as its water allows. Which passes are said to be spilling. |
+| The game ends when the water finds the lowest gap. | The water leaves at the lowest point of the rim, which is within the survey's range. Given the check below, every hollow is under that height until the game ends, and is then level with it. No move is taken afterward. | That the water could run from that point to the edge of the map, and which gap the point is in. |
+| Waterfront plots earn the highest rents. | A plot is waterfront just when it's dry, next to a flooded one, and at most 12 m above that water. The same building earns more there than on any plot that isn't. | Which plots are neighbors, and the size of lake that a hotel is paid for. |
 
-One thing is **checked as each crater is made**, and not proved: that no hollow gets to the outlet's
-height before the others, and that the last centimeter of rain takes none past it. Land that failed
-would be thrown away and made again. In one run over all 99,999 craters, none failed.
+One thing is **checked as each crater is made**, and not proved: that all the hollows reach the
+lowest gap's height together, and none passes it. Land that failed would be thrown away and made
+again. In one run over all 99,999 craters, none failed.
 
 ### Land and money
 
 | Rule | Proved | Only tested |
 |-|-|-|
-| Each plot has one owner at most. | No plot is in two developers' hands, or up for auction twice. A plot changes hands only when the bids are opened, and only if it's dry, it's up for auction, and any owner put it there or had it seized. | The plots and cash that a game starts with. |
-| A flooded building earns exactly nothing. | A building's rent is 0 if its hollow's level is above the middle of its plot, and more than 0 if not. Before the bank's call, the rain adds to each developer's cash just the rents of their own buildings that it leaves dry. Only those count in the final accounts. | The figures in the table of rents. |
-| Auctions are fair. | Each lot gets all the bids for its plot, and no others. It sells just when one meets its reserve. The highest bidder wins, you win ties, and the price is the next bid or the reserve. The plot goes to the buyer with its building, the price goes from the buyer to any seller, or first to their debt if the plot was seized, and nothing else moves. Nobody makes over three bids, bids twice for a lot, or bids more in all than they have. Nobody's cash is ever below zero. | The land office's prices, and what a rival thinks a plot is worth. |
-| Buildings can be hauled uphill, at a price. | Building, hauling and scrapping cost what the price list says, and change only their own plots. A haul goes uphill to a vacant plot, and keeps its building. Nobody can work on a plot that's flooded, up for auction or not theirs, and you can't spend what you've bid. Rivals build by the same code, and never touch your cash, your debt or your buildings. | Each building's cost and fee, and the distance between two plots. |
-| The richest developer wins. | A developer wins just when nobody's worth is higher. That's their cash, the closing prices of their dry plots and three years of their rents, less their debt. | The figures in the table of closing prices. |
+| Each plot has one owner at most. | No plot is in two developers' hands, or up for auction twice. A plot changes hands only when the bids are opened, and only if it's dry and up for auction. An owned plot is there only if its owner offered it or the bank seized it. | The plots and cash that a game starts with. |
+| A flooded building earns exactly nothing. | A building's rent is 0 if the water is above the middle of its plot, and more than 0 if not. Each rain pays each developer just the rents of their buildings that it leaves dry. Only dry buildings count in the final accounts. | |
+| Auctions are fair. | A plot sells just when a bid for it meets its reserve. The highest bidder wins, you win ties, and the price is the next bid or the reserve. The buyer gets the plot with its building, any seller gets the price, and nothing else moves. A seized plot's price pays its seller's debt first. Nobody makes over three bids, bids twice for a plot, or bids more in all than they have. Nobody's cash is ever below zero. | What a rival thinks a plot is worth. |
+| Buildings can be hauled uphill, at a price. | Building, hauling and scrapping cost what the price list says, and change no other plot. A haul takes its building uphill to a vacant plot. Nobody can work on a plot that's flooded, up for auction or not theirs, and you can't spend what you've bid. Rivals work by the same rules, and their works never touch your cash, your debt or your buildings. | The distance between two plots. |
+| The richest developer wins. | A developer wins just when nobody is worth more. Worth is cash, dry land and three years of rents, less debt. | |
 
 It's also proved that a move is accepted just when the rules allow it, that a refused one changes
 nothing, and that bidding, offering and withdrawing cost nothing.
@@ -112,32 +122,40 @@ nothing, and that bidding, offering and withdrawing cost nothing.
 
 | Rule | Proved | Only tested |
 |-|-|-|
-| Nobody borrows past their limit, and borrowing or repaying changes nobody's worth. | A loan is made just when the game has a bank, it's at least $1k, and it leaves the debt within half of the developer's property. A repayment is taken just when it's at least $1k, and within the debt and the cash that isn't in bids. Each moves that developer's cash and debt by its amount, and nothing else. Rivals borrow by the same code, and end their works with no debt or no cash. | What a rival builds on credit, that it borrows just what it lacks, and that a game with no bank plays as it used to. |
-| Each rain brings interest and a call. | Every debt grows by 30%, rounded up. Each developer then pays whatever is above their new limit, or all their cash if that's less. | The news of it. |
-| A plot is auctioned against its owner's will only if that year's call left them short. | Only a rain that doesn't end the game adds a seized lot, and only for a dry plot whose owner is still above their limit. Its reserve is the land office's price plus the scrap value. The bank takes plots in the order given above, until the reserves cover the shortfall or none is left. Its owner can't withdraw, offer, bid for or work on one, and no lot outlasts its auction. | That the bank goes on to seize after every such rain, that plots are numbered in order of letter and number, and the words on the lots and results. |
+| Nobody borrows past their limit, and borrowing or repaying changes nobody's worth. | In a game with a bank, you can borrow just the amounts from $1k that keep you within your limit. You can repay just those from $1k up to your debt, from cash that isn't in bids. Each changes your cash and debt by its amount, and nothing else. Rivals borrow by the same rules, and then repay all they can. | What a rival builds on credit, that it borrows just what it lacks, and that a game with no bank plays as it used to. |
+| Each rain brings interest and a call. | Every debt grows by 30%, rounded up. Each developer then pays whatever is above their new limit, or all their cash if that's less. | |
+| A plot is auctioned against its owner's will only if that year's call left them short. | The bank seizes only dry plots, only after a rain that doesn't end the game, and only from a developer who's still above their limit. The reserve is the land office's price plus the scrap value. The owner can't withdraw, offer, bid for or work on the plot until the bids are opened. The bank's list of what to seize is in the order given above, and stops once the reserves cover the shortfall. | That the bank then seizes that list and no more, whenever someone is short. That a tie goes by letter and number. |
 
 ### A wait
 
-| Rule | Proved | Only tested |
-|-|-|-|
-| After a wait, the game is just as if you had got there by hand. | It's the very game that opening the bids and letting it rain gives, for the same number of years. | That the page saves it and shows it, so that a reload keeps it. The storm, the news, and that Undo can't go back. |
-| A wait never passes more years than you chose, and never bids, builds, sells or borrows for you. | No more rains fall than you chose, and fewer only if the lake is full, a warning is up, or a plot of yours is up for auction. The only moves are opening the bids and the rain, and you keep the same plots and buildings. A wait is refused, and changes nothing, just when the game is over, or you have a bid in or a plot up for auction. | That each button asks for the years that it says, and the reasons that the page gives. |
-| A wait skips no warning. | No year of a wait but the first begins with either warning, or with a plot of yours up for auction. Opening the bids in a wait changes neither warning, so the first year's are the ones that were up when you chose to wait. | That the warnings are on screen. |
+| Rule | Proved |
+|-|-|
+| After a wait, the game is just as if you had got there by hand. | It's the very game that you'd get by opening the bids and letting it rain for as many years. |
+| A wait never passes more years than you chose, and never bids, builds, sells or borrows for you. | It passes fewer only if the lake is full, a warning is up, or a plot of yours is up for auction. Its only moves are opening the bids and the rain. No plot or building of yours is bought, sold, built or scrapped, **but any of them can flood,** and the bank can still take your cash and seize land for the next auction. A wait is refused, and changes nothing, just when the game is over, or you have a bid in or a plot up for auction. |
+| A wait skips no warning. | It never goes on into a later year that begins with a warning, or with a plot of yours up for auction. The first year's warnings are the ones that were up when you chose to wait. |
+
+### Warnings
+
+The warnings cover any rain up to the wet outlook's. **About one year in six is wetter than that,**
+and can flood a building or bring a seizure with no warning, during a wait too. A vacant plot never
+gets a flood warning.
+
+| Rule | Proved |
+|-|-|
+| No building of yours floods without a warning, unless more fell than the wet outlook said. | The warning names a dry building of yours just when some rain up to the wet outlook's could flood it, with the lowest gap as high as the survey allows. |
+| None of your land is seized unwarned, unless more fell than the wet outlook said. | If a rain up to the wet outlook's brings a seizure of yours, there was a warning just before it. There's one just when you own dry land and such a rain could leave you short. Its figure is the most that you could be short. |
 
 ### Secrets and advice
 
+Here "the board" is what every developer knows: the plots' heights, the survey, how far any rain
+would raise the water, the rain so far, and everyone's land, money and lots.
+
 | Rule | Proved | Only tested |
 |-|-|-|
-| Rivals bid from the same rainfall history that you see. | Given the same board, rivals make the same bids, whatever the coming weather, the gap's height and your sealed bids. The board's record is just the rain that has fallen. The size of a bid leaves no mark on the board. Two games with the same chart and record start alike, and stay alike under the same moves, until different rain falls or one of them ends. | That the outlet may be anywhere in its surveyed range. The heights of the plots near a gap do hint at it, though no rival or advice reads them that way. |
-| Flood advice and rent estimates give away no gap's true height, and no rain that's to come. | Both are worked out from the board alone, which keeps those secrets, as above. No panel can look up the weather, play a copy of the game, or read the outlet before the end. The table of levels runs to the top of the survey's range, wherever the outlet is. | What the panels show, and that cloud covers the gaps. The map is drawn from the true heights, which any panel could read. |
-| A plot that's shown as "never" or "stays dry" never floods. | Given the check on each crater, such a plot is dry for the whole game, and one that's said for sure to flood is under water by the end. A firm date is given just when the plot is below every gap's range, or no higher than the lowest water. | The dates. |
-| If the rain falls just as the chosen outlook says, a building that's left standing earns within each range on its card. | Wherever the outlet is, as the board's years pass with that rain, the building's first rent, the sum of its rents, and three years of its last rent are each within their range. | That the ranges are no wider than they need to be, that an outlook expects some rain, and the card's words. |
-| No building of yours floods without a warning, unless more fell than the wet outlook said. | The warning's list has a dry building of yours just when some rain, up to the wet outlook's, would flood it by the table of levels. | The wet outlook's figure, and that the warning is on screen. |
-| None of your land is seized unwarned, unless more fell than the wet outlook said. | If a rain of no more than the wet outlook's brings a seizure of yours, there was a warning just before it. There's one just when you own dry land, and some such rain would leave you short by the table of levels. Its figure is the largest such shortfall. | The wet outlook's figure, and that the warning is on screen. |
-
-Nothing that's drawn is proved. Nor are saving and undo, except that a replay skips no move. Page
-tests read back the main figures and lists, and sample the map's pixels. The map's labels are
-listed before they're drawn, and tests check their sizes and places in random craters.
+| Rivals bid from the same rainfall history that you see. | Given the same board, rivals make the same bids, whatever the coming weather, the gap's true height and the size of your bids. No move puts one of those secrets on the board: two games that look alike stay alike under the same moves, until different rain falls or one of them ends. | That the lowest gap may be anywhere in its surveyed range. The heights of the plots near a gap do hint at it, though no rival or advice reads them that way. |
+| Flood advice and rent estimates give away no gap's true height, and no rain that's to come. | Both are worked out from the board alone. No part of the page can look up the weather, play a copy of the game ahead, or ask where the water will leave. | That cloud covers the gaps. The map is drawn from the true heights, which the rest of the page could read. |
+| A plot that's shown as "never" or "stays dry" never floods. | Given the check on each crater, such a plot is dry for the whole game. A plot is said to flood for sure just when it's below every gap's range, or no higher than the lowest lake, and it's then under water by the end. | The year in which it's said to flood, which is only a forecast. |
+| If the rain falls just as the chosen outlook says, a building that's left standing earns within each range on its card. | If every year brings exactly that rain, all three figures come within their ranges, wherever the lowest gap is. | That the ranges are no wider than they need to be. |
 
 ## Choices where the brief is silent
 
