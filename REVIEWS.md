@@ -57,3 +57,65 @@ All are in crater 1. None changes a game's money or its save.
   explains it. In a new game in crater 1, waiting 5 years passes only one.
 - **Should a save that can't be read be lost at the next move?** The page says so first, but offers
   no way to keep it. Nor can a game be got back once "New game" has replaced it.
+
+## 2027-01-08, a second review, at 1b51a33
+
+### What was tried
+
+This looked where the review above didn't. The code is the same, so its bugs and questions stand.
+
+- Craters 1 to 45,000, each played to the end with the player only passing. None panicked, and every
+  "stays dry" and every sure flood came true, in every year and outlook. They last 6 to 30 years.
+- In Chromium: a tie for the win, a rival who ends below zero, a crater with six passes, and a game
+  with 44 plots. Also 456 random actions, with the panels and the map's pixels compared 38 times with
+  a freshly loaded tab's. None of these went wrong.
+- Holding Enter on the next step, odd text in a loan and a crater's number, blocked storage and dark
+  mode. None of these went wrong either.
+- Laptop and tablet windows, large amounts on a phone, and a graphics reset. These gave the bugs below.
+
+### Bugs
+
+All are in the page. Phones were emulated, and the exact sizes may depend on the font.
+
+**1. On a phone, a loan of $1,250k reads as $250k before it's taken.**
+
+- Input: on a touch screen of 390 by 844, open the Bank tab and type 1250 in "Amount to borrow". A new
+  game shows it, though its limit is too low to go on.
+- Right: the field reads "$ 1250 k". It's the only place that gives the amount before "Borrow" is
+  pressed, and such loans are allowed. One game in crater 178 had a limit of $2,336k in year 20.
+- Seen: it reads "$ 250 k", just as if 250 had been typed. Once it loses the focus, it reads
+  "$ 1… k". In that game, "Borrow" then lent $1,250k. A card's "Ask at least" shows all four digits.
+
+**2. In a small laptop's window, the map's top and bottom are cut off.**
+
+- Input: open crater 4 in a window of 1366 by 657, about what a screen of 1366 by 768 leaves under
+  its browser's bars.
+- Right: the unzoomed map shows the whole crater, with each gap's range. README.md also says that a
+  zoomed map "pans to show the whole of the chosen plot".
+- Seen: the map's frame is 527 by 468, and "Zoom out" is disabled. Windy Gap's range, which is the
+  lowest of the three, can't be read until the map is dragged. The frame was too short in each window
+  tried that was at least 1100 wide and 560 to 657 high. At 1280 by 585, crater 1 loses the name of
+  Widow's Gap, and "Zoom in" covers the top of Goat Gap's range. Zoom in twice there and press the up
+  arrow three times, and a quarter of G7's height is out of the frame.
+
+**3. After the browser resets its graphics, the contour map is gone until a reload.**
+
+- Input: open crater 1 with an accelerated canvas, and have Chromium restart its GPU process, as it
+  does after a driver's reset. Here that was DevTools' `Browser.crashGpuProcess`, with the flags
+  `--use-gl=angle --use-angle=swiftshader --enable-unsafe-swiftshader --ignore-gpu-blocklist
+  --enable-gpu-rasterization`. Then open the bids and let it rain.
+- Right: the map is drawn again once the browser has restored the canvases, which it did. The game is
+  played by studying the contours.
+- Seen: the map goes blank, with no message. By year 2 the water, plots and labels are back, but the
+  ground and its contours aren't. A reload brings them back, and the game is intact.
+
+### For the owner to decide
+
+- **Should the bank's warning allow for your bids?** README.md says that it doesn't, so it can first
+  appear when the bids are open and can't be undone. In crater 167, scrap E10, build a hotel there and
+  pass a year. Borrow $110k, and bid $132k each for F2 and H14. The bank gives no warning until both
+  are won. Let it rain, and it seizes both.
+- **Should the page work in high contrast?** With forced colors, the rainfall record's bars vanish,
+  and a card's strips and their key lose their colors. "Each year's rain" still has the figures.
+- **Should the gauge stay in sight on a zoomed map?** In crater 1, open the bids, zoom in twice, choose
+  P6 from "Your land" and let it rain. The gauge is wholly outside the frame.
