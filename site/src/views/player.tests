@@ -3,7 +3,7 @@
 // Most tests play crater 1. You start with a bathhouse on P6, at 44.8 m beside Ladle. The record
 // reads 56, 78, 150, 54, 61, 69, 39, 67 and 53 cm, and the next rains are 44, 128, 81 and 101 cm.
 import json
-import test_tabs { BrowserTab, TestColor, css, open_tab, wait }
+import test_tabs { BrowserTab, TestColor, css, open_blank_tab, open_tab, wait }
 import vectors { vec2 }
 import ../land/lattice { Position }
 import ../land/plots
@@ -113,6 +113,14 @@ pub fn with_save(crater: CraterNumber, take moves: List<Move>) -> BrowserTab {
   tab = open_tab("/")
   tab.store(:local, "lakefront", json.encode(Record { crater, moves, has_bank: true }))
   tab.reload()
+  tab
+}
+
+pub fn open_window(width: Int, height: Int, is_touch: Bool) -> BrowserTab {
+  tab = open_blank_tab()
+  if is_touch { tab.add_touch_screen() }
+  tab.resize(width, height)
+  tab.visit("/")
   tab
 }
 

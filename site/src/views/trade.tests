@@ -1,6 +1,6 @@
 import test_tabs { BrowserTab, css, open_tab, wait }
 import ../colors { color_of }
-import ./player { bid, border_of, cash, pass_years, pick }
+import ./player { bid, border_of, cash, open_window, pass_years, pick }
 
 with test_tabs
 
@@ -137,4 +137,29 @@ test "a plot's card draws its years on the waterfront, and says what the survey 
     pick(tab, name)
     expect tab.has_text(css(".fate"), verdict)
   }
+}
+
+// Types an amount, and expects to see all of it, with the focus and then without.
+fn expect_whole_amount(tab: BrowserTab, label: Str, amount: Int) {
+  tab.type(label, "{amount}")
+  expect tab.is_focused(label) and tab.value(label) == "{amount}"
+  expect (label, tab.overflows_horizontally(label)) == (label, false)
+
+  tab.focus("How to play")
+  expect (label, tab.overflows_horizontally(label)) == (label, false)
+}
+
+test "a loan of $1,250k doesn't read as $250k, and nor is any other amount cut short" {
+  set_time_limit(120s)
+  (width, height, is_touch) = each((390, 844, true), (320, 640, true), (1400, 900, false))
+  tab = open_window(width, height, is_touch)
+  tab.click("Bank")
+  expect_whole_amount(tab, "Amount to borrow", 1250)
+  expect_whole_amount(tab, "Amount to borrow", 12500)
+  expect_whole_amount(tab, "Amount to repay", 12500)
+  pick(tab, "J13")
+  expect_whole_amount(tab, "Bid up to", 12500)
+  tab.click("Close")
+  pick(tab, "P6")
+  expect_whole_amount(tab, "Ask at least", 12500)
 }
