@@ -41,6 +41,9 @@ chosen outlook's rain, and run from the least to the most over every height at w
 still stop. The card's colored strips and the slider assume that it stops halfway through those
 heights, and the key under the strips gives that guess.
 
+A field for money shows the whole of its amount, in any window from 320 px wide. It has room for five
+digits, and grows for more.
+
 The game is saved in the browser after every move. A crater's number fixes its land and its weather,
 so you can play one again, or give it to a friend.
 

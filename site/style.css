@@ -86,9 +86,10 @@ h1, h2, h3, p, ul, ol { margin: 0 }
 .fate { font-size: 12px }
 
 .trade { display: flex; flex-flow: row wrap; align-items: center; gap: 5px 8px; margin: 0 }
-.trade label { display: flex; align-items: center; gap: 8px; white-space: nowrap }
-.trade .input { width: 80px; gap: 1px; padding-inline: 8px }
-.trade input { min-width: 0; text-align: right }
+.trade label { display: flex; flex-wrap: wrap; align-items: center; gap: 4px 8px; white-space: nowrap }
+.trade .input { width: auto; gap: 1px; padding-inline: 8px }
+/* A field has room for five digits and the caret in any font, and grows to hold any longer amount. */
+.trade input { flex: none; field-sizing: content; width: auto; min-width: calc(5ch + 6px); max-width: 21ch; padding-inline: 2px; text-align: right; font-variant-numeric: tabular-nums }
 .trade > button:not(.link) { flex: 1 }
 .trade > .link { align-self: center }
 .trade > small { flex-basis: 100%; font-size: 12px }

@@ -85,11 +85,12 @@ view OfferForm(plot: Size) {
   }
 }
 
+// `size` is for a browser that can't fit a field to what's in it.
 pub view MoneyField(label: Str, edit amount: Int?) {
   <label>
     {label}
     <span class="input">
-      "$" <input aria-label={label} inputmode="numeric" value={edit @amount}/> "k"
+      "$" <input aria-label={label} inputmode="numeric" size="6" value={edit @amount}/> "k"
     </span>
   </label>
 }
