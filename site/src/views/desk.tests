@@ -1,6 +1,8 @@
 import test_tabs { BrowserTab, css, open_tab, wait }
 import ../rules/fixtures { hotel_game }
-import ./player { bid, double_tap, pass_years, pick, saved_record, with_save }
+import ./player {
+  bid, borrow, cash, double_tap, open_window, pass_years, pick, rain, saved_record, with_save,
+}
 
 with test_tabs
 
@@ -108,4 +110,77 @@ test "a toast covers neither the warning nor the next step" {
   wait(1s)
   toast = tab.bounding_box(css(".toast"))
   expect toast.y + toast.height <= tab.bounding_box(css(".flood-warning")).y
+}
+
+// From where to where in the window a card or a list can be seen. That's within whatever scrolls
+// it, and above the footer if that's over it.
+fn opening(tab: BrowserTab, window_height: Int) -> (F64, F64) {
+  holder =
+    tab.bounding_box(css(if tab.is_visible(css(".card-cash")) { ".plot-card" } else { ".papers" }))
+  footer = tab.bounding_box(css(".desk > footer"))
+  floor = if footer.overlaps(holder) { footer.y } else { F64(window_height) }
+  (max(0.0, holder.y), min(floor, holder.y + holder.height))
+}
+
+// Turns the wheel to bring a line into sight, and expects all of it there, with nothing over it.
+fn reach(tab: BrowserTab, line: Str, window_height: Int) {
+  var sight = (0.0, 0.0), box = tab.bounding_box(line)
+
+  // On a phone, the lists may be wholly below the window to begin with.
+  for _ in 0..3 {
+    sight = opening(tab, window_height)
+    tab.scroll_by(line, 0.0, box.y + box.height + 4.0 - sight.1)
+    box = tab.bounding_box(line)
+  }
+
+  expect sight.1 - sight.0 >= 100.0
+  expect sight.0 <= box.y and box.y + box.height <= sight.1
+  for y in [2.0, box.height - 2.0] { tab.point_at(line, box.width / 2.0, y) }
+}
+
+fn scrap_from_warning(tab: BrowserTab, window_height: Int) {
+  tab.click(css(".flood-warning button", text: "P6"))
+  wait(1s)
+  for line in [css(".facts"), css(".fate"), "Scrap Bathhouse for $24k"] {
+    reach(tab, line, window_height)
+  }
+
+  tab.click("Scrap Bathhouse for $24k")
+}
+
+test "on a phone held sideways, a building that's about to flood can be scrapped" {
+  set_time_limit(120s)
+  tab = open_window(1280, 800, true)
+  pass_years(tab, 1)
+  bid(tab, "J13", 10)
+  tab.resize(740, 280)
+  scrap_from_warning(tab, 280)
+  expect cash(tab) == "$290k"
+}
+
+test "on a phone held sideways, you can repay and scrap under both warnings" {
+  set_time_limit(120s)
+  (width, height) = each((568, 260), (740, 280), (844, 340))
+  tab = open_window(1280, 800, true)
+  for name in ["J13", "Q2"] { bid(tab, name, 100) }
+  tab.click("Open the bids")
+  pick(tab, "J13")
+  tab.click("Build Hotel for $160k")
+  rain(tab)
+  borrow(tab, 100)
+  pick(tab, "Q2")
+  tab.click("Build Hotel for $160k")
+  bid(tab, "D3", 20)
+  tab.click("Close")
+  warnings = css(".flood-warning, .bank-warning")
+  expect tab.texts(warnings) == [
+    "A wet year could flood your building on P6",
+    "The bank could seize your land after this rain. You could be $14k short.",
+  ]
+
+  tab.resize(width, height)
+  tab.type("Amount to repay", "1")
+  reach(tab, "Repay", height)
+  scrap_from_warning(tab, height)
+  expect cash(tab) == "$60k" and tab.count(warnings) == 0
 }
