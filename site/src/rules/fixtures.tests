@@ -1,11 +1,17 @@
 // A crater that's simple enough to work out by hand.
 import ../land/chart { Chart, Gap, Ground, Hollow }
+import ../land/crater { Crater }
 import ../land/drainage { Saddle }
 import ../land/lakes { Pass }
 import ../land/lattice { Position }
 import ../land/plots
+import ./advice { buildings_at_risk, seizure_risk }
+import ./bank { unused_credit }
 import ./board { Board }
-import ./game { Move }
+import ./forecast { Outlook }
+import ./game { Game, Move }
+import ./sites { sites_after }
+import ./works { Work }
 
 pub fn plot(name: Str) -> Size { plots.named(name) else panic("there's no such plot") }
 
@@ -58,4 +64,31 @@ pub fn creeping_debt() -> List<Move> {
   [Move.work(:scrap(plot("P6")))] + ["L13", "A2", "M6"].map(name => Move.bid(plot(name), 50)) + [
     :open_bids, :work(:build(plot("L13"), :hotel)), :borrow(75), :work(:build(plot("A2"), :hotel)),
   ]
+}
+
+// In crater 1, you put vineyards on all you can get of the land that a wet year 15 would flood. In
+// that year you borrow to your limit, build and scrap until the bank warns you, and offer a plot.
+pub fn every_warning() -> List<Move> {
+  var game = Game(Crater(1)), later = Game(Crater(1))
+  for _ in 1..15 { for move in [Move.open_bids, :rain] { later.play(move) } }
+  wet = later.board.rainfall + Outlook.wet.yearly_rain(later.board.history)
+  sites = sites_after(later.board.chart.value, wet)
+  doomed = plots.matching(it => sites[it].zone == :flooded and not later.board.is_flooded(it))
+
+  // The moves that the rules refuse, such as a fourth bid, are left out.
+  for _ in 1..15 {
+    for low in doomed { game.play(:bid(low, game.free_cash() / 4)) catch _ { continue } }
+    game.play(:open_bids)
+    for low in doomed { game.play(:work(:build(low, :vineyard))) catch _ { continue } }
+    game.play(:rain)
+  }
+
+  game.play(:borrow(unused_credit(game.board, :you)))
+  site = buildings_at_risk(game.board)[0]
+  while seizure_risk(game.board) is none {
+    for work in [Work.scrap(site), :build(site, :bathhouse)] { game.play(:work(work)) }
+  }
+
+  game.play(:offer(site, 500))
+  game.moves
 }

@@ -1,5 +1,8 @@
+import json
+import random
 import test_tabs { BrowserTab, css, open_tab, wait }
-import ../rules/fixtures { hotel_game }
+import ../rules/fixtures { every_warning, hotel_game }
+import ../rules/record { Record }
 import ./player {
   bid, borrow, cash, double_tap, open_window, pass_years, pick, rain, saved_record, with_save,
 }
@@ -183,4 +186,64 @@ test "on a phone held sideways, you can repay and scrap under both warnings" {
   reach(tab, "Repay", height)
   scrap_from_warning(tab, height)
   expect cash(tab) == "$60k" and tab.count(warnings) == 0
+}
+
+// Whatever is between a part's first line and its last can be scrolled to as well, if it's short
+// enough to fit under a card's heading.
+fn expect_readable(tab: BrowserTab, part: Str, first: Str, last: Str, window_height: Int) {
+  for line in [first, last] {
+    reach(tab, css("{part} {line}"), window_height)
+    for notice in tab.bounding_boxes(css(".desk > footer > *")) {
+      expect 0.0 <= notice.y and notice.y + notice.height <= F64(window_height)
+    }
+  }
+
+  (top, bottom) = opening(tab, window_height)
+  heading = tab.bounding_boxes(css(".plot-card > header")).sum(it => it.height)
+  lines = tab.bounding_boxes(css("{part} :is(p, li, tr, small, label, button)"))
+  expect lines.all(line => line.height <= bottom - top - heading)
+}
+
+// These are the smallest window, and both sides of each change of layout.
+const short_windows = [
+  (568, 260), (759, 260), (760, 260), (1400, 260), (667, 375), (760, 499), (760, 500), (759, 560),
+  (760, 560), (1100, 560), (320, 568),
+]
+
+test "in any window and under every warning, a card and each list have 100 px and can be read" {
+  set_time_limit(360s)
+  is_touch = each(true, false)
+  var rng = random.new(if is_touch { 1 } else { 2 })
+  drawn = List.filled_by(4, _ => (568 + rng.below(700), 260 + rng.below(340)))
+
+  // The last move is refused, which brings the save's warning.
+  tab = open_window(1280, 800, is_touch)
+  tab.store(:local, "lakefront", json.encode(Record {
+    moves: every_warning() + [:rain],
+    has_bank: true,
+  }))
+
+  expect tab.count(css(".desk > footer > p")) == 4 and tab.count(css(".flood-warning button")) == 14
+
+  for (width, height) in short_windows + drawn {
+    tab.resize(width, height)
+    for (list, first, last) in [
+      ("Auction", "li:first-child", "li:last-child"),
+      ("Your land", "thead tr", "tbody tr:last-child"),
+      ("Bank", ".account div:first-child", "> small"),
+    ] {
+      reach(tab, list, height)
+      tab.click(list)
+      expect_readable(tab, "[role=tabpanel]", first, last, height)
+    }
+
+    tab.click(css(".flood-warning button:last-child"))
+    wait(1s)
+    expect_readable(tab, ".plot-card", ".facts", ".trade", height)
+    for notice in [".save-warning", ".flood-warning", ".bank-warning"] {
+      tab.point_at(css(notice), 20.0, 2.0)
+    }
+
+    tab.click("Close")
+  }
 }
