@@ -29,6 +29,10 @@ is pressed. It stays still if the plot is already in sight and clear of the zoom
 scrolls to it too. On a phone it's kept above its card, which has your cash in its heading. You can
 still scroll or zoom away from it.
 
+In a window as small as 568 by 260, a card or a list has at least 100 px, whatever warnings are up.
+The warnings stay just above the next step's button, and a card may then cover its plot. In a window
+that's under 500 px high and has two columns, the warnings and the buttons go under the map.
+
 "Your land" and a plot's card take their dates from the outlooks, and say "maybe" or "may" of any
 plot whose fate depends on the lowest gap. Just above "Let it rain", a warning names each building of
 yours that one year of the wet outlook would flood, if that gap were as high as the survey allows. A

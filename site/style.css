@@ -152,7 +152,9 @@ h4 { margin: 0; color: var(--muted-foreground); font: 600 11px var(--font-sans);
     position: fixed;
     inset: auto 0 var(--footer-height);
     z-index: 2;
-    max-height: min(62svh, 100svh - var(--footer-height) - 120px);
+    /* The card leaves 120px for its plot, unless that would leave too little of the card. */
+    --room: calc(100svh - var(--footer-height));
+    max-height: max(min(62svh, var(--room) - 120px), min(160px, var(--room)));
     overflow-y: auto;
     overscroll-behavior: contain;
     scroll-padding-top: 48px;
@@ -167,6 +169,27 @@ h4 { margin: 0; color: var(--muted-foreground); font: 600 11px var(--font-sans);
   .card-cash { display: grid; margin-left: auto; text-align: right; line-height: 1.1 }
   .card-cash strong { font: 700 17px/1.1 var(--font-heading) }
   .card-cash small { color: var(--muted-foreground); font-size: 11px }
+}
+
+/* In a short window, the footer takes as little height as it can. */
+@media (max-height: 559px) {
+  .flood-warning, .bank-warning, .save-warning { padding-block: 3px; font-size: 12px; line-height: 1.25 }
+  .turn-buttons { padding-block: 4px }
+  .turn-buttons button { height: 36px; min-height: 0 }
+}
+
+/* In a shorter one with two columns, it goes under the map, and the desk gets all of the height. */
+@media (min-width: 760px) and (max-height: 499px) {
+  .game { grid-template-areas: "masthead desk" "stage desk" "almanac desk" }
+  .almanac { margin-bottom: var(--footer-height) }
+  .desk { z-index: 3; height: calc(100dvh - 28px) }
+
+  /* Its sides are those of the map's column. */
+  .desk > footer {
+    position: fixed;
+    inset: auto max(368px, 50% - 183px) 0 max(14px, 50% - 537px);
+    background: var(--paper);
+  }
 }
 
 /* The narrowest phones have room for the three buttons' words, but not their icons. */

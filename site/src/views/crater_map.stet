@@ -108,13 +108,15 @@ fn measure(map: HTMLElement) {
   }).observe(map)
 }
 
-// How far down the page has to scroll to show the chosen plot, which is less than zero for up. On a
-// phone, the plot's card hides the bottom of the window.
+// How far down the page has to scroll to show the chosen plot, which is less than zero for up. In a
+// small window, the plot's card or the desk's footer hides the bottom of the map.
 fn distance_to_selection() -> F64? {
   (top, bottom) = @map_frame.span_of(@zoom, try session.selected)
   map = document.element(".map").get_bounding_client_rect()
   card = document.element(".plot-card").get_bounding_client_rect()
-  floor = if card.left < map.right { card.top } else { F64(window.inner_height) }
+  footer = document.element(".desk > footer").get_bounding_client_rect()
+  cover = [card, footer].first_where(it => it.left < map.right)
+  floor = cover?.top else F64(window.inner_height)
   min(map.top + top - breathing_room, max(0.0, map.top + bottom + breathing_room - floor))
 }
 

@@ -132,6 +132,7 @@ fn expect_plot_and_cash(tab: BrowserTab, name: Str, cash: Str, window_height: In
   (plot, card) = (box_of(tab, name), tab.bounding_box(css(".plot-card")))
   expect tab.is_visible("Plot {name}") and is_in_sight(tab, name) and not plot.overlaps(card)
   expect 0.0 <= plot.y and plot.y + plot.height <= F64(window_height)
+  expect not plot.overlaps(tab.bounding_box(css(".desk > footer")))
 
   is_phone = tab.is_visible(css(".card-cash"))
   figure = css(if is_phone { ".card-cash strong" } else { ".cash strong" })

@@ -22,8 +22,8 @@ table Listing | label: Str {
 
 var listing = Listing.auction
 
-// On a phone the footer is fixed to the window, and the rest of the page has to keep clear of it.
-// Its height depends on the warnings.
+// In a narrow or short window the footer is fixed to the bottom, and the rest of the page has to
+// keep clear of it. Its height depends on the warnings.
 pub var footer_height = 0.0
 
 fn measure(footer: HTMLElement) {

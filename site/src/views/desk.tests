@@ -1,6 +1,6 @@
 import json
 import random
-import test_tabs { BrowserTab, css, open_tab, wait }
+import test_tabs { BoundingBox, BrowserTab, css, open_tab, wait }
 import ../rules/fixtures { every_warning, hotel_game }
 import ../rules/record { Record }
 import ./player {
@@ -115,30 +115,37 @@ test "a toast covers neither the warning nor the next step" {
   expect toast.y + toast.height <= tab.bounding_box(css(".flood-warning")).y
 }
 
-// From where to where in the window a card or a list can be seen. That's within whatever scrolls
-// it, and above the footer if that's over it.
+// Only a phone's card has your cash in its heading.
+fn is_card_fixed(tab: BrowserTab) -> Bool { tab.is_visible(css(".card-cash")) }
+
+// From where to where in the window a card or a list can be seen. On a phone, the footer is as wide
+// as the window, and the lists scroll with the page.
 fn opening(tab: BrowserTab, window_height: Int) -> (F64, F64) {
-  holder =
-    tab.bounding_box(css(if tab.is_visible(css(".card-cash")) { ".plot-card" } else { ".papers" }))
   footer = tab.bounding_box(css(".desk > footer"))
+  if footer.x == 0.0 and not is_card_fixed(tab) { return (0.0, footer.y) }
+  holder = tab.bounding_box(css(if is_card_fixed(tab) { ".plot-card" } else { ".papers" }))
   floor = if footer.overlaps(holder) { footer.y } else { F64(window_height) }
   (max(0.0, holder.y), min(floor, holder.y + holder.height))
 }
 
+fn is_within(box: BoundingBox, sight: (F64, F64)) -> Bool {
+  sight.0 <= box.y and box.y + box.height <= sight.1
+}
+
 // Turns the wheel to bring a line into sight, and expects all of it there, with nothing over it.
 fn reach(tab: BrowserTab, line: Str, window_height: Int) {
-  var sight = (0.0, 0.0), box = tab.bounding_box(line)
-
-  // On a phone, the lists may be wholly below the window to begin with.
-  for _ in 0..3 {
-    sight = opening(tab, window_height)
-    tab.scroll_by(line, 0.0, box.y + box.height + 4.0 - sight.1)
-    box = tab.bounding_box(line)
+  // This can take several turns, since a long table scrolls before whatever holds it does.
+  for _ in 0..20 {
+    was = tab.bounding_box(line)
+    distance = was.y + was.height + 4.0 - opening(tab, window_height).1
+    tab.scroll_by(line, 0.0, distance)
+    if is_within(tab.bounding_box(line), opening(tab, window_height)) { break }
   }
 
+  (sight, box) = (opening(tab, window_height), tab.bounding_box(line))
   expect sight.1 - sight.0 >= 100.0
-  expect sight.0 <= box.y and box.y + box.height <= sight.1
-  for y in [2.0, box.height - 2.0] { tab.point_at(line, box.width / 2.0, y) }
+  expect is_within(box, sight)
+  for y in [2.0, box.height - 2.0] { tab.point_at(line, 10.0, y) }
 }
 
 fn scrap_from_warning(tab: BrowserTab, window_height: Int) {
@@ -188,18 +195,21 @@ test "on a phone held sideways, you can repay and scrap under both warnings" {
   expect cash(tab) == "$60k" and tab.count(warnings) == 0
 }
 
-// Whatever is between a part's first line and its last can be scrolled to as well, if it's short
-// enough to fit under a card's heading.
-fn expect_readable(tab: BrowserTab, part: Str, first: Str, last: Str, window_height: Int) {
-  for line in [first, last] {
-    reach(tab, css("{part} {line}"), window_height)
-    for notice in tab.bounding_boxes(css(".desk > footer > *")) {
-      expect 0.0 <= notice.y and notice.y + notice.height <= F64(window_height)
-    }
+// Scrolls on to a part's last line. Each line on the way passes through the opening, so it can be
+// read if it's short enough to fit under a fixed card's heading.
+fn expect_readable(tab: BrowserTab, part: Str, last: Str, window_height: Int) {
+  reach(tab, css("{part} {last}"), window_height)
+  for notice in tab.bounding_boxes(css(".desk > footer > *")) {
+    expect is_within(notice, (0.0, F64(window_height)))
   }
 
   (top, bottom) = opening(tab, window_height)
-  heading = tab.bounding_boxes(css(".plot-card > header")).sum(it => it.height)
+  heading = if is_card_fixed(tab) {
+    tab.bounding_box(css(".plot-card > header")).height
+  } else {
+    0.0
+  }
+
   lines = tab.bounding_boxes(css("{part} :is(p, li, tr, small, label, button)"))
   expect lines.all(line => line.height <= bottom - top - heading)
 }
@@ -227,19 +237,20 @@ test "in any window and under every warning, a card and each list have 100 px an
 
   for (width, height) in short_windows + drawn {
     tab.resize(width, height)
-    for (list, first, last) in [
-      ("Auction", "li:first-child", "li:last-child"),
-      ("Your land", "thead tr", "tbody tr:last-child"),
-      ("Bank", ".account div:first-child", "> small"),
+    for (list, last) in [
+      ("Auction", "li:last-child"),
+      ("Your land", "tr:last-of-type td:first-child"),
+      ("Bank", "> small"),
     ] {
       reach(tab, list, height)
       tab.click(list)
-      expect_readable(tab, "[role=tabpanel]", first, last, height)
+      expect_readable(tab, "[role=tabpanel]", last, height)
     }
 
     tab.click(css(".flood-warning button:last-child"))
     wait(1s)
-    expect_readable(tab, ".plot-card", ".facts", ".trade", height)
+    reach(tab, css(".facts"), height)
+    expect_readable(tab, ".plot-card", ".trade", height)
     for notice in [".save-warning", ".flood-warning", ".bank-warning"] {
       tab.point_at(css(notice), 20.0, 2.0)
     }
