@@ -1,11 +1,14 @@
 import test_tabs { BoundingBox, BrowserTab, TestColor, css, open_tab, wait }
 import ../colors { color_of }
 import ../land/crater { Crater }
+import ../map/area { Area }
 import ../map/lettering { Label }
 import ../rules/fixtures { overbuilding }
 import ../rules/game { Game }
+import ../rules/record { CraterNumber }
 import ./player {
-  after_passing, border_of, center_of, click_map, color_at, paint_at, pass_years, pick, with_save,
+  after_passing, border_of, center_of, click_map, color_at, open_window, paint_at, pass_years, pick,
+  with_save,
 }
 
 with test_tabs
@@ -41,20 +44,28 @@ test "a plot is chosen by a click or the arrow keys, and let go by a click on th
   expect not is_ringed(tab, "G8")
 }
 
-// Where a plot is in the window. It's 54 of the map's 1000 units wide, and 62.4 high.
-fn box_of(tab: BrowserTab, name: Str) -> BoundingBox {
+// Where a part of the map is in the window.
+fn box_around(tab: BrowserTab, area: Area) -> BoundingBox {
   map = tab.bounding_box(css(".layers"))
   unit = map.width / 1000.0
-  corner = vec2(map.x, map.y) + (center_of(name) + vec2(500.0 - 27.0, 500.0 - 31.2)) * unit
-  BoundingBox { x: corner.x, y: corner.y, width: 54.0 * unit, height: 62.4 * unit }
+  corner = vec2(map.x, map.y) + (area.center + vec2(500.0, 500.0) - area.reach) * unit
+  size = area.reach * (2.0 * unit)
+  BoundingBox { x: corner.x, y: corner.y, width: size.x, height: size.y }
 }
 
-fn is_in_sight(tab: BrowserTab, name: Str) -> Bool {
-  (plot, frame) = (box_of(tab, name), tab.bounding_box(css(".map")))
-  frame.x <= plot.x <= frame.x + frame.width - plot.width
-    and frame.y <= plot.y <= frame.y + frame.height - plot.height
-    and not tab.bounding_boxes(css(".map button")).any(button => button.overlaps(plot))
+// A plot is 54 of the map's 1000 units wide, and 62.4 high.
+fn box_of(tab: BrowserTab, name: Str) -> BoundingBox {
+  box_around(tab, Area { center: center_of(name), reach: vec2(27.0, 31.2) })
 }
+
+fn is_in_frame(tab: BrowserTab, box: BoundingBox) -> Bool {
+  frame = tab.bounding_box(css(".map"))
+  frame.x <= box.x <= frame.x + frame.width - box.width
+    and frame.y <= box.y <= frame.y + frame.height - box.height
+    and not tab.bounding_boxes(css(".map button")).any(button => button.overlaps(box))
+}
+
+fn is_in_sight(tab: BrowserTab, name: Str) -> Bool { is_in_frame(tab, box_of(tab, name)) }
 
 fn zoom_in(tab: BrowserTab, times: Int) {
   for _ in 0..times {
@@ -298,4 +309,46 @@ test "cloud covers every gap, and the spot where the water will leave" {
   for spot in crater.chart.gaps.map(it => it.center) + [lattice.position(crater.outlet.point)] {
     expect color_at(tab, "property", spot).a == 255
   }
+}
+
+// The gaps' names and ranges that are drawn wholly in the frame, and clear of the zoom buttons.
+fn legible_gaps(tab: BrowserTab, crater: CraterNumber) -> List<Text> {
+  (map, button) = (tab.bounding_box(css(".map")), tab.bounding_box("Zoom in"))
+  buttons = vec2(map.x + map.width - button.x, map.y + map.height - button.y)
+  game = Game(Crater(crater))
+  lettering.lay_out(game, game.board.levels(), Frame { width: map.width, buttons })
+    .filter(label => label.kind is :gap_name | :gap_range)
+    // A label that's moved in from the edge touches it, give or take a rounding.
+    .filter(label => is_in_frame(tab, box_around(tab, label.area().grown(-0.1))))
+    .filter(label => colors_along(tab, label).any(it => it.a == 255 and it.r < 160))
+    .map(label => label.text)
+}
+
+fn is_in_window(tab: BrowserTab, target: Str, window_height: Int) -> Bool {
+  box = tab.bounding_box(target)
+  0.0 <= box.y <= F64(window_height) - box.height
+}
+
+test "on a small laptop, all three gaps can be read, and the slider is in sight too" {
+  set_time_limit(120s)
+  tab = with_save(4, [])
+  tab.resize(1366, 657)
+  wait(1s)
+  expect legible_gaps(tab, 4).sorted()
+    == ["70.1–77.1 m", "70.5–77.5 m", "71.2–78.2 m", "Goat Gap", "Raven Gap", "Windy Gap"]
+  expect is_in_window(tab, css(".map"), 657) and is_in_window(tab, "Years ahead", 657)
+}
+
+test "on a smaller laptop, no gap is cut off or under the buttons, and nor is a zoomed plot" {
+  set_time_limit(120s)
+  tab = open_window(1280, 585, false)
+  wait(1s)
+  words = legible_gaps(tab, 1)
+  expect ["Widow’s Gap", "69.7–76.7 m", "Goat Gap", "73.7–80.7 m"].all(it => words.has(it))
+
+  zoom_in(tab, 2)
+  for _ in 0..3 { tab.press_in(css(".layers"), "up") }
+  wait(1s)
+  expect tab.is_visible("Plot G7") and is_in_sight(tab, "G7")
+  expect is_in_window(tab, css(".map"), 585)
 }
