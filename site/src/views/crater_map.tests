@@ -1,3 +1,5 @@
+import json
+import random
 import test_tabs { BoundingBox, BrowserTab, TestColor, css, open_tab, wait }
 import ../colors { color_of }
 import ../land/crater { Crater }
@@ -5,7 +7,7 @@ import ../map/area { Area }
 import ../map/lettering { Label }
 import ../rules/fixtures { overbuilding }
 import ../rules/game { Game }
-import ../rules/record { CraterNumber }
+import ../rules/record { CraterNumber, Record }
 import ./player {
   after_passing, border_of, center_of, click_map, color_at, open_window, paint_at, pass_years, pick,
   with_save,
@@ -351,4 +353,67 @@ test "on a smaller laptop, no gap is cut off or under the buttons, and nor is a 
   wait(1s)
   expect tab.is_visible("Plot G7") and is_in_sight(tab, "G7")
   expect is_in_window(tab, css(".map"), 585)
+}
+
+// These are on both sides of each change of layout, and the rest are drawn.
+fn windows_of_every_shape(seed: Int) -> List<(Int, Int)> {
+  var rng = random.new(seed)
+  [(320, 568), (568, 260), (760, 260), (1099, 560), (1100, 559), (1100, 560), (1920, 1080)]
+    + List.filled_by(3, _ => (320 + rng.below(780), 260 + rng.below(900)))
+    + List.filled_by(5, _ => (1100 + rng.below(1400), 560 + rng.below(500)))
+}
+
+fn expect_whole_map(tab: BrowserTab) {
+  (frame, map) = (tab.bounding_box(css(".map")), tab.bounding_box(css(".layers")))
+  expect frame == map and frame.width.is_near(frame.height, 0.1)
+
+  // No map is narrower than those that the labels' tests try.
+  expect frame.width >= 304.0
+}
+
+test "in any window, the frame holds the whole crater, and zoomed in, the whole of the chosen plot" {
+  set_time_limit(360s)
+  (crater, is_touch) = each((1, true), (4, false))
+  tab = open_window(1280, 800, is_touch)
+  tab.store(:local, "lakefront", json.encode(Record.of_new_game(crater)))
+  tab.set_frame_rate(2)
+  for (width, height) in windows_of_every_shape(crater) {
+    tab.resize(width, height)
+    wait(1s)
+    expect_whole_map(tab)
+    expect legible_gaps(tab, crater).size == 6
+
+    // From the middle, these go beyond the frame's top and then its bottom.
+    zoom_in(tab, 2)
+    tab.press_in(css(".layers"), "up")
+    var chosen = fixtures.plot("J8")
+    for (key, y, presses) in [("up", -1.0, 3), ("down", 1.0, 6)] {
+      for _ in 0..presses {
+        chosen = plots.next_toward(chosen, vec2(0.0, y))
+        tab.press(key)
+      }
+
+      wait(1s)
+      expect is_in_sight(tab, plots.all[chosen].name)
+    }
+
+    tab.press("escape")
+    tab.click("Show all")
+  }
+}
+
+test "the frame holds the whole crater under the slider's longest caption, and with no slider" {
+  set_time_limit(120s)
+  is_over = each(false, true)
+  tab = after_passing(1, if is_over { 16 } else { 0 })
+  expect tab.is_visible("Try another crater") == is_over
+  if not is_over {
+    tab.press_in("Years ahead", "end")
+    expect tab.has_text(css(".look-ahead"), "Full in year")
+  }
+
+  for (width, height) in windows_of_every_shape(2) {
+    tab.resize(width, height)
+    expect_whole_map(tab)
+  }
 }
