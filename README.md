@@ -24,10 +24,11 @@ three gaps in the rim are under cloud, so nobody knows just where the lake will 
 the lowest, the permanent shore is valued and the richest developer wins. "How to play" has the
 figures.
 
-A zoomed map pans to show the whole of the chosen plot, whenever the choice changes or an arrow key
-is pressed. It stays still if the plot is already in sight and clear of the zoom buttons. The page
-scrolls to it too. On a phone it's kept above its card, which has your cash in its heading. You can
-still scroll or zoom away from it.
+In any window the map's frame is square, and until it's zoomed it holds the whole crater, with each
+gap's name and range clear of the zoom buttons. A zoomed map pans to show the whole of the chosen
+plot, whenever the choice changes or an arrow key is pressed. It stays still if the plot is already
+in sight and clear of the zoom buttons. The page scrolls to it too. On a phone it's kept above its
+card, which has your cash in its heading. You can still scroll or zoom away from it.
 
 In a window as small as 568 by 260, a card or a list has at least 100 px, whatever warnings are up.
 The warnings stay just above the next step's button, and a card may then cover its plot. In a window

@@ -17,13 +17,14 @@
 body { background: var(--table) }
 h1, h2, h3, p, ul, ol { margin: 0 }
 
-/* On a wide screen the game fills the window, with the map between two panels. */
+/* On a wide screen the game fills the window, with the map between two panels. At 600px, the
+   forecast's controls fit in one row, which leaves the map more height. */
 .game {
   display: grid;
   grid-template:
     "masthead stage desk" auto
     "almanac stage desk" minmax(0, 1fr)
-    / 250px minmax(0, calc(100dvh - 130px)) 350px;
+    / 250px minmax(0, max(600px, 100dvh - 136px)) 350px;
   justify-content: center;
   gap: 10px 14px;
   height: 100dvh;
@@ -37,7 +38,7 @@ h1, h2, h3, p, ul, ol { margin: 0 }
 .masthead nav { display: flex; align-items: baseline; gap: 12px; font-size: 13px; white-space: nowrap }
 .masthead h1 { font-size: 28px; line-height: 1.1 }
 .masthead em { color: var(--primary-text); font-weight: 400 }
-.stage { grid-area: stage; display: grid; align-content: start; gap: 10px; min-width: 0 }
+.stage { grid-area: stage; display: flex; flex-direction: column; gap: 10px; min-width: 0; min-height: 0 }
 
 .desk {
   grid-area: desk;

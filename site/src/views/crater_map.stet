@@ -151,44 +151,46 @@ fn plot_under(event: PointerEvent) -> Size? {
 }
 
 pub view CraterMap() {
-  <Zoomable
-    label="Map of the crater"
-    zoom={edit @zoom}
-    most={4.0}
-    class="map"
-    on.mount={measure(element)}
-  >
-    <div
-      class="layers"
-      class.over-plot={@hovered is not none}
-      tabindex="0"
-      role="button"
-      aria-label="Plots. Choose one with the arrow keys."
-      on.click={session.select(plot_under(event))}
-      on.pointermove={@hovered = if event.touch { none } else { plot_under(event) }}
-      on.pointerleave={@hovered = none}
-      on.keydown={
-        match event.key {
-          "ArrowLeft" => session.move_selection(vec2(-1.0, 0.0))
-          "ArrowRight" => session.move_selection(vec2(1.0, 0.0))
-          "ArrowUp" => session.move_selection(vec2(0.0, -1.0))
-          "ArrowDown" => session.move_selection(vec2(0.0, 1.0))
-          else => return
-        }
-
-        // At the crater's edge the choice doesn't change, but it may be out of sight.
-        show_selection()
-        event.prevent_default()
-        event.stop_propagation()
-      }
+  <div class="map-room">
+    <Zoomable
+      label="Map of the crater"
+      zoom={edit @zoom}
+      most={4.0}
+      class="map"
+      on.mount={measure(element)}
     >
-      <canvas id="ground" width={canvas_pixels} height={canvas_pixels}></canvas>
-      <canvas id="water" width={canvas_pixels} height={canvas_pixels}></canvas>
-      <canvas id="property" width={canvas_pixels} height={canvas_pixels}></canvas>
-      <canvas id="pointer" width={canvas_pixels} height={canvas_pixels}></canvas>
-      <Takings/>
-    </div>
-  </Zoomable>
+      <div
+        class="layers"
+        class.over-plot={@hovered is not none}
+        tabindex="0"
+        role="button"
+        aria-label="Plots. Choose one with the arrow keys."
+        on.click={session.select(plot_under(event))}
+        on.pointermove={@hovered = if event.touch { none } else { plot_under(event) }}
+        on.pointerleave={@hovered = none}
+        on.keydown={
+          match event.key {
+            "ArrowLeft" => session.move_selection(vec2(-1.0, 0.0))
+            "ArrowRight" => session.move_selection(vec2(1.0, 0.0))
+            "ArrowUp" => session.move_selection(vec2(0.0, -1.0))
+            "ArrowDown" => session.move_selection(vec2(0.0, 1.0))
+            else => return
+          }
+
+          // At the crater's edge the choice doesn't change, but it may be out of sight.
+          show_selection()
+          event.prevent_default()
+          event.stop_propagation()
+        }
+      >
+        <canvas id="ground" width={canvas_pixels} height={canvas_pixels}></canvas>
+        <canvas id="water" width={canvas_pixels} height={canvas_pixels}></canvas>
+        <canvas id="property" width={canvas_pixels} height={canvas_pixels}></canvas>
+        <canvas id="pointer" width={canvas_pixels} height={canvas_pixels}></canvas>
+        <Takings/>
+      </div>
+    </Zoomable>
+  </div>
 }
 
 // Counts the rain as it falls, and then floats each of the player's rents up from its plot.
