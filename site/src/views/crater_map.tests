@@ -9,8 +9,8 @@ import ../rules/fixtures { overbuilding }
 import ../rules/game { Game }
 import ../rules/record { CraterNumber, Record }
 import ./player {
-  after_passing, border_of, center_of, click_map, color_at, open_window, paint_at, pass_years, pick,
-  with_save,
+  after_passing, bid, border_of, cash, center_of, click_map, color_at, open_window, paint_at,
+  pass_years, pick, rain, with_save,
 }
 
 with test_tabs
@@ -416,4 +416,41 @@ test "the frame holds the whole crater under the slider's longest caption, and w
     tab.resize(width, height)
     expect_whole_map(tab)
   }
+}
+
+// Each rent that's floating up, after the name of the plot that it's over.
+fn floating(tab: BrowserTab) -> List<Text> {
+  amounts = tab.texts(css(".payout"))
+  List.filled_by(amounts.size, at => {
+    style =
+      tab.attribute(css(".payout:nth-of-type({at + 1})"), "style") else panic("it has no place")
+    spot = vec2(percent_in(style, "left") - 50.0, percent_in(style, "top") - 48.0) * 10.0
+    "{plots.all[plots.at(spot) else panic("it's over no plot")].name} {amounts[at]}"
+  })
+}
+
+fn percent_in(style: Str, side: Str) -> F64 {
+  rest = style.cut_text("{side}:").1 else panic("the style has no {side}")
+  rest.cut('%').0.trim().to_float() else panic("that's no percentage")
+}
+
+test "a rent floats up as its storm ends, and building, scrapping and Undo float none" {
+  set_time_limit(120s)
+  tab = open_tab("/")
+  bid(tab, "J13", 100)
+  tab.click("Open the bids")
+  rain(tab)
+  expect floating(tab) == ["P6 +$26k"] and cash(tab) == "$266k"
+
+  wait(3s)
+  pick(tab, "J13")
+  tab.click("Build Hotel for $160k")
+  expect cash(tab) == "$106k" and floating(tab) == []
+  pick(tab, "P6")
+  tab.click("Scrap Bathhouse for $24k")
+  tab.click("Undo")
+  expect cash(tab) == "$106k" and floating(tab) == []
+
+  pass_years(tab, 1)
+  expect floating(tab) == ["J13 +$15k"] and cash(tab) == "$121k"
 }
