@@ -180,6 +180,7 @@ would raise the water, the rain so far, and everyone's land, money and lots.
   it's zoomed. The contours' heights and the owners' initials shrink with the map.
 - A bid for unowned land puts it up for auction. Rivals see those lots, as you see theirs.
 - Each year's news follows its rain, and the last year's is below the winner. A reload drops it.
+- Each rent floats up just once, as the storm that paid it ends, from the plot that earned it.
 - A wait's storm is shown over its first year, with the bids open, and its gauge counts all of the
   rain. The rents that then float up from the map are the last year's.
 - A save is a crater's number, a list of moves, and whether the game has a bank. After a change to the

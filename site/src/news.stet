@@ -8,8 +8,11 @@ import ./rules/ledger { Developer }
 import ./rules/waiting { Interruption, Wait }
 import ./words { listed, money, whom }
 
-// The news of a wait has each of its years' own, oldest first.
-pub data News { headline: Text, lines: List<Text>, years: List<PastYear> = [] }
+// The news of a wait has each of its years' own, oldest first, and its `rents` are the last year's.
+pub data News { headline: Text, lines: List<Text>, rents: List<Rent>, years: List<PastYear> = [] }
+
+// What a rain paid the player for one plot.
+pub data Rent { key plot: Size, amount: Int }
 
 pub data PastYear { key number: Int, news: News }
 
@@ -24,7 +27,11 @@ pub fn News.new(before: Board, after: Board) -> News {
   lines += after.chart.joining_saddles().filter_map(it => change_at(it.pass, before, after))
   if is_one_lake(after) and not is_one_lake(before) { lines.push("It’s all one lake now.") }
 
-  News { headline: headline(after.history[after.history.size - 1], before.history), lines }
+  News {
+    headline: headline(after.history[after.history.size - 1], before.history),
+    lines,
+    rents: rents_paid(after),
+  }
 }
 
 pub fn News.of_wait(wait: Wait) -> News {
@@ -35,8 +42,14 @@ pub fn News.of_wait(wait: Wait) -> News {
     } else {
       []
     },
+    rents: rents_paid(wait.years[wait.years.size - 1].after),
     years: wait.years.map(it => PastYear { number: it.number, news: News(it.before, it.after) }),
   }
+}
+
+fn rents_paid(after: Board) -> List<Rent> {
+  rents = after.ledger.plots_of(:you).map(plot => Rent { plot, amount: after.rent(plot) })
+  rents.filter(it => it.amount > 0)
 }
 
 table reason(interruption: Interruption) -> Str {

@@ -14,6 +14,7 @@ import ../map/marks { marks_on }
 import ../map/property
 import ../map/rain
 import ../map/terrain
+import ../news { Rent }
 import ../outlook
 import ../rules/sites { sites_after }
 import ../session
@@ -22,6 +23,9 @@ import ./desk
 import ./plot_card
 
 const canvas_pixels = 1600
+
+// How long a rent takes to float up and fade.
+const float_time = 2400ms
 
 // The page scrolls to leave this many pixels above and below the chosen plot.
 const breathing_room = 14.0
@@ -193,16 +197,33 @@ pub view CraterMap() {
   </div>
 }
 
-// Counts the rain as it falls, and then floats each of the player's rents up from its plot.
+// Counts the rain as it falls, and then floats each rent that it paid up from its plot.
 view Takings() {
   if session.storm is not none {
     <span class="gauge">"{@rainfall - session.game.board.rainfall} cm"</span>
-  } else if session.news is not none {
-    for plot in session.game.board.ledger.plots_of(:you) {
-      (rent, center) = (session.game.board.rent(plot), plots.all[plot].center * (100.0 / map_size))
-      if rent == 0 { continue }
-      <span class="payout" style.left="{50.0 + center.x}%" style.top="{48.0 + center.y}%">
-        "+{money(rent)}"
+  } else if session.news is some(news) {
+    <Payouts rents={news.rents}/>
+  }
+}
+
+view Payouts(rents: [Rent]) {
+  var has_faded = false
+
+  task fade {
+    await sleep(float_time)
+    @has_faded = true
+  }
+
+  if not @has_faded {
+    for rent in rents {
+      center = plots.all[rent.plot].center * (100.0 / map_size)
+      <span
+        class="payout"
+        style.left="{50.0 + center.x}%"
+        style.top="{48.0 + center.y}%"
+        style.animation-duration="{float_time.ms()}ms"
+      >
+        "+{money(rent.amount)}"
       </span>
     }
   }
