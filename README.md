@@ -46,6 +46,8 @@ chosen outlook's rain, and run from the least to the most over every height at w
 still stop. The card's colored strips and the slider assume that it stops halfway through those
 heights, and the key under the strips gives that guess.
 
+If the browser resets its graphics, the map is drawn again as soon as the browser has recovered.
+
 A field for money shows the whole of its amount, in any window from 320 px wide. It has room for five
 digits, and grows for more.
 

@@ -70,16 +70,25 @@ pub fn creeping_debt() -> List<Move> {
 // that year you borrow to your limit, build and scrap until the bank warns you, and offer a plot.
 pub fn every_warning() -> List<Move> {
   var game = Game(Crater(1)), later = Game(Crater(1))
-  for _ in 1..15 { for move in [Move.open_bids, :rain] { later.play(move) } }
+  for _ in 1..15 {
+    for move in [Move.open_bids, :rain] { later.play(move) }
+  }
+
   wet = later.board.rainfall + Outlook.wet.yearly_rain(later.board.history)
   sites = sites_after(later.board.chart.value, wet)
   doomed = plots.matching(it => sites[it].zone == :flooded and not later.board.is_flooded(it))
 
   // The moves that the rules refuse, such as a fourth bid, are left out.
   for _ in 1..15 {
-    for low in doomed { game.play(:bid(low, game.free_cash() / 4)) catch _ { continue } }
+    for low in doomed {
+      game.play(:bid(low, game.free_cash() / 4)) catch _ { continue }
+    }
+
     game.play(:open_bids)
-    for low in doomed { game.play(:work(:build(low, :vineyard))) catch _ { continue } }
+    for low in doomed {
+      game.play(:work(:build(low, :vineyard))) catch _ { continue }
+    }
+
     game.play(:rain)
   }
 

@@ -33,6 +33,12 @@ const breathing_room = 14.0
 var hovered: Size? = none
 var zoom = Zoom()
 
+// A browser that resets its graphics gives the canvases back blank, one at a time. This counts how
+// often that has happened to each, so that it's painted again.
+data Wipes { ground: Int = 0, water: Int = 0, property: Int = 0, pointer: Int = 0 }
+
+var wipes = Wipes {}
+
 // This stands in until the map has been measured.
 var map_frame = Frame { width: map_size, buttons: vec2(0.0, 0.0) }
 
@@ -48,7 +54,7 @@ live zoomed_frame = Frame { ..@map_frame, width: @map_frame.width * @zoom.scale 
 live map_labels = lettering.lay_out(session.game, @labeled_levels, @zoomed_frame)
 
 task paint_ground {
-  restart on session.game.crater_number
+  restart on session.game.crater_number, @wipes.ground
 
   await next_draw()
   pen = ink.fresh_pen(document.element("canvas#ground")) else return
@@ -56,7 +62,7 @@ task paint_ground {
 }
 
 task paint_water {
-  restart on session.game.crater_number, @rainfall, outlook.rainfall, @outlet
+  restart on session.game.crater_number, @rainfall, outlook.rainfall, @outlet, @wipes.water
 
   await next_draw()
   pen = ink.fresh_pen(document.element("canvas#water")) else return
@@ -70,7 +76,7 @@ task paint_water {
 }
 
 task paint_property {
-  restart on session.game, @labeled_rainfall
+  restart on session.game, @labeled_rainfall, @wipes.property
 
   await next_draw()
   pen = ink.fresh_pen(document.element("canvas#property")) else return
@@ -86,7 +92,7 @@ task paint_property {
 }
 
 task paint_pointer {
-  restart on session.game, session.selected, session.storm, @hovered, @map_labels
+  restart on session.game, session.selected, session.storm, @hovered, @map_labels, @wipes.pointer
 
   await next_draw()
   pen = ink.fresh_pen(document.element("canvas#pointer")) else return
@@ -187,14 +193,23 @@ pub view CraterMap() {
           event.stop_propagation()
         }
       >
-        <canvas id="ground" width={canvas_pixels} height={canvas_pixels}></canvas>
-        <canvas id="water" width={canvas_pixels} height={canvas_pixels}></canvas>
-        <canvas id="property" width={canvas_pixels} height={canvas_pixels}></canvas>
-        <canvas id="pointer" width={canvas_pixels} height={canvas_pixels}></canvas>
+        <Layer id="ground" wipes_so_far={edit @wipes.ground}/>
+        <Layer id="water" wipes_so_far={edit @wipes.water}/>
+        <Layer id="property" wipes_so_far={edit @wipes.property}/>
+        <Layer id="pointer" wipes_so_far={edit @wipes.pointer}/>
         <Takings/>
       </div>
     </Zoomable>
   </div>
+}
+
+view Layer(id: HtmlName, edit wipes_so_far: Int) {
+  <canvas
+    id={id}
+    width={canvas_pixels}
+    height={canvas_pixels}
+    on.mount={element.on_contextrestored(_ => @wipes_so_far += 1)}
+  ></canvas>
 }
 
 // Counts the rain as it falls, and then floats each rent that it paid up from its plot.
