@@ -7,6 +7,7 @@ only in Chromium.
 
     stet run --watch    # serves it at http://127.0.0.1:8080
     stet test           # runs the tests, which need Chromium
+    stet test --scripts # also resets Chromium's graphics under the map, which needs node
     stet prove          # proves the claims
     stet release        # writes the site to site/dist
 
@@ -94,7 +95,9 @@ These gaps apply to all of the rules below.
 
 - **Nothing on screen is proved,** including the warnings, the news and what each button does. Page
   tests read back the main figures and lists, sample the map's pixels, and check its labels' sizes
-  and places.
+  and places. They also try the fields for money, the cards, the lists and the map's frame in windows
+  of many sizes, and read back the rents that float up. Phones are only emulated. The scripts in
+  test/ compare pictures of the map before and after a graphics reset.
 - **Saving and Undo are only tested,** except that loading a save is proved to skip no move.
 - **The figures are only tested:** the tables of rents, costs and land prices, and the rain that each
   outlook expects.
@@ -148,7 +151,7 @@ nothing, and that bidding, offering and withdrawing cost nothing.
 
 The warnings cover any rain up to the wet outlook's. **About one year in six is wetter than that,**
 and can flood a building or bring a seizure with no warning, during a wait too. A vacant plot never
-gets a flood warning.
+gets a flood warning, or a line of news when it floods.
 
 | Rule | Proved |
 |-|-|
@@ -183,8 +186,8 @@ would raise the water, the rain so far, and everyone's land, money and lots.
 - A bid for unowned land puts it up for auction. Rivals see those lots, as you see theirs.
 - Each year's news follows its rain, and the last year's is below the winner. A reload drops it.
 - Each rent floats up just once, as the storm that paid it ends, from the plot that earned it.
-- A wait's storm is shown over its first year, with the bids open, and its gauge counts all of the
-  rain. The rents that then float up from the map are the last year's.
+- A wait's storm is shown over its first year, with the bids open, and its gauge counts the rain of
+  all its years. The rents that then float up from the map are the last year's.
 - A save is a crater's number, a list of moves, and whether the game has a bank. After a change to the
   rules or the terrain, an old save plays out differently, and stops at the first move that's no
   longer allowed. The page says so if a save stops short or can't be read, and the next move replaces
@@ -197,8 +200,16 @@ would raise the water, the rain so far, and everyone's land, money and lots.
   its next one, if it has another.
 - While you bid, the bank's warning counts the cash in your bids as yours, and no lot as sold. It's
   worked out again when the bids are opened, which is always before the rain.
+- "New game" is final: the game that it replaces can't be got back.
 - All tabs play one game. If a tab has missed another's save, its next press only catches it up.
 - A browser that's killed may lose its last minute of moves.
+
+## Limits
+
+- The gauge stops counting once the lake is full, so in the last storm it can fall short of the news.
+- The gauge can be outside a zoomed map's frame.
+- Forced colors, as in a high contrast mode, hide the rainfall's bars and the colors of a card's
+  strips. "Each year's rain" still has the figures.
 
 ## The code
 
