@@ -7,7 +7,7 @@ only in Chromium.
 
     stet run --watch    # serves it at http://127.0.0.1:8080
     stet test           # runs the tests, which need Chromium
-    stet test --scripts # also resets Chromium's graphics under the map, which needs node
+    stet test --scripts # also runs the scripts in test/, which need node
     stet prove          # proves the claims
     stet release        # writes the site to site/dist
 

@@ -180,7 +180,7 @@ h4 { margin: 0; color: var(--muted-foreground); font: 600 11px var(--font-sans);
 }
 
 /* In a shorter one with two columns, it goes under the map, and the desk gets all of the height. */
-@media (min-width: 760px) and (max-height: 499px) {
+@media (width > 759px) and (max-height: 499px) {
   .game { grid-template-areas: "masthead desk" "stage desk" "almanac desk" }
   .almanac { margin-bottom: var(--footer-height) }
   .desk { z-index: 3; height: calc(100dvh - 28px) }
