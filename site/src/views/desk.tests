@@ -258,3 +258,19 @@ test "in any window and under every warning, a card and each list have 100 px an
     tab.click("Close")
   }
 }
+
+test "each step begins on the Auction tab, whichever was chosen before" {
+  tab = open_tab("/")
+  chosen = css("[role=tab][aria-selected=true]")
+  tab.click("Bank")
+  expect tab.texts(chosen) == ["Bank"]
+  tab.click("Open the bids")
+  expect tab.texts(chosen) == ["Auction"]
+  expect tab.texts(css(".results li:last-child :is(b, small, .figure)"))
+    == ["Sunny Dunes bought K12 from Max Lately", "Sunny Dunes $43k", "$41k"]
+
+  tab.click("Your land")
+  expect tab.texts(chosen) == ["Your land"]
+  rain(tab)
+  expect tab.has_text(css(".desk h2"), "Year 2") and tab.texts(chosen) == ["Auction"]
+}

@@ -1,7 +1,7 @@
 import test_tabs { BrowserTab, css, open_tab }
 import ../rules/fixtures { overbuilding, plot }
 import ../rules/game { Move }
-import ./player { bid, pass_years, with_bathhouse, with_save }
+import ./player { bid, cash, pass_years, pick, with_bathhouse, with_save }
 
 with test_tabs
 
@@ -107,4 +107,32 @@ test "the longest dates aren't cut off, on any screen" {
     tab.resize(width, 800)
     expect not tab.overflows_horizontally(css("html, .holdings, .holdings :is(th, td)"))
   }
+}
+
+test "your land's dates follow the chosen outlook, and a card gives every outlook's" {
+  tab = open_tab("/")
+  pass_years(tab, 1)
+  tab.click("Your land")
+  expect tab.texts(css(".holdings td")) == ["P6", "Bathhouse", "$26k", "year 3"]
+  tab.click("Wet outlook")
+  expect tab.texts(css(".holdings td:last-child")) == ["this year"]
+
+  pick(tab, "P6")
+  expect tab.texts(css(".flooding"))
+    == ["floods in year 4", "floods in year 3", "floods in year 3", "floods this year"]
+}
+
+test "your land can be sorted by its rent" {
+  tab = open_tab("/")
+  bid(tab, "J13", 100)
+  tab.click("Open the bids")
+  pick(tab, "J13")
+  tab.click("Build Vineyard for $30k")
+  expect cash(tab) == "$210k"
+
+  tab.click("Your land")
+  expect tab.texts(css(".holdings td"))
+    == ["P6", "Bathhouse", "$26k", "year 3", "J13", "Vineyard", "$6k", "never"]
+  tab.click(css(".holdings th button", text: "Rent"))
+  expect tab.texts(css(".holdings td:first-child")) == ["J13", "P6"]
 }

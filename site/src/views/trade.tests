@@ -203,3 +203,39 @@ test "every field for money shows the whole of any amount, in any window" {
     }
   }
 }
+
+test "with three bids in, a fourth is refused, but one can be raised by all that you have to spend" {
+  set_time_limit(120s)
+  tab = open_tab("/")
+  for name in ["J13", "Q2", "M3"] { bid(tab, name, 20) }
+  expect cash(tab) == "$190k"
+
+  pick(tab, "N4")
+  expect tab.is_disabled("Bid")
+  expect remarks(tab) == ["You’ve made all your bids for this year. Withdraw one first."]
+
+  pick(tab, "Q2")
+  tab.type("Bid up to", "210")
+  expect tab.is_enabled("Change")
+  expect remarks(tab) == ["If you win, you pay the next highest bid, and at least $5k."]
+  tab.type("Bid up to", "211")
+  expect tab.is_disabled("Change") and remarks(tab) == ["You don’t have that much to spend."]
+}
+
+fn remarks(tab: BrowserTab) -> List<Text> { tab.texts(css(".plot-card .trade small")) }
+
+test "an asking price has to be a whole number from 1, and its form gives no reason" {
+  tab = open_tab("/")
+  pick(tab, "P6")
+  expect tab.is_visible("To haul it, you need a vacant plot further uphill.")
+  expect tab.value("Ask at least") == "80"
+  form = tab.texts(css(".trade"))
+  for typed in ["0", "2.5", ""] {
+    tab.type("Ask at least", typed)
+    expect tab.is_disabled("Sell at auction") and remarks(tab) == []
+    expect tab.texts(css(".trade")) == form
+  }
+
+  tab.type("Ask at least", "1")
+  expect tab.is_enabled("Sell at auction")
+}
