@@ -1,22 +1,20 @@
 import ./land/crater { Crater }
 import ./rules/game { Game }
 
-test "the last merge is announced once, in the year that all the levels first agree" {
-  var game = Game(Crater(1))
-  for year in 1..=8 {
-    game.play(:open_bids)
-    before = copy game.board
-    game.play(:rain)
-    expect (Set.of(game.board.levels()).size == 1) == (year >= 6)
-    expect News(before, game.board).lines.has("It’s all one lake now.") == (year == 6)
-  }
-}
-
 fn lines_of_next_year(edit game: Game) -> List<Text> {
   game.play(:open_bids)
   before = copy game.board
   game.play(:rain)
   News(before, game.board).lines
+}
+
+test "the last merge is announced once, in the year that all the levels first agree" {
+  var game = Game(Crater(1))
+  for year in 1..=8 {
+    lines = lines_of_next_year(edit game)
+    expect (Set.of(game.board.levels()).size == 1) == (year >= 6)
+    expect lines.has("It’s all one lake now.") == (year == 6)
+  }
 }
 
 test "the news gives your whole rent, and then the bank's interest and its call" {

@@ -1,8 +1,7 @@
-import ../land/crater { Crater }
 import ../land/chart { Chart }
-import ../rules/fixtures { plot }
-import ../rules/game { Move }
-import ../rules/record { CraterNumber, replay }
+import ../land/crater { Crater }
+import ../rules/record { CraterNumber }
+import ../rules/sample_games { bathhouse_game, game_after, years_of }
 import ./area { whole_map }
 
 // The map is 304 pixels wide on the smallest phone, 374 on one of 390, and 624 on a laptop.
@@ -15,9 +14,7 @@ fn texts_of(labels: [Label], kind: Kind) -> List<Text> {
 }
 
 test "five hollows that have merged keep their names, and show one level" {
-  var moves: List<Move> = [:bid(plot("Q2"), 100), :open_bids, :work(:build(plot("Q2"), :bathhouse))]
-  for _ in 1..16 { moves += [:rain, :open_bids] }
-  game = replay(Crater(1), moves, true)
+  game = game_after(bathhouse_game("Q2", 16))
   labels = lay_out(game, game.board.levels(), frame_of(624))
   expect labels.count(it => it.text == "71.6 m") == 1 and texts_of(labels, :hollow_name).size == 5
 }
@@ -38,19 +35,6 @@ test "each lake shows its level once, after any rain" (number: CraterNumber) {
     expected = [0, 1, 2, 3, 4].filter(it => lake_of.has(it)).map(it => meters(levels[it]))
     expect texts_of(lay_out(game, levels, frame_of(624)), :lake_level).sorted() == expected.sorted()
   }
-}
-
-// A game at the start of each year, and at its end, if you only pass.
-fn years_of(number: CraterNumber) -> List<Game> {
-  var game = Game(Crater(number))
-  var years: List<Game> = [game]
-  while game.phase != :over {
-    game.play(:open_bids)
-    game.play(:rain)
-    years.push(game)
-  }
-
-  years
 }
 
 // The ends of the strokes in each pass's mark.
@@ -75,7 +59,7 @@ fn strokes_of_marks(chart: Chart, levels: [Int]) -> List<Area> {
 
 test "a pass's height is clear of the arrows and the lots around it" {
   (crater, year) = each((124, 4), (1, 1))
-  game = years_of(crater)[year - 1]
+  game = years_of(Game(Crater(crater)))[year - 1]
   (board, levels) = (game.board, game.board.levels())
   others = strokes_of_marks(board.chart.value, levels) + board.lots.map(it => Area.of_plot(it.plot))
   covered = lay_out(game, levels, frame_of(624))
@@ -114,7 +98,7 @@ test "no label runs into another, a mark, the buttons or the edge, wherever you 
 ) {
   set_time_limit(120s)
   frame = frame_of(each(304, 374, 624))
-  for game in years_of(number) { expect_clear_labels(game, choice, frame) }
+  for game in years_of(Game(Crater(number))) { expect_clear_labels(game, choice, frame) }
 }
 
 test "every label is in type of at least 9 pixels, on a map of any width" (
@@ -123,12 +107,12 @@ test "every label is in type of at least 9 pixels, on a map of any width" (
 ) {
   set_time_limit(120s)
   frame = frame_of(width)
-  for game in years_of(number) {
+  for game in years_of(Game(Crater(number))) {
     labels = lay_out(game, game.board.levels(), frame) + [hover_tag(game.board, 0, frame)]
     expect labels.filter(it => it.size * F64(width) / 1000.0 < 9.0).map(it => it.text) == []
   }
 }
 
 test "three bids by the zoom buttons leave room for the gap's words, on the smallest phone" {
-  for game in years_of(86559) { expect_clear_labels(game, 0, frame_of(304)) }
+  for game in years_of(Game(Crater(86559))) { expect_clear_labels(game, 0, frame_of(304)) }
 }

@@ -2,28 +2,22 @@ import ../land/crater { Crater }
 import ../land/plots
 import ./fixtures { ramp }
 import ./record { CraterNumber }
-import ./weather
+import ./sample_games { boards_of }
 
 // The board before each of a crater's rains and after the last, if you had a hotel on every plot.
-fn years_of(crater: Crater) -> List<Board> {
+fn boards_with_hotels(crater: Crater) -> List<Board> {
   var board = Game(crater).board
   for plot in 0..plots.all.size {
     if board.ledger.owner(plot) != :you { board.ledger.sell(plot, :you, 0) }
     board.ledger.set_building(plot, :hotel)
   }
 
-  var years: List<Board> = [board]
-  while board.rainfall < crater.outlet.rainfall {
-    board.pass_year(weather.rain_in(crater.number, board.history.size), crater.outlet.rainfall)
-    years.push(board)
-  }
-
-  years
+  boards_of(crater, board)
 }
 
 test "whatever is said for sure of a plot comes true" (number: CraterNumber) {
   set_time_limit(120s)
-  years = years_of(Crater(number))
+  years = boards_with_hotels(Crater(number))
   end = years[years.size - 1]
   for board in years[..years.size - 1] {
     for outlook in Outlook.all {
@@ -41,7 +35,7 @@ test "no building floods unwarned, unless more falls than the wet outlook said" 
   number: CraterNumber,
 ) {
   set_time_limit(120s)
-  years = years_of(Crater(number))
+  years = boards_with_hotels(Crater(number))
   for year in 1..years.size {
     (before, after) = (years[year - 1], years[year])
     if after.history[before.history.size] > Outlook.wet.yearly_rain(before.history) { continue }

@@ -1,20 +1,9 @@
 import ../land/crater { Crater }
-import ../land/plots
 import ./game { Game }
 import ./ledger { Ledger }
 import ./record { CraterNumber }
-import ./weather
-
-// The board before each of a crater's rains.
-fn boards_of(crater: Crater) -> List<Board> {
-  var board = Game(crater).board, boards = List<Board>()
-  while board.rainfall < crater.outlet.rainfall {
-    boards.push(board)
-    board.pass_year(weather.rain_in(crater.number, board.history.size), crater.outlet.rainfall)
-  }
-
-  boards
-}
+import ./sample_games { boards_of }
+import ../land/plots
 
 // The lowest gap is in its own range, no higher than any other can be, and above the water.
 fn possible_outlets(board: Board) -> List<Int> {
@@ -56,7 +45,7 @@ test "each range runs from the least to the most that's earned, wherever the gap
 ) {
   set_time_limit(120s)
   crater = Crater(number)
-  boards = boards_of(crater)
+  boards = boards_of(crater, Game(crater).board).filter(it => it.rainfall < crater.outlet.rainfall)
   for board in [boards[year % boards.size], boards[boards.size - 1]] {
     // The gap matters most near the last shore.
     dry = plots

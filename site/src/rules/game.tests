@@ -2,9 +2,10 @@ import random
 import ../land/chart { highest_possible }
 import ./advice { seizure_risk }
 import ./buildings { Building }
-import ./fixtures { overbuilding, plot, ramp_board }
+import ./fixtures { plot, ramp_board }
 import ./forecast { Outlook }
 import ./record { CraterNumber, Record, replay }
+import ./sample_games { bathhouse_game, finished, game_after, overbuilding, passing, play_all }
 
 fn ramp_game(brim: Int = 700, crater_number: Int = 1) -> Game {
   outlet = Outlet { gap: 0, point: 0, height: brim, rainfall: brim }
@@ -63,7 +64,7 @@ test "loans are made and repaid while bidding or building, but not from cash tha
 
   game.play(:bid(plot("Q2"), 300))
   expect game.play(:repay(40)) fails Refusal.too_dear
-  for move in [Move.repay(39), Move.open_bids, Move.repay(20), Move.borrow(5)] { game.play(move) }
+  play_all(edit game, [:repay(39), :open_bids, :repay(20), :borrow(5)])
   expect game.board.ledger.debt(:you) == 35
 }
 
@@ -71,7 +72,7 @@ test "after each rain, the bank adds interest and calls in what's over the new l
   var game = Game(Crater(1))
   game.play(:borrow(89))
   for expected in [(338, 89), (222, 0)] {
-    for move in [Move.open_bids, Move.rain] { game.play(move) }
+    play_all(edit game, passing(1))
     expect (game.free_cash(), game.board.ledger.debt(:you)) == expected
   }
 }
@@ -119,8 +120,8 @@ test "you can bid for a rival's seized plot, and its price pays their debt befor
 
 test "rivals borrow only once their cash runs out, and pay the same interest" {
   var game = Game(Crater(1))
-  for _ in 0..8 {
-    game.play(if game.phase == :bidding { :open_bids } else { :rain })
+  for move in passing(4) {
+    game.play(move)
     expect Developer.all.all(it => game.board.ledger.debt(it) == 0)
   }
 
@@ -132,21 +133,7 @@ test "rivals borrow only once their cash runs out, and pay the same interest" {
 }
 
 test "a loan just before the last rain costs its interest, and every debt comes off at the end" {
-  var game = Game(Crater(1))
-  for move in [
-    Move.bid(plot("Q2"), 100),
-    Move.open_bids,
-    Move.work(:build(plot("Q2"), :bathhouse)),
-  ] {
-    game.play(move)
-  }
-
-  for _ in 1..16 {
-    for move in [Move.rain, Move.open_bids] { game.play(move) }
-  }
-
-  for move in [Move.borrow(100), Move.rain] { game.play(move) }
-
+  game = game_after(bathhouse_game("Q2", 16) + [:borrow(100), :rain])
   expect game.phase == :over and cash_and_debt(game, :you) == (541, 108)
   expect Developer.all.map(it => game.board.fortune(it).total()) == [650, 3384, 4074, 5694]
   expect game.board.ledger.debt(:ark) == 232
@@ -179,9 +166,8 @@ test "the rivals do the same, whatever the coming weather and the true height of
 
 test "until the game ends, the board doesn't give away the true height of the gap" {
   var low = ramp_game(brim: each(650, 700, 749)), high = ramp_game(brim: 750)
-  while low.phase != :over {
+  for move in finished(low).moves {
     expect low.board == high.board
-    move: Move = if low.phase == :bidding { :open_bids } else { :rain }
     low.play(move)
     high.play(move)
   }
@@ -249,10 +235,10 @@ test "a flooded building adds nothing to the rent of its owner's dry one" {
   var game = ramp_game()
   game.play(:work(:build(plot("C4"), :hotel)))
   game.play(:work(:build(plot("E6"), :vineyard)))
-  for move in [Move.open_bids, Move.rain] { game.play(move) }
+  play_all(edit game, passing(1))
   expect game.free_cash() == 110 + 40 + 4
 
-  for move in [Move.open_bids, Move.rain] { game.play(move) }
+  play_all(edit game, passing(1))
   expect game.board.is_flooded(plot("C4")) and game.free_cash() == 154 + 6
 }
 

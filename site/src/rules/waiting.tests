@@ -3,16 +3,11 @@ import ../land/crater { Crater }
 import ../land/plots
 import ./bank { unused_credit }
 import ./buildings { Building }
-import ./fixtures { creeping_debt, hotel_game, overbuilding, plot }
+import ./fixtures { plot }
 import ./forecast { Outlook }
 import ./game { Move }
 import ./record { CraterNumber, replay }
-
-fn game_after(moves: [Move]) -> Game {
-  var game = Game(Crater(1))
-  for move in moves { game.play(move) }
-  game
-}
+import ./sample_games { creeping_debt, game_after, hotel_game, overbuilding }
 
 // The years that were passed, and what cut the wait short.
 fn wait_for(edit game: Game, most: Int) -> (List<Int>, Interruption?) {

@@ -5,14 +5,12 @@ import ../colors { color_of }
 import ../land/crater { Crater }
 import ../map/area { Area }
 import ../map/lettering { Label }
-import ../rules/fixtures { overbuilding }
+import ../rules/fixtures
 import ../rules/game { Game, Move }
 import ../rules/record { CraterNumber, Record, replay }
+import ../rules/sample_games { overbuilding }
 import ../words { money }
-import ./player {
-  after_passing, bid, border_of, cash, center_of, click_map, color_at, open_window, paint_at,
-  pass_years, pick, rain, saved_record, wait_years, with_save,
-}
+import ./player { after_passing, bid, border_of, cash, center_of, click_map, color_at, open_window, paint_at, pass_years, pick, rain, saved_record, wait_years, with_save }
 
 with test_tabs
 

@@ -1,11 +1,9 @@
 import json
 import random
 import test_tabs { BoundingBox, BrowserTab, css, open_tab, wait }
-import ../rules/fixtures { every_warning, hotel_game }
 import ../rules/record { Record }
-import ./player {
-  bid, borrow, cash, double_tap, open_window, pass_years, pick, rain, saved_record, with_save,
-}
+import ../rules/sample_games { every_warning, hotel_game }
+import ./player { bid, borrow, cash, double_tap, open_window, pass_years, pick, rain, saved_record, with_save }
 
 with test_tabs
 

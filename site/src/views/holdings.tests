@@ -1,6 +1,7 @@
 import test_tabs { BrowserTab, css, open_tab }
-import ../rules/fixtures { overbuilding, plot }
+import ../rules/fixtures { plot }
 import ../rules/game { Move }
+import ../rules/sample_games { overbuilding }
 import ./player { bid, cash, pass_years, pick, with_bathhouse, with_save }
 
 with test_tabs

@@ -1,5 +1,5 @@
 import test_tabs { BrowserTab, css, open_tab, wait }
-import ../rules/fixtures { overbuilding }
+import ../rules/sample_games { overbuilding }
 import ./player { bid, borrow, cash, pass_years, pick, rain, repay, with_save }
 
 with test_tabs

@@ -1,5 +1,5 @@
 import test_tabs { css }
-import ../rules/fixtures { overbuilding }
+import ../rules/sample_games { overbuilding }
 import ./player { after_passing, bid, cash, pass_years, pick, rain, with_bathhouse, with_save }
 
 with test_tabs

@@ -10,6 +10,7 @@ import ../land/plots
 import ../rules/fixtures { plot }
 import ../rules/game { Move }
 import ../rules/record { CraterNumber, Record }
+import ../rules/sample_games { bathhouse_game, passing }
 
 pub fn center_of(name: Str) -> Position { plots.all[plot(name)].center }
 
@@ -92,21 +93,12 @@ pub fn wait_years(tab: BrowserTab, count: Int) {
   wait(3s)
 }
 
-// Opens a game in which you bid $100k for a plot in year 1, built a bathhouse there, and have only
-// passed the years since. It's just before the rain of `year`.
 pub fn with_bathhouse(crater: CraterNumber, name: Str, year: Int) -> BrowserTab {
-  var moves: List<Move> = [:bid(plot(name), 100), :open_bids, :work(:build(plot(name), :bathhouse))]
-  for _ in 1..year { moves += [:rain, :open_bids] }
-
-  with_save(crater, moves)
+  with_save(crater, bathhouse_game(name, year))
 }
 
-// Opens a game in which you've only passed, for this many years.
 pub fn after_passing(crater: CraterNumber, years: Int) -> BrowserTab {
-  var moves = List<Move>()
-  for _ in 0..years { moves += [:open_bids, :rain] }
-
-  with_save(crater, moves)
+  with_save(crater, passing(years))
 }
 
 pub fn with_save(crater: CraterNumber, take moves: List<Move>) -> BrowserTab {

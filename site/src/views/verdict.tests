@@ -4,6 +4,7 @@ import ../land/lattice
 import ../land/plots
 import ../rules/game { Game }
 import ../rules/record { replay }
+import ../rules/sample_games { finished }
 import ./player { bid, borrow, color_at, pass_years, pick, rain, with_bathhouse }
 
 with test_tabs
@@ -67,16 +68,6 @@ test "the final accounts take off everyone's debt, and fit any screen" {
   }
 }
 
-// No move changes the water, so this says how long any game in the crater lasts and what it floods.
-fn finished_game(crater: Int) -> Game {
-  var game = Game(Crater(crater))
-  while game.phase != :over {
-    game.play(if game.phase == :bidding { :open_bids } else { :rain })
-  }
-
-  game
-}
-
 const words_of_the_future: List<Text> = [
   "flood", "could", "would", "may", " if ", "stays dry", "this year", "to come", "tomorrow",
   "to spend",
@@ -85,7 +76,7 @@ const words_of_the_future: List<Text> = [
 test "nothing on the last screen speaks as if the game went on" {
   set_time_limit(120s)
   crater = each(2, 3, 8)
-  end = finished_game(crater)
+  end = finished(Game(Crater(crater)))
   lowest_dry = plots.matching(it => not end.board.is_flooded(it)).min_by(it => end.board.height(it))
   name = plots.all[lowest_dry else panic("there's no shore")].name
   tab = with_bathhouse(crater, name, end.year())
@@ -115,7 +106,7 @@ test "the last year's news is below the winner" {
 test "a building's loss is in the news, whether the game goes on or ends" {
   set_time_limit(120s)
   crater = each(2, 3)
-  end = finished_game(crater)
+  end = finished(Game(Crater(crater)))
   year = end.year() - each(1, 0)
   board = replay(Crater(crater), end.moves[..2 * year], true).board
   last_flooded = plots.matching(it => board.is_flooded(it)).max_by(it => board.height(it))

@@ -1,7 +1,7 @@
 import json
 import test_tabs { BrowserTab, css, open_tab, wait }
-import ../rules/fixtures { creeping_debt, hotel_game, overbuilding }
 import ../rules/record { Record }
+import ../rules/sample_games { creeping_debt, hotel_game, overbuilding }
 import ./player { bid, borrow, cash, pass_years, pick, saved_record, wait_years, with_save }
 
 with test_tabs
