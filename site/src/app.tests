@@ -1,13 +1,10 @@
-import test_tabs { css, open_blank_tab, open_tab, wait }
-import ./views/player { cash, pick }
+import test_tabs { css, open_tab, wait }
+import ./views/player { cash, open_page, pick }
 
 with test_tabs
 
 test "on a phone, a tap opens a plot's card in view, and nothing runs off the side" {
-  tab = open_blank_tab()
-  tab.add_touch_screen()
-  tab.resize(390, 800)
-  tab.visit("/")
+  tab = open_page(window: (390, 800), is_touch: true)
   tab.tap(css(".layers"))
   expect tab.is_visible("Plot J8") and tab.bounding_box("Bid").y < 700.0
   expect not tab.overflows_horizontally(css("html"))

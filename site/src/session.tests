@@ -2,7 +2,8 @@ import json
 import test_tabs { css, open_tab, wait }
 import ./rules/fixtures { plot }
 import ./views/player {
-  bid, cash, center_of, color_at, pass_years, pick, rain, saved_record, with_save,
+  bid, cash, center_of, color_at, open_page, pass_years, pick, rain, save_elsewhere, saved_record,
+  saved_text, with_save,
 }
 
 with test_tabs
@@ -80,7 +81,7 @@ test "two tabs play one game, and neither can undo the other's move" {
 test "a bid in a tab that has fallen behind doesn't erase the years played in another" {
   tab = open_tab("/")
   newer = Record { moves: [:open_bids, :rain, :open_bids, :rain] }
-  tab.store(:local, "lakefront", json.encode(newer), is_heard: false)
+  save_elsewhere(tab, json.encode(newer), is_heard: false)
   bid(tab, "M3", 40)
   expect saved_record(tab) == newer and tab.has_text(css(".desk h2"), "Year 3")
 }
@@ -101,7 +102,7 @@ test "whatever is pressed in a tab that's out of date, it catches up and saves n
   // The other tab has gone on, undone the bid, or made the same bid in a new game.
   moves = saved_record(tab).moves
   newer = each(Record { moves: moves + [:open_bids] }, Record {}, Record { crater: 8, moves })
-  tab.store(:local, "lakefront", json.encode(newer), is_heard: false)
+  save_elsewhere(tab, json.encode(newer), is_heard: false)
   for button in presses { tab.click(button) }
 
   expect saved_record(tab) == newer
@@ -157,9 +158,7 @@ test "a save from an earlier version plays out as it did then" {
     `{"offer":[17,46]},{"bid":[86,68]},"open_bids",{"work":{"haul":[17,86]}},"rain"`,
   ]
   moves = opening.join(",") + `,"open_bids","rain"`.repeat(26)
-  tab = open_tab("/")
-  tab.store(:local, "lakefront", `{"crater":84705,"moves":[` + moves + `]}`)
-  tab.reload()
+  tab = open_page(saved: `{"crater":84705,"moves":[` + moves + `]}`)
   expect tab.texts(css(".desk h2")) == ["Year 29 The lake is full"]
   expect tab.texts(css(".standings :is(b, .figure)")).join(" ")
     == "Noa Ark $24,113k Sunny Dunes $6,228k Max Lately $3,480k You $345k"
@@ -172,9 +171,7 @@ test "a game that was saved before the bank plays on without it, for the rivals 
     + `,100]},"open_bids",{"work":{"build":[`
     + "{plot("Q2")}"
     + `,"bathhouse"]}}`
-  tab = open_tab("/")
-  tab.store(:local, "lakefront", `{"crater":1,"moves":[` + opening + `,"rain","open_bids","rain"]}`)
-  tab.reload()
+  tab = open_page(saved: `{"crater":1,"moves":[` + opening + `,"rain","open_bids","rain"]}`)
   expect tab.texts(css(".desk h2")) == ["Year 3 Bid for land"]
   note = "This game was saved before the bank opened. A new game has a bank."
   expect tab.is_visible(note) and not tab.is_visible("Bank")
@@ -195,9 +192,7 @@ test "a game that was saved before the bank plays on without it, for the rivals 
 test "every new game has the bank, and a game that was saved without one never gets it" {
   set_time_limit(120s)
   (text, has_bank) = each(("", true), ("nonsense", true), (`{"crater":1,"moves":[]}`, false))
-  tab = open_tab("/")
-  if text != "" { tab.store(:local, "lakefront", text) }
-  tab.reload()
+  tab = if text == "" { open_page() } else { open_page(saved: text) }
   tab.click("Open the bids")
   expect saved_record(tab) == Record { moves: [:open_bids], has_bank }
 
@@ -208,9 +203,7 @@ test "every new game has the bank, and a game that was saved without one never g
 }
 
 test "a save that can't be read gives a fresh game" {
-  tab = open_tab("/")
-  tab.store(:local, "lakefront", each("nonsense", `{"crater":-4,"moves":[]}`))
-  tab.reload()
+  tab = open_page(saved: each("nonsense", `{"crater":-4,"moves":[]}`))
   expect tab.is_visible("Crater 1") and cash(tab) == "$250k"
 }
 
@@ -232,12 +225,12 @@ test "however a save arrives, you're told just if some of it is lost, and it's l
   )
   tab = open_tab("/")
   is_heard = each(true, false)
-  tab.store(:local, "lakefront", text, is_heard: is_heard)
+  save_elsewhere(tab, text, is_heard: is_heard)
   if not is_heard { tab.reload() }
 
   wait(1m)
   expect tab.has_text(css("main"), "Your saved game") == not is_whole
-  expect tab.stored(:local, "lakefront") == text
+  expect saved_text(tab) == text
 
   // A game that goes on from there is saved whole, even while its rain is still being shown.
   tab.click("Open the bids")

@@ -1,4 +1,3 @@
-import json
 import random
 import test_tabs { BoundingBox, BrowserTab, TestColor, css, open_tab, wait }
 import ../colors { color_of }
@@ -7,10 +6,13 @@ import ../map/area { Area }
 import ../map/lettering { Label }
 import ../rules/fixtures
 import ../rules/game { Game, Move }
-import ../rules/record { CraterNumber, Record, replay }
+import ../rules/record { CraterNumber, replay }
 import ../rules/sample_games { overbuilding }
 import ../words { money }
-import ./player { after_passing, bid, border_of, cash, center_of, click_map, color_at, open_window, paint_at, pass_years, pick, rain, saved_record, wait_years, with_save }
+import ./player {
+  after_passing, bid, border_of, cash, center_of, click_map, color_at, open_page, paint_at,
+  pass_years, pick, rain, saved_record, wait_years, with_save,
+}
 
 with test_tabs
 
@@ -199,8 +201,7 @@ test "in any window, a plot and your cash are in sight however it's chosen, unde
 
 test "on a phone, a card that grows doesn't cover its plot" {
   set_time_limit(120s)
-  tab = with_save(1, overbuilding())
-  tab.resize(390, 844)
+  tab = with_save(1, overbuilding(), window: (390, 844))
   pick(tab, "Q2")
   expect_plot_and_cash(tab, "Q2", "$46k", 844)
   before = tab.bounding_box(css(".plot-card"))
@@ -332,8 +333,7 @@ fn is_in_window(tab: BrowserTab, target: Str, window_height: Int) -> Bool {
 
 test "on a small laptop, all three gaps can be read, and the slider is in sight too" {
   set_time_limit(120s)
-  tab = with_save(4, [])
-  tab.resize(1366, 657)
+  tab = with_save(4, [], window: (1366, 657))
   wait(1s)
   expect legible_gaps(tab, 4).sorted()
     == ["70.1–77.1 m", "70.5–77.5 m", "71.2–78.2 m", "Goat Gap", "Raven Gap", "Windy Gap"]
@@ -342,7 +342,7 @@ test "on a small laptop, all three gaps can be read, and the slider is in sight 
 
 test "on a smaller laptop, no gap is cut off or under the buttons, and nor is a zoomed plot" {
   set_time_limit(120s)
-  tab = open_window(1280, 585, false)
+  tab = open_page(window: (1280, 585))
   wait(1s)
   words = legible_gaps(tab, 1)
   expect ["Widow’s Gap", "69.7–76.7 m", "Goat Gap", "73.7–80.7 m"].all(it => words.has(it))
@@ -373,8 +373,7 @@ fn expect_whole_map(tab: BrowserTab) {
 test "in any window, the frame holds the whole crater, and zoomed in, the whole of the chosen plot" {
   set_time_limit(360s)
   (crater, is_touch) = each((1, true), (4, false))
-  tab = open_window(1280, 800, is_touch)
-  tab.store(:local, "lakefront", json.encode(Record.of_new_game(crater)))
+  tab = with_save(crater, [], is_touch: is_touch)
   tab.set_frame_rate(2)
   for (width, height) in windows_of_every_shape(crater) {
     tab.resize(width, height)

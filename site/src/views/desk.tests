@@ -1,9 +1,10 @@
-import json
 import random
 import test_tabs { BoundingBox, BrowserTab, css, open_tab, wait }
-import ../rules/record { Record }
 import ../rules/sample_games { every_warning, hotel_game }
-import ./player { bid, borrow, cash, double_tap, open_window, pass_years, pick, rain, saved_record, with_save }
+import ./player {
+  bid, borrow, cash, double_tap, open_page, pass_years, pick, rain, save_elsewhere, saved_record,
+  with_save,
+}
 
 with test_tabs
 
@@ -106,7 +107,7 @@ test "a toast covers neither the warning nor the next step" {
   tab = open_tab("/")
   tab.resize(each(390, 1280), 700)
   pass_years(tab, 1)
-  tab.store(:local, "lakefront", `{"moves":["open_bids","rain","open_bids"]}`, is_heard: false)
+  save_elsewhere(tab, `{"moves":["open_bids","rain","open_bids"]}`, is_heard: false)
   tab.click("Open the bids")
   wait(1s)
   toast = tab.bounding_box(css(".toast"))
@@ -158,7 +159,7 @@ fn scrap_from_warning(tab: BrowserTab, window_height: Int) {
 
 test "on a phone held sideways, a building that's about to flood can be scrapped" {
   set_time_limit(120s)
-  tab = open_window(1280, 800, true)
+  tab = open_page(is_touch: true)
   pass_years(tab, 1)
   bid(tab, "J13", 10)
   tab.resize(740, 280)
@@ -169,7 +170,7 @@ test "on a phone held sideways, a building that's about to flood can be scrapped
 test "on a phone held sideways, you can repay and scrap under both warnings" {
   set_time_limit(120s)
   (width, height) = each((568, 260), (740, 280), (844, 340))
-  tab = open_window(1280, 800, true)
+  tab = open_page(is_touch: true)
   for name in ["J13", "Q2"] { bid(tab, name, 100) }
   tab.click("Open the bids")
   pick(tab, "J13")
@@ -225,12 +226,7 @@ test "in any window and under every warning, a card and each list have 100 px an
   drawn = List.filled_by(4, _ => (568 + rng.below(700), 260 + rng.below(340)))
 
   // The last move is refused, which brings the save's warning.
-  tab = open_window(1280, 800, is_touch)
-  tab.store(:local, "lakefront", json.encode(Record {
-    moves: every_warning() + [:rain],
-    has_bank: true,
-  }))
-
+  tab = with_save(1, every_warning() + [:rain], is_touch: is_touch)
   expect tab.count(css(".desk > footer > p")) == 4 and tab.count(css(".flood-warning button")) == 14
 
   for (width, height) in short_windows + drawn {

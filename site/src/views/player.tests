@@ -1,9 +1,9 @@
-// Steps that the page tests share.
+// Steps that the page tests share, and the ways to open the page.
 //
 // Most tests play crater 1. You start with a bathhouse on P6, at 44.8 m beside Ladle. The record
 // reads 56, 78, 150, 54, 61, 69, 39, 67 and 53 cm, and the next rains are 44, 128, 81 and 101 cm.
 import json
-import test_tabs { BrowserTab, TestColor, css, open_blank_tab, open_tab, wait }
+import test_tabs { BrowserTab, TestColor, css, open_blank_tab, wait }
 import vectors { vec2 }
 import ../land/lattice { Position }
 import ../land/plots
@@ -101,21 +101,44 @@ pub fn after_passing(crater: CraterNumber, years: Int) -> BrowserTab {
   with_save(crater, passing(years))
 }
 
-pub fn with_save(crater: CraterNumber, take moves: List<Move>) -> BrowserTab {
-  tab = open_tab("/")
-  tab.store(:local, "lakefront", json.encode(Record { crater, moves, has_bank: true }))
-  tab.reload()
-  tab
+// A window's width and height.
+pub type WindowSize = (Int, Int)
+
+const usual_window: WindowSize = (1280, 800)
+const save_key = "lakefront"
+
+pub fn with_save(
+  crater: CraterNumber,
+  take moves: List<Move>,
+  window: WindowSize = usual_window,
+  is_touch: Bool = false,
+) -> BrowserTab {
+  text = json.encode(Record { crater, moves, has_bank: true })
+  open_page(saved: text, window: window, is_touch: is_touch)
 }
 
-pub fn open_window(width: Int, height: Int, is_touch: Bool) -> BrowserTab {
-  tab = open_blank_tab()
+// `saved` is the save's raw text, which needn't be a game. Tabs of one browser share their save.
+pub fn open_page(
+  saved: Text? = none,
+  window: WindowSize = usual_window,
+  is_touch: Bool = false,
+  browser: Str = "tab",
+) -> BrowserTab {
+  tab = open_blank_tab(browser: browser)
   if is_touch { tab.add_touch_screen() }
-  tab.resize(width, height)
+  tab.resize(window.0, window.1)
+  if saved is some(text) { tab.store(:local, save_key, text) }
   tab.visit("/")
   tab
 }
 
-pub fn saved_record(tab: BrowserTab) -> Record {
-  json.decode<Record>(tab.stored(:local, "lakefront") else panic("nothing is saved"))
+// Another tab saves this text. A tab that was frozen at the time wouldn't hear of it.
+pub fn save_elsewhere(tab: BrowserTab, text: Str, is_heard: Bool) {
+  tab.store(:local, save_key, text, is_heard: is_heard)
 }
+
+pub fn saved_text(tab: BrowserTab) -> Text {
+  tab.stored(:local, save_key) else panic("nothing is saved")
+}
+
+pub fn saved_record(tab: BrowserTab) -> Record { json.decode<Record>(saved_text(tab)) }

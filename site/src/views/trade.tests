@@ -1,7 +1,7 @@
 import random
 import test_tabs { BrowserTab, css, open_tab, wait }
 import ../colors { color_of }
-import ./player { bid, border_of, cash, open_window, pass_years, pick }
+import ./player { bid, border_of, cash, open_page, pass_years, pick }
 
 with test_tabs
 
@@ -153,7 +153,7 @@ fn expect_whole_amount(tab: BrowserTab, label: Str, amount: Int) {
 test "a loan of $1,250k doesn't read as $250k, and nor is any other amount cut short" {
   set_time_limit(120s)
   (width, height, is_touch) = each((390, 844, true), (320, 640, true), (1400, 900, false))
-  tab = open_window(width, height, is_touch)
+  tab = open_page(window: (width, height), is_touch: is_touch)
   tab.click("Bank")
   expect_whole_amount(tab, "Amount to borrow", 1250)
   expect_whole_amount(tab, "Amount to borrow", 12500)
@@ -186,7 +186,7 @@ test "every field for money shows the whole of any amount, in any window" {
   var rng = random.new(if is_touch { 1 } else { 2 })
   trials = [(320, 5), (320, 19), (760, 5), (760, 19), (1100, 5)]
     + List.filled_by(5, _ => (320 + rng.below(1600), 1 + rng.below(19)))
-  tab = open_window(1280, 800, is_touch)
+  tab = open_page(is_touch: is_touch)
 
   // A bid that's in has a second button beside its field.
   bid(tab, "J13", 10)

@@ -2,7 +2,10 @@ import json
 import test_tabs { BrowserTab, css, open_tab, wait }
 import ../rules/record { Record }
 import ../rules/sample_games { creeping_debt, hotel_game, overbuilding }
-import ./player { bid, borrow, cash, pass_years, pick, saved_record, wait_years, with_save }
+import ./player {
+  bid, borrow, cash, open_page, pass_years, pick, save_elsewhere, saved_record, saved_text,
+  wait_years, with_save,
+}
 
 with test_tabs
 
@@ -100,9 +103,7 @@ test "you're told why you can't wait with a bid or an offer in, and closing the 
 
 test "you can wait in a game that was saved before the bank" {
   set_time_limit(120s)
-  tab = open_tab("/")
-  tab.store(:local, "lakefront", `{"crater":1,"moves":` + json.encode(hotel_game() + [:rain]) + "}")
-  tab.reload()
+  tab = open_page(saved: `{"crater":1,"moves":` + json.encode(hotel_game() + [:rain]) + "}")
   wait_years(tab, 5)
   expect heading(tab) == "Year 7 Bid for land" and cash(tab) == "$212k"
   expect leader(tab) == "Sunny Dunes $1,350k" and not saved_record(tab).has_bank
@@ -161,8 +162,8 @@ test "a wait is one storm of the usual length, in which no move can be made" {
 test "after a wait, or a reload during its storm, the page and the save are as they'd be by hand" {
   set_time_limit(180s)
   panels = css(".desk > header, .lots, .desk > footer, .almanac")
-  (waiter, presser) = (with_save(1, hotel_game() + [:rain]), open_tab("/", browser: "other"))
-  presser.store(:local, "lakefront", json.encode(saved_record(waiter)))
+  waiter = with_save(1, hotel_game() + [:rain])
+  presser = open_page(saved: saved_text(waiter), browser: "other")
   pass_years(presser, 2)
 
   waiter.set_frame_rate(2)
@@ -187,7 +188,7 @@ test "a bid that another tab makes while the question is open stops the wait" {
 test "a wait in a tab that's out of date only catches it up" {
   tab = open_tab("/")
   newer = Record { moves: hotel_game(), has_bank: true }
-  tab.store(:local, "lakefront", json.encode(newer), is_heard: false)
+  save_elsewhere(tab, json.encode(newer), is_heard: false)
   wait_years(tab, 2)
   expect saved_record(tab) == newer and heading(tab) == "Year 1 Build before the rain"
 }
@@ -210,8 +211,7 @@ test "in any window, Undo, Wait and the next step share one row that fits" {
 
 test "on a phone, all the news of five years can be scrolled into view" {
   set_time_limit(120s)
-  tab = with_save(1, hotel_game())
-  tab.resize(390, 844)
+  tab = with_save(1, hotel_game(), window: (390, 844))
   wait_years(tab, 5)
   tab.scroll_by(css("html"), 0.0, tab.bounding_box(css(".news")).y - 10.0)
   wait(1s)
