@@ -1,8 +1,7 @@
 import random
-import test_tabs { BoundingBox, BrowserTab, TestColor, css, open_tab, wait }
+import test_tabs { BrowserTab, TestColor, css, open_tab, wait }
 import ../colors { color_of }
 import ../land/crater { Crater }
-import ../map/area { Area }
 import ../map/lettering { Label }
 import ../rules/fixtures
 import ../rules/game { Game, Move }
@@ -10,8 +9,12 @@ import ../rules/record { CraterNumber, replay }
 import ../rules/sample_games { overbuilding }
 import ../words { money }
 import ./player {
-  after_passing, bid, border_of, cash, center_of, click_map, color_at, open_page, paint_at,
-  pass_years, pick, rain, saved_record, wait_years, with_save,
+  WindowSize, after_passing, bid, border_of, cash, center_of, click_map, color_at, open_page,
+  paint_at, pass_years, pick, rain, saved_record, wait_years, with_save,
+}
+import ./sight {
+  box_around, box_of, is_in_frame, is_in_sight, is_plot_in_frame, random_windows, whole_window,
+  windows,
 }
 
 with test_tabs
@@ -47,29 +50,6 @@ test "a plot is chosen by a click or the arrow keys, and let go by a click on th
   expect not is_ringed(tab, "G8")
 }
 
-// Where a part of the map is in the window.
-fn box_around(tab: BrowserTab, area: Area) -> BoundingBox {
-  map = tab.bounding_box(css(".layers"))
-  unit = map.width / 1000.0
-  corner = vec2(map.x, map.y) + (area.center + vec2(500.0, 500.0) - area.reach) * unit
-  size = area.reach * (2.0 * unit)
-  BoundingBox { x: corner.x, y: corner.y, width: size.x, height: size.y }
-}
-
-// A plot is 54 of the map's 1000 units wide, and 62.4 high.
-fn box_of(tab: BrowserTab, name: Str) -> BoundingBox {
-  box_around(tab, Area { center: center_of(name), reach: vec2(27.0, 31.2) })
-}
-
-fn is_in_frame(tab: BrowserTab, box: BoundingBox) -> Bool {
-  frame = tab.bounding_box(css(".map"))
-  frame.x <= box.x <= frame.x + frame.width - box.width
-    and frame.y <= box.y <= frame.y + frame.height - box.height
-    and not tab.bounding_boxes(css(".map button")).any(button => button.overlaps(box))
-}
-
-fn is_in_sight(tab: BrowserTab, name: Str) -> Bool { is_in_frame(tab, box_of(tab, name)) }
-
 fn zoom_in(tab: BrowserTab, times: Int) {
   for _ in 0..times {
     tab.click("Zoom in")
@@ -84,7 +64,7 @@ test "a zoomed map follows the arrow keys, at the same zoom" {
   zoom_in(tab, 2)
   for _ in 0..5 { tab.press_in(css(".layers"), "right") }
   wait(1s)
-  expect tab.is_visible("Plot J13") and is_in_sight(tab, "J13")
+  expect tab.is_visible("Plot J13") and is_plot_in_frame(tab, "J13")
   expect tab.bounding_box(css(".layers")).width
     .is_near(4.0 * tab.bounding_box(css(".map")).width, 0.01)
 }
@@ -94,7 +74,7 @@ test "the chosen plot can be dragged out of sight, and a key brings it back, eve
   tab = open_tab("/")
   pick(tab, "J15")
   zoom_in(tab, 1)
-  expect not is_in_sight(tab, "J15")
+  expect not is_plot_in_frame(tab, "J15")
   expect_followed(tab, "J15", () => tab.press_in(css(".layers"), "right"))
 
   tab.point_at(css(".map"), 100.0, 100.0)
@@ -102,16 +82,16 @@ test "the chosen plot can be dragged out of sight, and a key brings it back, eve
   tab.point_at(css(".map"), 400.0, 100.0)
   tab.pointer_up()
   wait(1s)
-  expect tab.is_visible("Plot J15") and not is_in_sight(tab, "J15")
+  expect tab.is_visible("Plot J15") and not is_plot_in_frame(tab, "J15")
 }
 
 // Takes a step that chooses this plot, and expects the map to move just if it was out of sight.
 fn expect_followed(tab: BrowserTab, name: Str, choose: fn()) {
-  (before, was_in_sight) = (tab.bounding_box(css(".layers")), is_in_sight(tab, name))
+  (before, was_in_sight) = (tab.bounding_box(css(".layers")), is_plot_in_frame(tab, name))
   choose()
   wait(1s)
   after = tab.bounding_box(css(".layers"))
-  expect tab.is_visible("Plot {name}") and is_in_sight(tab, name)
+  expect tab.is_visible("Plot {name}") and is_plot_in_frame(tab, name)
   expect (after == before) == was_in_sight and after.width.is_near(before.width, 0.01)
 }
 
@@ -141,18 +121,17 @@ test "however a plot is chosen, the map pans just when that's needed to show all
 }
 
 // The whole plot is in the window and clear of its card, and your cash is there to be read.
-fn expect_plot_and_cash(tab: BrowserTab, name: Str, cash: Str, window_height: Int) {
+fn expect_plot_and_cash(tab: BrowserTab, name: Str, cash: Str, size: WindowSize) {
   wait(1s)
-  (plot, card) = (box_of(tab, name), tab.bounding_box(css(".plot-card")))
-  expect tab.is_visible("Plot {name}") and is_in_sight(tab, name) and not plot.overlaps(card)
-  expect 0.0 <= plot.y and plot.y + plot.height <= F64(window_height)
-  expect not plot.overlaps(tab.bounding_box(css(".desk > footer")))
+  (card, footer) = (tab.bounding_box(css(".plot-card")), tab.bounding_box(css(".desk > footer")))
+  expect tab.is_visible("Plot {name}") and is_plot_in_frame(tab, name)
+  expect is_in_sight(box_of(tab, name), whole_window(size), covers: [card, footer])
 
   is_phone = tab.is_visible(css(".card-cash"))
   figure = css(if is_phone { ".card-cash strong" } else { ".cash strong" })
   box = tab.bounding_box(figure)
-  expect tab.texts(figure) == [cash] and 0.0 <= box.y <= F64(window_height) - box.height
-  if is_phone { expect card.y <= box.y <= card.y + card.height - box.height }
+  expect tab.texts(figure) == [cash] and is_in_sight(box, whole_window(size))
+  if is_phone { expect is_in_sight(box, card) }
   expect not tab.overflows_horizontally(css(".plot-card"))
 }
 
@@ -161,11 +140,11 @@ test "on a phone, Q2 and your cash stay in sight while its card is open" {
   tab = open_tab("/")
   tab.resize(390, 844)
   pick(tab, "Q2")
-  expect_plot_and_cash(tab, "Q2", "$250k", 844)
+  expect_plot_and_cash(tab, "Q2", "$250k", (390, 844))
 
   tab.type("Bid up to", "100")
   tab.click("Bid")
-  expect_plot_and_cash(tab, "Q2", "$150k", 844)
+  expect_plot_and_cash(tab, "Q2", "$150k", (390, 844))
 }
 
 test "in any window, a plot and your cash are in sight however it's chosen, under both warnings" {
@@ -180,7 +159,7 @@ test "in any window, a plot and your cash are in sight however it's chosen, unde
   tab.click("Your land")
   tab.click(css(".holdings button", text: "Q2"))
   tab.scroll_by(css(".plot-card"), 0.0, 40.0)
-  expect_plot_and_cash(tab, "Q2", "$93k", height)
+  expect_plot_and_cash(tab, "Q2", "$93k", (width, height))
 
   // The keys go to the southern edge and then the northern, on the whole map and on a zoomed one.
   for zooms in [0, 1] {
@@ -194,7 +173,7 @@ test "in any window, a plot and your cash are in sight however it's chosen, unde
         tab.press(key)
       }
 
-      expect_plot_and_cash(tab, plots.all[chosen].name, "$93k", height)
+      expect_plot_and_cash(tab, plots.all[chosen].name, "$93k", (width, height))
     }
   }
 }
@@ -203,11 +182,11 @@ test "on a phone, a card that grows doesn't cover its plot" {
   set_time_limit(120s)
   tab = with_save(1, overbuilding(), window: (390, 844))
   pick(tab, "Q2")
-  expect_plot_and_cash(tab, "Q2", "$46k", 844)
+  expect_plot_and_cash(tab, "Q2", "$46k", (390, 844))
   before = tab.bounding_box(css(".plot-card"))
 
   tab.click("Scrap Bathhouse for $24k")
-  expect_plot_and_cash(tab, "Q2", "${46 + 24}k", 844)
+  expect_plot_and_cash(tab, "Q2", "${46 + 24}k", (390, 844))
   expect tab.bounding_box(css(".plot-card")).y < before.y
 }
 
@@ -326,18 +305,15 @@ fn legible_gaps(tab: BrowserTab, crater: CraterNumber) -> List<Text> {
     .map(label => label.text)
 }
 
-fn is_in_window(tab: BrowserTab, target: Str, window_height: Int) -> Bool {
-  box = tab.bounding_box(target)
-  0.0 <= box.y <= F64(window_height) - box.height
-}
-
 test "on a small laptop, all three gaps can be read, and the slider is in sight too" {
   set_time_limit(120s)
   tab = with_save(4, [], window: (1366, 657))
   wait(1s)
   expect legible_gaps(tab, 4).sorted()
     == ["70.1–77.1 m", "70.5–77.5 m", "71.2–78.2 m", "Goat Gap", "Raven Gap", "Windy Gap"]
-  expect is_in_window(tab, css(".map"), 657) and is_in_window(tab, "Years ahead", 657)
+  for part in [css(".map"), "Years ahead"] {
+    expect is_in_sight(tab.bounding_box(part), whole_window((1366, 657)))
+  }
 }
 
 test "on a smaller laptop, no gap is cut off or under the buttons, and nor is a zoomed plot" {
@@ -350,16 +326,15 @@ test "on a smaller laptop, no gap is cut off or under the buttons, and nor is a 
   zoom_in(tab, 2)
   for _ in 0..3 { tab.press_in(css(".layers"), "up") }
   wait(1s)
-  expect tab.is_visible("Plot G7") and is_in_sight(tab, "G7")
-  expect is_in_window(tab, css(".map"), 585)
+  expect tab.is_visible("Plot G7") and is_plot_in_frame(tab, "G7")
+  expect is_in_sight(tab.bounding_box(css(".map")), whole_window((1280, 585)))
 }
 
-// These are on both sides of each change of layout, and the rest are drawn.
-fn windows_of_every_shape(seed: Int) -> List<(Int, Int)> {
+// The usual windows, three more that are narrow, and five that have three columns.
+fn windows_to_try(seed: Int) -> List<WindowSize> {
   var rng = random.new(seed)
-  [(320, 568), (568, 260), (760, 260), (1099, 560), (1100, 559), (1100, 560), (1920, 1080)]
-    + List.filled_by(3, _ => (320 + rng.below(780), 260 + rng.below(900)))
-    + List.filled_by(5, _ => (1100 + rng.below(1400), 560 + rng.below(500)))
+  narrow = random_windows(edit rng, 3, (320, 260), (1100, 1160))
+  windows + narrow + random_windows(edit rng, 5, (1100, 560), (2500, 1060))
 }
 
 fn expect_whole_map(tab: BrowserTab) {
@@ -375,7 +350,7 @@ test "in any window, the frame holds the whole crater, and zoomed in, the whole 
   (crater, is_touch) = each((1, true), (4, false))
   tab = with_save(crater, [], is_touch: is_touch)
   tab.set_frame_rate(2)
-  for (width, height) in windows_of_every_shape(crater) {
+  for (width, height) in windows_to_try(crater) {
     tab.resize(width, height)
     wait(1s)
     expect_whole_map(tab)
@@ -392,7 +367,7 @@ test "in any window, the frame holds the whole crater, and zoomed in, the whole 
       }
 
       wait(1s)
-      expect is_in_sight(tab, plots.all[chosen].name)
+      expect is_plot_in_frame(tab, plots.all[chosen].name)
     }
 
     tab.press("escape")
@@ -410,7 +385,7 @@ test "the frame holds the whole crater under the slider's longest caption, and w
     expect tab.has_text(css(".look-ahead"), "Full in year")
   }
 
-  for (width, height) in windows_of_every_shape(2) {
+  for (width, height) in windows_to_try(2) {
     tab.resize(width, height)
     expect_whole_map(tab)
   }

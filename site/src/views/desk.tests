@@ -2,9 +2,10 @@ import random
 import test_tabs { BoundingBox, BrowserTab, css, open_tab, wait }
 import ../rules/sample_games { every_warning, hotel_game }
 import ./player {
-  bid, borrow, cash, double_tap, open_page, pass_years, pick, rain, save_elsewhere, saved_record,
-  with_save,
+  WindowSize, bid, borrow, cash, double_tap, open_page, pass_years, pick, rain, save_elsewhere,
+  saved_record, with_save,
 }
+import ./sight { expect_in_sight, is_in_sight, random_windows, whole_window, windows }
 
 with test_tabs
 
@@ -117,42 +118,36 @@ test "a toast covers neither the warning nor the next step" {
 // Only a phone's card has your cash in its heading.
 fn is_card_fixed(tab: BrowserTab) -> Bool { tab.is_visible(css(".card-cash")) }
 
-// From where to where in the window a card or a list can be seen. On a phone, the footer is as wide
+// The band of the window in which a card or a list can be seen. On a phone, the footer is as wide
 // as the window, and the lists scroll with the page.
-fn opening(tab: BrowserTab, window_height: Int) -> (F64, F64) {
-  footer = tab.bounding_box(css(".desk > footer"))
-  if footer.x == 0.0 and not is_card_fixed(tab) { return (0.0, footer.y) }
+fn opening(tab: BrowserTab, size: WindowSize) -> BoundingBox {
+  (whole, footer) = (whole_window(size), tab.bounding_box(css(".desk > footer")))
+  if footer.x == 0.0 and not is_card_fixed(tab) { return BoundingBox { ..whole, height: footer.y } }
   holder = tab.bounding_box(css(if is_card_fixed(tab) { ".plot-card" } else { ".papers" }))
-  floor = if footer.overlaps(holder) { footer.y } else { F64(window_height) }
-  (max(0.0, holder.y), min(floor, holder.y + holder.height))
-}
-
-fn is_within(box: BoundingBox, sight: (F64, F64)) -> Bool {
-  sight.0 <= box.y and box.y + box.height <= sight.1
+  floor = if footer.overlaps(holder) { footer.y } else { whole.height }
+  top = max(0.0, holder.y)
+  BoundingBox { ..whole, y: top, height: min(floor, holder.y + holder.height) - top }
 }
 
 // Turns the wheel to bring a line into sight, and expects all of it there, with nothing over it.
-fn reach(tab: BrowserTab, line: Str, window_height: Int) {
+fn reach(tab: BrowserTab, line: Str, size: WindowSize) {
   // This can take several turns, since a long table scrolls before whatever holds it does.
+  var band = opening(tab, size)
   for _ in 0..20 {
     was = tab.bounding_box(line)
-    distance = was.y + was.height + 4.0 - opening(tab, window_height).1
-    tab.scroll_by(line, 0.0, distance)
-    if is_within(tab.bounding_box(line), opening(tab, window_height)) { break }
+    tab.scroll_by(line, 0.0, was.y + was.height + 4.0 - band.y - band.height)
+    band = opening(tab, size)
+    if is_in_sight(tab.bounding_box(line), band) { break }
   }
 
-  (sight, box) = (opening(tab, window_height), tab.bounding_box(line))
-  expect sight.1 - sight.0 >= 100.0
-  expect is_within(box, sight)
-  for y in [2.0, box.height - 2.0] { tab.point_at(line, 10.0, y) }
+  expect band.height >= 100.0
+  expect_in_sight(tab, line, band, x: 10.0)
 }
 
-fn scrap_from_warning(tab: BrowserTab, window_height: Int) {
+fn scrap_from_warning(tab: BrowserTab, size: WindowSize) {
   tab.click(css(".flood-warning button", text: "P6"))
   wait(1s)
-  for line in [css(".facts"), css(".fate"), "Scrap Bathhouse for $24k"] {
-    reach(tab, line, window_height)
-  }
+  for line in [css(".facts"), css(".fate"), "Scrap Bathhouse for $24k"] { reach(tab, line, size) }
 
   tab.click("Scrap Bathhouse for $24k")
 }
@@ -163,13 +158,13 @@ test "on a phone held sideways, a building that's about to flood can be scrapped
   pass_years(tab, 1)
   bid(tab, "J13", 10)
   tab.resize(740, 280)
-  scrap_from_warning(tab, 280)
+  scrap_from_warning(tab, (740, 280))
   expect cash(tab) == "$290k"
 }
 
 test "on a phone held sideways, you can repay and scrap under both warnings" {
   set_time_limit(120s)
-  (width, height) = each((568, 260), (740, 280), (844, 340))
+  size = each((568, 260), (740, 280), (844, 340))
   tab = open_page(is_touch: true)
   for name in ["J13", "Q2"] { bid(tab, name, 100) }
   tab.click("Open the bids")
@@ -187,22 +182,21 @@ test "on a phone held sideways, you can repay and scrap under both warnings" {
     "The bank could seize your land after this rain. You could be $14k short.",
   ]
 
-  tab.resize(width, height)
+  tab.resize(size.0, size.1)
   tab.type("Amount to repay", "1")
-  reach(tab, "Repay", height)
-  scrap_from_warning(tab, height)
+  reach(tab, "Repay", size)
+  scrap_from_warning(tab, size)
   expect cash(tab) == "$60k" and tab.count(warnings) == 0
 }
 
 // Scrolls on to a part's last line. Each line on the way passes through the opening, so it can be
 // read if it's short enough to fit under a fixed card's heading.
-fn expect_readable(tab: BrowserTab, part: Str, last: Str, window_height: Int) {
-  reach(tab, css("{part} {last}"), window_height)
+fn expect_readable(tab: BrowserTab, part: Str, last: Str, size: WindowSize) {
+  reach(tab, css("{part} {last}"), size)
   for notice in tab.bounding_boxes(css(".desk > footer > *")) {
-    expect is_within(notice, (0.0, F64(window_height)))
+    expect is_in_sight(notice, whole_window(size))
   }
 
-  (top, bottom) = opening(tab, window_height)
   heading = if is_card_fixed(tab) {
     tab.bounding_box(css(".plot-card > header")).height
   } else {
@@ -210,41 +204,36 @@ fn expect_readable(tab: BrowserTab, part: Str, last: Str, window_height: Int) {
   }
 
   lines = tab.bounding_boxes(css("{part} :is(p, li, tr, small, label, button)"))
-  expect lines.all(line => line.height <= bottom - top - heading)
+  room = opening(tab, size).height - heading
+  expect lines.all(line => line.height <= room)
 }
-
-// These are the smallest window, and both sides of each change of layout.
-const short_windows = [
-  (568, 260), (759, 260), (760, 260), (1400, 260), (667, 375), (760, 499), (760, 500), (759, 560),
-  (760, 560), (1100, 560), (320, 568),
-]
 
 test "in any window and under every warning, a card and each list have 100 px and can be read" {
   set_time_limit(360s)
   is_touch = each(true, false)
   var rng = random.new(if is_touch { 1 } else { 2 })
-  drawn = List.filled_by(4, _ => (568 + rng.below(700), 260 + rng.below(340)))
+  drawn = random_windows(edit rng, 4, (568, 260), (1268, 600))
 
   // The last move is refused, which brings the save's warning.
   tab = with_save(1, every_warning() + [:rain], is_touch: is_touch)
   expect tab.count(css(".desk > footer > p")) == 4 and tab.count(css(".flood-warning button")) == 14
 
-  for (width, height) in short_windows + drawn {
-    tab.resize(width, height)
+  for size in windows + drawn {
+    tab.resize(size.0, size.1)
     for (list, last) in [
       ("Auction", "li:last-child"),
       ("Your land", "tr:last-of-type td:first-child"),
       ("Bank", "> small"),
     ] {
-      reach(tab, list, height)
+      reach(tab, list, size)
       tab.click(list)
-      expect_readable(tab, "[role=tabpanel]", last, height)
+      expect_readable(tab, "[role=tabpanel]", last, size)
     }
 
     tab.click(css(".flood-warning button:last-child"))
     wait(1s)
-    reach(tab, css(".facts"), height)
-    expect_readable(tab, ".plot-card", ".trade", height)
+    reach(tab, css(".facts"), size)
+    expect_readable(tab, ".plot-card", ".trade", size)
     for notice in [".save-warning", ".flood-warning", ".bank-warning"] {
       tab.point_at(css(notice), 20.0, 2.0)
     }

@@ -2,7 +2,8 @@ import test_tabs { BrowserTab, css, open_tab }
 import ../rules/fixtures { plot }
 import ../rules/game { Move }
 import ../rules/sample_games { overbuilding }
-import ./player { bid, cash, pass_years, pick, with_bathhouse, with_save }
+import ./player { WindowSize, bid, cash, pass_years, pick, with_bathhouse, with_save }
+import ./sight { expect_in_sight, whole_window, windows }
 
 with test_tabs
 
@@ -30,33 +31,23 @@ fn with_vineyards(names: [Str]) -> BrowserTab {
   with_save(1, moves)
 }
 
-fn expect_warning_in_sight(tab: BrowserTab, window_height: Int) {
-  warning = tab.bounding_box(css(".flood-warning"))
-  expect 0.0 <= warning.y and warning.y + warning.height <= F64(window_height)
-  expect not warning.overlaps(tab.bounding_box("Let it rain"))
-
-  // Pointing at a spot fails if anything covers it.
-  for y in [2.0, warning.height - 2.0] { tab.point_at(css(".flood-warning"), 20.0, y) }
+fn expect_flood_warning(tab: BrowserTab, size: WindowSize) {
+  expect_in_sight(tab, css(".flood-warning"), whole_window(size))
+  expect not tab.bounding_box(css(".flood-warning")).overlaps(tab.bounding_box("Let it rain"))
 }
-
-// These are on both sides of each change of layout.
-const windows = [
-  (320, 568), (390, 700), (667, 375), (759, 900), (760, 900), (844, 390), (1099, 560), (1100, 559),
-  (1100, 560),
-]
 
 test "the whole warning is in sight in any window, however it's scrolled and with a card open" {
   set_time_limit(120s)
   tab = with_vineyards(["L10", "D10", "L12"][..each(1, 3)])
-  for (width, height) in windows {
-    tab.resize(width, height)
+  for size in windows {
+    tab.resize(size.0, size.1)
     for distance in [5000.0, -5000.0] {
       tab.scroll_by("Let it rain", 0.0, distance)
-      expect_warning_in_sight(tab, height)
+      expect_flood_warning(tab, size)
     }
 
     tab.click(css(".flood-warning button", text: "L10"))
-    expect_warning_in_sight(tab, height)
+    expect_flood_warning(tab, size)
     tab.click("Close")
   }
 }
@@ -65,14 +56,13 @@ test "the bank's warning is in sight in any window too, between the flood's and 
   set_time_limit(120s)
   tab = with_save(1, overbuilding() + [:rain, :open_bids])
   tab.click(css(".flood-warning button", text: "D4"))
-  for (width, height) in windows {
-    tab.resize(width, height)
-    expect_warning_in_sight(tab, height)
+  for size in windows {
+    tab.resize(size.0, size.1)
+    expect_flood_warning(tab, size)
     (flood, bank) =
       (tab.bounding_box(css(".flood-warning")), tab.bounding_box(css(".bank-warning")))
-    expect flood.y < bank.y
-      and bank.y + bank.height <= min(tab.bounding_box("Let it rain").y, F64(height))
-    tab.point_at(css(".bank-warning"), 20.0, bank.height - 2.0)
+    expect flood.y < bank.y and bank.y + bank.height <= tab.bounding_box("Let it rain").y
+    expect_in_sight(tab, css(".bank-warning"), whole_window(size))
   }
 }
 
