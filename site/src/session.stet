@@ -8,6 +8,7 @@ import ./land/plots
 import ./news { News }
 import ./rules/game { Game, Move }
 import ./rules/record { CraterNumber, Record, replay }
+import ./rules/refusal { Refusal }
 import ./rules/waiting
 
 const storm_milliseconds = 1700.0
@@ -50,29 +51,14 @@ pub fn move_selection(direction: Position) {
 }
 
 pub fn play(move: Move) {
-  if @storm is not none { return }
-  var next = copy @game
-  next.play(move) catch refusal {
-    toasts.show(refusal.message, kind: :warning)
-    return
-  }
-
-  if not save(next) { return }
-
+  (next, _) = attempt(trial => trial.play(move)) else return
   if move is :open_bids | :rain { begin_step() } else { @history.record(@game) }
   if move is :work(:haul(_, to)) { @selected = to }
   if move is :rain { show_storm(next, News(@game.board, next.board)) } else { @game = next }
 }
 
 pub fn wait_years(most: Int) {
-  if @storm is not none { return }
-  var next = copy @game
-  passed = waiting.pass_years(edit next, most) catch refusal {
-    toasts.show(refusal.message, kind: :warning)
-    return
-  }
-
-  if not save(next) { return }
+  (next, passed) = attempt(trial => waiting.pass_years(edit trial, most)) else return
   begin_step()
 
   // As in any storm, the page shows the year with its bids open, so it offers no bid or sale.
@@ -81,6 +67,19 @@ pub fn wait_years(most: Int) {
   }
 
   show_storm(next, News.of_wait(passed))
+}
+
+// Makes a change to a copy of the game, and returns the copy once it's saved, with the change's own
+// result. It's none if the change wasn't made. This stays private, so that no panel can play ahead.
+fn attempt<T>(change: fn(edit Game) -> T fails Refusal) -> (Game, T)? {
+  if @storm is not none { return none }
+  var next = copy @game
+  outcome = change(edit next) catch refusal {
+    toasts.show(refusal.message, kind: :warning)
+    return none
+  }
+
+  if save(next) { (next, outcome) } else { none }
 }
 
 // Opening the bids and the rain both reveal something, so there's no going back past them.
