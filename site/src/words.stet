@@ -1,4 +1,5 @@
 // How figures, names and lists are written.
+import ./rules/game { Phase }
 import ./rules/ledger { Developer }
 
 pub fn money(thousands: Int) -> Text {
@@ -7,6 +8,11 @@ pub fn money(thousands: Int) -> Text {
 
 pub fn money_between(least: Int, most: Int) -> Text {
   if least == most { money(least) } else { "{money(least)}–{money(most)}" }
+}
+
+// The words under the player's cash.
+pub fn cash_caption(phase: Phase) -> Str {
+  if phase == :over { "in cash" } else { "to spend" }
 }
 
 pub fn meters(decimeters: Int) -> Text { "{tenths(decimeters)} m" }

@@ -104,6 +104,9 @@ pub fn Game.year(self) -> Int {
   @moves.count(move => move is :rain) + (if @phase == :over { 0 } else { 1 })
 }
 
+// `rains` counts from now, and the coming rain is 1.
+pub fn Game.year_of_rain(self, rains: Int) -> Int { @year() + rains - 1 }
+
 pub fn Game.free_cash(self) -> Int { @board.ledger.cash(:you) - @envelope.total() }
 
 // Nobody learns where the water leaves until it does.

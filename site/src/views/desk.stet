@@ -4,7 +4,7 @@ import icons { Icon }
 import widgets/tabs
 import ../rules/auction { bids_a_year }
 import ../session
-import ../words { money }
+import ../words { cash_caption, money }
 import ./holdings { FloodWarning, Holdings }
 import ./loans { BankWarning, Loans }
 import ./lots { Lots, Results }
@@ -47,21 +47,14 @@ task show_card {
 
 pub view Desk() {
   live held_back = session.game.envelope.total()
+  live in_bids = if @held_back > 0 { ", and {money(@held_back)} in bids" } else { "" }
 
   <section class="desk" aria-label="Your turn">
     <header>
       <h2>"Year {session.game.year()}" <small>{session.game.phase.label}</small></h2>
       <p class="cash">
         <strong>{money(session.game.free_cash())}</strong>
-        <small>
-          if session.game.phase == :over {
-            "in cash"
-          } else if @held_back > 0 {
-            "to spend, and {money(@held_back)} in bids"
-          } else {
-            "to spend"
-          }
-        </small>
+        <small>"{cash_caption(session.game.phase)}{@in_bids}"</small>
       </p>
     </header>
     <div class="papers" id="papers">

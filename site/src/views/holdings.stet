@@ -64,8 +64,8 @@ view FloodDate(flooding: Flooding) {
   match flooding {
     :floods(1) => <strong class="danger">"this year"</strong>
     :may_flood(1) => <strong class="danger">"maybe this year"</strong>
-    :floods(years) => "year {session.game.year() + years - 1}"
-    :may_flood(years) => "maybe year {session.game.year() + years - 1}"
+    :floods(years) => "year {session.game.year_of_rain(years)}"
+    :may_flood(years) => "maybe year {session.game.year_of_rain(years)}"
     :may_stay_dry => "maybe"
     :stays_dry => <span class="muted">"never"</span>
   }

@@ -5,7 +5,7 @@ import ../rules/bank { credit_limit, interest_on, interest_percent, unused_credi
 import ../rules/game { Game, Move }
 import ../session
 import ../words { money }
-import ./trade { MoneyField }
+import ./money_field { MoneyField, problem_with }
 
 pub view Loans() {
   live board = session.game.board
@@ -48,16 +48,10 @@ fn Dealing.check(self, game: Game, amount: Int) {
   }
 }
 
-fn problem_with(dealing: Dealing, amount: Int?) -> Text? {
-  whole = amount else return "Enter a whole number of thousands."
-  dealing.check(session.game, whole) catch refusal { return refusal.message }
-  none
-}
-
 // The field is emptied after each move, so that a press that bounces can't make a second.
 view LoanForm(dealing: Dealing) {
   var amount: Int? = none
-  live problem = problem_with(dealing, @amount)
+  live problem = problem_with(@amount, it => dealing.check(session.game, it))
 
   fn submit() {
     session.play(dealing.move(@amount else return))

@@ -8,7 +8,7 @@ import ./parts { Sprite }
 
 fn caption() -> Text {
   if outlook.years_ahead == 0 { return "Slide to see tomorrow’s shoreline" }
-  year = session.game.year() + outlook.years_ahead - 1
+  year = session.game.year_of_rain(outlook.years_ahead)
   if outlook.years_ahead < outlook.forecast.years.size {
     return "A guess at the end of year {year}"
   }

@@ -5,7 +5,7 @@ import ../land/chart { Feature }
 import ../land/plots
 import ../rules/board { Board }
 import ../session
-import ../words { meters, money }
+import ../words { cash_caption, meters, money }
 import ./construction { Construction }
 import ./prospects { Prospects }
 import ./trade { Trade }
@@ -39,9 +39,7 @@ pub view PlotCard(plot: Size) {
       // This shows only on a phone, where the card hides the desk's own figure.
       <p class="card-cash">
         <strong>{money(session.game.free_cash())}</strong>
-        <small>
-          if session.game.phase == :over { "in cash" } else { "to spend" }
-        </small>
+        <small>{cash_caption(session.game.phase)}</small>
       </p>
       <button class="ghost icon small end" aria-label="Close" on.click={session.select(none)}>
         <Icon name={icons.x}/>

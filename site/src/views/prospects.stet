@@ -13,7 +13,7 @@ table describe(verdict: Fate) -> Str {
 }
 
 fn date(years: Int) -> Text {
-  if years == 1 { "this year" } else { "in year {session.game.year() + years - 1}" }
+  if years == 1 { "this year" } else { "in year {session.game.year_of_rain(years)}" }
 }
 
 fn flooding(plot: Size, reading: Outlook) -> Text {

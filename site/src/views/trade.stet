@@ -1,8 +1,8 @@
 // The forms for bidding on a plot and for selling one.
-import ../rules/auction { bids_a_year }
 import ../rules/buildings { list_price }
 import ../session
 import ../words { money }
+import ./money_field { MoneyField, problem_with }
 
 pub view Trade(plot: Size) {
   live owner = session.game.board.ledger.owner(plot)
@@ -26,21 +26,13 @@ pub view Trade(plot: Size) {
   }
 }
 
-fn problem_with_bid(plot: Size, amount: Int?) -> Text? {
-  whole = amount else return "Enter a whole number of thousands."
-  session.game.envelope.check_bid(session.game.board, plot, whole) catch refusal {
-    return refusal.message
-  }
-
-  none
-}
-
 view BidForm(plot: Size) {
   live placed = session.game.envelope.amount(plot)
   live reserve = session.game.board.reserve(plot)
   live suggested = @placed else @reserve
   var amount: Int? = @suggested
-  live problem = problem_with_bid(plot, @amount)
+  live problem =
+    problem_with(@amount, it => session.game.envelope.check_bid(session.game.board, plot, it))
 
   task follow_bid {
     restart on @suggested
@@ -83,16 +75,6 @@ view OfferForm(plot: Size) {
       <button disabled={(@amount else 0) < 1}>"Sell at auction"</button>
     </form>
   }
-}
-
-// `size` is for a browser that can't fit a field to what's in it.
-pub view MoneyField(label: Str, edit amount: Int?) {
-  <label>
-    {label}
-    <span class="input">
-      "$" <input aria-label={label} inputmode="numeric" size="6" value={edit @amount}/> "k"
-    </span>
-  </label>
 }
 
 view Withdraw(plot: Size) {
