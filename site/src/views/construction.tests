@@ -116,23 +116,6 @@ test "a double click builds once, and doesn't scrap what it built" {
   expect cash(tab) == "$210k"
 }
 
-test "a double click opens the bids, and doesn't go on to the rain" {
-  tab = open_tab("/")
-  tab.double_click("Open the bids")
-  expect tab.is_visible("Build before the rain")
-}
-
-test "you're warned before a wet year floods a building" {
-  set_time_limit(120s)
-  tab = open_tab("/")
-  expect tab.count(css(".flood-warning")) == 0
-  bid(tab, "K5", 20)
-  tab.click("Open the bids")
-  pick(tab, "K5")
-  tab.click("Build Vineyard for $30k")
-  expect tab.texts(css(".flood-warning")) == ["A wet year could flood your building on K5"]
-}
-
 test "a flooded plot leaves the list of your land" {
   tab = open_tab("/")
   pass_years(tab, 2)

@@ -19,7 +19,7 @@ import ../outlook
 import ../rules/sites { sites_after }
 import ../session
 import ../words { money }
-import ./desk
+import ./footer
 import ./plot_card
 
 const canvas_pixels = 1600
@@ -124,8 +124,8 @@ fn distance_to_selection() -> F64? {
   (top, bottom) = @map_frame.span_of(@zoom, try session.selected)
   map = document.element(".map").get_bounding_client_rect()
   card = document.element(".plot-card").get_bounding_client_rect()
-  footer = document.element(".desk > footer").get_bounding_client_rect()
-  cover = [card, footer].first_where(it => it.left < map.right)
+  bar = document.element(".desk > footer").get_bounding_client_rect()
+  cover = [card, bar].first_where(it => it.left < map.right)
   floor = cover?.top else F64(window.inner_height)
   min(map.top + top - breathing_room, max(0.0, map.top + bottom + breathing_room - floor))
 }
@@ -148,7 +148,7 @@ task follow_selection {
 // The card can grow over the plot, or be pushed over it by a warning. This never scrolls up, since
 // the player may have gone down the page to the forecast or the bank.
 task keep_clear_of_card {
-  restart on plot_card.card_height, desk.footer_height, @map_frame
+  restart on plot_card.card_height, footer.footer_height, @map_frame
 
   await next_draw()
   if distance_to_selection() is some(distance) and distance > 0.0 {

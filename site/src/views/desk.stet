@@ -1,18 +1,15 @@
 // The panel in which the player takes their turn.
-import browser
-import icons { Icon }
 import widgets/tabs
 import ../rules/auction { bids_a_year }
 import ../session
 import ../words { cash_caption, money }
-import ./holdings { FloodWarning, Holdings }
-import ./loans { BankWarning, Loans }
+import ./footer { Footer }
+import ./holdings { Holdings }
+import ./loans { Loans }
 import ./lots { Lots, Results }
-import ./new_game
 import ./parts { Bulletin }
 import ./plot_card { PlotCard }
 import ./verdict { Verdict }
-import ./waits { WaitButton, WhyNotWait }
 
 table Listing | label: Str {
   auction     | "Auction"
@@ -21,14 +18,6 @@ table Listing | label: Str {
 }
 
 var listing = Listing.auction
-
-// In a narrow or short window the footer is fixed to the bottom, and the rest of the page has to
-// keep clear of it. Its height depends on the warnings.
-pub var footer_height = 0.0
-
-fn measure(footer: HTMLElement) {
-  ResizeObserver(_ => @footer_height = footer.get_bounding_client_rect().height).observe(footer)
-}
 
 // Each step begins with the auction's lots or its results in view.
 task show_auction {
@@ -76,24 +65,7 @@ pub view Desk() {
         "You’ve made {session.game.envelope.count()} of your {bids_a_year} bids."
       </p>
     }
-    // The warnings go wherever the button for the next step does.
-    <footer on.mount={measure(element)}>
-      if session.save_problem is some(problem) {
-        <p class="save-warning" role="alert">"{problem} Your next move will replace it."</p>
-      }
-      if session.game.phase != :over {
-        <FloodWarning/>
-        <BankWarning/>
-        <WhyNotWait/>
-      }
-      <div class="turn-buttons">
-        <button disabled={not session.can_undo} on.click={session.take_back()}>
-          <Icon name={icons.undo_2}/>"Undo"
-        </button>
-        if session.game.phase != :over { <WaitButton/> }
-        <NextStep/>
-      </div>
-    </footer>
+    <Footer/>
   </section>
 }
 
@@ -141,37 +113,4 @@ view Lists() {
       :bank => <Loans/>
     }
   </tabs.Panel>
-}
-
-// A double click or tap mustn't take two steps. So each step has a new button, which the page won't
-// give the second half of a press to, and the focus is handed from one to the next.
-view NextStep() {
-  var has_focus = false
-  live is_bidding = session.game.phase == :bidding
-
-  if session.game.phase == :over {
-    <button class="primary" on.click={new_game.open()}>"Try another crater"</button>
-  } else {
-    <button
-      key={session.game.phase}
-      class="primary"
-      autofocus={@has_focus}
-      on.focus={@has_focus = true}
-      on.blur={@has_focus = false}
-      on.click={
-        if event.click_count < 2 {
-          session.play(if @is_bidding { :open_bids } else { :rain })
-        }
-      }
-    >
-      <Icon name={if @is_bidding { icons.gavel } else { icons.cloud_rain }}/>
-      if @is_bidding {
-        "Open the bids"
-      } else if session.storm is none {
-        "Let it rain"
-      } else {
-        "Raining…"
-      }
-    </button>
-  }
 }

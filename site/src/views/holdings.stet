@@ -3,7 +3,7 @@ import fields
 import extra/data_table { column }
 import ../land/plots
 import ../outlook
-import ../rules/advice { Flooding, buildings_at_risk }
+import ../rules/advice { Flooding }
 import ../session
 import ../words { money }
 
@@ -68,20 +68,5 @@ view FloodDate(flooding: Flooding) {
     :may_flood(years) => "maybe year {session.game.year_of_rain(years)}"
     :may_stay_dry => "maybe"
     :stays_dry => <span class="muted">"never"</span>
-  }
-}
-
-// Warns of the player's buildings that a wet year could flood.
-pub view FloodWarning() {
-  live at_risk = buildings_at_risk(session.game.board)
-
-  if not @at_risk.is_empty() {
-    <p class="flood-warning">
-      "A wet year could flood your {if @at_risk.size == 1 { "building" } else { "buildings" }} on"
-      for plot in @at_risk {
-        " "
-        <button class="link" on.click={session.select(plot)}>{plots.all[plot].name}</button>
-      }
-    </p>
   }
 }

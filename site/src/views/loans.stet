@@ -1,6 +1,4 @@
-// The Bank tab: what the player owes, and the forms for borrowing and repaying. The bank's warning
-// is here too.
-import ../rules/advice { seizure_risk }
+// The Bank tab: what the player owes, and the forms for borrowing and repaying.
 import ../rules/bank { credit_limit, interest_on, interest_percent, unused_credit }
 import ../rules/game { Game, Move }
 import ../session
@@ -63,14 +61,4 @@ view LoanForm(dealing: Dealing) {
     <button disabled={@problem is not none or session.storm is not none}>{dealing.label}</button>
     <small role="status" class.danger={@amount is not none}>{@problem else ""}</small>
   </form>
-}
-
-pub view BankWarning() {
-  live risk = seizure_risk(session.game.board)
-
-  if @risk is some(shortfall) {
-    <p class="bank-warning">
-      "The bank could seize your land after this rain. You could be {money(shortfall)} short."
-    </p>
-  }
 }

@@ -1,30 +1,11 @@
-// The button for waiting a few years, and the question that it asks.
+// The dialog that asks how many years to wait.
 import widgets/dialog
-import ../rules/waiting { check_wait, longest_wait, shortest_wait }
+import ../rules/waiting { longest_wait, shortest_wait }
 import ../session
 
 var is_asking = false
-live problem = problem_with_waiting()
 
-fn problem_with_waiting() -> Text? {
-  check_wait(session.game) catch refusal { return refusal.message }
-  none
-}
-
-pub view WaitButton() {
-  <button
-    disabled={@problem is not none or session.storm is not none}
-    aria-describedby={if @problem is none { none } else { "why-not-wait" }}
-    on.click={@is_asking = true}
-  >
-    "Wait"
-  </button>
-}
-
-// This isn't a tooltip, which a phone would never show.
-pub view WhyNotWait() {
-  if @problem is some(problem) { <p id="why-not-wait" class="why-not-wait">{problem}</p> }
-}
+pub fn ask() { @is_asking = true }
 
 pub view WaitQuestion() {
   fn answer(years: Int) {

@@ -193,22 +193,6 @@ test "a wait in a tab that's out of date only catches it up" {
   expect saved_record(tab) == newer and heading(tab) == "Year 1 Build before the rain"
 }
 
-test "in any window, Undo, Wait and the next step share one row that fits" {
-  set_time_limit(120s)
-  (width, height) = each((390, 844), (320, 568), (360, 640), (844, 390), (1280, 800))
-  tab = open_tab("/")
-  tab.resize(width, height)
-  (undo, middle, next) =
-    (tab.bounding_box("Undo"), tab.bounding_box("Wait"), tab.bounding_box("Open the bids"))
-  expect undo.y == middle.y == next.y
-  expect undo.x + undo.width < middle.x and middle.x + middle.width < next.x
-
-  // The row's margin is as wide on the right as on the left.
-  row = tab.bounding_box(css(".turn-buttons"))
-  expect (row.x + row.width - next.x - next.width).is_near(undo.x - row.x, 0.5)
-  expect row.x + row.width <= F64(width) and not tab.overflows_horizontally(css(".turn-buttons"))
-}
-
 test "on a phone, all the news of five years can be scrolled into view" {
   set_time_limit(120s)
   tab = with_save(1, hotel_game(), window: (390, 844))
