@@ -1,16 +1,17 @@
 import random
-import test_tabs { BrowserTab, TestColor, css, open_tab, wait }
-import ../colors { color_of }
+import test_tabs { BrowserTab, css, open_tab, wait }
+import vectors { vec2 }
 import ../land/crater { Crater }
-import ../map/lettering { Label }
+import ../land/plots
+import ../map/frame { Frame }
+import ../map/lettering
 import ../rules/fixtures
-import ../rules/game { Game, Move }
-import ../rules/record { CraterNumber, replay }
+import ../rules/game { Game }
+import ../rules/record { CraterNumber }
 import ../rules/sample_games { overbuilding }
-import ../words { money }
 import ./player {
-  WindowSize, after_passing, bid, border_of, cash, center_of, click_map, color_at, open_page,
-  paint_at, pass_years, pick, rain, saved_record, wait_years, with_save,
+  WindowSize, after_passing, center_of, click_map, color_at, colors_along, open_page, pick,
+  with_save, zoom_in,
 }
 import ./sight {
   box_around, box_of, is_in_frame, is_in_sight, is_plot_in_frame, random_windows, whole_window,
@@ -19,23 +20,8 @@ import ./sight {
 
 with test_tabs
 
-test "water is drawn over the flooded stakes, and each owned plot is in its owner's color" {
-  tab = open_tab("/")
-  board = Game(Crater(1)).board
-  for plot, ground in board.chart.grounds {
-    // A stake that's right at the shore is under the line that's drawn along it.
-    depth = board.levels()[ground.hollow] - ground.height
-    if not (20 < depth.abs() < 150) { continue }
-    expect (color_at(tab, "water", plots.all[plot].center).a > 0) == (depth > 0)
-  }
-
-  for plot, deed in board.ledger.deeds {
-    expect border_of(tab, plots.all[plot].name) == color_of(deed.owner)
-  }
-}
-
 fn is_ringed(tab: BrowserTab, name: Str) -> Bool {
-  [-29.0, 29.0].all(x => color_at(tab, "pointer", center_of(name) + vec2(x, 0.0)).a == 255)
+  [-29.0, 29.0].all(x => color_at(tab, "overlay", center_of(name) + vec2(x, 0.0)).a == 255)
 }
 
 test "a plot is chosen by a click or the arrow keys, and let go by a click on the rim" {
@@ -48,13 +34,6 @@ test "a plot is chosen by a click or the arrow keys, and let go by a click on th
 
   click_map(tab, vec2(-400.0, -400.0))
   expect not is_ringed(tab, "G8")
-}
-
-fn zoom_in(tab: BrowserTab, times: Int) {
-  for _ in 0..times {
-    tab.click("Zoom in")
-    wait(1s)
-  }
 }
 
 test "a zoomed map follows the arrow keys, at the same zoom" {
@@ -190,108 +169,6 @@ test "on a phone, a card that grows doesn't cover its plot" {
   expect tab.bounding_box(css(".plot-card")).y < before.y
 }
 
-test "the waterfront is tinted, and the tint moves uphill with it" {
-  tab = open_tab("/")
-  expect color_at(tab, "property", center_of("K5")).a > 0
-  expect color_at(tab, "property", center_of("M3")).a == 0
-
-  pass_years(tab, 2)
-  expect color_at(tab, "property", center_of("K5")).a == 0
-  expect color_at(tab, "property", center_of("M3")).a > 0
-}
-
-test "a plot shows the building that's on it" {
-  tab = open_tab("/")
-  spot = center_of("P6") - vec2(0.0, 4.5)
-  (dome, grape) = ("#46b9ad", "#c687d8")
-  expect paint_at(tab, spot) == dome
-
-  pick(tab, "P6")
-  tab.click("Scrap Bathhouse for $24k")
-  tab.click("Build Vineyard for $30k")
-  expect paint_at(tab, spot) == grape
-}
-
-test "the arrows at a pass point the way that it spills" {
-  tab = open_tab("/")
-  pass_years(tab, 2)
-  chart = Crater(1).chart
-  (saucer, kettle) = (chart.hollows[1].center, chart.hollows[2].center)
-  pass = lattice.position(chart.joining_saddles()[1].point)
-  downstream = (saucer - kettle).normalize_or_zero() * 25.5
-  (ahead, behind) =
-    (color_at(tab, "property", pass + downstream), color_at(tab, "property", pass - downstream))
-  expect ahead.b > ahead.r and behind.b <= behind.r
-}
-
-// Kettle's passes to Ember and to Pumice are the last two, and are both at 56.9 m.
-test "a pass that takes no overflow has no arrows, today or under the slider" {
-  set_time_limit(120s)
-  (years, ahead) = each((2, 0), (0, 4))
-  tab = after_passing(124, years)
-  tab.type("Years ahead", "{ahead}")
-  chart = Crater(124).chart
-  have_arrows = chart.joining_saddles()[2..].map(saddle => {
-    heading = chart.hollows[saddle.pass.second].center - chart.hollows[saddle.pass.first].center
-    paint_at(tab, lattice.position(saddle.point) + heading.normalize_or_zero() * 25.5) == "#0b69b7"
-  })
-
-  expect have_arrows == [true, false]
-}
-
-// The colors that are on top, along the middle of a label.
-fn colors_along(tab: BrowserTab, label: Label) -> List<TestColor> {
-  List.filled_by(13, step => {
-    spot = label.center + vec2(F64(step - 6) / 8.0 * label.area().reach.x, 0.0)
-    top = color_at(tab, "pointer", spot)
-    if top.a > 0 { top } else { color_at(tab, "property", spot) }
-  })
-}
-
-test "pass heights and gaps' words are drawn over whatever is under them" {
-  set_time_limit(240s)
-  tab = open_tab("/")
-  game = Game(Crater(1))
-  frame = Frame { width: tab.bounding_box(css(".map")).width, buttons: vec2(112.0, 40.0) }
-  for label in lettering.lay_out(game, game.board.levels(), frame) {
-    if label.kind is not :pass_height | :gap_name | :gap_range { continue }
-    before = colors_along(tab, label)
-    expect before.any(it => it.a == 255 and it.r < 120) and before.any(it => it.r > 200)
-
-    nearest = plots.all.min_by(it => (it.center - label.center).length()) else panic("no plots")
-    pick(tab, nearest.name)
-    tab.hover(css("h1"))
-    expect colors_along(tab, label) == before
-    tab.click("Close")
-    wait(1s)
-  }
-}
-
-// A capital is about 0.7 of its type's size. The letters are white, and the tag's border is cream.
-test "on a phone, a lot's tag is drawn in type of 9 pixels" {
-  set_time_limit(120s)
-  tab = open_tab("/")
-  tab.resize(390, 800)
-  wait(1s)
-  pixel = 1000.0 / tab.bounding_box(css(".layers")).width
-  offsets = List.filled_by(13, step => F64(step - 6) * pixel)
-  rows_of_ink = offsets.count(y => offsets.any(x => {
-    color = color_at(tab, "pointer", center_of("H7") + vec2(x, y - 30.0))
-    color.b >= color.r > 240
-  }))
-
-  expect rows_of_ink >= 6
-}
-
-// The ground is drawn at its true heights, so only the clouds keep the lowest gap a secret.
-test "cloud covers every gap, and the spot where the water will leave" {
-  tab = open_tab("/")
-  crater = Crater(1)
-  for spot in crater.chart.gaps.map(it => it.center) + [lattice.position(crater.outlet.point)] {
-    expect color_at(tab, "property", spot).a == 255
-  }
-}
-
 // The gaps' names and ranges that are drawn wholly in the frame, and clear of the zoom buttons.
 fn legible_gaps(tab: BrowserTab, crater: CraterNumber) -> List<Text> {
   (map, button) = (tab.bounding_box(css(".map")), tab.bounding_box("Zoom in"))
@@ -388,92 +265,5 @@ test "the frame holds the whole crater under the slider's longest caption, and w
   for (width, height) in windows_to_try(2) {
     tab.resize(width, height)
     expect_whole_map(tab)
-  }
-}
-
-// Each rent that's floating up, after the name of the plot that it's over.
-fn floating(tab: BrowserTab) -> List<Text> {
-  amounts = tab.texts(css(".payout"))
-  List.filled_by(amounts.size, at => {
-    style =
-      tab.attribute(css(".payout:nth-of-type({at + 1})"), "style") else panic("it has no place")
-    spot = vec2(percent_in(style, "left") - 50.0, percent_in(style, "top") - 48.0) * 10.0
-    "{plots.all[plots.at(spot) else panic("it's over no plot")].name} {amounts[at]}"
-  })
-}
-
-fn percent_in(style: Str, side: Str) -> F64 {
-  rest = style.cut_text("{side}:").1 else panic("the style has no {side}")
-  rest.cut('%').0.trim().to_float() else panic("that's no percentage")
-}
-
-test "a rent floats up as its storm ends, and building, scrapping and Undo float none" {
-  set_time_limit(120s)
-  tab = open_tab("/")
-  bid(tab, "J13", 100)
-  tab.click("Open the bids")
-  rain(tab)
-  expect floating(tab) == ["P6 +$26k"] and cash(tab) == "$266k"
-
-  wait(3s)
-  pick(tab, "J13")
-  tab.click("Build Hotel for $160k")
-  expect cash(tab) == "$106k" and floating(tab) == []
-  pick(tab, "P6")
-  tab.click("Scrap Bathhouse for $24k")
-  tab.click("Undo")
-  expect cash(tab) == "$106k" and floating(tab) == []
-
-  pass_years(tab, 1)
-  expect floating(tab) == ["J13 +$15k"] and cash(tab) == "$121k"
-}
-
-fn saved_game(tab: BrowserTab) -> Game { replay(Crater(1), saved_record(tab).moves, true) }
-
-// What's floating is each plot's rent from the last rain, and adds up to the news's figure.
-fn expect_rents_as_paid(tab: BrowserTab) {
-  board = saved_game(tab).board
-  earners = board.ledger.plots_of(:you).filter(it => board.rent(it) > 0)
-  expect floating(tab) == earners.map(it => "{plots.all[it].name} +{money(board.rent(it))}")
-
-  total = earners.sum(it => board.rent(it))
-  collected = if total == 0 { "no rent" } else { "{money(total)} in rent" }
-  expect tab.has_text(css(".news p:last-child"), "You collected {collected}.")
-}
-
-// Builds, hauls or scraps on a plot of yours, or takes a move back.
-fn tinker(tab: BrowserTab, choice: Int) {
-  if choice % 3 == 0 and tab.is_enabled("Undo") {
-    tab.click("Undo")
-    return
-  }
-
-  owned = saved_game(tab).board.dry_plots_of(:you)
-  pick(tab, plots.all[owned[choice % owned.size]].name)
-  works = [1, 2, 3].map(row => css(".works li:nth-child({row}) button:enabled"))
-  allowed = works.filter(it => tab.count(it) == 1)
-  if not allowed.is_empty() { tab.click(allowed[choice / 12 % allowed.size]) }
-}
-
-test "whatever you do, just the last rain's rents float up, and just once" {
-  set_time_limit(240s)
-  var rng = random.new(each(1, 2, 3))
-  bids = ["M3", "J13", "Q2"].map(name => Move.bid(fixtures.plot(name), 50))
-  tab = with_save(1, bids + [:open_bids, :work(:build(fixtures.plot("J13"), :vineyard)), :rain])
-  expect floating(tab) == []
-
-  for turn in 0..4 {
-    if turn % 2 == 0 { pass_years(tab, 1) } else { wait_years(tab, 2) }
-    expect_rents_as_paid(tab)
-
-    // The first few moves come while the rents are still in the air, and the rest after.
-    for _ in 0..8 {
-      before = floating(tab)
-      tinker(tab, rng.below(360))
-      wait(500ms)
-      expect floating(tab) == before or floating(tab) == []
-    }
-
-    expect floating(tab) == []
   }
 }

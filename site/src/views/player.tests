@@ -7,6 +7,7 @@ import test_tabs { BrowserTab, TestColor, css, open_blank_tab, wait }
 import vectors { vec2 }
 import ../land/lattice { Position }
 import ../land/plots
+import ../map/lettering { Label }
 import ../rules/fixtures { plot }
 import ../rules/game { Move }
 import ../rules/record { CraterNumber, Record }
@@ -26,6 +27,13 @@ pub fn click_map(tab: BrowserTab, position: Position) {
 }
 
 pub fn pick(tab: BrowserTab, name: Str) { click_map(tab, center_of(name)) }
+
+pub fn zoom_in(tab: BrowserTab, times: Int) {
+  for _ in 0..times {
+    tab.click("Zoom in")
+    wait(1s)
+  }
+}
 
 // The second tap lands on whatever the first has left at that spot.
 pub fn double_tap(tab: BrowserTab, target: Str) {
@@ -51,6 +59,15 @@ pub fn border_of(tab: BrowserTab, name: Str) -> Text {
 pub fn paint_at(tab: BrowserTab, position: Position) -> Text {
   color = color_at(tab, "property", position)
   "#{color.r.hex(2)}{color.g.hex(2)}{color.b.hex(2)}"
+}
+
+// The colors that are on top, along the middle of a label.
+pub fn colors_along(tab: BrowserTab, label: Label) -> List<TestColor> {
+  List.filled_by(13, step => {
+    spot = label.center + vec2(F64(step - 6) / 8.0 * label.area().reach.x, 0.0)
+    top = color_at(tab, "overlay", spot)
+    if top.a > 0 { top } else { color_at(tab, "property", spot) }
+  })
 }
 
 pub fn bid(tab: BrowserTab, name: Str, amount: Int) {
