@@ -7,9 +7,9 @@ import ./rules/game { Game }
 import ./rules/weather
 import ./session
 import ./views/almanac { Almanac }
+import ./views/covers
 import ./views/crater_map { CraterMap }
 import ./views/desk { Desk }
-import ./views/footer
 import ./views/help { Help }
 import ./views/look_ahead { Legend, LookAhead }
 import ./views/new_game { NewGame }
@@ -28,7 +28,7 @@ view Page() {
 
   <main
     class="game light"
-    style.--footer-height="{footer.footer_height}px"
+    style.--footer-height="{covers.footer_height}px"
     on.keydown.escape={session.select(none)}
   >
     <header class="masthead">

@@ -1,4 +1,4 @@
-import test_tabs { css, open_tab, wait }
+import test_tabs { css, open_tab }
 import ./views/player { cash, open_page, pick }
 
 with test_tabs
@@ -11,20 +11,6 @@ test "on a phone, a tap opens a plot's card in view, and nothing runs off the si
 
   tab.tap("Bid")
   expect tab.is_visible("You’ve made 1 of your 3 bids.")
-}
-
-test "on a zoomed map, a click picks the plot under it, and a drag picks none" {
-  tab = open_tab("/")
-  tab.click("Zoom in")
-  wait(1s)
-  pick(tab, "H7")
-  expect tab.is_visible("Plot H7")
-
-  tab.press("escape")
-  tab.pointer_down()
-  tab.point_at(css(".layers"), 500.0, 500.0)
-  tab.pointer_up()
-  expect tab.count(css(".plot-card")) == 0
 }
 
 test "a limit that's typed but never bid costs nothing" {

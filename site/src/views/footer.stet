@@ -6,6 +6,7 @@ import ../rules/advice { buildings_at_risk, seizure_risk }
 import ../rules/waiting { check_wait }
 import ../session
 import ../words { money }
+import ./covers
 import ./new_game
 import ./waits
 
@@ -16,16 +17,8 @@ fn refusal_to_wait() -> Text? {
   none
 }
 
-// In a narrow or short window the footer is fixed to the bottom, and the rest of the page has to
-// keep clear of it. Its height depends on the warnings.
-pub var footer_height = 0.0
-
-fn measure(footer: HTMLElement) {
-  ResizeObserver(_ => @footer_height = footer.get_bounding_client_rect().height).observe(footer)
-}
-
 pub view Footer() {
-  <footer on.mount={measure(element)}>
+  <footer on.mount={covers.watch(:footer, element)}>
     <SaveWarning/>
     if session.game.phase != :over {
       <FloodWarning/>

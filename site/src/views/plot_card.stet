@@ -7,6 +7,7 @@ import ../rules/board { Board }
 import ../session
 import ../words { cash_caption, meters, money }
 import ./construction { Construction }
+import ./covers
 import ./prospects { Prospects }
 import ./trade { Trade }
 
@@ -22,17 +23,15 @@ fn ownership(board: Board, plot: Size) -> Text {
   if deed.owner == :you { "Your {thing}" } else { "{deed.owner.label}’s {thing}" }
 }
 
-// On a phone the card is fixed to the window, and the chosen plot has to keep clear of it.
-pub var card_height = 0.0
-
-fn measure(card: HTMLElement) {
-  ResizeObserver(_ => @card_height = card.get_bounding_client_rect().height).observe(card)
-}
-
 pub view PlotCard(plot: Size) {
   live site = session.game.board.sites[plot]
 
-  <section class="plot-card" aria-label="Chosen plot" tabindex="-1" on.mount={measure(element)}>
+  <section
+    class="plot-card"
+    aria-label="Chosen plot"
+    tabindex="-1"
+    on.mount={covers.watch(:card, element)}
+  >
     <header>
       <h3 aria-live="polite">"Plot {plots.all[plot].name}"</h3>
       <span class="zone zone-{@site.zone.name}">{@site.zone.label}</span>
