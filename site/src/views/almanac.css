@@ -10,3 +10,8 @@ section { display: grid; align-content: start; gap: 6px; padding-top: 12px; bord
 .basis { color: var(--muted-foreground); font-size: 12px }
 .rain-figures { margin: 0; padding: 0; border: 0 }
 .rain-figures summary { padding: 4px 0; font-size: 13px; outline-offset: -2px }
+
+/* In the shortest windows the footer is fixed over this column, which has to end clear of it. */
+@media (width > 759px) and (max-height: 499px) {
+  .almanac { margin-bottom: var(--footer-height) }
+}

@@ -47,7 +47,7 @@ pub view Holdings() {
     label="Your land"
     empty="You own no dry land. Pick a plot on the map, and bid for it."
     cards={false}
-    class="holdings"
+    class="holdings narrow-table"
   >
     view cell(row, field) {
       match field {

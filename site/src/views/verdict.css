@@ -4,3 +4,7 @@
 .shore li { display: grid; grid-template-columns: 88px 1fr 52px; align-items: center; gap: 6px }
 .shore span { display: flex; flex-wrap: wrap; gap: 1px }
 .shore i { width: 13px; height: 15px; clip-path: var(--hexagon) }
+
+.accounts :global(table), .accounts :global(th) { font-size: 12px }
+.accounts :global(th button) { gap: 0 }
+.accounts :global(td:first-child) { line-height: 1.15; white-space: normal }

@@ -79,7 +79,12 @@ view Accounts(board: Board) {
   ].filter(it => board.has_bank or it.field != "debt")
   live table = data_table.table(@rows, it => it.name, @columns, default_sort: "-total")
 
-  <data_table.Table table={@table} label="Final accounts" cards={false} class="accounts">
+  <data_table.Table
+    table={@table}
+    label="Final accounts"
+    cards={false}
+    class="accounts narrow-table"
+  >
     view cell(row, field) {
       match field {
         "name" => "{row.name}"

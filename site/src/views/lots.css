@@ -1,0 +1,1 @@
+.yours { color: var(--yours) }
