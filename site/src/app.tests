@@ -1,5 +1,5 @@
 import test_tabs { css, open_tab }
-import ./views/player { cash, open_page, pick }
+import ./views/player { open_page }
 
 with test_tabs
 
@@ -11,15 +11,6 @@ test "on a phone, a tap opens a plot's card in view, and nothing runs off the si
 
   tab.tap("Bid")
   expect tab.is_visible("You’ve made 1 of your 3 bids.")
-}
-
-test "a limit that's typed but never bid costs nothing" {
-  tab = open_tab("/")
-  pick(tab, "M3")
-  tab.type("Bid up to", "90")
-  expect tab.is_visible("You’ve made 0 of your 3 bids.")
-  tab.click("Open the bids")
-  expect cash(tab) == "$250k"
 }
 
 test "random clicks, typing and reloads never break the page" {

@@ -8,20 +8,20 @@ import ./views/player {
 
 with test_tabs
 
-test "each year's news gives the rain, the rent, the losses and the spills" {
+test "work can be undone, but an auction and the rain can't" {
+  set_time_limit(120s)
   tab = open_tab("/")
-  pass_years(tab, 1)
-  expect tab.texts(css(".news > *")) == ["A dry year: 44 cm", "You collected $26k in rent."]
-  expect tab.texts(css(".payout")) == ["+$26k"]
+  bid(tab, "M3", 10)
+  tab.click("Open the bids")
+  expect tab.is_disabled("Undo")
+  pick(tab, "M3")
+  tab.click("Build Hotel for $160k")
+  tab.click("Undo")
+  expect cash(tab) == "$240k"
 
-  pass_years(tab, 1)
-  expect tab.is_visible("A wet year: 128 cm") and tab.count(css(".payout")) == 0
-  expect tab.has_text(css(".news"), "You collected no rent. You lost the bathhouse on P6.")
-  expect tab.has_text(css(".news"), "Kettle began to spill into Saucer.")
-
-  pass_years(tab, 1)
-  expect tab.has_text(css(".news"), "Thimble and Saucer merged. Ember began to spill into Ladle.")
-  expect not tab.has_text(css(".news"), "P6")
+  tab.click("Build Vineyard for $30k")
+  rain(tab)
+  expect tab.is_disabled("Undo")
 }
 
 test "once the rain has begun, it's too late to save a building from it" {

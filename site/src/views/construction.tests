@@ -95,30 +95,9 @@ test "a hauled building earns at its new plot, and the list of your land follows
   expect cash(tab) == "$228k"
 }
 
-test "work can be undone, but an auction and the rain can't" {
-  set_time_limit(120s)
-  tab = after_buying_uphill()
-  expect tab.is_disabled("Undo")
-  pick(tab, "M3")
-  tab.click("Build Hotel for $160k")
-  tab.click("Undo")
-  expect cash(tab) == "$240k"
-
-  tab.click("Build Vineyard for $30k")
-  rain(tab)
-  expect tab.is_disabled("Undo")
-}
-
 test "a double click builds once, and doesn't scrap what it built" {
   tab = after_buying_uphill()
   pick(tab, "M3")
   tab.double_click("Build Vineyard for $30k")
   expect cash(tab) == "$210k"
-}
-
-test "a flooded plot leaves the list of your land" {
-  tab = open_tab("/")
-  pass_years(tab, 2)
-  tab.click("Your land")
-  expect tab.has_text(css(".holdings"), "You own no dry land.")
 }

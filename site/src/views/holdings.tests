@@ -52,3 +52,10 @@ test "your land can be sorted by its rent" {
   tab.click(css(".holdings th button", text: "Rent"))
   expect tab.texts(css(".holdings td:first-child")) == ["J13", "P6"]
 }
+
+test "a flooded plot leaves the list of your land" {
+  tab = open_tab("/")
+  pass_years(tab, 2)
+  tab.click("Your land")
+  expect tab.has_text(css(".holdings"), "You own no dry land.")
+}

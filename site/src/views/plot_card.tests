@@ -1,5 +1,5 @@
-import test_tabs { css, open_tab }
-import ./player { pick, rain, with_bathhouse }
+import test_tabs { BrowserTab, css, open_tab, wait }
+import ./player { bid, pass_years, pick, rain, with_bathhouse }
 
 with test_tabs
 
@@ -25,4 +25,33 @@ test "once the lake is full, a phone's card has just its zone, your cash and its
   expect tab.texts(css(".plot-card > header :is(.zone, .card-cash)"))
     == ["Waterfront", "$463k in cash"]
   expect tab.texts(css(".plot-card > :not(header)")) == ["Your bathhouse · 72.4 m · Hot spring"]
+}
+
+fn card(tab: BrowserTab) -> (List<Text>, Text?) {
+  field = css(".plot-card input")
+  (tab.texts(css(".plot-card")), if tab.count(field) > 0 { tab.value(field) } else { none })
+}
+
+test "after any move or Undo, an open card reads just as it would if it were opened afresh" {
+  set_time_limit(120s)
+  tab = open_tab("/")
+  bid(tab, "M3", 10)
+  pass_years(tab, 1)
+  bid(tab, "N4", 50)
+  for (name, button) in [
+    ("N4", "Withdraw"), ("N4", "Undo"), ("N4", "Undo"), ("N4", "Bid"),
+    ("P6", "Scrap Bathhouse for $24k"), ("P6", "Build Hotel for $160k"), ("P6", "Sell at auction"),
+    ("P6", "Withdraw"), ("P6", "Haul To M3 for $40k"), ("M3", "Undo"),
+  ] {
+    // Two quick clicks on one plot would zoom the map.
+    wait(1s)
+    pick(tab, name)
+    tab.click(button)
+    wait(1s)
+    left_open = card(tab)
+    shown = tab.texts(css(".plot-card h3"))[0].replace("Plot ", "")
+    tab.click("Close")
+    pick(tab, shown)
+    expect left_open == card(tab)
+  }
 }

@@ -1,5 +1,5 @@
 import test_tabs { BrowserTab, css, open_tab }
-import ./player { pick, with_bathhouse }
+import ./player { pass_years, pick, with_bathhouse }
 
 with test_tabs
 
@@ -38,5 +38,32 @@ test "a card's longest rows aren't cut off, on any screen" {
   for width in [1280, 800, 390, 320] {
     tab.resize(width, 800)
     expect not tab.overflows_horizontally(css(".plot-card, .flooding"))
+  }
+}
+
+// M3 floods after 298 cm more. The outlooks expect 48, 69, 53 and 99 cm a year, and after the
+// first year's 44 cm they expect 45, 67, 54 and 99.
+test "a plot's card says when each outlook would flood it" {
+  tab = open_tab("/")
+  pick(tab, "M3")
+  expect tab.texts(css(".facts")) == ["Unowned · 49.0 m"]
+  expect tab.texts(css(".flooding")) == [7, 5, 6, 4].map(year => "floods in year {year}")
+
+  pass_years(tab, 1)
+  pick(tab, "M3")
+  expect tab.texts(css(".flooding")) == [7, 5, 6, 4].map(year => "floods in year {year}")
+}
+
+test "a plot's card draws its years on the waterfront, and says what the survey means for it" {
+  tab = open_tab("/")
+  pick(tab, "M3")
+  shore_years =
+    [1, 2, 3, 4].map(row => tab.count(css(".prospects li:nth-child({row}) .zone-waterfront")))
+  expect shore_years == [5, 3, 4, 3]
+
+  // The lake will stop between 69.3 and 76.3 m. These plots are at 49.0, 72.0 and 77.4 m.
+  for (name, verdict) in [("M3", "it will flood"), ("M2", "may stay dry"), ("K7", "never floods")] {
+    pick(tab, name)
+    expect tab.has_text(css(".fate"), verdict)
   }
 }

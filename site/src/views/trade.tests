@@ -1,4 +1,4 @@
-import test_tabs { BrowserTab, css, open_tab, wait }
+import test_tabs { BrowserTab, css, open_tab }
 import ../colors { color_of }
 import ./player { bid, border_of, cash, pass_years, pick }
 
@@ -31,6 +31,15 @@ test "a bid can be changed or withdrawn, and a half-typed one isn't carried to a
   expect cash(tab) == "$250k" and not tab.is_visible("Wanted by you")
   pick(tab, "J4")
   expect tab.value("Bid up to") == "20"
+}
+
+test "a bid that's typed but never placed costs nothing" {
+  tab = open_tab("/")
+  pick(tab, "M3")
+  tab.type("Bid up to", "90")
+  expect tab.is_visible("You’ve made 0 of your 3 bids.")
+  tab.click("Open the bids")
+  expect cash(tab) == "$250k"
 }
 
 test "a bid that can't be made says why" {
@@ -81,62 +90,6 @@ test "the asking price counts a building that you've just put up" {
   pick(tab, "M3")
   tab.click("Build Hotel for $160k")
   expect tab.value("Ask at least") == "170"
-}
-
-fn card(tab: BrowserTab) -> (List<Text>, Text?) {
-  field = css(".plot-card input")
-  (tab.texts(css(".plot-card")), if tab.count(field) > 0 { tab.value(field) } else { none })
-}
-
-test "after any move or Undo, an open card reads just as it would if it were opened afresh" {
-  set_time_limit(120s)
-  tab = open_tab("/")
-  bid(tab, "M3", 10)
-  pass_years(tab, 1)
-  bid(tab, "N4", 50)
-  for (name, button) in [
-    ("N4", "Withdraw"), ("N4", "Undo"), ("N4", "Undo"), ("N4", "Bid"),
-    ("P6", "Scrap Bathhouse for $24k"), ("P6", "Build Hotel for $160k"), ("P6", "Sell at auction"),
-    ("P6", "Withdraw"), ("P6", "Haul To M3 for $40k"), ("M3", "Undo"),
-  ] {
-    // Two quick clicks on one plot would zoom the map.
-    wait(1s)
-    pick(tab, name)
-    tab.click(button)
-    wait(1s)
-    left_open = card(tab)
-    shown = tab.texts(css(".plot-card h3"))[0].replace("Plot ", "")
-    tab.click("Close")
-    pick(tab, shown)
-    expect left_open == card(tab)
-  }
-}
-
-// M3 floods after 298 cm more. The outlooks expect 48, 69, 53 and 99 cm a year, and after the
-// first year's 44 cm they expect 45, 67, 54 and 99.
-test "a plot's card says when each outlook would flood it" {
-  tab = open_tab("/")
-  pick(tab, "M3")
-  expect tab.texts(css(".facts")) == ["Unowned · 49.0 m"]
-  expect tab.texts(css(".flooding")) == [7, 5, 6, 4].map(year => "floods in year {year}")
-
-  pass_years(tab, 1)
-  pick(tab, "M3")
-  expect tab.texts(css(".flooding")) == [7, 5, 6, 4].map(year => "floods in year {year}")
-}
-
-test "a plot's card draws its years on the waterfront, and says what the survey means for it" {
-  tab = open_tab("/")
-  pick(tab, "M3")
-  shore_years =
-    [1, 2, 3, 4].map(row => tab.count(css(".prospects li:nth-child({row}) .zone-waterfront")))
-  expect shore_years == [5, 3, 4, 3]
-
-  // The lake will stop between 69.3 and 76.3 m. These plots are at 49.0, 72.0 and 77.4 m.
-  for (name, verdict) in [("M3", "it will flood"), ("M2", "may stay dry"), ("K7", "never floods")] {
-    pick(tab, name)
-    expect tab.has_text(css(".fate"), verdict)
-  }
 }
 
 test "with three bids in, a fourth is refused, but one can be raised by all that you have to spend" {
