@@ -9,6 +9,7 @@ pub type Pen = CanvasRenderingContext2D
 
 pub const dark = "#2b2a26"
 pub const paper = "#fffaf0"
+pub const cloud_white = "#fbfdff"
 pub const serif = `"Iowan Old Style", "Palatino Linotype", Palatino, Georgia, serif`
 pub const sans = `system-ui, "Helvetica Neue", Arial, sans-serif`
 

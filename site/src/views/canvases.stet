@@ -1,11 +1,12 @@
 // The map is a stack of canvases, so that each is painted only when what it shows has changed.
 import browser
+import ../map/clouds
 import ../map/ending
 import ../map/flood
 import ../map/frame { Frame }
 import ../map/ink { Pen }
-import ../map/labels
-import ../map/lettering { Label }
+import ../map/label_drawing
+import ../map/label_layout { Label }
 import ../map/marks { marks_on }
 import ../map/property
 import ../map/rain
@@ -25,7 +26,7 @@ live labeled_levels = session.game.board.chart.levels_after(@labeled_rainfall)
 
 // `frame` is one that the whole map fills, at its present zoom.
 pub view Canvases(frame: Frame, hovered: Size?) {
-  live map_labels = lettering.lay_out(session.game, @labeled_levels, frame)
+  live map_labels = label_layout.lay_out(session.game, @labeled_levels, frame)
 
   <Canvas
     id="ground"
@@ -79,13 +80,13 @@ fn paint_water(pen: Pen) {
 fn paint_property(pen: Pen) {
   board = session.game.board
   if @outlet is none {
-    for gap in board.chart.gaps { labels.draw_cloud(pen, gap) }
+    for gap in board.chart.gaps { clouds.draw(pen, gap) }
   } else {
     ending.gild_shore(pen, board)
   }
 
   property.draw(pen, board, sites_after(board.chart.value, @labeled_rainfall))
-  for mark in marks_on(board.chart.value, @labeled_levels) { labels.draw_pass(pen, mark) }
+  for mark in marks_on(board.chart.value, @labeled_levels) { marks.draw(pen, mark) }
 }
 
 // Whatever has to be seen over the plots: their outlines, then the labels, the rain, and the tag of
@@ -94,12 +95,12 @@ fn paint_overlay(pen: Pen, map_labels: [Label], hovered: Size?, frame: Frame) {
   if session.selected is some(plot) { property.draw_selection(pen, plot) }
   property.draw_lots(pen, session.game.board)
   if hovered is some(plot) { property.draw_hover(pen, plot) }
-  labels.write_all(pen, map_labels)
+  label_drawing.write_all(pen, map_labels)
   if session.storm is some(storm) and not window.match_media("(prefers-reduced-motion)").matches {
     rain.draw(pen, storm.rain, storm.progress)
   }
 
   if hovered is some(plot) {
-    labels.write(pen, lettering.hover_tag(session.game.board, plot, frame))
+    label_drawing.write(pen, label_layout.hover_tag(session.game.board, plot, frame))
   }
 }

@@ -5,7 +5,7 @@ import ../land/crater { Crater }
 import ../land/lattice
 import ../land/plots
 import ../map/frame { Frame }
-import ../map/lettering
+import ../map/label_layout
 import ../rules/game { Game }
 import ./player {
   after_passing, border_of, center_of, color_at, colors_along, paint_at, pass_years, pick,
@@ -82,7 +82,7 @@ test "pass heights and gaps' words are drawn over whatever is under them" {
   tab = open_tab("/")
   game = Game(Crater(1))
   frame = Frame { width: tab.bounding_box(css(".map")).width, buttons: vec2(112.0, 40.0) }
-  for label in lettering.lay_out(game, game.board.levels(), frame) {
+  for label in label_layout.lay_out(game, game.board.levels(), frame) {
     if label.kind is not :pass_height | :gap_name | :gap_range { continue }
     before = colors_along(tab, label)
     expect before.any(it => it.a == 255 and it.r < 120) and before.any(it => it.r > 200)

@@ -7,7 +7,7 @@ import test_tabs { BrowserTab, TestColor, css, open_blank_tab, wait }
 import vectors { vec2 }
 import ../land/lattice { Position }
 import ../land/plots
-import ../map/lettering { Label }
+import ../map/label_layout { Label }
 import ../rules/fixtures { plot }
 import ../rules/game { Move }
 import ../rules/record { CraterNumber, Record }

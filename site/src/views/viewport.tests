@@ -4,7 +4,7 @@ import vectors { vec2 }
 import ../land/crater { Crater }
 import ../land/plots
 import ../map/frame { Frame }
-import ../map/lettering
+import ../map/label_layout
 import ../rules/fixtures
 import ../rules/game { Game }
 import ../rules/record { CraterNumber }
@@ -83,7 +83,7 @@ fn legible_gaps(tab: BrowserTab, crater: CraterNumber) -> List<Text> {
   (map, button) = (tab.bounding_box(css(".map")), tab.bounding_box("Zoom in"))
   buttons = vec2(map.x + map.width - button.x, map.y + map.height - button.y)
   game = Game(Crater(crater))
-  lettering.lay_out(game, game.board.levels(), Frame { width: map.width, buttons })
+  label_layout.lay_out(game, game.board.levels(), Frame { width: map.width, buttons })
     .filter(label => label.kind is :gap_name | :gap_range)
     // A label that's moved in from the edge touches it, give or take a rounding.
     .filter(label => is_in_frame(tab, box_around(tab, label.area().grown(-0.1))))

@@ -13,6 +13,7 @@ import ../rules/sites { is_flooded }
 import ../words { meters, meters_between, money }
 import ./area { Area, whole_map }
 import ./frame { Frame }
+import ./ink
 import ./marks { marks_on }
 import ./sheet { Sheet }
 
@@ -155,7 +156,7 @@ fn Layout.name_hollows(edit self, chart: Chart, levels: [Int]) {
 
 // This comes and goes with the pointer, so the other labels make no room for it.
 pub fn hover_tag(board: Board, plot: Size, frame: Frame) -> Label {
-  kind = Kind.tag("#2b2a26")
+  kind = Kind.tag(ink.dark)
   text = "{plots.all[plot].name} · {meters(board.height(plot))}"
   Label { kind, text, size: size_of(kind, frame), center: plots.all[plot].center + vec2(0.0, 44.0) }
 }

@@ -1,11 +1,8 @@
-// Writes the labels, and marks the passes and the gaps.
+// Writes the labels, once label_layout.stet has placed them.
 import browser
-import ../land/chart { Gap }
 import ./ink { Pen }
-import ./lettering { Label }
-import ./marks { Mark }
+import ./label_layout { Label }
 
-const cloud_white = "#fbfdff"
 const water_halo = "rgb(25 85 125 / 0.85)"
 
 // The stems go first, so that none crosses a label.
@@ -32,7 +29,7 @@ pub fn write(pen: Pen, label: Label) {
 
   (color, backing): (Str, Str) = match label.kind {
     :hollow_name | :lake_level => ("#fff", water_halo)
-    :gap_name | :gap_range => (ink.dark, cloud_white)
+    :gap_name | :gap_range => (ink.dark, ink.cloud_white)
     :pass_height => (ink.dark, ink.paper)
     :tag(tint) => ("#fff", tint)
   }
@@ -44,30 +41,5 @@ pub fn write(pen: Pen, label: Label) {
     if label.kind is not :hollow_name | :lake_level { ink.fill(pen, pill, backing) }
     if label.kind is :tag(_) { ink.stroke(pen, pill, ink.paper, 1.5) }
     ink.write(pen, label.text, font, color, backing, y: 1.0, widest: 2.0 * reach.x)
-  })
-}
-
-pub fn draw_pass(pen: Pen, mark: Mark) {
-  ink.at(pen, mark.center, () => {
-    pen.rotate(mark.heading.y.atan2(mark.heading.x))
-    path = Path2D(mark.path())
-    ink.stroke(pen, path, ink.paper, 7.0)
-    ink.stroke(pen, path, if mark.is_spilling { "#0b69b7" } else { ink.dark }, 3.0)
-  })
-}
-
-// Each puff of a cloud is an x, a y and a radius.
-const puffs = [
-  (-48.0, 8.0, 27.0), (-24.0, -18.0, 33.0), (16.0, -20.0, 35.0), (48.0, 4.0, 29.0),
-  (22.0, 22.0, 29.0), (-16.0, 22.0, 30.0), (0.0, 0.0, 30.0),
-]
-
-pub fn draw_cloud(pen: Pen, gap: Gap) {
-  ink.at(pen, gap.center, () => {
-    for (x, y, radius) in puffs {
-      ink.fill(pen, ink.circle(radius, x + 2.0, y + 5.0), "#b9c3cc")
-    }
-
-    for (x, y, radius) in puffs { ink.fill(pen, ink.circle(radius, x, y), "#fbfdff") }
   })
 }
