@@ -1,7 +1,7 @@
 import test_tabs { css, open_tab }
 import ./land/crater { Crater }
 import ./rules/game { Game }
-import ./views/player { pass_years }
+import ./views/player { press_through_years }
 
 fn lines_of_next_year(edit game: Game) -> List<Text> {
   game.play(:open_bids)
@@ -39,16 +39,16 @@ test "the news mentions no call while you're within your limit" {
 test "on the page, each year's news gives the rain, the rent, the losses and the spills"
     with test_tabs {
   tab = open_tab("/")
-  pass_years(tab, 1)
+  press_through_years(tab, 1)
   expect tab.texts(css(".news > *")) == ["A dry year: 44 cm", "You collected $26k in rent."]
   expect tab.texts(css(".payout")) == ["+$26k"]
 
-  pass_years(tab, 1)
+  press_through_years(tab, 1)
   expect tab.is_visible("A wet year: 128 cm") and tab.count(css(".payout")) == 0
   expect tab.has_text(css(".news"), "You collected no rent. You lost the bathhouse on P6.")
   expect tab.has_text(css(".news"), "Kettle began to spill into Saucer.")
 
-  pass_years(tab, 1)
+  press_through_years(tab, 1)
   expect tab.has_text(css(".news"), "Thimble and Saucer merged. Ember began to spill into Ladle.")
   expect not tab.has_text(css(".news"), "P6")
 }

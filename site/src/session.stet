@@ -58,7 +58,7 @@ pub fn play(move: Move) {
 }
 
 pub fn wait_years(most: Int) {
-  (next, passed) = attempt(trial => waiting.pass_years(edit trial, most)) else return
+  (next, passed) = attempt(trial => waiting.wait_years(edit trial, most)) else return
   begin_step()
 
   // As in any storm, the page shows the year with its bids open, so it offers no bid or sale.

@@ -2,8 +2,8 @@ import json
 import test_tabs { css, open_tab, wait }
 import ./rules/fixtures { plot }
 import ./views/player {
-  bid, cash, center_of, color_at, open_page, pass_years, pick, rain, save_elsewhere, saved_record,
-  saved_text, with_save,
+  bid, cash, center_of, color_at, open_page, pick, press_through_years, rain, save_elsewhere,
+  saved_record, saved_text, with_save,
 }
 
 with test_tabs
@@ -26,7 +26,7 @@ test "work can be undone, but an auction and the rain can't" {
 
 test "once the rain has begun, it's too late to save a building from it" {
   tab = open_tab("/")
-  pass_years(tab, 1)
+  press_through_years(tab, 1)
   tab.click("Open the bids")
   expect tab.texts(css(".flood-warning")) == ["A wet year could flood your building on P6"]
 
@@ -45,7 +45,7 @@ test "once the rain has begun, it's too late to save a building from it" {
 test "a reload keeps the game, with its sealed bids and without what was undone" {
   set_time_limit(120s)
   tab = open_tab("/")
-  pass_years(tab, 1)
+  press_through_years(tab, 1)
   bid(tab, "M3", 40)
   bid(tab, "N4", 50)
   tab.click("Undo")
@@ -117,7 +117,7 @@ test "a game goes on while it can't be saved, and is saved whole once it can" {
   tab = open_tab("/")
   bid(tab, "M3", 40)
   tab.set_storage_full(true)
-  pass_years(tab, 2)
+  press_through_years(tab, 2)
   expect tab.is_visible("Your changes couldn't be saved on this device.")
 
   tab.click("Dismiss")
@@ -176,9 +176,9 @@ test "a game that was saved before the bank plays on without it, for the rivals 
   note = "This game was saved before the bank opened. A new game has a bank."
   expect tab.is_visible(note) and not tab.is_visible("Bank")
 
-  pass_years(tab, 7)
+  press_through_years(tab, 7)
   tab.reload()
-  pass_years(tab, 7)
+  press_through_years(tab, 7)
   standings = tab.texts(css(".standings :is(b, .figure)"))
   expect standings[..2] == ["Max Lately", "$4,371k"] and standings[6..] == ["You", "$680k"]
   expect not tab.screen().lower_ascii().contains("debt")

@@ -111,7 +111,7 @@ pub fn Water.rain(edit self) {
 // Has this hollow's lake spill if it has reached a way out, and otherwise rise a step if it can.
 // Returns whether anything changed.
 fn Water.move_water(edit self, hollow: Size) -> Bool {
-  claim has_same_land(self, old self)
+  claim has_same_terrain(self, old self)
   claim result or @has_risen(hollow)
   claim result
     or every other in 0..@pools.size { @has_risen(other) or not (old self).has_risen(other) }
@@ -143,7 +143,7 @@ spec fn is_open(water: Water, strait: Strait) -> Bool {
     and min(water.pools[pass.first].level, water.pools[pass.second].level) >= pass.height
 }
 
-spec fn has_same_land(a: Water, b: Water) -> Bool {
+spec fn has_same_terrain(a: Water, b: Water) -> Bool {
   a.pools.size == b.pools.size
     and a.crossings.size == b.crossings.size
     and (every i in 0..a.pools.size { a.pools[i].ground == b.pools[i].ground })
@@ -151,7 +151,7 @@ spec fn has_same_land(a: Water, b: Water) -> Bool {
 }
 
 spec fn has_same_surface(a: Water, b: Water) -> Bool {
-  has_same_land(a, b) and every i in 0..a.pools.size { a.pools[i].level == b.pools[i].level }
+  has_same_terrain(a, b) and every i in 0..a.pools.size { a.pools[i].level == b.pools[i].level }
 }
 
 // Brings all of a lake's spare water to the hollow that it was traced from.

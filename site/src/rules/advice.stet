@@ -157,7 +157,7 @@ spec fn short_by(board: Board, rain: Int) -> Int {
 fn shortfall_after(take board: Board, rain: Int) -> Int {
   claim result == max(0, short_by(old board, rain))
 
-  board.pass_year(rain, board.rainfall + rain)
+  board.rain_and_pay_rents(rain, board.rainfall + rain)
   call_in(edit board, :you)
   excess_debt(board, :you)
 }

@@ -9,7 +9,7 @@ test "the limit is half of your dry land and three years' rent, rounded down" {
   expect credit_limit(board, :you) == (205 + 3 * 40) / 2
 
   // Row C floods, which gives E6 a view.
-  board.pass_year(51, 700)
+  board.rain_and_pay_rents(51, 700)
   expect credit_limit(board, :you) == 10
 }
 

@@ -79,7 +79,7 @@ pub spec fn Board.has_paid_rents(self, before: Ledger) -> Bool {
 }
 
 // A year's rain falls, and then the rents are paid. The crater keeps no more rain than `brim`.
-pub fn Board.pass_year(edit self, rain: Int, brim: Int) {
+pub fn Board.rain_and_pay_rents(edit self, rain: Int, brim: Int) {
   claim @history == old @history + [rain] and @rainfall == min(old @rainfall + rain, brim)
   claim @sites == sites_after(@chart.value, @rainfall)
   claim identical(@ledger.deeds, old @ledger.deeds)

@@ -100,7 +100,7 @@ pub fn an_estimate_comes_true(
     invariant board.rainfall
       == if rents.is_empty() { old board.rainfall } else { course[rents.size - 1] }
 
-    board.pass_year(rain, outlet.rainfall)
+    board.rain_and_pay_rents(rain, outlet.rainfall)
     prove course.get(rents.size) == board.rainfall
     prove futures.sites.get(board.rainfall) == board.sites
     prove expected.get(rents.size) == building.rent(board.sites[plot])

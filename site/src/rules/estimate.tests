@@ -24,9 +24,9 @@ fn play_out(take board: Board, building: Building, plot: Size, rain: Int, outlet
   brim = board.chart.stages.find_where(it => it.all(level => level >= outlet))
     else panic("the table is too short")
 
-  board.pass_year(rain, brim)
+  board.rain_and_pay_rents(rain, brim)
   first_year = board.ledger.cash(:you)
-  while board.rainfall < brim { board.pass_year(rain, brim) }
+  while board.rainfall < brim { board.rain_and_pay_rents(rain, brim) }
 
   fortune = board.fortune(:you)
   Takings { first_year, all_years: fortune.cash, in_accounts: fortune.buildings }

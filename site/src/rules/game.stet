@@ -253,7 +253,7 @@ pub fn Game.play(edit self, move: Move) {
   claim never uses Ledger.sell except [bidding.open_bids]
   claim never uses Ledger.charge except [Work.carry_out]
   claim never uses Ledger.set_building except [Work.carry_out]
-  claim never uses Ledger.collect_rents except [Board.pass_year]
+  claim never uses Ledger.collect_rents except [Board.rain_and_pay_rents]
   claim never uses Ledger.lend except [bank.borrow]
   claim never uses Ledger.pay_back except [bank.repay, bank.call_in, bank.take_proceeds]
   claim never uses Ledger.add_interest except [bank.call_in]
@@ -339,7 +339,7 @@ fn Game.rain(edit self) {
   proved require @phase == :building
   claim has_closed_the_year(@board, old @board.ledger)
 
-  @board.pass_year(weather.rain_in(@crater_number, @board.history.size), @outlet.rainfall)
+  @board.rain_and_pay_rents(weather.rain_in(@crater_number, @board.history.size), @outlet.rainfall)
   bank.call_in_all(edit @board)
   @phase = if @board.rainfall == @outlet.rainfall { :over } else { :bidding }
   if @phase == :bidding { bidding.call_lots(edit @board) }

@@ -18,7 +18,7 @@ test "a rival hauls a building out of the water's way, or scraps it if there's n
   expect Rival.dunes.next_work(board) is none
 
   board.ledger.sell(plot("D5"), :dunes, 0)
-  board.pass_year(50, 700)
+  board.rain_and_pay_rents(50, 700)
   expect Rival.dunes.next_work(board) == :haul(plot("C4"), plot("D5"))
 }
 

@@ -45,7 +45,10 @@ pub fn finished(game: Game) -> Game { years_of(game).last() else panic("a game h
 pub fn boards_of(crater: Crater, take board: Board) -> List<Board> {
   var boards: List<Board> = [board]
   while board.rainfall < crater.outlet.rainfall {
-    board.pass_year(weather.rain_in(crater.number, board.history.size), crater.outlet.rainfall)
+    board.rain_and_pay_rents(
+      weather.rain_in(crater.number, board.history.size),
+      crater.outlet.rainfall,
+    )
     boards.push(board)
   }
 

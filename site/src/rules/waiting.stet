@@ -54,7 +54,7 @@ fn interruption_on(board: Board) -> Interruption? {
 
 // The first year's warnings were on screen when the player chose to wait. A later year's weren't,
 // so the wait stops there.
-pub fn pass_years(edit game: Game, most: Size) -> Wait {
+pub fn wait_years(edit game: Game, most: Size) -> Wait {
   claim succeeds == may_wait(old game)
   claim if fails { identical(game, old game) }
   claim fails or by_hand(old game, result.years.size) is some(same) and identical(game, same)
@@ -85,13 +85,13 @@ pub fn pass_years(edit game: Game, most: Size) -> Wait {
       return Wait { years, interruption }
     }
 
-    years.push(pass_year(edit game))
+    years.push(wait_one_year(edit game))
   }
 
   Wait { years, interruption: none }
 }
 
-fn pass_year(edit game: Game) -> PassedYear {
+fn wait_one_year(edit game: Game) -> PassedYear {
   proved require may_wait(game)
   claim succeeds and has_only_passed(old game, game)
   claim year_by_hand(old game) is some(same) and identical(game, same)

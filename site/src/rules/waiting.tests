@@ -11,7 +11,7 @@ import ./sample_games { creeping_debt, game_after, hotel_game, overbuilding }
 
 // The years that were passed, and what cut the wait short.
 fn wait_for(edit game: Game, most: Int) -> (List<Int>, Interruption?) {
-  wait = pass_years(edit game, most)
+  wait = wait_years(edit game, most)
   (wait.years.map(year => year.number), wait.interruption)
 }
 
@@ -27,7 +27,7 @@ test "a wait ends when the lake fills, and there's none after that" {
   var game = game_after(hotel_game())
   for most in [5, 5, 3] { expect wait_for(edit game, most).0.size == most }
   expect wait_for(edit game, 5) == ([14, 15, 16], none) and game.phase == :over
-  expect pass_years(edit game, 2) fails Refusal.game_over
+  expect wait_years(edit game, 2) fails Refusal.game_over
 }
 
 test "you can't wait with a bid in, or with a plot that you've offered or the bank has seized" {
@@ -37,7 +37,7 @@ test "you can't wait with a bid in, or with a plot that you've offered or the ba
     (overbuilding() + [:rain, :open_bids, :rain], Refusal.wait_with_lot),
   )
   var game = game_after(moves)
-  expect pass_years(edit game, 2) fails refusal
+  expect wait_years(edit game, 2) fails refusal
   expect game == game_after(moves)
 }
 
@@ -123,7 +123,7 @@ test "in whole games, a wait is the same as pressing on by hand, and takes nothi
     speculate(edit game, edit rng)
     if game.phase == :over or is_selling(game.board) { continue }
     (start, most) = (copy game, 2 + rng.below(4))
-    years = pass_years(edit game, most).years
+    years = wait_years(edit game, most).years
     expect game == wait_by_hand(start, most)
     expect years.size == game.board.history.size - start.board.history.size
     expect game.board.ledger.plots_of(:you) == start.board.ledger.plots_of(:you)

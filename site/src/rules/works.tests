@@ -33,11 +33,11 @@ test "work that breaks a rule is refused" {
 
 test "a building earns nothing in the year that it floods, and can't be saved afterward" {
   var board = with_hotel()
-  board.pass_year(50, 700)
+  board.rain_and_pay_rents(50, 700)
   expect board.ledger.cash(:you) == 180
   expect board.fortune(:you).total() == 180 + (100 + 100 + 5) + 3 * 40
 
-  board.pass_year(1, 700)
+  board.rain_and_pay_rents(1, 700)
   expect board.ledger.cash(:you) == 180
   expect board.fortune(:you).total() == 180 + 20
   expect Work.haul(plot("C4"), plot("E6")).price(board, :you) fails Refusal.flooded

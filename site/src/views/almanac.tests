@@ -1,5 +1,5 @@
 import test_tabs { BrowserTab, css, in_row, open_tab, wait }
-import ./player { after_passing, pass_years, pick }
+import ./player { after_passing, pick, press_through_years }
 
 with test_tabs
 
@@ -7,7 +7,7 @@ test "the rainfall record gains each year's rain, and the outlooks follow it" {
   tab = open_tab("/")
   expect tab.texts(css(".segmented small")) == ["48 cm", "69 cm", "53 cm", "99 cm"]
 
-  pass_years(tab, 2)
+  press_through_years(tab, 2)
   expect tab.texts(css(".segmented small")) == ["45 cm", "72 cm", "75 cm", "118 cm"]
   expect tab.attribute(css(".rain-chart i:last-of-type"), "aria-label") == "Year 2: 128 cm"
   heights = [10, 11].map(n => tab.bounding_box(css(".rain-chart i:nth-of-type({n})")).height)
@@ -36,7 +36,7 @@ test "a year's rain can be read without a mouse" {
 
 test "a tap lists the whole record, oldest first" {
   tab = open_tab("/")
-  pass_years(tab, 1)
+  press_through_years(tab, 1)
   tab.resize(320, 568)
   tab.tap("Each year’s rain")
   years = tab.texts(css(".rain-figures li"))
@@ -47,7 +47,7 @@ test "a tap lists the whole record, oldest first" {
 test "whatever a tooltip tells the mouse, the keyboard can find too" {
   set_time_limit(120s)
   tab = open_tab("/")
-  pass_years(tab, 1)
+  press_through_years(tab, 1)
   pick(tab, "P6")
   page = tab.bounding_box(css("main"))
   tips = tab.bounding_boxes(css("[data-tip]")).flat_map(box => {
@@ -67,7 +67,7 @@ test "the passes go from dry to spilling to merged" {
   expect tab.texts(css(".passes small"))[..2]
     == ["Thimble has 16.3 m to go", "Kettle has 12.7 m to go"]
 
-  pass_years(tab, 3)
+  press_through_years(tab, 3)
   expect tab.texts(css(".passes small"))
     == ["Merged", "Kettle is spilling over", "Ember is spilling over", "Ladle has 3.1 m to go"]
 }
@@ -78,11 +78,11 @@ fn state_of(tab: BrowserTab, pass: Str) -> Text { tab.texts(in_row(pass, css("sm
 test "of two passes at one height, only the one that takes the overflow is spilling" {
   set_time_limit(120s)
   tab = after_passing(124, 1)
-  pass_years(tab, 1)
+  press_through_years(tab, 1)
   expect tab.has_text(css(".news"), "Kettle began to spill into Ember.")
   expect not tab.has_text(css(".news"), "Pumice")
   for years in [0, 4] {
-    pass_years(tab, years)
+    press_through_years(tab, years)
     expect state_of(tab, "Kettle – Ember") == "Kettle is spilling over"
     expect state_of(tab, "Kettle – Pumice") == "Kettle has reached the pass"
   }
@@ -94,7 +94,7 @@ test "the second of two tied passes begins to spill once the first has merged" {
   expect state_of(tab, "Ember – Sulfur") == "Ember is spilling over"
   expect state_of(tab, "Saucer – Ember") == "Ember has reached the pass"
 
-  pass_years(tab, 1)
+  press_through_years(tab, 1)
   expect state_of(tab, "Ember – Sulfur") == "Merged"
   expect state_of(tab, "Saucer – Ember") == "Ember is spilling over"
   expect tab.has_text(css(".news"), "Ember and Sulfur merged.")
@@ -105,7 +105,7 @@ test "your worth is your cash, your land and three years' rent, until the land f
   tab = open_tab("/")
   expect tab.texts(css(".standings .figure"))[0] == "${250 + 100 + 3 * 26}k"
 
-  pass_years(tab, 3)
+  press_through_years(tab, 3)
   place =
     tab.texts(css(".standings b")).find_where(it => it == "You") else panic("you aren't listed")
   expect tab.texts(css(".standings .figure"))[place] == "${250 + 26}k"

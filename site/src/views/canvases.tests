@@ -8,7 +8,7 @@ import ../map/frame { Frame }
 import ../map/label_layout
 import ../rules/game { Game }
 import ./player {
-  after_passing, border_of, center_of, color_at, colors_along, paint_at, pass_years, pick,
+  after_passing, border_of, center_of, color_at, colors_along, paint_at, pick, press_through_years,
 }
 
 with test_tabs
@@ -33,7 +33,7 @@ test "the waterfront is tinted, and the tint moves uphill with it" {
   expect color_at(tab, "property", center_of("K5")).a > 0
   expect color_at(tab, "property", center_of("M3")).a == 0
 
-  pass_years(tab, 2)
+  press_through_years(tab, 2)
   expect color_at(tab, "property", center_of("K5")).a == 0
   expect color_at(tab, "property", center_of("M3")).a > 0
 }
@@ -52,7 +52,7 @@ test "a plot shows the building that's on it" {
 
 test "the arrows at a pass point the way that it spills" {
   tab = open_tab("/")
-  pass_years(tab, 2)
+  press_through_years(tab, 2)
   chart = Crater(1).chart
   (saucer, kettle) = (chart.hollows[1].center, chart.hollows[2].center)
   pass = lattice.position(chart.joining_saddles()[1].point)

@@ -1,6 +1,6 @@
 import test_tabs { BrowserTab, css, open_tab }
 import ../rules/fixtures { plot }
-import ./player { bid, cash, pass_years, pick, rain, with_bathhouse, with_save }
+import ./player { bid, cash, pick, press_through_years, rain, with_bathhouse, with_save }
 
 with test_tabs
 
@@ -25,7 +25,7 @@ test "a hotel's rent follows the water, and stops when it floods" {
   rain(tab)
   expect cash(tab) == "${104 + 15}k"
   for total in [15 + 40, 15 + 40 + 48, 15 + 40 + 48] {
-    pass_years(tab, 1)
+    press_through_years(tab, 1)
     expect cash(tab) == "${104 + total}k"
   }
 

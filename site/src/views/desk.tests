@@ -1,7 +1,9 @@
 import random
 import test_tabs { BoundingBox, BrowserTab, css, open_tab, wait }
 import ../rules/sample_games { every_warning }
-import ./player { WindowSize, bid, borrow, cash, open_page, pass_years, pick, rain, with_save }
+import ./player {
+  WindowSize, bid, borrow, cash, open_page, pick, press_through_years, rain, with_save,
+}
 import ./sight { expect_in_sight, is_in_sight, random_windows, whole_window, windows }
 
 with test_tabs
@@ -46,7 +48,7 @@ fn scrap_from_warning(tab: BrowserTab, size: WindowSize) {
 test "on a phone held sideways, a building that's about to flood can be scrapped" {
   set_time_limit(120s)
   tab = open_page(is_touch: true)
-  pass_years(tab, 1)
+  press_through_years(tab, 1)
   bid(tab, "J13", 10)
   tab.resize(740, 280)
   scrap_from_warning(tab, (740, 280))

@@ -3,8 +3,8 @@ import ../rules/fixtures { plot }
 import ../rules/game { Move }
 import ../rules/sample_games { hotel_game, overbuilding }
 import ./player {
-  WindowSize, bid, double_tap, pass_years, pick, save_elsewhere, saved_record, with_bathhouse,
-  with_save,
+  WindowSize, bid, double_tap, pick, press_through_years, save_elsewhere, saved_record,
+  with_bathhouse, with_save,
 }
 import ./sight { expect_in_sight, whole_window, windows }
 
@@ -32,7 +32,7 @@ test "you're warned of a flood that's above the forecast's last shore" {
 test "on a phone, the warning is on screen before the rain" {
   tab = open_tab("/")
   tab.resize(390, 700)
-  pass_years(tab, 1)
+  press_through_years(tab, 1)
   tab.click("Open the bids")
   expect tab.bounding_box(css(".flood-warning")).y < tab.bounding_box("Let it rain").y
 }
@@ -95,7 +95,7 @@ test "on a phone, a long warning covers neither a card nor the end of the page" 
 test "a toast covers neither the warning nor the next step" {
   tab = open_tab("/")
   tab.resize(each(390, 1280), 700)
-  pass_years(tab, 1)
+  press_through_years(tab, 1)
   save_elsewhere(tab, `{"moves":["open_bids","rain","open_bids"]}`, is_heard: false)
   tab.click("Open the bids")
   wait(1s)
@@ -158,7 +158,7 @@ test "a press that bounces makes just one move, on every button that makes any" 
   slip = each(Slip.all)
   tab = open_tab("/")
   bid(tab, "M3", 10)
-  pass_years(tab, 1)
+  press_through_years(tab, 1)
   pick(tab, "N4")
   expect fumble(tab, "Bid", slip) == 1
 

@@ -1,5 +1,5 @@
 import test_tabs { css, open_tab }
-import ./player { bid, cash, pass_years, pick, with_bathhouse }
+import ./player { bid, cash, pick, press_through_years, with_bathhouse }
 
 with test_tabs
 
@@ -27,7 +27,7 @@ test "the longest dates aren't cut off, on any screen" {
 
 test "your land's dates follow the chosen outlook, and a card gives every outlook's" {
   tab = open_tab("/")
-  pass_years(tab, 1)
+  press_through_years(tab, 1)
   tab.click("Your land")
   expect tab.texts(css(".holdings td")) == ["P6", "Bathhouse", "$26k", "year 3"]
   tab.click("Wet outlook")
@@ -55,7 +55,7 @@ test "your land can be sorted by its rent" {
 
 test "a flooded plot leaves the list of your land" {
   tab = open_tab("/")
-  pass_years(tab, 2)
+  press_through_years(tab, 2)
   tab.click("Your land")
   expect tab.has_text(css(".holdings"), "You own no dry land.")
 }

@@ -1,6 +1,6 @@
 import test_tabs { BrowserTab, css, open_tab, wait }
 import ../rules/sample_games { overbuilding }
-import ./player { bid, borrow, cash, pass_years, pick, rain, repay, with_save }
+import ./player { bid, borrow, cash, pick, press_through_years, rain, repay, with_save }
 
 with test_tabs
 
@@ -53,11 +53,11 @@ test "an amount that the bank won't take says why" {
 test "the bank calls in your interest, and then the whole debt once your land floods" {
   set_time_limit(120s)
   tab = with_save(1, [:borrow(89)])
-  pass_years(tab, 1)
+  press_through_years(tab, 1)
   expect tab.has_text(css(".news"), "added $27k in interest to your debt. It called in $27k.")
   expect cash(tab) == "$338k" and account(tab) == "$89k $89k $0k $27k"
 
-  pass_years(tab, 1)
+  press_through_years(tab, 1)
   expect tab.has_text(css(".news"), "added $27k in interest to your debt. It called in $116k.")
   expect cash(tab) == "$222k" and account(tab) == "$0k $0k $0k $0k"
 }

@@ -1,6 +1,8 @@
 import test_tabs { css }
 import ../rules/sample_games { overbuilding }
-import ./player { after_passing, bid, cash, pass_years, pick, rain, with_bathhouse, with_save }
+import ./player {
+  after_passing, bid, cash, pick, press_through_years, rain, with_bathhouse, with_save,
+}
 
 with test_tabs
 
@@ -56,7 +58,7 @@ test "the news, the lots, a card and the results all tell of a seizure" {
 test "a rival's seizure is in the news too, and you can buy the plot" {
   set_time_limit(120s)
   tab = after_passing(163, 7)
-  pass_years(tab, 1)
+  press_through_years(tab, 1)
   expect tab.has_text(css(".news"), "The bank seized D12 from Noa Ark.")
   expect tab.texts(css(".lots small"))[0] == "Seized by the bank from Noa Ark"
 

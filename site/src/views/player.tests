@@ -96,7 +96,8 @@ pub fn rain(tab: BrowserTab) {
   wait(3s)
 }
 
-pub fn pass_years(tab: BrowserTab, count: Int) {
+// Presses "Open the bids" and "Let it rain" for each year.
+pub fn press_through_years(tab: BrowserTab, count: Int) {
   for _ in 0..count {
     tab.click("Open the bids")
     rain(tab)

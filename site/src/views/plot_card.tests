@@ -1,5 +1,5 @@
 import test_tabs { BrowserTab, css, open_tab, wait }
-import ./player { bid, pass_years, pick, rain, with_bathhouse }
+import ./player { bid, pick, press_through_years, rain, with_bathhouse }
 
 with test_tabs
 
@@ -36,7 +36,7 @@ test "after any move or Undo, an open card reads just as it would if it were ope
   set_time_limit(120s)
   tab = open_tab("/")
   bid(tab, "M3", 10)
-  pass_years(tab, 1)
+  press_through_years(tab, 1)
   bid(tab, "N4", 50)
   for (name, button) in [
     ("N4", "Withdraw"), ("N4", "Undo"), ("N4", "Undo"), ("N4", "Bid"),

@@ -1,5 +1,5 @@
 import test_tabs { BrowserTab, css, open_tab }
-import ./player { pass_years, pick, with_bathhouse }
+import ./player { pick, press_through_years, with_bathhouse }
 
 with test_tabs
 
@@ -49,7 +49,7 @@ test "a plot's card says when each outlook would flood it" {
   expect tab.texts(css(".facts")) == ["Unowned · 49.0 m"]
   expect tab.texts(css(".flooding")) == [7, 5, 6, 4].map(year => "floods in year {year}")
 
-  pass_years(tab, 1)
+  press_through_years(tab, 1)
   pick(tab, "M3")
   expect tab.texts(css(".flooding")) == [7, 5, 6, 4].map(year => "floods in year {year}")
 }

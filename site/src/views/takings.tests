@@ -7,7 +7,7 @@ import ../rules/fixtures
 import ../rules/game { Game, Move }
 import ../rules/record { replay }
 import ../words { money }
-import ./player { bid, cash, pass_years, pick, rain, saved_record, wait_years, with_save }
+import ./player { bid, cash, pick, press_through_years, rain, saved_record, wait_years, with_save }
 
 with test_tabs
 
@@ -44,7 +44,7 @@ test "a rent floats up as its storm ends, and building, scrapping and Undo float
   tab.click("Undo")
   expect cash(tab) == "$106k" and floating(tab) == []
 
-  pass_years(tab, 1)
+  press_through_years(tab, 1)
   expect floating(tab) == ["J13 +$15k"] and cash(tab) == "$121k"
 }
 
@@ -83,7 +83,7 @@ test "whatever you do, just the last rain's rents float up, and just once" {
   expect floating(tab) == []
 
   for turn in 0..4 {
-    if turn % 2 == 0 { pass_years(tab, 1) } else { wait_years(tab, 2) }
+    if turn % 2 == 0 { press_through_years(tab, 1) } else { wait_years(tab, 2) }
     expect_rents_as_paid(tab)
 
     // The first few moves come while the rents are still in the air, and the rest after.

@@ -1,6 +1,6 @@
 import test_tabs { BrowserTab, css, open_tab }
 import ../colors { color_of }
-import ./player { bid, border_of, cash, pass_years, pick }
+import ./player { bid, border_of, cash, pick, press_through_years }
 
 with test_tabs
 
@@ -86,7 +86,7 @@ test "after Undo, the field has the bid that stands" {
 test "the asking price counts a building that you've just put up" {
   tab = open_tab("/")
   bid(tab, "M3", 10)
-  pass_years(tab, 1)
+  press_through_years(tab, 1)
   pick(tab, "M3")
   tab.click("Build Hotel for $160k")
   expect tab.value("Ask at least") == "170"

@@ -5,7 +5,7 @@ import ../land/plots
 import ../rules/game { Game }
 import ../rules/record { replay }
 import ../rules/sample_games { finished }
-import ./player { bid, borrow, color_at, pass_years, pick, rain, with_bathhouse }
+import ./player { bid, borrow, color_at, pick, press_through_years, rain, with_bathhouse }
 
 with test_tabs
 
@@ -16,10 +16,10 @@ test "the game ends when the water finds the lowest gap, and shows who owns the 
   tab = open_tab("/")
   gap = lattice.position(Crater(1).outlet.point)
   bid(tab, "K7", 100)
-  pass_years(tab, 15)
+  press_through_years(tab, 15)
   expect tab.count(css(".verdict")) == 0 and color_at(tab, "property", gap).a == 255
 
-  pass_years(tab, 1)
+  press_through_years(tab, 1)
   expect tab.is_visible("The water found Mule Gap at 72.4 m, and will rise no further.")
   expect color_at(tab, "property", gap).a == 0 and color_at(tab, "water", gap).a == 255
   expect not tab.is_visible("Open the bids") and not tab.is_visible("Let it rain")

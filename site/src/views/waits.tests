@@ -3,7 +3,7 @@ import test_tabs { BrowserTab, css, open_tab, wait }
 import ../rules/record { Record }
 import ../rules/sample_games { creeping_debt, hotel_game, overbuilding }
 import ./player {
-  bid, borrow, cash, open_page, pass_years, pick, save_elsewhere, saved_record, saved_text,
+  bid, borrow, cash, open_page, pick, press_through_years, save_elsewhere, saved_record, saved_text,
   wait_years, with_save,
 }
 
@@ -164,7 +164,7 @@ test "after a wait, or a reload during its storm, the page and the save are as t
   panels = css(".desk > header, .lots, .desk > footer, .almanac")
   waiter = with_save(1, hotel_game() + [:rain])
   presser = open_page(saved: saved_text(waiter), browser: "other")
-  pass_years(presser, 2)
+  press_through_years(presser, 2)
 
   waiter.set_frame_rate(2)
   waiter.click("Wait")
