@@ -71,24 +71,17 @@ pub fn Board.reserve(self, plot: Size) -> Int {
   @lot(plot)?.reserve else list_price(@sites[plot].zone)
 }
 
-// Each developer has been paid for the buildings that are now dry, and for nothing else.
-pub spec fn Board.has_paid_rents(self, before: Ledger) -> Bool {
-  identical(@ledger.deeds, before.deeds) and every developer: Developer {
-    @ledger.cash(developer) == before.cash(developer) + rents_due(before.deeds, developer, @sites)
-  }
-}
-
 // A year's rain falls, and then the rents are paid. The crater keeps no more rain than `brim`.
 pub fn Board.rain_and_pay_rents(edit self, rain: Int, brim: Int) {
   claim @history == old @history + [rain] and @rainfall == min(old @rainfall + rain, brim)
   claim @sites == sites_after(@chart.value, @rainfall)
   claim identical(@ledger.deeds, old @ledger.deeds)
+
+  // Each developer is paid for the buildings that are now dry, and for nothing else.
   claim every developer: Developer {
     @ledger.cash(developer)
-      == (old @ledger).cash(developer) + (old @ledger).income(developer, @sites)
+      == (old @ledger).cash(developer) + rents_due(old @ledger.deeds, developer, @sites)
   }
-
-  claim @has_paid_rents(old @ledger)
 
   @history.push(rain)
   @rainfall = min(@rainfall + rain, brim)

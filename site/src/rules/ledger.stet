@@ -160,7 +160,6 @@ proof fn counted_once(plots: [Size], plot: Size) {
 // A year's rent from all of a developer's plots.
 pub fn Ledger.income(self, developer: Developer, sites: [Site]) -> Int {
   claim result >= 0
-  claim if @plots_of(developer).all(plot => sites[plot].zone == :flooded) { result == 0 }
   claim result == rents_due(@deeds, developer, sites)
 
   @plots_of(developer).sum(plot => @rent(plot, sites))
